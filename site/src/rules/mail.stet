@@ -1,0 +1,54 @@
+// A message, and what can become of it.
+import ./campaigns { Campaign }
+import ./cast { Address, Sender }
+import ./clock { Tick }
+
+// A mailbox's number tells it from the others at the same provider.
+pub type Mailbox = Int where 0 <= it < 30_000
+
+// One recipient as one sender knows them. The same mailbox may be on several senders' lists.
+pub data Contact { sender: Sender, mailbox: Mailbox }
+
+pub data Message { campaign: Campaign, mailbox: Mailbox, queued_at: Tick }
+
+pub fn Message.contact(self) -> Contact { Contact { sender: @campaign.sender, mailbox: @mailbox } }
+
+// One try at handing a message to its provider.
+pub data Attempt { message: Message, address: Address, sent_at: Tick }
+
+// A refusal is temporary, so the message is tried again. A bounce is permanent.
+pub type Reply = accepted | refused | bounced
+
+// A complaint quotes the mail that it's about, as a real feedback report quotes its headers.
+pub data Complaint { about: Attempt, arrived_at: Tick }
+
+// Every complaint comes within these hours of its mail.
+pub const first_complaint_hour = 2
+pub const last_complaint_hour = 10
+
+pub data Tally { accepted: Int = 0, refused: Int = 0, bounced: Int = 0, complaints: Int = 0 }
+
+pub fn Tally.attempts(self) -> Int { @accepted + @refused + @bounced }
+
+pub fn Tally.count(edit self, reply: Reply) {
+  match reply {
+    :accepted => @accepted += 1
+    :refused => @refused += 1
+    :bounced => @bounced += 1
+  }
+}
+
+pub fn Tally.add(edit self, other: Tally) {
+  @accepted += other.accepted
+  @refused += other.refused
+  @bounced += other.bounced
+  @complaints += other.complaints
+}
+
+test "a tally counts each kind of reply, and a complaint isn't an attempt" {
+  var tally = Tally { accepted: 10, refused: 20, bounced: 30, complaints: 40 }
+  for reply in [Reply.accepted, :refused, :refused, :bounced] { tally.count(reply) }
+  tally.add(Tally { accepted: 1, refused: 2, bounced: 3, complaints: 4 })
+  expect tally == Tally { accepted: 12, refused: 24, bounced: 34, complaints: 44 }
+  expect tally.attempts() == 70
+}
