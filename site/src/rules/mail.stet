@@ -26,7 +26,16 @@ pub data Complaint { about: Attempt, arrived_at: Tick }
 pub const first_complaint_hour = 2
 pub const last_complaint_hour = 10
 
-pub data Tally { accepted: Int = 0, refused: Int = 0, bounced: Int = 0, complaints: Int = 0 }
+pub data Tally {
+  queued: Int = 0,
+  accepted: Int = 0,
+  on_time: Int = 0,  // The part of `accepted` that had waited an hour at most.
+  refused: Int = 0,
+  bounced: Int = 0,
+  complaints: Int = 0,
+  withheld: Int = 0,  // Taken out of the queue because its recipient was suppressed.
+  expired: Int = 0,
+}
 
 pub fn Tally.attempts(self) -> Int { @accepted + @refused + @bounced }
 
@@ -39,10 +48,14 @@ pub fn Tally.count(edit self, reply: Reply) {
 }
 
 pub fn Tally.add(edit self, other: Tally) {
+  @queued += other.queued
   @accepted += other.accepted
+  @on_time += other.on_time
   @refused += other.refused
   @bounced += other.bounced
   @complaints += other.complaints
+  @withheld += other.withheld
+  @expired += other.expired
 }
 
 test "a tally counts each kind of reply, and a complaint isn't an attempt" {
