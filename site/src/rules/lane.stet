@@ -1,0 +1,135 @@
+// All that has to do with one provider: its queue, its gate, the pace of each route to it, and the
+// provider itself. Lanes share nothing, which is why one provider can't slow another's mail.
+import ./books { Books }
+import ./cast { Address, Provider }
+import ./gate { Gate }
+import ./mail { Complaint, Message, Reply, Tally }
+import ./pace { Pace }
+import ./plan { Plan }
+import ./receiver { Receiver }
+import ./clock
+
+// How a route did in one tick.
+pub data Reading { pace: Pace, replies: Tally, opinion: Int }
+
+pub type Lane {
+  pub readonly provider: Provider,
+  pub readonly gate: Gate,
+  pub readonly queue: List<Message> = [],
+  pub readonly books: Books,
+  pub readonly complaints: List<Complaint> = [],
+  receiver: Receiver,
+  // These two have an item for each address.
+  paces: List<Pace>,
+  readings: List<List<Reading>>,
+}
+
+pub fn Lane.new(provider: Provider, seed: Int) -> Lane {
+  Lane {
+    provider,
+    gate: Gate(provider),
+    books: Books(provider),
+    receiver: Receiver(provider, seed),
+    paces: List.filled(Address.all.size, pace.starting_pace),
+    readings: List.filled(Address.all.size, List<Reading>()),
+  }
+}
+
+pub fn Lane.pace_of(self, address: Address) -> Pace { @paces[Int(address)] }
+
+// There's a reading for each tick so far, from tick 1 on.
+pub fn Lane.readings_of(self, address: Address) -> [Reading] { @readings[Int(address)] }
+
+// Runs the next tick, in which customers hand in `new_mail`.
+pub fn Lane.advance(edit self, plan: Plan, new_mail: [Message]) {
+  // Mail for a suppressed recipient doesn't even stay in the queue.
+  claim every message in @queue { not @gate.suppressed.has(message.contact()) }
+
+  @gate.tick()
+  @hear_complaints()
+  for message in new_mail {
+    @queue.push(message)
+    @count(message, plan, Tally { queued: 1 })
+  }
+
+  @adjust_paces(@send_queue(plan))
+  @sweep_queue(plan)
+}
+
+fn Lane.hear_complaints(edit self) {
+  claim every Receiver.start_tick(_, _) returned complaints {
+    every complaint in complaints { @gate.suppressed.has(complaint.about.message.contact()) }
+  }
+
+  for complaint in @receiver.start_tick(@gate.now) {
+    @gate.note_complaint(complaint.about)
+    @books.add_complaint(complaint.about)
+    @complaints.push(complaint)
+  }
+}
+
+// Sends the oldest mail that each route's pace has room for, and returns each route's replies. A
+// message's address is looked up only now, so a move takes a sender's queued mail along.
+fn Lane.send_queue(edit self, plan: Plan) -> List<Tally> {
+  claim before Lane.send(_, message, address) {
+    not plan.is_paused(message.campaign) and address == plan.address_of(message.campaign.sender)
+  }
+
+  var replies = List.filled(Address.all.size, Tally {})
+  for message in replace(edit @queue, []) {
+    address = plan.address_of(message.campaign.sender)
+    edit route = replies[Int(address)]
+    may_go = not plan.is_paused(message.campaign) and route.attempts() < @pace_of(address)
+    if may_go and @send(message, address) is some(reply) {
+      route.count(reply)
+      if reply != :refused { continue }
+    }
+
+    @queue.push(message)
+  }
+
+  replies
+}
+
+// Returns none if the gate holds the message back.
+fn Lane.send(edit self, message: Message, address: Address) -> Reply? {
+  claim if Receiver.answer returned :bounced { @gate.suppressed.has(message.contact()) }
+
+  pass = try @gate.admit(message, address)
+  attempt = copy pass.attempt
+  reply = @receiver.answer(pass)
+  @gate.note_reply(attempt, reply)
+  @books.add_reply(attempt, reply)
+  reply
+}
+
+fn Lane.adjust_paces(edit self, replies: [Tally]) {
+  for i, address in Address.all {
+    @readings[i].push(Reading {
+      pace: @paces[i],
+      replies: replies[i],
+      opinion: @receiver.opinion(address),
+    })
+
+    @paces[i] = pace.next_pace(@paces[i], replies[i])
+  }
+}
+
+// Drops mail for suppressed recipients, and mail that has waited for a day.
+fn Lane.sweep_queue(edit self, plan: Plan) {
+  claim every message in @queue { not @gate.suppressed.has(message.contact()) }
+
+  for message in replace(edit @queue, []) {
+    if @gate.suppressed.has(message.contact()) {
+      @count(message, plan, Tally { withheld: 1 })
+    } else if @gate.now - message.queued_at >= clock.ticks_per_day {
+      @count(message, plan, Tally { expired: 1 })
+    } else {
+      @queue.push(message)
+    }
+  }
+}
+
+fn Lane.count(edit self, message: Message, plan: Plan, tally: Tally) {
+  @books.add(@gate.now, message.campaign, plan.address_of(message.campaign.sender), tally)
+}

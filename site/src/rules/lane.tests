@@ -1,0 +1,76 @@
+import ./audience { Audience }
+import ./campaigns { Campaign }
+
+// Subscribers 1 to 330 are all alive, and 331 is dead.
+fn mail_to(
+  lane: Lane,
+  campaign: Campaign,
+  positions: [Int],
+  to: Audience = :subscribers,
+) -> List<Message> {
+  positions.map(position => Message {
+    campaign,
+    mailbox: to.mailbox(position),
+    queued_at: lane.gate.now + 1,
+  })
+}
+
+fn first(count: Int) -> List<Int> { List.filled_by(count, i => i + 1) }
+
+fn total_of(lane: Lane) -> Tally { books.total(lane.books.since(0), _ => true) }
+
+test "a bounce stops mail that's queued behind it, in the same tick or a later one" {
+  var lane = Lane(:heronmail, 1)
+  lane.advance(
+    Plan(),
+    mail_to(lane, :tickets, [331, 331]) + mail_to(lane, :on_tonight, first(20) + [331]),
+  )
+  expect total_of(lane) == Tally { queued: 23, accepted: 11, on_time: 11, bounced: 1, withheld: 2 }
+  expect lane.queue.size == 9
+}
+
+test "a complaint takes its recipient's mail out of a paused campaign's queue" {
+  var lane = Lane(:heronmail, 1), orders = Plan()
+  _ = orders.apply(:pause(:gala_night))
+  lane.advance(
+    orders,
+    mail_to(lane, :season_pass, first(300), :bought)
+      + mail_to(lane, :gala_night, first(300), :bought),
+  )
+  for _ in 0..70 { lane.advance(orders, []) }
+  sent = total_of(lane)
+  expect sent.complaints > 0 and sent.withheld == sent.complaints + sent.bounced
+  expect lane.queue.size == 300 - sent.withheld
+}
+
+test "a route speeds up until it's refused, backs off, and delivers the refused mail later" {
+  var lane = Lane(:tinpost, 1)
+  lane.advance(Plan(), mail_to(lane, :tickets, first(150)))
+  for _ in 0..7 { lane.advance(Plan(), []) }
+
+  // By the fifth tick Tinpost's opinion has risen to 91, at which it takes 26.
+  expect lane.readings_of(:birch).map(reading => Int(reading.pace))
+    == [12, 15, 19, 23, 28, 18, 22, 27]
+  expect total_of(lane) == Tally { queued: 150, accepted: 150, on_time: 95, refused: 2 }
+  expect lane.pace_of(:alder) == 12
+}
+
+test "a move takes a sender's queued mail to the new address" {
+  var lane = Lane(:heronmail, 1), orders = Plan()
+  lane.advance(orders, mail_to(lane, :tickets, first(20)))
+  _ = orders.apply(:move(:marlow, :elm))
+  lane.advance(orders, [])
+  expect lane.books.since(0).map(entry => (entry.address, entry.tally.accepted))
+    == [(:birch, 12), (:elm, 8)]
+}
+
+test "paused mail goes when it's resumed, unless it has waited for a day" {
+  var lane = Lane(:heronmail, 1), orders = Plan()
+  _ = orders.apply(:pause(:tickets))
+  lane.advance(orders, mail_to(lane, :tickets, first(3)))
+  lane.advance(orders, mail_to(lane, :tickets, first(5)))
+  for _ in 0..95 { lane.advance(orders, []) }
+  expect total_of(lane) == Tally { queued: 8, expired: 3 }
+  lane.advance(Plan(), [])
+  expect total_of(lane) == Tally { queued: 8, expired: 3, accepted: 5 }
+}
