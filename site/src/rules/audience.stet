@@ -7,7 +7,7 @@ const audience_size = 10_000
 pub table Audience | dead_one_in: Int | complaints_per_10_000: Int {
   subscribers      | 331              | 8
   lapsed           | 23               | 14
-  bought           | 13               | 330
+  bought           | 13               | 420
 }
 
 // Lists wrap around, so `position` can be any count of messages.

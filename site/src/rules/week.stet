@@ -1,0 +1,125 @@
+// A week at the desk: four lanes that run side by side, under one plan.
+import ./books { Entry }
+import ./cast { Address, Provider }
+import ./clock { Tick }
+import ./gate
+import ./lane { Lane }
+import ./mail { Complaint }
+import ./plan { Order, Plan }
+import ./schedule { Schedule }
+
+// An order that was given when the clock showed `at`. It takes effect in the tick after.
+pub data Decision { at: Tick, order: Order }
+
+pub type Week {
+  pub readonly seed: Int,
+  pub readonly now: Tick = 0,
+  pub readonly schedule: Schedule,
+  pub readonly plan: Plan = Plan(),
+  pub readonly decisions: List<Decision> = [],
+  pub readonly lanes: List<Lane>,
+}
+  claim every lane in @lanes { lane.gate.now == @now }
+
+pub fn Week.new(seed: Int) -> Week {
+  Week { seed, schedule: Schedule(seed), lanes: Provider.all.map(provider => Lane(provider, seed)) }
+}
+
+// A week depends only on its seed and its decisions, so those are all that it takes to rebuild one.
+pub fn Week.replay(seed: Int, decisions: [Decision], until: Tick) -> Week {
+  var week = Week(seed)
+  for decision in decisions {
+    week.advance_to(decision.at)
+    _ = week.decide(decision.order)
+  }
+
+  week.advance_to(until)
+  week
+}
+
+pub fn Week.is_over(self) -> Bool { @now == clock.shift_end }
+
+// Returns false if the order changes nothing.
+pub fn Week.decide(edit self, order: Order) -> Bool {
+  claim identical(@lanes, old @lanes)
+
+  if @is_over() or not @plan.apply(order) { return false }
+  @decisions.push(Decision { at: @now, order })
+  true
+}
+
+pub fn Week.advance_to(edit self, until: Tick) {
+  while @now < until { @advance() }
+}
+
+fn Week.advance(edit self) {
+  require @now < clock.shift_end
+
+  // Each lane does just what it would have done if it were the only one.
+  claim @lanes.size == old @lanes.size
+  claim every i in 0..@lanes.size {
+    identical(@lanes[i], advanced_alone(old @lanes[i], @plan, @schedule, @now))
+  }
+
+  // No reply changes anything that the lanes have in common.
+  claim identical(self, Week { ..old self, lanes: @lanes, now: old @now + 1 })
+
+  @now += 1
+  for edit lane in @lanes { lane.advance(@plan, @schedule.new_mail(lane.provider, @now)) }
+}
+
+fn advanced_alone(before: Lane, plan: Plan, schedule: Schedule, now: Tick) -> Lane {
+  var lane = copy before
+  lane.advance(plan, schedule.new_mail(lane.provider, now))
+  lane
+}
+
+// Take two weeks that agree about one provider, and differ in any way about the rest, which may be
+// refusing everything. After a tick, they still agree about that provider's mail.
+pub fn other_providers_make_no_difference(
+  take calm: Week,
+  take stormy: Week,
+  i: Size,
+) -> ProofOnly<Bool> {
+  proved require i < calm.lanes.size and i < stormy.lanes.size
+  proved require identical(calm.lanes[i], stormy.lanes[i])
+  proved require calm.plan == stormy.plan and calm.schedule == stormy.schedule
+  proved require calm.now == stormy.now < clock.shift_end
+  claim result
+
+  calm.advance()
+  stormy.advance()
+  proof_only(identical(calm.lanes[i], stormy.lanes[i]))
+}
+
+pub fn Week.lane(self, provider: Provider) -> read Lane { @lanes[Int(provider)] }
+
+// A new address's allowance for today, at all the providers together.
+pub fn Week.allowance(self, address: Address) -> Int {
+  // The address hasn't made more attempts than that today.
+  claim if address.is_new {
+    @lanes.sum(lane => gate.passed_on(lane.gate.history, address, clock.day_of(@now))) <= result
+  }
+
+  @lanes.sum(lane => lane.gate.warmup(address).share())
+}
+
+pub fn Week.allowance_used(self, address: Address) -> Int {
+  claim result <= @allowance(address)
+
+  @lanes.sum(lane => Int(lane.gate.warmup(address).used))
+}
+
+// The desk's figures cover this hour and the 23 before it.
+pub fn Week.first_recent_hour(self) -> Int { max(clock.hour_of(@now) - 23, 0) }
+
+pub fn Week.entries_since(self, hour: Int) -> List<Entry> {
+  @lanes.flat_map(lane => lane.books.since(hour))
+}
+
+// The complaints about mail that was sent since this hour.
+pub fn Week.complaints_since(self, hour: Int) -> List<Complaint> {
+  @lanes.flat_map(
+    lane => lane.complaints.filter(complaint => clock.hour_of(complaint.about.sent_at) >= hour)
+  )
+}

@@ -1,0 +1,91 @@
+import ./cast
+import ./audience { Audience }
+import ./mail { Message }
+
+type Hours = Int where 0 <= it <= 30
+
+// These go by the books, which are kept apart from the gates' own counts.
+fn check_books(week: Week) {
+  today = week.entries_since(clock.day_of(week.now) * 24)
+  for address in Address.all.filter(each => each.is_new) {
+    attempts = books.total(today, entry => entry.address == address).attempts()
+    expect attempts == week.allowance_used(address) and attempts <= week.allowance(address)
+  }
+
+  all = books.total(week.entries_since(0), _ => true)
+  waiting = week.lanes.sum(lane => Int(lane.queue.size))
+  expect all.queued == all.accepted + all.bounced + all.withheld + all.expired + waiting
+  expect all.complaints == week.complaints_since(0).size
+
+  // A dead mailbox that was tried again would have bounced twice.
+  expect all.bounced
+    == week.lanes.sum(lane => Int(lane.gate.suppressed.count((_, why) => why.reason == :bounce)))
+}
+
+test "whatever she orders, no mail is lost and the rules hold" (
+  seed: u16,
+  steps: [(Order, Hours); 6],
+) {
+  set_time_limit(120s)
+  var week = Week(seed)
+  for (order, hours) in steps {
+    _ = week.decide(order)
+    week.advance_to(min(week.now + hours * 4, clock.shift_end))
+    check_books(week)
+  }
+}
+
+test "a new address keeps to its allowance with every customer on it, all week" {
+  var week = Week(3)
+  for sender in cast.Sender.all { _ = week.decide(:move(sender, :elm)) }
+  week.advance_to(95)
+  expect week.allowance_used(:elm) == 600
+  for day in 2..=5 {
+    week.advance_to(day * 96 - 1)
+    check_books(week)
+  }
+}
+
+test "a flood of refusals at one provider changes nothing at the others, even on a new address" {
+  var calm = Week(1)
+  _ = calm.decide(:move(:okapi, :elm))
+  var stormy = copy calm
+  calm.advance_to(1)
+  stormy.advance_to(1)
+
+  flood = List.filled_by(8000, i => Message {
+    campaign: if i % 2 == 0 { :winter_sun } else { :flash_sale },
+    mailbox: Audience.bought.mailbox(i),
+    queued_at: 1,
+  })
+
+  var flooded = Lane(:heronmail, 1)
+  flooded.advance(stormy.plan, flood)
+  stormy.lanes[0] = flooded
+
+  calm.advance_to(200)
+  stormy.advance_to(200)
+  expect refusals(stormy.lanes[0]) > 3 * refusals(calm.lanes[0])
+  for i in 1..4 {
+    expect stormy.lanes[i].books == calm.lanes[i].books
+      and stormy.lanes[i].queue == calm.lanes[i].queue
+  }
+}
+
+fn refusals(lane: Lane) -> Int { books.total(lane.books.since(0), _ => true).refused }
+
+test "replaying a week's decisions gives the same week" {
+  var week = Week(5)
+  week.advance_to(130)
+  expect week.decide(:move(:marlow, :fir)) and not week.decide(:move(:marlow, :fir))
+  week.advance_to(150)
+  expect week.decide(:pause(:daily_deals))
+  week.advance_to(220)
+  again = Week.replay(5, week.decisions, 220)
+  expect again.decisions.size == 2 and again.entries_since(0) == week.entries_since(0)
+}
+
+test "no orders are taken once the week is over" {
+  var week = Week.replay(1, [], clock.shift_end)
+  expect week.is_over() and not week.decide(:pause(:tickets))
+}
