@@ -42,6 +42,8 @@ pub fn Lane.readings_of(self, address: Address) -> [Reading] { @readings[Int(add
 
 // Runs the next tick, in which customers hand in `new_mail`.
 pub fn Lane.advance(edit self, plan: Plan, new_mail: [Message]) {
+  claim @gate.now == old @gate.now + 1
+
   // Mail for a suppressed recipient doesn't even stay in the queue.
   claim every message in @queue { not @gate.suppressed.has(message.contact()) }
 
