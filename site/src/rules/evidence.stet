@@ -1,0 +1,54 @@
+// What the complaints so far say about some mail.
+//
+// Complaints come late, so dividing them by all that was sent would flatter whoever has just
+// started. Each hour's mail counts only as far as its complaints have had time to arrive.
+import ./books { Entry }
+import ./clock { Tick, ticks_per_hour }
+import ./mail { Tally }
+
+// Rates are in complaints for each 10,000 messages, so this is 0.3%.
+pub const tolerated_rate = 30
+const tolerated_bounce_percent = 2
+const least_sample = 200
+
+const first_complaint_tick = mail.first_complaint_hour * ticks_per_hour
+const complaint_ticks = mail.last_complaint_hour * ticks_per_hour - first_complaint_tick
+
+pub type Verdict = too_early | clean | watch | spoiling
+
+// `sample` is the accepted mail, with each message weighed by the chance that a complaint about it
+// would be here by now.
+pub data Evidence { tally: Tally, sample: Int }
+
+pub fn weigh(entries: [Entry], now: Tick) -> Evidence {
+  weighted = entries.sum(entry => entry.tally.accepted * ticks_heard(entry.hour, now))
+  Evidence { tally: books.total(entries, _ => true), sample: weighted / complaint_ticks }
+}
+
+fn ticks_heard(hour: Int, now: Tick) -> Int {
+  (now - hour * ticks_per_hour - first_complaint_tick).clamp(0, complaint_ticks)
+}
+
+// It's none while the sample is too small to say.
+pub fn Evidence.rate(self) -> Int? {
+  if @sample < least_sample { none } else { @tally.complaints * 10_000 / @sample }
+}
+
+// The rate less two standard deviations, so that a few unlucky complaints convict nobody.
+pub fn Evidence.cautious_rate(self) -> Int {
+  if @sample < least_sample { return 0 }
+  complaints = F64(@tally.complaints)
+  ((complaints - 2.0 * complaints.sqrt()) * 10_000.0 / F64(@sample)).to_int_clamped(0, 10_000)
+}
+
+pub fn Evidence.has_many_bounces(self) -> Bool {
+  answered = @tally.accepted + @tally.bounced
+  answered >= least_sample and @tally.bounced * 100 > answered * tolerated_bounce_percent
+}
+
+pub fn Evidence.verdict(self) -> Verdict {
+  if @cautious_rate() > tolerated_rate { return :spoiling }
+  if @has_many_bounces() { return :watch }
+  rate = @rate() else return :too_early
+  if rate > tolerated_rate { :watch } else { :clean }
+}
