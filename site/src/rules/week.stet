@@ -1,5 +1,6 @@
 // A week at the desk: four lanes that run side by side, under one plan.
 import ./books { Entry }
+import ./campaigns { Campaign }
 import ./cast { Address, Provider }
 import ./clock { Tick }
 import ./gate
@@ -126,4 +127,8 @@ pub fn Week.complaints_since(self, hour: Int) -> List<Complaint> {
   @lanes.flat_map(
     lane => lane.complaints.filter(complaint => clock.hour_of(complaint.about.sent_at) >= hour)
   )
+}
+
+pub fn Week.count_queued(self, counts: fn(Campaign) -> Bool) -> Int {
+  @lanes.sum(lane => Int(lane.queue.count(message => counts(message.campaign))))
 }

@@ -1,0 +1,38 @@
+// The page's state: the week that's being played, and its clock.
+import ./rules/clock
+import ./rules/week { Week }
+
+const first_week = 7
+
+pub table Speed | label: Str | tick: Duration {
+  normal        | "1×"       | 1s
+  fast          | "3×"       | 333ms
+  fastest       | "8×"       | 125ms
+}
+
+pub var week = Week.replay(first_week, [], clock.shift_start)
+pub var is_running = false
+pub var speed = Speed.normal
+
+pub live recent = @week.entries_since(@week.first_recent_hour())
+
+task run_clock {
+  run while @is_running
+  restart on @speed
+
+  loop {
+    await sleep(@speed.tick)
+    advance(1)
+  }
+}
+
+pub fn toggle_clock() { @is_running = not @is_running and not @week.is_over() }
+
+pub fn set_speed(chosen: Speed) { @speed = chosen }
+
+pub fn skip_hour() { advance(clock.ticks_per_hour) }
+
+fn advance(ticks: Int) {
+  @week.advance_to(min(@week.now + ticks, clock.shift_end))
+  if @week.is_over() { @is_running = false }
+}

@@ -1,0 +1,39 @@
+// The totals for all the mail of the last 24 hours.
+import ../desk
+import ../rules/books
+import ./wording { percent }
+
+pub view Figures() {
+  live all = books.total(desk.recent, _ => true)
+  live queued = desk.week.count_queued(_ => true)
+  live paused = desk.week.count_queued(campaign => desk.week.plan.is_paused(campaign))
+
+  <dl class="figures" aria-label="The last 24 hours">
+    <Figure
+      label="Accepted in 24 hours"
+      count={@all.accepted}
+      note="{percent(@all.on_time, @all.accepted)} within an hour"
+    />
+    <Figure
+      label="Waiting now"
+      count={@queued - @paused}
+      note="and {@paused.with_commas()} paused"
+    />
+    <Figure label="Refused for now" count={@all.refused} note="retried for up to a day"/>
+    <Figure label="Bounced" count={@all.bounced} note="never tried again"/>
+    <Figure label="Complaints" count={@all.complaints} note="so far, about this mail"/>
+    <Figure
+      label="Dropped"
+      count={@all.withheld + @all.expired}
+      note="{@all.withheld.with_commas()} suppressed, {@all.expired.with_commas()} expired"
+    />
+  </dl>
+}
+
+view Figure(label: Str, count: Int, note: Str) {
+  <div>
+    <dt>{label}</dt>
+    <dd class="count">{count.with_commas()}</dd>
+    <dd class="note">{note}</dd>
+  </div>
+}

@@ -1,0 +1,19 @@
+import test_tabs { css, open_tab, wait }
+
+with test_tabs
+
+test "the clock only moves while it runs, at the chosen speed" {
+  tab = open_tab("/")
+  wait(5s)
+  expect tab.texts(css("#clock")) == ["Mon 09:00"]
+  tab.click("Run")
+  wait(2100ms)
+  expect tab.texts(css("#clock")) == ["Mon 09:30"]
+  tab.click("8×")
+  wait(400ms)
+  tab.click("Stop")
+  wait(5s)
+  expect tab.texts(css("#clock")) == ["Mon 10:15"]
+  tab.click("+1 hour")
+  expect tab.texts(css("#clock")) == ["Mon 11:15"]
+}
