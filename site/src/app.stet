@@ -1,5 +1,6 @@
 // Sender Reputation Desk: a console for outgoing mail, with a simulated week to work through.
 import ./views/figures { Figures }
+import ./views/flow_map { FlowMap }
 import ./views/top_bar { TopBar }
 
 view Page() {
@@ -7,6 +8,9 @@ view Page() {
     <TopBar/>
     <main class="desk">
       <Figures/>
+      <div class="board">
+        <FlowMap/>
+      </div>
     </main>
   </div>
 }

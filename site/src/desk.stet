@@ -1,5 +1,7 @@
 // The page's state: the week that's being played, and its clock.
+import ./rules/cast { Address }
 import ./rules/clock
+import ./rules/routes
 import ./rules/week { Week }
 
 const first_week = 7
@@ -15,6 +17,9 @@ pub var is_running = false
 pub var speed = Speed.normal
 
 pub live recent = @week.entries_since(@week.first_recent_hour())
+
+pub live all_routes =
+  Address.all.flat_map(address => @week.lanes.map(lane => routes.survey(lane, @week.plan, address)))
 
 task run_clock {
   run while @is_running

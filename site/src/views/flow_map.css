@@ -1,0 +1,31 @@
+rect { fill: var(--card); stroke: color-mix(in srgb, var(--foreground) 22%, transparent) }
+circle { fill: var(--tone) }
+text { fill: var(--foreground); font-size: 13px }
+.name { font-size: 14px; font-weight: 600 }
+.small { fill: var(--muted-foreground); font-size: 11.5px; font-weight: 400 }
+.waiting { fill: var(--warning); font-weight: 600 }
+.provider rect { fill: var(--muted) }
+.unused rect { fill: none; stroke-dasharray: 4 4 }
+.unused .name { fill: var(--muted-foreground) }
+
+path { fill: none; stroke: var(--tone); transition: d 0.5s, stroke-width 0.5s, stroke 0.5s }
+.pipe { opacity: 0.28 }
+.route-backing_off .pipe { opacity: 0.5 }
+.route-spent .pipe { opacity: 0.8; stroke-dasharray: 5 5 }
+.route-spent .letters { display: none }
+
+.letters {
+  stroke-width: 3;
+  stroke-dasharray: 4 20;
+  animation: travel 0.7s linear infinite paused;
+}
+
+.route-backing_off .letters { animation-duration: 2.4s }
+
+@media (prefers-reduced-motion: no-preference) {
+  .running .letters { animation-play-state: running }
+}
+
+@keyframes travel {
+  to { stroke-dashoffset: -24 }
+}

@@ -1,0 +1,35 @@
+import test_tabs { css, open_tab }
+import ../rules/mail { Tally }
+import ../rules/week { Week }
+
+with test_tabs
+
+test "each provider shows its replies of the last four ticks" {
+  var expected = List<Text>()
+  for lane in Week.replay(7, [], 132).lanes {
+    var sum = Tally {}
+    for address in Address.all {
+      for reading in lane.readings_of(address)[128..] { sum.add(reading.replies) }
+    }
+
+    expected.append([
+      lane.provider.label,
+      "{sum.accepted} accepted",
+      "{sum.refused} refused, {sum.bounced} bounced",
+    ])
+  }
+
+  expect open_tab("/").texts(css("#flow .provider text")) == expected
+}
+
+test "lines join the right boxes, and an address that sends nothing has none" {
+  tab = open_tab("/")
+
+  // Birch's middle is at 88, Yonder's at 220, Juniper's at 330 and Dogwood's at 205.
+  expect tab.attribute(css("[data-route=birch-yonder] .pipe"), "d")
+    == "M510 92.5 C609 92.5 609 206.5 709 206.5"
+  expect tab.attribute(css("#flow .sender-juniper .pipe"), "d")
+    == "M171 330 C245 330 245 205 320 205"
+  expect tab.count(css("#flow .route")) == 16 and tab.count(css("[data-route^=elm]")) == 0
+  expect tab.texts(css("#flow .unused .usage")) == ["New: 0/600", "New: 0/600"]
+}
