@@ -1,6 +1,8 @@
 // Sender Reputation Desk: a console for outgoing mail, with a simulated week to work through.
+import widgets/toasts
 import ./views/figures { Figures }
 import ./views/flow_map { FlowMap }
+import ./views/suspects { Suspects }
 import ./views/top_bar { TopBar }
 
 view Page() {
@@ -10,7 +12,9 @@ view Page() {
       <Figures/>
       <div class="board">
         <FlowMap/>
+        <Suspects/>
       </div>
     </main>
+    <toasts.ToastList/>
   </div>
 }

@@ -1,6 +1,8 @@
 // The page's state: the week that's being played, and its clock.
 import ./rules/cast { Address }
 import ./rules/clock
+import ./rules/plan { Order }
+import ./rules/ranking
 import ./rules/routes
 import ./rules/week { Week }
 
@@ -17,6 +19,7 @@ pub var is_running = false
 pub var speed = Speed.normal
 
 pub live recent = @week.entries_since(@week.first_recent_hour())
+pub live standings = ranking.rank(@recent, @week.now)
 
 pub live all_routes =
   Address.all.flat_map(address => @week.lanes.map(lane => routes.survey(lane, @week.plan, address)))
@@ -41,3 +44,6 @@ fn advance(ticks: Int) {
   @week.advance_to(min(@week.now + ticks, clock.shift_end))
   if @week.is_over() { @is_running = false }
 }
+
+// Returns false if the order changes nothing.
+pub fn decide(order: Order) -> Bool { @week.decide(order) }

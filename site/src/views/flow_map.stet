@@ -8,10 +8,11 @@ const height = 352.0
 
 // The left edge of each column of boxes, and their width.
 const sender_left = 1
-const address_left = 320
+const address_left = 290
 const provider_left = 709
 const sender_width = 170
-const box_width = 190
+const provider_width = 190
+const address_width = 220
 
 pub view FlowMap() {
   <section class="panel">
@@ -66,7 +67,7 @@ view Line(x1: Int, y1: F64, x2: Int, y2: F64, thickness: F64) {
 view RouteLine(route: Route) {
   <g class="route route-{route.state.name}" data-route="{route.address.name}-{route.provider.name}">
     <Line
-      x1={address_left + box_width}
+      x1={address_left + address_width}
       y1={address_y(route.address) + fan(Int(route.provider), Provider.all.size)}
       x2={provider_left}
       y2={provider_y(route.provider) + fan(Int(route.address), Address.all.size)}
@@ -107,7 +108,7 @@ view AddressBox(address: Address) {
     class.unused={desk.week.plan.senders_on(address).is_empty()}
     transform="translate({address_left} {address_y(address)})"
   >
-    <rect y="-24" width={box_width} height="48" rx="8"/>
+    <rect y="-24" width={address_width} height="48" rx="8"/>
     <text class="name" x="10" y="-4">
       {address.label} <tspan class="small" dx="6">{address.number}</tspan>
     </text>
@@ -119,8 +120,8 @@ view AddressBox(address: Address) {
       }
     </text>
     if @waiting > 0 {
-      <text class="small waiting" x={box_width - 8} y="14" text-anchor="end">
-        "{@waiting.with_commas()} wait"
+      <text class="small waiting" x={address_width - 8} y="14" text-anchor="end">
+        "{@waiting.with_commas()} waiting"
       </text>
     }
   </g>
@@ -131,7 +132,7 @@ view ProviderBox(provider: Provider) {
     desk.all_routes.filter(route => route.provider == provider).map(route => route.last_hour)
 
   <g class="provider" transform="translate({provider_left} {provider_y(provider)})">
-    <rect y="-34" width={box_width} height="68" rx="8"/>
+    <rect y="-34" width={provider_width} height="68" rx="8"/>
     <text class="name" x="14" y="-12">{provider.label}</text>
     <text class="small" x="14" y="6">
       "{@arriving.sum(tally => tally.accepted).with_commas()} accepted"

@@ -29,7 +29,7 @@ test "lines join the right boxes, and an address that sends nothing has none" {
   expect tab.attribute(css("[data-route=birch-yonder] .pipe"), "d")
     == "M510 92.5 C609 92.5 609 206.5 709 206.5"
   expect tab.attribute(css("#flow .sender-juniper .pipe"), "d")
-    == "M171 330 C245 330 245 205 320 205"
+    == "M171 330 C230 330 230 205 290 205"
   expect tab.count(css("#flow .route")) == 16 and tab.count(css("[data-route^=elm]")) == 0
   expect tab.texts(css("#flow .unused .usage")) == ["New: 0/600", "New: 0/600"]
 }
