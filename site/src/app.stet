@@ -4,6 +4,7 @@ import ./views/figures { Figures }
 import ./views/flow_map { FlowMap }
 import ./views/suspects { Suspects }
 import ./views/top_bar { TopBar }
+import ./views/trail { TrailPanel }
 
 view Page() {
   <div>
@@ -13,6 +14,7 @@ view Page() {
       <div class="board">
         <FlowMap/>
         <Suspects/>
+        <TrailPanel/>
       </div>
     </main>
     <toasts.ToastList/>

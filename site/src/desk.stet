@@ -19,6 +19,7 @@ pub var is_running = false
 pub var speed = Speed.normal
 
 pub live recent = @week.entries_since(@week.first_recent_hour())
+pub live complaints = @week.complaints_since(@week.first_recent_hour())
 pub live standings = ranking.rank(@recent, @week.now)
 
 pub live all_routes =

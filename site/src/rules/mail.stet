@@ -22,6 +22,8 @@ pub type Reply = accepted | refused | bounced
 // A complaint quotes the mail that it's about, as a real feedback report quotes its headers.
 pub data Complaint { about: Attempt, arrived_at: Tick }
 
+pub fn Complaint.sender(self) -> Sender { @about.message.campaign.sender }
+
 // Every complaint comes within these hours of its mail.
 pub const first_complaint_hour = 2
 pub const last_complaint_hour = 10

@@ -1,0 +1,39 @@
+import test_tabs { css, open_tab }
+import ../rules/week { Week }
+
+test "an hour's counts are added up by customer, and stacked in a fixed order" {
+  blocks =
+    stack([(3, :okapi, 5), (3, :larkspur, 2), (4, :okapi, 1), (3, :okapi, 4), (4, :marlow, 0)])
+  expect blocks.map(block => (block.hour, block.sender, block.below, block.count))
+    == [(3, :larkspur, 0, 2), (3, :okapi, 2, 9), (4, :okapi, 0, 1)]
+  expect tallest(blocks) == 11
+}
+
+test "each thread runs from when its mail was sent to when its complaint came" with test_tabs {
+  tab = open_tab("/")
+  for _ in 0..3 { tab.click("+1 hour") }
+  complaints = Week.replay(7, [], 144).complaints_since(13)
+  expect tab.count(css(".thread")) == complaints.size and complaints.size > 20
+  for i, complaint in complaints {
+    // The picture starts at tick 52, whose middle is 40 from the left.
+    (from, to) = (40 + (complaint.about.sent_at - 52) * 9, 40 + (complaint.arrived_at - 52) * 9)
+    thread =
+      css(".thread.sender-{complaint.about.message.campaign.sender.name}:nth-of-type({i + 1})")
+    expect tab.attribute(thread, "d") == "M{from} 84 C{from} 127 {to} 127 {to} 170"
+
+    bar_x = 37 + (complaint.arrived_at / 4 - 13) * 36
+    expect tab.count(css(".arrived .sender-{complaint.sender().name}[x='{bar_x}']")) == 1
+  }
+
+  expect tab.texts(css(".hour"))
+    == ["15:00", "18:00", "21:00", "Mon 00:00", "03:00", "06:00", "09:00", "12:00"]
+}
+
+test "the trail can be narrowed to one address" with test_tabs {
+  tab = open_tab("/")
+  tab.type("Address to trace", "Birch")
+  expect tab.count(css(".trail .sender-larkspur")) == 0
+    and tab.count(css(".sent .sender-marlow")) == 24
+  tab.type("Address to trace", "Elm")
+  expect tab.texts(css(".caption")) == ["Mail accepted, up to 0 an hour", "No complaints have come"]
+}
