@@ -1,5 +1,7 @@
 // Sender Reputation Desk: a console for outgoing mail, with a simulated week to work through.
 import widgets/toasts
+import ./desk
+import ./views/customer_file { CustomerFile }
 import ./views/figures { Figures }
 import ./views/flow_map { FlowMap }
 import ./views/suspects { Suspects }
@@ -17,6 +19,7 @@ view Page() {
         <TrailPanel/>
       </div>
     </main>
+    if desk.reading is some(sender) { <CustomerFile sender={sender}/> }
     <toasts.ToastList/>
   </div>
 }

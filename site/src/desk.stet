@@ -1,5 +1,5 @@
 // The page's state: the week that's being played, and its clock.
-import ./rules/cast { Address }
+import ./rules/cast { Address, Sender }
 import ./rules/clock
 import ./rules/plan { Order }
 import ./rules/ranking
@@ -18,6 +18,9 @@ pub var week = Week.replay(first_week, [], clock.shift_start)
 pub var is_running = false
 pub var speed = Speed.normal
 
+// The customer whose file is open.
+pub var reading: Sender? = none
+
 pub live recent = @week.entries_since(@week.first_recent_hour())
 pub live complaints = @week.complaints_since(@week.first_recent_hour())
 pub live standings = ranking.rank(@recent, @week.now)
@@ -26,7 +29,7 @@ pub live all_routes =
   Address.all.flat_map(address => @week.lanes.map(lane => routes.survey(lane, @week.plan, address)))
 
 task run_clock {
-  run while @is_running
+  run while @is_running and @reading is none
   restart on @speed
 
   loop {
@@ -48,3 +51,7 @@ fn advance(ticks: Int) {
 
 // Returns false if the order changes nothing.
 pub fn decide(order: Order) -> Bool { @week.decide(order) }
+
+pub fn open_file(sender: Sender) { @reading = sender }
+
+pub fn close_file() { @reading = none }

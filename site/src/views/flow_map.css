@@ -4,6 +4,8 @@ text { fill: var(--foreground); font-size: 13px }
 .name { font-size: 14px; font-weight: 600 }
 .small { fill: var(--muted-foreground); font-size: 11.5px; font-weight: 400 }
 .waiting { fill: var(--warning); font-weight: 600 }
+.sender { cursor: pointer }
+.sender:hover rect { stroke: var(--tone) }
 .provider rect { fill: var(--muted) }
 .unused rect { fill: none; stroke-dasharray: 4 4 }
 .unused .name { fill: var(--muted-foreground) }

@@ -82,7 +82,7 @@ view SenderBox(sender: Sender) {
 
   y = row_y(Int(sender), Sender.all.size)
 
-  <g class="sender sender-{sender.name}">
+  <g class="sender sender-{sender.name}" on.click={desk.open_file(sender)}>
     <Line
       x1={sender_left + sender_width}
       y1={y}

@@ -1,7 +1,8 @@
 // The controls that give the specialist's orders, wherever on the page they appear.
 import widgets/toasts
 import ../desk
-import ../rules/cast { Sender }
+import ../rules/campaigns { Campaign }
+import ../rules/cast { Address, Sender }
 import ../rules/plan { Order }
 
 pub fn describe(order: Order) -> Text {
@@ -36,4 +37,42 @@ fn isolate(sender: Sender) {
   } else {
     toasts.show("No new address is free. Move a customer off one first.", kind: :warning)
   }
+}
+
+pub view PauseButton(campaign: Campaign) {
+  live is_paused = desk.week.plan.is_paused(campaign)
+  live verb = if @is_paused { "Resume" } else { "Pause" }
+
+  <button
+    class="small"
+    class.primary={@is_paused}
+    aria-label="{@verb} {campaign.title}"
+    disabled={desk.week.is_over()}
+    on.click={give(if @is_paused { :resume(campaign) } else { :pause(campaign) })}
+  >
+    {@verb}
+  </button>
+}
+
+pub view AddressPicker(sender: Sender) {
+  <label>
+    "Sends from"
+    <select
+      disabled={desk.week.is_over()}
+      value={desk.week.plan.address_of(sender)}
+      on.change={give(:move(sender, value))}
+    >
+      for address in Address.all {
+        <option value={address.name}>{offer(address, sender)}</option>
+      }
+    </select>
+  </label>
+}
+
+// What a move to this address would mean for the sender.
+fn offer(address: Address, sender: Sender) -> Text {
+  others = desk.week.plan.senders_on(address).count(other => other != sender)
+  company = if others == 0 { "alone" } else { "with {others.with_noun("other", "others")}" }
+  limit = if address.is_new { ", {desk.week.allowance(address).with_commas()} a day" } else { "" }
+  "{address.label} ({company}{limit})"
 }

@@ -19,3 +19,4 @@ li.spoiling { background: color-mix(in srgb, var(--destructive-soft) 55%, transp
 .bar { position: relative; height: 6px; margin-bottom: 0.35rem; border-radius: 3px; background: var(--accent) }
 .fill { height: 100%; border-radius: 3px; background: var(--tone); transition: width 0.3s }
 .limit { position: absolute; top: -3px; width: 2px; height: 12px; background: var(--foreground) }
+.who button { gap: 0; color: inherit; font-weight: 600; text-decoration: underline var(--input) }

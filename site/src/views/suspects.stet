@@ -29,7 +29,7 @@ view Suspect(place: Int, standing: Standing) {
   <li class="sender-{sender.name}" class.spoiling={found.verdict() == :spoiling}>
     <span class="place">"{place}"</span>
     <div class="who">
-      <strong class="dotted">{sender.label}</strong>
+      <button class="link dotted" on.click={desk.open_file(sender)}>{sender.label}</button>
       <VerdictBadge found={found}/>
     </div>
     <strong class="rate">{wording.rate(found.rate())}</strong>

@@ -1,0 +1,78 @@
+// Campaigns with their last 24 hours, and a button to pause each.
+import fields
+import extra/data_table
+import ../desk
+import ../rules/campaigns { Campaign }
+import ../rules/evidence { Evidence }
+import ./badges { VerdictBadge }
+import ./orders { PauseButton }
+import ./wording
+import ../rules/clock
+
+data Row {
+  campaign: Campaign,
+  title: Text,
+  customer: Text,
+  accepted: Int,
+  queued: Int,
+  bounced: Int,
+  complaints: Int,
+  rate: Int?,
+}
+
+Row is fields.Fields
+
+pub view CampaignTable(listed: List<Campaign>, shows_customer: Bool) {
+  live columns = [
+    data_table.column("title", "Campaign"),
+    data_table.column("customer", "Customer", hidden: not shows_customer),
+    data_table.column("since", "Started", has_data: false),
+    data_table.column("accepted", "Accepted"),
+    data_table.column("queued", "In queue"),
+    data_table.column("bounced", "Bounced"),
+    data_table.column("complaints", "Complaints"),
+    data_table.column("rate", "Rate"),
+    data_table.column("verdict", "Verdict", has_data: false),
+    data_table.actions_column("Pause or resume", width: 110),
+  ]
+  live table = data_table.table(
+    listed.map(campaign => row_for(campaign)),
+    row => row.campaign.name,
+    @columns,
+    default_sort: "-rate",
+  )
+
+  <data_table.Table table={@table} label="Campaigns">
+    view cell(row, field) {
+      match field {
+        "customer" => <span class="dotted sender-{row.campaign.sender.name}">{row.customer}</span>
+        "since" => "{clock.label(desk.week.schedule.booking(row.campaign).start)}"
+        "accepted" => "{row.accepted.with_commas()}"
+        "queued" => "{row.queued.with_commas()}"
+        "rate" => "{wording.rate(row.rate)}"
+        "verdict" => <VerdictBadge found={evidence_on(row.campaign)}/>
+        "actions" => <PauseButton campaign={row.campaign}/>
+        else => "{@table.cell_text(row, field)}"
+      }
+    }
+  </data_table.Table>
+  if @table.page_count > 1 { <data_table.Footer table={@table}/> }
+}
+
+fn evidence_on(campaign: Campaign) -> Evidence {
+  evidence.weigh(desk.recent.filter(entry => entry.campaign == campaign), desk.week.now)
+}
+
+fn row_for(campaign: Campaign) -> Row {
+  found = evidence_on(campaign)
+  Row {
+    campaign,
+    title: campaign.title,
+    customer: campaign.sender.label,
+    accepted: found.tally.accepted,
+    queued: desk.week.count_queued(each => each == campaign),
+    bounced: found.tally.bounced,
+    complaints: found.tally.complaints,
+    rate: found.rate(),
+  }
+}

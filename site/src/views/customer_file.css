@@ -1,0 +1,5 @@
+.file { width: min(62rem, 100vw - 1rem); max-width: none }
+.stack > * { min-width: 0 }
+h2 { font-size: 1.35rem }
+.placement { display: flex; flex-wrap: wrap; align-items: end; gap: 0.5rem 1rem }
+.placement .hint { flex: 1 1 18rem }

@@ -1,0 +1,39 @@
+// All that the desk knows about one customer, and all that it can do about them.
+import icons { Icon }
+import widgets/dialog
+import ../desk
+import ../rules/cast { Sender }
+import ./campaign_table { CampaignTable }
+import ./orders { AddressPicker, IsolateButton }
+import ./trail { Trail }
+
+pub view CustomerFile(sender: Sender) {
+  live launched = desk.week.schedule.launched_by(desk.week.now)
+
+  <dialog.Dialog class="file" aria-label={sender.label} on.close={desk.close_file()}>
+    <div class="stack">
+      <div class="row">
+        <h2 class="dotted sender-{sender.name}">{sender.label}</h2>
+        <p class="hint">"The last 24 hours. The clock waits while you read."</p>
+        <button class="ghost icon end" aria-label="Close" on.click={desk.close_file()}>
+          <Icon name={icons.x}/>
+        </button>
+      </div>
+      <div class="placement">
+        <AddressPicker sender={sender}/>
+        <IsolateButton sender={sender}/>
+        <p class="hint">
+          "Isolating protects the neighbors, but holds all of this customer's mail to a new address's allowance. Pausing stops just one campaign."
+        </p>
+      </div>
+      <CampaignTable
+        listed={@launched.filter(campaign => campaign.sender == sender)}
+        shows_customer={false}
+      />
+      <Trail
+        entries={desk.recent.filter(entry => entry.campaign.sender == sender)}
+        complaints={desk.complaints.filter(complaint => complaint.sender() == sender)}
+      />
+    </div>
+  </dialog.Dialog>
+}
