@@ -34,6 +34,7 @@ body { background: light-dark(#f6f3ec, #131211) }
 
 h2 { margin: 0; font: 700 1.1rem var(--font-heading) }
 .hint { margin: 0; color: var(--muted-foreground); font-size: 0.82rem }
+.hint.lead { margin-bottom: 0.75rem }
 
 /* A picture scrolls sideways on a phone, so that its words stay large enough to read. */
 .wide-picture { overflow-x: auto }

@@ -2,6 +2,7 @@
 import widgets/toasts
 import ./desk
 import ./views/customer_file { CustomerFile }
+import ./views/details { Details }
 import ./views/figures { Figures }
 import ./views/flow_map { FlowMap }
 import ./views/suspects { Suspects }
@@ -18,6 +19,7 @@ view Page() {
         <Suspects/>
         <TrailPanel/>
       </div>
+      <Details/>
     </main>
     if desk.reading is some(sender) { <CustomerFile sender={sender}/> }
     <toasts.ToastList/>

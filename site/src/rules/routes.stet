@@ -47,7 +47,7 @@ pub fn survey(lane: Lane, plan: Plan, address: Address) -> Route {
   }
 }
 
-pub fn latest(lane: Lane, address: Address, ticks: Int) -> [Reading] {
+pub fn latest(lane: Lane, address: Address, ticks: Int) -> List<Reading> {
   readings = lane.readings_of(address)
   readings[max(readings.size - ticks, 0)..]
 }

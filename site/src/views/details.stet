@@ -1,0 +1,41 @@
+// The tabs below the board.
+import widgets/tabs
+import ../desk
+import ./campaign_table { CampaignTable }
+import ./route_table { RouteTable }
+
+table Topic | label: Str {
+  routes    | "Routes"
+  campaigns | "Campaigns"
+}
+
+table hint(topic: Topic) -> Str {
+  :routes    => "Each route speeds up until it's refused, and then slows by a third. The line is its pace over 24 hours, and the marks below it show when it was refused."
+  :campaigns => "The last 24 hours of each campaign. Paused mail stays in the queue, and expires after a day."
+}
+
+pub view Details() {
+  var topic = Topic.routes
+
+  <section class="panel">
+    <tabs.Tabs
+      id="details"
+      aria-label="Details"
+      items={Topic.all}
+      selected={@topic}
+      on.select={@topic = value}
+    >
+      view label(each) { {each.label} }
+    </tabs.Tabs>
+    <tabs.Panel id="details">
+      <p class="hint lead">{hint(@topic)}</p>
+      match @topic {
+        :routes => <RouteTable/>
+        :campaigns => <CampaignTable
+          listed={desk.week.schedule.launched_by(desk.week.now)}
+          shows_customer={true}
+        />
+      }
+    </tabs.Panel>
+  </section>
+}

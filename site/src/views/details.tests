@@ -1,0 +1,33 @@
+import test_tabs { css, open_tab, role }
+import ../rules/week { Week }
+
+with test_tabs
+
+test "a spoiled route shows its pace, its queue and each of its refusals" {
+  tab = open_tab("/")
+  for _ in 0..7 { tab.click("+1 hour") }
+  week = Week.replay(7, [], 160)
+  lane = week.lanes[1]
+  waiting = lane.queue.count(message => message.campaign.sender.home == :alder)
+  expect tab.texts(css("#pace-alder-quillbox p"))
+    == ["{lane.pace_of(:alder) * 4} an hour", "Backing off", "{waiting} waiting"]
+  expect tab.texts(css("#pace-fir-quillbox p"))[..2] == ["48 an hour", "Idle"]
+
+  day = lane.readings_of(:alder)[64..]
+  expect tab.count(css("#pace-alder-quillbox rect"))
+    == day.count(reading => reading.replies.refused > 0)
+
+  // The line touches the top of its chart where the pace was highest.
+  peak = day.find_where(reading => day.all(other => other.pace <= reading.pace))
+    else panic("there are readings")
+  points = tab.attribute(css("#pace-alder-quillbox polyline"), "points") else ""
+  expect points.split(' ').list()[peak] == "{peak},2"
+}
+
+test "any launched campaign can be paused from the list of them all" {
+  tab = open_tab("/")
+  tab.click(role(:tab, "Campaigns"))
+  expect tab.is_visible("Join the book club") and not tab.is_visible("Signed editions")
+  tab.click("Pause Daily deals")
+  expect tab.is_visible("Resume Daily deals")
+}
