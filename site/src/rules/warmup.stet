@@ -29,8 +29,6 @@ table trouble_of(reply: Reply) -> Size {
   :bounced  => 2
 }
 
-pub type Review = raise | hold | lower
-
 // `used` counts every attempt today, whatever the reply was.
 pub type Warmup { percent: Percent, step: Step = 0, pub readonly used: Size = 0, trouble: Size = 0 }
   claim @used <= share_at(@step, @percent)
@@ -56,25 +54,22 @@ pub fn Warmup.note_reply(edit self, reply: Reply) { @trouble += trouble_of(reply
 
 pub fn Warmup.note_complaint(edit self) { @trouble += complaint_trouble }
 
-// What would happen to the share if the day ended now. It only grows if at least half of it was
-// used, since a provider learns nothing about an address that stays quiet.
-pub fn Warmup.review(self) -> Review {
-  if @trouble * 3 > @used { return :lower }
-  if @trouble * 6 <= @used and @used * 2 >= @share() { :raise } else { :hold }
+// Tomorrow's share, if the day ended now.
+pub fn Warmup.next_share(self) -> Int { share_at(@next_step(), @percent) }
+
+// A share only grows if at least half of it was used, since a provider learns nothing about an
+// address that stays quiet.
+fn Warmup.next_step(self) -> Step {
+  if @trouble * 3 > @used { return max(@step - 1, 0) }
+  if @trouble * 6 <= @used and @used * 2 >= @share() { min(@step + 1, top_step) } else { @step }
 }
 
 pub fn Warmup.start_day(edit self) {
-  claim @used == 0
+  claim @used == 0 and @share() == old @next_share()
 
   // An address is built up gradually.
   claim @share() <= 2 * old @share()
   claim if @share() > old @share() { 2 * old @used >= old @share() }
 
-  step = match @review() {
-    :raise => min(@step + 1, top_step)
-    :hold => @step
-    :lower => max(@step - 1, 0)
-  }
-
-  self = Warmup { percent: @percent, step }
+  self = Warmup { percent: @percent, step: @next_step() }
 }

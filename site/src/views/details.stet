@@ -3,15 +3,18 @@ import widgets/tabs
 import ../desk
 import ./campaign_table { CampaignTable }
 import ./route_table { RouteTable }
+import ./warmup_table { WarmupTable }
 
 table Topic | label: Str {
   routes    | "Routes"
   campaigns | "Campaigns"
+  warmups   | "New addresses"
 }
 
 table hint(topic: Topic) -> Str {
   :routes    => "Each route speeds up until it's refused, and then slows by a third. The line is its pace over 24 hours, and the marks below it show when it was refused."
   :campaigns => "The last 24 hours of each campaign. Paused mail stays in the queue, and expires after a day."
+  :warmups   => "Every attempt counts against the allowance. At midnight, a provider's share doubles if half of it went out with little trouble, and halves after a bad day."
 }
 
 pub view Details() {
@@ -31,6 +34,7 @@ pub view Details() {
       <p class="hint lead">{hint(@topic)}</p>
       match @topic {
         :routes => <RouteTable/>
+        :warmups => <WarmupTable/>
         :campaigns => <CampaignTable
           listed={desk.week.schedule.launched_by(desk.week.now)}
           shows_customer={true}

@@ -31,3 +31,17 @@ test "any launched campaign can be paused from the list of them all" {
   tab.click("Pause Daily deals")
   expect tab.is_visible("Resume Daily deals")
 }
+
+test "a large customer on a new address stops at its allowance, which doubles overnight" {
+  tab = open_tab("/")
+  tab.click("Isolate Pennywhistle Deals")
+  tab.click(role(:tab, "New addresses"))
+  for _ in 0..14 { tab.click("+1 hour") }
+  elm = css("tbody tr:nth-child(2) .usage p:first-child")
+  expect tab.texts(elm) == ["600 of 600", "240 of 240", "180 of 180", "120 of 120", "60 of 60"]
+  expect tab.texts(css("tbody tr:nth-child(2) .hint"))[..2]
+    == ["Pennywhistle Deals", "Heading for 480 tomorrow"]
+  expect tab.count(css("[data-route^=elm].route-spent")) == 4
+  tab.click("+1 hour")
+  expect tab.texts(elm)[1].ends_with(" of 480")
+}
