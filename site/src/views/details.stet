@@ -3,18 +3,21 @@ import widgets/tabs
 import ../desk
 import ./campaign_table { CampaignTable }
 import ./route_table { RouteTable }
+import ./suppression_table { SuppressionTable }
 import ./warmup_table { WarmupTable }
 
-table Topic | label: Str {
-  routes    | "Routes"
-  campaigns | "Campaigns"
-  warmups   | "New addresses"
+table Topic    | label: Str {
+  routes       | "Routes"
+  campaigns    | "Campaigns"
+  warmups      | "New addresses"
+  suppressions | "Suppressions"
 }
 
 table hint(topic: Topic) -> Str {
-  :routes    => "Each route speeds up until it's refused, and then slows by a third. The line is its pace over 24 hours, and the marks below it show when it was refused."
-  :campaigns => "The last 24 hours of each campaign. Paused mail stays in the queue, and expires after a day."
-  :warmups   => "Every attempt counts against the allowance. At midnight, a provider's share doubles if half of it went out with little trouble, and halves after a bad day."
+  :routes       => "Each route speeds up until it's refused, and then slows by a third. The line is its pace over 24 hours, and the marks below it show when it was refused."
+  :campaigns    => "The last 24 hours of each campaign. Paused mail stays in the queue, and expires after a day."
+  :warmups      => "Every attempt counts against the allowance. At midnight, a provider's share doubles if half of it went out with little trouble, and halves after a bad day."
+  :suppressions => "These recipients bounced for good or complained. That customer's queued mail to them was dropped, and no more will go."
 }
 
 pub view Details() {
@@ -35,6 +38,7 @@ pub view Details() {
       match @topic {
         :routes => <RouteTable/>
         :warmups => <WarmupTable/>
+        :suppressions => <SuppressionTable/>
         :campaigns => <CampaignTable
           listed={desk.week.schedule.launched_by(desk.week.now)}
           shows_customer={true}

@@ -1,5 +1,6 @@
 import test_tabs { css, open_tab, role }
 import ../rules/week { Week }
+import ../rules/clock
 
 with test_tabs
 
@@ -44,4 +45,25 @@ test "a large customer on a new address stops at its allowance, which doubles ov
   expect tab.count(css("[data-route^=elm].route-spent")) == 4
   tab.click("+1 hour")
   expect tab.texts(elm)[1].ends_with(" of 480")
+}
+
+test "a dead mailbox can be looked up, with the mail that bounced" {
+  tab = open_tab("/")
+  tab.click(role(:tab, "Suppressions"))
+
+  // The book club's list starts at mailbox 20,600, and the first dead one is 20,605.
+  tab.type(css("input[type=search]"), "cleo1873@heronmail")
+  expect tab.texts(css("tbody tr > *")) == [
+    "cleo1873@heronmail.example", "Larkspur Books", "Bounced", "Join the book club", "Alder",
+    "Mon 04:00", "Mon 04:00",
+  ]
+}
+
+test "a complainer is listed with when the mail went and when they complained" {
+  tab = open_tab("/")
+  tab.click(role(:tab, "Suppressions"))
+  tab.type(css("input[type=search]"), "complained")
+  newest = Week.replay(7, [], 132).complaints_since(0).sorted_by(each => -each.arrived_at)[0]
+  expect tab.texts(css("tbody tr:first-child > *"))[5..]
+    == [clock.label(newest.about.sent_at), clock.label(newest.arrived_at)]
 }
