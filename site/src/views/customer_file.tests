@@ -63,3 +63,9 @@ test "the clock waits while a file is open" {
   wait(1100ms)
   expect tab.texts(css("#clock")) == ["Mon 09:15"]
 }
+
+test "a file opens from the map by keyboard too" {
+  tab = open_tab("/")
+  tab.press_in("Open the file on Okapi Travel", "enter")
+  expect tab.texts(css("dialog h2")) == ["Okapi Travel"]
+}

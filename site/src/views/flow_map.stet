@@ -82,7 +82,15 @@ view SenderBox(sender: Sender) {
 
   y = row_y(Int(sender), Sender.all.size)
 
-  <g class="sender sender-{sender.name}" on.click={desk.open_file(sender)}>
+  <g
+    class="sender sender-{sender.name}"
+    role="button"
+    tabindex="0"
+    aria-label="Open the file on {sender.label}"
+    on.click={desk.open_file(sender)}
+    on.keydown.enter.prevent={desk.open_file(sender)}
+    on.keydown.space.prevent={desk.open_file(sender)}
+  >
     <Line
       x1={sender_left + sender_width}
       y1={y}
