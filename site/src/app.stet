@@ -1,6 +1,7 @@
 // Sender Reputation Desk: a console for outgoing mail, with a simulated week to work through.
 import widgets/toasts
 import ./desk
+import ./views/banner { Banner }
 import ./views/customer_file { CustomerFile }
 import ./views/details { Details }
 import ./views/figures { Figures }
@@ -13,6 +14,7 @@ view Page() {
   <div>
     <TopBar/>
     <main class="desk">
+      <Banner/>
       <Figures/>
       <div class="board">
         <FlowMap/>

@@ -1,4 +1,6 @@
 // The page's state: the week that's being played, and its clock.
+import ./rules/advice
+import ./rules/campaigns { Campaign }
 import ./rules/cast { Address, Sender }
 import ./rules/clock
 import ./rules/plan { Order }
@@ -21,9 +23,14 @@ pub var speed = Speed.normal
 // The customer whose file is open.
 pub var reading: Sender? = none
 
+// The campaigns that have stopped the clock, which each does only once.
+var caught = Set<Campaign>()
+
 pub live recent = @week.entries_since(@week.first_recent_hour())
 pub live complaints = @week.complaints_since(@week.first_recent_hour())
 pub live standings = ranking.rank(@recent, @week.now)
+
+pub live offenders = advice.offenders(@recent, @week.plan, @week.now)
 
 pub live all_routes =
   Address.all.flat_map(address => @week.lanes.map(lane => routes.survey(lane, @week.plan, address)))
@@ -46,7 +53,11 @@ pub fn skip_hour() { advance(clock.ticks_per_hour) }
 
 fn advance(ticks: Int) {
   @week.advance_to(min(@week.now + ticks, clock.shift_end))
-  if @week.is_over() { @is_running = false }
+  if @week.is_over() or @offenders.any(campaign => not @caught.has(campaign)) {
+    @is_running = false
+  }
+
+  for campaign in @offenders { @caught.add(campaign) }
 }
 
 // Returns false if the order changes nothing.

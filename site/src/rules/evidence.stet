@@ -3,6 +3,7 @@
 // Complaints come late, so dividing them by all that was sent would flatter whoever has just
 // started. Each hour's mail counts only as far as its complaints have had time to arrive.
 import ./books { Entry }
+import ./campaigns { Campaign }
 import ./clock { Tick, ticks_per_hour }
 import ./mail { Tally }
 
@@ -23,6 +24,10 @@ pub data Evidence { tally: Tally, sample: Int }
 pub fn weigh(entries: [Entry], now: Tick) -> Evidence {
   weighted = entries.sum(entry => entry.tally.accepted * ticks_heard(entry.hour, now))
   Evidence { tally: books.total(entries, _ => true), sample: weighted / complaint_ticks }
+}
+
+pub fn on_campaign(campaign: Campaign, entries: [Entry], now: Tick) -> Evidence {
+  weigh(entries.filter(entry => entry.campaign == campaign), now)
 }
 
 fn ticks_heard(hour: Int, now: Tick) -> Int {

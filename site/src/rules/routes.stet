@@ -59,3 +59,7 @@ table state_of(has_allowance: Bool, was_refused: Bool, has_sped_up: Bool, has_se
   _     | _    | _    | true => :steady
   _     | _    | _    | _    => :idle
 }
+
+pub fn waiting_on(address: Address, all_routes: [Route]) -> Int {
+  all_routes.filter(route => route.address == address).sum(route => route.waiting)
+}

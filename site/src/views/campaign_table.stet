@@ -60,7 +60,7 @@ pub view CampaignTable(listed: List<Campaign>, shows_customer: Bool) {
 }
 
 fn evidence_on(campaign: Campaign) -> Evidence {
-  evidence.weigh(desk.recent.filter(entry => entry.campaign == campaign), desk.week.now)
+  evidence.on_campaign(campaign, desk.recent, desk.week.now)
 }
 
 fn row_for(campaign: Campaign) -> Row {

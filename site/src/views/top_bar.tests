@@ -10,10 +10,10 @@ test "the clock only moves while it runs, at the chosen speed" {
   wait(2100ms)
   expect tab.texts(css("#clock")) == ["Mon 09:30"]
   tab.click("8×")
-  wait(400ms)
+  wait(300ms)
   tab.click("Stop")
   wait(5s)
-  expect tab.texts(css("#clock")) == ["Mon 10:15"]
+  expect tab.texts(css("#clock")) == ["Mon 10:00"]
   tab.click("+1 hour")
-  expect tab.texts(css("#clock")) == ["Mon 11:15"]
+  expect tab.texts(css("#clock")) == ["Mon 11:00"]
 }
