@@ -1,0 +1,57 @@
+// How a week went, judged with the hidden truth about which lists were bought.
+import ./advice
+import ./books
+import ./campaigns { Campaign }
+import ./clock
+import ./week { Week }
+
+// `wanted` is the mail that wasn't for a bought list, less what bounced or was suppressed.
+pub data Outcome {
+  wanted: Int,
+  on_time: Int,
+  delivered: Int,
+  unwanted_delivered: Int,
+  complaints: Int,
+}
+
+pub fn judge(played: Week) -> Outcome {
+  entries = played.entries_since(0)
+  wanted = books.total(entries, entry => not played.schedule.is_bought(entry.campaign))
+  unwanted = books.total(entries, entry => played.schedule.is_bought(entry.campaign))
+  Outcome {
+    wanted: wanted.queued - wanted.bounced - wanted.withheld,
+    on_time: wanted.on_time,
+    delivered: wanted.accepted,
+    unwanted_delivered: unwanted.accepted,
+    complaints: wanted.complaints + unwanted.complaints,
+  }
+}
+
+pub fn unattended(seed: Int) -> Outcome { judge(Week.replay(seed, [], clock.shift_end)) }
+
+// The same week, worked by someone who looks once an hour, and pauses and isolates each offender.
+pub fn by_the_book(seed: Int) -> Outcome {
+  var played = Week(seed)
+  for now in clock.shift_start..=clock.shift_end by clock.ticks_per_hour {
+    played.advance_to(now)
+    recent = played.entries_since(played.first_recent_hour())
+    for campaign in advice.offenders(recent, played.plan, now) {
+      pause_and_isolate(edit played, campaign)
+    }
+  }
+
+  judge(played)
+}
+
+fn pause_and_isolate(edit played: Week, campaign: Campaign) {
+  _ = played.decide(:pause(campaign))
+  if played.plan.is_alone(campaign.sender) { return }
+  spare = played.plan.spare_address() else return
+  _ = played.decide(:move(campaign.sender, spare))
+}
+
+// In the order that they were launched.
+pub fn bought_campaigns(played: Week) -> List<Campaign> {
+  bought = Campaign.all.filter(campaign => played.schedule.is_bought(campaign))
+  bought.sorted_by(campaign => played.schedule.booking(campaign).start)
+}
