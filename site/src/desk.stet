@@ -1,4 +1,5 @@
 // The page's state: the week that's being played, and its clock.
+import storage
 import ./rules/advice
 import ./rules/campaigns { Campaign }
 import ./rules/cast { Address, Sender }
@@ -6,9 +7,7 @@ import ./rules/clock
 import ./rules/plan { Order }
 import ./rules/ranking
 import ./rules/routes
-import ./rules/week { Week }
-
-const first_week = 7
+import ./saved { Saved }
 
 pub table Speed | label: Str | tick: Duration {
   normal        | "1×"       | 1s
@@ -16,7 +15,9 @@ pub table Speed | label: Str | tick: Duration {
   fastest       | "8×"       | 125ms
 }
 
-pub var week = Week.replay(first_week, [], clock.shift_start)
+live store = storage.slot("week", Saved {}, on.outside_change: follow_other_tab())
+
+pub var week = @store.value.restore()
 pub var is_running = false
 pub var speed = Speed.normal
 
@@ -52,16 +53,38 @@ pub fn set_speed(chosen: Speed) { @speed = chosen }
 pub fn skip_hour() { advance(clock.ticks_per_hour) }
 
 fn advance(ticks: Int) {
+  for campaign in @offenders { @caught.add(campaign) }
   @week.advance_to(min(@week.now + ticks, clock.shift_end))
   if @week.is_over() or @offenders.any(campaign => not @caught.has(campaign)) {
     @is_running = false
   }
 
-  for campaign in @offenders { @caught.add(campaign) }
+  save()
 }
 
 // Returns false if the order changes nothing.
-pub fn decide(order: Order) -> Bool { @week.decide(order) }
+pub fn decide(order: Order) -> Bool {
+  has_changed = @week.decide(order)
+  save()
+  has_changed
+}
+
+fn save() { @store.set(saved.snapshot(@week)) }
+
+// Tabs share one week, so the one that was used last leads, and the others stop and follow it.
+fn follow_other_tab() {
+  theirs = @store.value
+  @is_running = false
+  if theirs.seed == @week.seed and theirs.decisions == @week.decisions and theirs.now >= @week.now {
+    @week.advance_to(theirs.now)
+  } else {
+    load(theirs)
+  }
+}
+
+fn load(from: Saved) {
+  (@week, @is_running, @reading, @caught) = (from.restore(), false, none, Set())
+}
 
 pub fn open_file(sender: Sender) { @reading = sender }
 

@@ -1,4 +1,5 @@
 // A week at the desk: four lanes that run side by side, under one plan.
+import json { Json }
 import ./books { Entry }
 import ./campaigns { Campaign }
 import ./cast { Address, Provider }
@@ -11,6 +12,7 @@ import ./schedule { Schedule }
 
 // An order that was given when the clock showed `at`. It takes effect in the tick after.
 pub data Decision { at: Tick, order: Order }
+pub Decision is Json
 
 pub type Week {
   pub readonly seed: Int,

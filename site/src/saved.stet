@@ -1,0 +1,23 @@
+// What the browser keeps of a week. The rest is worked out again when the page opens.
+import json { Json }
+import ./rules/clock { Tick }
+import ./rules/week { Decision, Week }
+
+pub const last_week = 9999
+
+pub type WeekNumber = Int where 1 <= it <= last_week, "Choose a week from 1 to 9999."
+
+// The defaults are what a first visit shows.
+pub data Saved {
+  seed: WeekNumber = 7,
+  now: Tick = clock.shift_start,
+  decisions: List<Decision> = [],
+} where now >= clock.shift_start
+
+Saved is Json
+
+pub fn snapshot(played: Week) -> Saved {
+  Saved { seed: played.seed, now: played.now, decisions: played.decisions }
+}
+
+pub fn Saved.restore(self) -> Week { Week.replay(@seed, @decisions, @now) }
