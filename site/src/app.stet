@@ -6,6 +6,7 @@ import ./views/customer_file { CustomerFile }
 import ./views/details { Details }
 import ./views/figures { Figures }
 import ./views/flow_map { FlowMap }
+import ./views/new_week { NewWeekDialog }
 import ./views/suspects { Suspects }
 import ./views/top_bar { TopBar }
 import ./views/trail { TrailPanel }
@@ -23,7 +24,12 @@ view Page() {
       </div>
       <Details/>
     </main>
-    if desk.reading is some(sender) { <CustomerFile sender={sender}/> }
+    if desk.dialog is some(open) {
+      match open {
+        :file(sender) => <CustomerFile sender={sender}/>
+        :new_week => <NewWeekDialog/>
+      }
+    }
     <toasts.ToastList/>
   </div>
 }

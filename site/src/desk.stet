@@ -15,14 +15,14 @@ pub table Speed | label: Str | tick: Duration {
   fastest       | "8×"       | 125ms
 }
 
+pub type Dialog = file(Sender) | new_week
+
 live store = storage.slot("week", Saved {}, on.outside_change: follow_other_tab())
 
 pub var week = @store.value.restore()
 pub var is_running = false
 pub var speed = Speed.normal
-
-// The customer whose file is open.
-pub var reading: Sender? = none
+pub var dialog: Dialog? = none
 
 // The campaigns that have stopped the clock, which each does only once.
 var caught = Set<Campaign>()
@@ -37,7 +37,7 @@ pub live all_routes =
   Address.all.flat_map(address => @week.lanes.map(lane => routes.survey(lane, @week.plan, address)))
 
 task run_clock {
-  run while @is_running and @reading is none
+  run while @is_running and @dialog is none
   restart on @speed
 
   loop {
@@ -69,6 +69,11 @@ pub fn decide(order: Order) -> Bool {
   has_changed
 }
 
+pub fn start_week(seed: saved.WeekNumber) {
+  load(Saved { seed })
+  save()
+}
+
 fn save() { @store.set(saved.snapshot(@week)) }
 
 // Tabs share one week, so the one that was used last leads, and the others stop and follow it.
@@ -83,9 +88,9 @@ fn follow_other_tab() {
 }
 
 fn load(from: Saved) {
-  (@week, @is_running, @reading, @caught) = (from.restore(), false, none, Set())
+  (@week, @is_running, @dialog, @caught) = (from.restore(), false, none, Set())
 }
 
-pub fn open_file(sender: Sender) { @reading = sender }
+pub fn open(chosen: Dialog) { @dialog = chosen }
 
-pub fn close_file() { @reading = none }
+pub fn close_dialog() { @dialog = none }

@@ -45,7 +45,7 @@ view Spoiling(campaign: Campaign) {
       "everyone on that address pays for it."
     }
   </p>
-  <button class="primary" on.click={desk.open_file(sender)}>"Open their file"</button>
+  <button class="primary" on.click={desk.open(:file(sender))}>"Open their file"</button>
 }
 
 view BackedUp(address: Address, is_spent: Bool) {

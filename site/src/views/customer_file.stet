@@ -10,12 +10,12 @@ import ./trail { Trail }
 pub view CustomerFile(sender: Sender) {
   live launched = desk.week.schedule.launched_by(desk.week.now)
 
-  <dialog.Dialog class="file" aria-label={sender.label} on.close={desk.close_file()}>
+  <dialog.Dialog class="file" aria-label={sender.label} on.close={desk.close_dialog()}>
     <div class="stack">
       <div class="row">
         <h2 class="dotted sender-{sender.name}">{sender.label}</h2>
         <p class="hint">"The last 24 hours. The clock waits while you read."</p>
-        <button class="ghost icon end" aria-label="Close" on.click={desk.close_file()}>
+        <button class="ghost icon end" aria-label="Close" on.click={desk.close_dialog()}>
           <Icon name={icons.x}/>
         </button>
       </div>

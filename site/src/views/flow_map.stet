@@ -87,9 +87,9 @@ view SenderBox(sender: Sender) {
     role="button"
     tabindex="0"
     aria-label="Open the file on {sender.label}"
-    on.click={desk.open_file(sender)}
-    on.keydown.enter.prevent={desk.open_file(sender)}
-    on.keydown.space.prevent={desk.open_file(sender)}
+    on.click={desk.open(:file(sender))}
+    on.keydown.enter.prevent={desk.open(:file(sender))}
+    on.keydown.space.prevent={desk.open(:file(sender))}
   >
     <Line
       x1={sender_left + sender_width}

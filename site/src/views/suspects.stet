@@ -29,7 +29,7 @@ view Suspect(place: Int, standing: Standing) {
   <li class="sender-{sender.name}" class.spoiling={found.verdict() == :spoiling}>
     <span class="place">"{place}"</span>
     <div class="who">
-      <button class="link dotted" on.click={desk.open_file(sender)}>{sender.label}</button>
+      <button class="link dotted" on.click={desk.open(:file(sender))}>{sender.label}</button>
       <VerdictBadge found={found}/>
     </div>
     <strong class="rate">{wording.rate(found.rate())}</strong>

@@ -16,6 +16,9 @@ pub view TopBar() {
       <small>"Week {desk.week.seed} ends {clock.label(clock.shift_end)}"</small>
     </div>
     <ClockControls/>
+    <div class="extras">
+      <button class="ghost" on.click={desk.open(:new_week)}>"New week"</button>
+    </div>
   </header>
 }
 

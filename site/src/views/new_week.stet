@@ -1,0 +1,31 @@
+// Asks which week to start, since that ends the one in hand.
+import widgets/dialog
+import ../desk
+import ../saved { WeekNumber }
+
+pub view NewWeekDialog() {
+  var number: WeekNumber? = 1 + Random.below(saved.last_week)
+
+  fn start(chosen: WeekNumber?) { desk.start_week(chosen else return) }
+
+  <dialog.Dialog aria-label="Start a week" on.close={desk.close_dialog()}>
+    <form on.submit={start(@number)}>
+      <h2>"Start a week"</h2>
+      <p>"This replaces week {desk.week.seed} and all that you've done in it."</p>
+      <label>
+        "Week number"
+        <input inputmode="numeric" value={edit @number}/>
+        <small>
+          "From 1 to {saved.last_week}. A number always has the same culprits, so a friend can try yours."
+        </small>
+      </label>
+      <footer>
+        <button type="button" on.click={desk.close_dialog()}>"Cancel"</button>
+        <button type="button" on.click={start(desk.week.seed)}>
+          "Replay week {desk.week.seed}"
+        </button>
+        <button class="primary" disabled={@number is none}>"Start"</button>
+      </footer>
+    </form>
+  </dialog.Dialog>
+}

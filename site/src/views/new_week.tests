@@ -1,0 +1,39 @@
+import test_tabs { css, open_tab, wait }
+
+with test_tabs
+
+test "a chosen week starts on Monday morning, with none of the old orders" {
+  tab = open_tab("/")
+  tab.click("+1 hour")
+  tab.click("Isolate Okapi Travel")
+  tab.click("New week")
+  tab.type(css("dialog input"), "12")
+  tab.click("Start")
+  tab.reload()
+  expect tab.is_visible("Week 12 ends Fri 18:00") and tab.texts(css("#clock")) == ["Mon 09:00"]
+  expect not tab.is_disabled("Isolate Okapi Travel")
+}
+
+test "a bad number can't be started, and canceling leaves the week alone" {
+  tab = open_tab("/")
+  tab.click("+1 hour")
+  tab.click("New week")
+  for entry in ["", "0", "10000", "soon"] {
+    tab.type(css("dialog input"), entry)
+    tab.press("enter")
+    expect tab.is_disabled("Start")
+  }
+
+  tab.click("Cancel")
+  expect tab.is_visible("Week 7 ends Fri 18:00") and tab.texts(css("#clock")) == ["Mon 10:00"]
+}
+
+test "in a replay, the same campaign stops the clock again" {
+  tab = open_tab("/")
+  for _ in 0..3 { tab.click("+1 hour") }
+  tab.click("New week")
+  tab.click("Replay week 7")
+  tab.click("Run")
+  wait(10s)
+  expect tab.texts(css("#clock")) == ["Mon 10:15"]
+}
