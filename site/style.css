@@ -33,6 +33,7 @@ body { background: light-dark(#f6f3ec, #131211) }
 }
 
 h2 { margin: 0; font: 700 1.1rem var(--font-heading) }
+h3 { margin: 0 0 0.4rem; font-size: 0.95rem }
 .hint { margin: 0; color: var(--muted-foreground); font-size: 0.82rem }
 .hint.lead { margin-bottom: 0.75rem }
 

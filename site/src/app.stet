@@ -3,6 +3,7 @@ import widgets/toasts
 import ./desk
 import ./views/banner { Banner }
 import ./views/customer_file { CustomerFile }
+import ./views/debrief { Debrief }
 import ./views/details { Details }
 import ./views/figures { Figures }
 import ./views/flow_map { FlowMap }
@@ -15,7 +16,7 @@ view Page() {
   <div>
     <TopBar/>
     <main class="desk">
-      <Banner/>
+      if desk.week.is_over() { <Debrief/> } else { <Banner/> }
       <Figures/>
       <div class="board">
         <FlowMap/>

@@ -1,0 +1,103 @@
+// Friday evening: how the week went, and what was hidden while it ran.
+import fields
+import extra/data_table
+import ../desk
+import ../rules/clock
+import ../rules/outcome { Outcome }
+import ../rules/week { Week }
+import ./opinions { Opinions }
+import ./orders
+import ./wording { percent }
+
+data Row { who: Text, on_time: Text, delivered: Text, unwanted: Text, complaints: Text }
+Row is fields.Fields
+
+type DiaryLine { at: Int, words: Text, is_launch: Bool }
+
+pub view Debrief() {
+  live seed = desk.week.seed
+  live hers = outcome.judge(desk.week)
+  live careful = outcome.by_the_book(@seed)
+  live idle = outcome.unattended(@seed)
+
+  <section class="panel debrief">
+    <header>
+      <div>
+        <h2 tabindex="-1" autofocus>"{score(@hers)}% of the wanted mail arrived within an hour"</h2>
+        <p class="verdict">{verdict(score(@hers), score(@careful), score(@idle))}</p>
+      </div>
+      <button class="primary" on.click={desk.open(:new_week)}>"Play again"</button>
+    </header>
+    <div>
+      <Comparison
+        rows={[row_for("You", @hers), row_for("By the book", @careful), row_for("Nobody", @idle)]}
+      />
+      <p class="hint">
+        "The book looks once an hour, pauses each campaign that's caught, and isolates its sender."
+      </p>
+    </div>
+    <Diary/>
+    <Opinions/>
+  </section>
+}
+
+fn score(judged: Outcome) -> Int { judged.on_time * 100 / judged.wanted }
+
+fn verdict(hers: Int, careful: Int, idle: Int) -> Text {
+  if hers > careful { return "You beat the book." }
+  if hers == careful { return "You matched the book. Can you beat it?" }
+  if hers > idle {
+    "You helped, though the book did better."
+  } else {
+    "An empty desk would have done at least as well."
+  }
+}
+
+fn row_for(who: Str, judged: Outcome) -> Row {
+  Row {
+    who,
+    on_time: percent(judged.on_time, judged.wanted),
+    delivered: percent(judged.delivered, judged.wanted),
+    unwanted: judged.unwanted_delivered.with_commas(),
+    complaints: judged.complaints.with_commas(),
+  }
+}
+
+view Comparison(rows: List<Row>) {
+  live columns = [
+    data_table.column("who", "At the desk", sortable: false),
+    data_table.column("on_time", "Wanted, on time", sortable: false, numeric: true),
+    data_table.column("delivered", "Wanted, at all", sortable: false, numeric: true),
+    data_table.column("unwanted", "Unwanted", sortable: false, numeric: true),
+    data_table.column("complaints", "Complaints", sortable: false, numeric: true),
+  ]
+  live table = data_table.table(rows, row => row.who, @columns)
+
+  <data_table.Table table={@table} label="Mail delivered"/>
+}
+
+fn diary(played: Week) -> List<DiaryLine> {
+  var lines = played.decisions.map(each => DiaryLine {
+    at: each.at,
+    words: orders.describe(each.order),
+    is_launch: false,
+  })
+
+  for campaign in outcome.bought_campaigns(played) {
+    words = "{campaign.sender.label} launched “{campaign.title}” to a bought list."
+    lines.push(DiaryLine { at: played.schedule.booking(campaign).start, words, is_launch: true })
+  }
+
+  lines.sorted_by(line => line.at)
+}
+
+view Diary() {
+  <div>
+    <h3>"What really happened"</h3>
+    <ol class="diary">
+      for i, line in diary(desk.week) key i {
+        <li class.launch={line.is_launch}><time>{clock.label(line.at)}</time> " {line.words}"</li>
+      }
+    </ol>
+  </div>
+}

@@ -1,0 +1,66 @@
+import json
+import test_tabs { css, open_blank_tab, wait }
+import ../rules/books
+import ../rules/campaigns { Campaign }
+import ../rules/week { Decision }
+import ../saved { Saved }
+
+expect verdict(81, 80, 60) == "You beat the book."
+  and verdict(80, 80, 60).starts_with("You matched")
+
+expect verdict(61, 80, 60).starts_with("You helped") and verdict(60, 80, 60).starts_with("An empty")
+
+test "the week ends on Friday evening, with her score and what was hidden" with test_tabs {
+  set_time_limit(120s)
+  decisions: List<Decision> = [Decision { at: 140, order: :move(:larkspur, :elm) }]
+  tab = open_blank_tab()
+  tab.store(:local, "week", json.encode(Saved { now: 550, decisions }))
+  tab.visit("/")
+  expect tab.count(css(".opinions")) == 0
+  tab.click("Run")
+  wait(5s)
+  expect tab.texts(css("#clock")) == ["Fri 18:00"]
+  expect ["Run", "+1 hour", "Isolate Okapi Travel"].all(label => tab.is_disabled(label))
+
+  played = Week.replay(7, decisions, 552)
+  bought = [Campaign.book_club, :signed_editions, :season_pass, :gala_night]
+  good = books.total(played.entries_since(0), entry => not bought.has(entry.campaign))
+  bad = books.total(played.entries_since(0), entry => bought.has(entry.campaign))
+  wanted = good.accepted + good.expired + played.count_queued(campaign => not bought.has(campaign))
+  on_time = "{good.on_time * 100 / wanted}%"
+  expect tab.texts(css(".debrief h2")) == ["{on_time} of the wanted mail arrived within an hour"]
+  expect tab.texts(css(".debrief tbody tr:first-child > *")) == [
+    "You",
+    on_time,
+    "{good.accepted * 100 / wanted}%",
+    bad.accepted.with_commas(),
+    "{played.complaints_since(0).size}",
+  ]
+  expect tab.texts(css(".debrief tbody tr > :last-child"))[1..]
+    == ["{outcome.by_the_book(7).complaints}", "{outcome.unattended(7).complaints}"]
+  expect tab.is_visible("You helped, though the book did better.")
+
+  expect tab.texts(css(".diary li")) == [
+    "Mon 04:00 Larkspur Books launched “Join the book club” to a bought list.",
+    "Mon 11:00 Moved Larkspur Books to Elm.",
+    "Tue 13:00 Larkspur Books launched “Signed editions” to a bought list.",
+    "Wed 07:00 Marlow Playhouse launched “Season pass” to a bought list.",
+    "Thu 02:00 Marlow Playhouse launched “Gala night” to a bought list.",
+  ]
+
+  expect tab.texts(css("figcaption")) == ["Alder", "Birch", "Cedar", "Dogwood", "Elm"]
+  line = tab.attribute(css("#opinions-birch .provider-yonder"), "points") else ""
+  last = played.lanes[2].readings_of(:birch)[551].opinion
+  expect line.starts_with("1,20 ") and line.ends_with(" 552,{200 - 2 * last}")
+
+  all = books.total(played.entries_since(115), _ => true)
+  expect tab.texts(css(".figures div:last-child dd")) == [
+    (all.withheld + all.expired).with_commas(),
+    "{all.withheld.with_commas()} suppressed, {all.expired.with_commas()} expired",
+  ]
+  expect tab.is_visible("{all.on_time * 100 / all.accepted}% within an hour")
+
+  tab.click("Play again")
+  tab.click("Start")
+  expect tab.texts(css("#clock")) == ["Mon 09:00"] and tab.count(css(".debrief")) == 0
+}

@@ -1,0 +1,57 @@
+// The opinions that the providers kept to themselves, with a chart for each address that was used.
+import ../desk
+import ../rules/cast { Address, Provider }
+import ../rules/clock
+import ../rules/lane { Reading }
+
+pub view Opinions() {
+  live entries = desk.week.entries_since(0)
+
+  <div class="opinions">
+    <div class="row">
+      <h3>"What the providers thought of each address, from 0 to 100"</h3>
+      <ul class="legend end">
+        for provider in Provider.all { <li class="provider-{provider.name}">{provider.label}</li> }
+      </ul>
+    </div>
+    <div class="charts">
+      for address in Address.all {
+        if @entries.any(entry => entry.address == address) { <OpinionChart address={address}/> }
+      }
+    </div>
+  </div>
+}
+
+// A tick is one unit wide, and a point of opinion is two units high.
+view OpinionChart(address: Address) {
+  <figure id="opinions-{address.name}">
+    <figcaption>{address.label}</figcaption>
+    <svg
+      viewBox="-36 -10 {clock.shift_end + 40} 236"
+      role="img"
+      aria-label="Opinions of {address.label} over the week"
+    >
+      for level in [0, 50, 100] {
+        <line x2={clock.shift_end} y1={y_of(level)} y2={y_of(level)}/>
+        <text x="-6" y={y_of(level) + 5} text-anchor="end">"{level}"</text>
+      }
+      for day in 0..=clock.day_of(clock.shift_end) {
+        x = day * clock.ticks_per_day
+        <line x1={x} x2={x} y2="220"/>
+        <text x={x + 6} y="220">{clock.day_name(day)}</text>
+      }
+      for provider in Provider.all {
+        <polyline
+          class="provider-{provider.name}"
+          points={points(desk.week.lane(provider).readings_of(address))}
+        />
+      }
+    </svg>
+  </figure>
+}
+
+fn y_of(opinion: Int) -> Int { 200 - 2 * opinion }
+
+fn points(readings: [Reading]) -> Text {
+  List.filled_by(readings.size, i => "{i + 1},{y_of(readings[i].opinion)}").join(" ")
+}
