@@ -1,5 +1,7 @@
 // Sender Reputation Desk: a console for outgoing mail, with a simulated week to work through.
+import widgets/shortcuts
 import widgets/toasts
+import ./commands
 import ./desk
 import ./views/banner { Banner }
 import ./views/customer_file { CustomerFile }
@@ -7,13 +9,20 @@ import ./views/debrief { Debrief }
 import ./views/details { Details }
 import ./views/figures { Figures }
 import ./views/flow_map { FlowMap }
+import ./views/help { Help }
 import ./views/new_week { NewWeekDialog }
 import ./views/suspects { Suspects }
 import ./views/top_bar { TopBar }
 import ./views/trail { TrailPanel }
 
 view Page() {
-  <div>
+  var listener = shortcuts.Listener()
+
+  <div
+    on.keydown={
+      if @listener.press(event, commands.all) is some(chosen) { commands.perform(chosen) }
+    }
+  >
     <TopBar/>
     <main class="desk">
       if desk.week.is_over() { <Debrief/> } else { <Banner/> }
@@ -29,6 +38,7 @@ view Page() {
       match open {
         :file(sender) => <CustomerFile sender={sender}/>
         :new_week => <NewWeekDialog/>
+        :help => <Help/>
       }
     }
     <toasts.ToastList/>

@@ -15,7 +15,7 @@ pub table Speed | label: Str | tick: Duration {
   fastest       | "8×"       | 125ms
 }
 
-pub type Dialog = file(Sender) | new_week
+pub type Dialog = file(Sender) | new_week | help
 
 live store = storage.slot("week", Saved {}, on.outside_change: follow_other_tab())
 

@@ -18,6 +18,9 @@ pub view TopBar() {
     <ClockControls/>
     <div class="extras">
       <button class="ghost" on.click={desk.open(:new_week)}>"New week"</button>
+      <button class="ghost icon" aria-label="Help" on.click={desk.open(:help)}>
+        <Icon name={icons.circle_question_mark}/>
+      </button>
     </div>
   </header>
 }

@@ -1,0 +1,30 @@
+import test_tabs { css, open_tab, wait }
+
+with test_tabs
+
+test "each shortcut does what the help says" {
+  tab = open_tab("/")
+  for _ in 0..3 { tab.press("h") }
+  tab.press("r")
+  wait(1100ms)
+  tab.press("r")
+  wait(3s)
+  expect tab.texts(css("#clock")) == ["Mon 12:15"]
+  tab.press("f")
+  expect tab.texts(css("dialog h2")) == ["Larkspur Books"]
+  tab.press("escape")
+  tab.press("?")
+  expect tab.is_visible("How the desk works")
+}
+
+test "typing in the search doesn't move the clock" {
+  tab = open_tab("/")
+  tab.click("Suppressions")
+  tab.press_in(css("input[type=search]"), "h")
+  expect tab.texts(css("#clock")) == ["Mon 09:00"]
+}
+
+test "random use never breaks the page" {
+  set_time_limit(120s)
+  open_tab("/").run_random_steps(60)
+}
