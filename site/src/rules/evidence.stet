@@ -15,6 +15,7 @@ const least_sample = 200
 const first_complaint_tick = mail.first_complaint_hour * ticks_per_hour
 const complaint_ticks = mail.last_complaint_hour * ticks_per_hour - first_complaint_tick
 
+// These are in order, from the mildest.
 pub type Verdict = too_early | clean | watch | spoiling
 
 // `sample` is the accepted mail, with each message weighed by the chance that a complaint about it
@@ -22,6 +23,8 @@ pub type Verdict = too_early | clean | watch | spoiling
 pub data Evidence { tally: Tally, sample: Int }
 
 pub fn weigh(entries: [Entry], now: Tick) -> Evidence {
+  claim result.tally.complaints == entries.sum(entry => entry.tally.complaints)
+
   weighted = entries.sum(entry => entry.tally.accepted * ticks_heard(entry.hour, now))
   Evidence { tally: books.total(entries, _ => true), sample: weighted / complaint_ticks }
 }
@@ -40,7 +43,7 @@ pub fn Evidence.rate(self) -> Int? {
 }
 
 // The rate less two standard deviations, so that a few unlucky complaints convict nobody.
-pub fn Evidence.cautious_rate(self) -> Int {
+fn Evidence.cautious_rate(self) -> Int {
   if @sample < least_sample { return 0 }
   complaints = F64(@tally.complaints)
   ((complaints - 2.0 * complaints.sqrt()) * 10_000.0 / F64(@sample)).to_int_clamped(0, 10_000)

@@ -7,15 +7,30 @@ import ./evidence { Evidence }
 pub data Standing { key sender: Sender, evidence: Evidence }
 
 pub fn rank(entries: [Entry], now: Tick) -> List<Standing> {
+  // Everyone is listed, and nobody is charged with another customer's complaints.
+  claim result.size == Sender.all.size
+  claim every sender: Sender {
+    any standing in result { standing.sender == sender }
+  }
+
+  claim every standing in result { is_fair(standing, entries) }
+
   Sender.all.map(sender => standing_of(sender, entries, now)).sorted_by(worst_first)
 }
 
+spec fn is_fair(standing: Standing, entries: [Entry]) -> Bool {
+  own = entries.filter(entry => entry.campaign.sender == standing.sender)
+  standing.evidence.tally.complaints == own.sum(entry => entry.tally.complaints)
+}
+
 fn standing_of(sender: Sender, entries: [Entry], now: Tick) -> Standing {
+  claim result.sender == sender and is_fair(result, entries)
+
   own = entries.filter(entry => entry.campaign.sender == sender)
   Standing { sender, evidence: evidence.weigh(own, now) }
 }
 
-fn worst_first(standing: Standing) -> (Int, Int, Int) {
+fn worst_first(standing: Standing) -> (Int, Int) {
   found = standing.evidence
-  (-Int(found.verdict()), -found.cautious_rate(), -(found.rate() else 0))
+  (-Int(found.verdict()), -(found.rate() else 0))
 }

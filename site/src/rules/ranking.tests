@@ -18,7 +18,7 @@ test "the top isn't whoever has the most complaints, or whoever is sending as th
     sent(:staff_picks, 19, 9000, 0), sent(:tickets, 3, 1000, 2),
   ]
   expect rank(entries, 80)[..4].map(standing => standing.sender)
-    == [:okapi, :pennywhistle, :marlow, :larkspur]
+    == [:okapi, :marlow, :pennywhistle, :larkspur]
 }
 
 test "with no mail, everyone is listed" {
@@ -36,4 +36,9 @@ test "over a week, the ranking accuses both customers who bought lists, and nobo
 
   bought = Campaign.all.filter(campaign => week.schedule.is_bought(campaign))
   expect accused == Set.of(bought.map(campaign => campaign.sender))
+}
+
+test "a rate that's certain comes before a higher one that may be bad luck" {
+  entries = [sent(:winter_sun, 1, 200, 3), sent(:tickets, 1, 10_000, 80)]
+  expect rank(entries, 80)[..2].map(standing => standing.sender) == [:marlow, :okapi]
 }
