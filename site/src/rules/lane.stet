@@ -23,6 +23,8 @@ pub type Lane {
   paces: List<Pace>,
   readings: List<List<Reading>>,
 }
+  // A lane never swaps its gate for one that has forgotten something.
+  claim every method { (old @gate.history).is_prefix_of(@gate.history) }
 
 pub fn Lane.new(provider: Provider, seed: Int) -> Lane {
   Lane {
@@ -46,6 +48,10 @@ pub fn Lane.advance(edit self, plan: Plan, new_mail: [Message]) {
 
   // Mail for a suppressed recipient doesn't even stay in the queue.
   claim every message in @queue { not @gate.suppressed.has(message.contact()) }
+
+  // Complaints are heard before anything is sent, and no reply goes unheard.
+  claim before Lane.send_queue(_, _) { Lane.hear_complaints called }
+  claim never uses Receiver.answer except [Lane.send]
 
   @gate.tick()
   @hear_complaints()

@@ -35,7 +35,11 @@ pub type Warmup { percent: Percent, step: Step = 0, pub readonly used: Size = 0,
 
 fn share_at(step: Step, percent: Percent) -> Int { ladder(step) / 100 * percent }
 
-pub fn Warmup.new(percent: Percent) -> Warmup { Warmup { percent } }
+pub fn Warmup.new(percent: Percent) -> Warmup {
+  claim result.share() * 100 == 600 * percent
+
+  Warmup { percent }
+}
 
 pub fn Warmup.share(self) -> Int { share_at(@step, @percent) }
 
