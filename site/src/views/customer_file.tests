@@ -37,6 +37,7 @@ test "a paused campaign's mail waits, and goes once it's resumed" {
 
   // Three hours are an eighth of its 400 a day.
   expect tab.is_visible("and 50 paused")
+  expect tab.has_text(css(".suspects .sender-juniper"), "1 paused")
   tab.click(role(:button, "Juniper Pets"))
   tab.click("Resume Vet reminders")
   tab.press("escape")

@@ -31,12 +31,19 @@ pub view IsolateButton(sender: Sender) {
   </button>
 }
 
-fn isolate(sender: Sender) {
-  if desk.week.plan.spare_address() is some(spare) {
-    give(:move(sender, spare))
-  } else {
+// The ranking's rows move while the clock runs, so it's easy to hit the wrong one's button.
+action isolate(sender: Sender) {
+  overlap if running
+
+  some(spare) = desk.week.plan.spare_address() else {
     toasts.show("No new address is free. Move a customer off one first.", kind: :warning)
+    return
   }
+
+  before = desk.week.plan.address_of(sender)
+  if not desk.decide(:move(sender, spare)) { return }
+  wants_undo = await toasts.show_with_button(describe(:move(sender, spare)), "Undo", duration: 6s)
+  if wants_undo and desk.week.plan.address_of(sender) == spare { give(:move(sender, before)) }
 }
 
 pub view PauseButton(campaign: Campaign) {

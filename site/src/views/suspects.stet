@@ -1,5 +1,6 @@
 // The ranking of customers, with the likeliest to be spoiling an address at the top.
 import ../desk
+import ../rules/campaigns
 import ../rules/evidence
 import ../rules/ranking { Standing }
 import ./badges { VerdictBadge }
@@ -25,12 +26,14 @@ pub view Suspects() {
 
 view Suspect(place: Int, standing: Standing) {
   (sender, found) = (standing.sender, standing.evidence)
+  paused = campaigns.of_sender(sender).count(campaign => desk.week.plan.is_paused(campaign))
 
   <li class="sender-{sender.name}" class.spoiling={found.verdict() == :spoiling}>
     <span class="place">"{place}"</span>
     <div class="who">
       <button class="link dotted" on.click={desk.open(:file(sender))}>{sender.label}</button>
       <VerdictBadge found={found}/>
+      if paused > 0 { <span class="badge">"{paused} paused"</span> }
     </div>
     <strong class="rate">{wording.rate(found.rate())}</strong>
     <div class="detail">

@@ -34,3 +34,17 @@ test "isolating takes one spare address for each customer, even on a double clic
   expect tab.has_text(css(".suspects .sender-marlow"), "Alone on Fir")
   expect tab.has_text(css(".suspects .sender-saffron"), "Shares Cedar")
 }
+
+test "Undo sends an isolated customer back, unless they've been moved again" {
+  tab = open_tab("/")
+  tab.click("Isolate Okapi Travel")
+  tab.click("Undo")
+  expect tab.has_text(css(".suspects .sender-okapi"), "Shares Alder")
+
+  tab.click("Isolate Okapi Travel")
+  tab.click("Open the file on Okapi Travel")
+  tab.type("Sends from", "Cedar (with 2 others)")
+  tab.click("Close")
+  tab.click("Undo")
+  expect tab.has_text(css(".suspects .sender-okapi"), "Shares Cedar")
+}
