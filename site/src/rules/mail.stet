@@ -11,7 +11,11 @@ pub data Contact { sender: Sender, mailbox: Mailbox }
 
 pub data Message { campaign: Campaign, mailbox: Mailbox, queued_at: Tick }
 
-pub fn Message.contact(self) -> Contact { Contact { sender: @campaign.sender, mailbox: @mailbox } }
+pub fn Message.contact(self) -> Contact {
+  claim result.sender == @campaign.sender and result.mailbox == @mailbox
+
+  Contact { sender: @campaign.sender, mailbox: @mailbox }
+}
 
 // One try at handing a message to its provider.
 pub data Attempt { message: Message, address: Address, sent_at: Tick }

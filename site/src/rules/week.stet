@@ -101,18 +101,21 @@ pub fn other_providers_make_no_difference(
 
 pub fn Week.lane(self, provider: Provider) -> read Lane { @lanes[Int(provider)] }
 
+spec fn Week.passed_today(self, address: Address) -> Int {
+  @lanes.sum(lane => gate.passed_on(lane.gate.history, address, clock.day_of(@now)))
+}
+
 // A new address's allowance for today, at all the providers together.
 pub fn Week.allowance(self, address: Address) -> Int {
   // The address hasn't made more attempts than that today.
-  claim if address.is_new {
-    @lanes.sum(lane => gate.passed_on(lane.gate.history, address, clock.day_of(@now))) <= result
-  }
+  claim if address.is_new { @passed_today(address) <= result }
 
   @lanes.sum(lane => lane.gate.warmup(address).share())
 }
 
 pub fn Week.allowance_used(self, address: Address) -> Int {
   claim result <= @allowance(address)
+  claim if address.is_new { result == @passed_today(address) }
 
   @lanes.sum(lane => Int(lane.gate.warmup(address).used))
 }
