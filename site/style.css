@@ -16,6 +16,7 @@ body { background: light-dark(#f6f3ec, #131211) }
 .board { display: grid; grid-template-columns: minmax(0, 1fr) 27rem; gap: 1rem }
 
 .panel {
+  --background: var(--card);
   min-width: 0;
   padding: 0.9rem 1.1rem 1rem;
   border: 1px solid var(--border);
@@ -35,7 +36,7 @@ body { background: light-dark(#f6f3ec, #131211) }
 h2 { margin: 0; font: 700 1.1rem var(--font-heading) }
 h3 { margin: 0 0 0.4rem; font-size: 0.95rem }
 .hint { margin: 0; color: var(--muted-foreground); font-size: 0.82rem }
-.hint.lead { margin-bottom: 0.75rem }
+.hint.lead { margin-block: 0.75rem }
 
 /* A picture scrolls sideways on a phone, so that its words stay large enough to read. */
 .wide-picture { overflow-x: auto }
@@ -62,8 +63,8 @@ h3 { margin: 0 0 0.4rem; font-size: 0.95rem }
 .sender-larkspur { --tone: light-dark(#d1357f, #f578b3) }
 .sender-okapi { --tone: light-dark(#0b8f8a, #3fd0c9) }
 .sender-fernway { --tone: light-dark(#5a9216, #9bd354) }
-.sender-marlow { --tone: light-dark(#d4552a, #fb8f68) }
-.sender-brightloom { --tone: light-dark(#1b86d1, #66bcf7) }
+.sender-marlow { --tone: light-dark(#1b86d1, #66bcf7) }
+.sender-brightloom { --tone: light-dark(#c9501f, #f5854f) }
 .sender-saffron { --tone: light-dark(#b08a00, #ecca45) }
 .sender-juniper { --tone: light-dark(#6b6f85, #a9aec7) }
 

@@ -1,4 +1,4 @@
-import test_tabs { css, open_tab, wait }
+import test_tabs { css, open_tab, role, wait }
 
 with test_tabs
 
@@ -27,4 +27,13 @@ test "typing in the search doesn't move the clock" {
 test "random use never breaks the page" {
   set_time_limit(120s)
   open_tab("/").run_random_steps(60)
+}
+
+test "every tab fits a phone" {
+  tab = open_tab("/")
+  tab.resize(375, 800)
+  for topic in ["Routes", "Campaigns", "New addresses", "Suppressions"] {
+    tab.click(role(:tab, topic))
+    expect not tab.overflows_horizontally(css("html"))
+  }
 }

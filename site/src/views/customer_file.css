@@ -3,3 +3,5 @@
 h2 { font-size: 1.35rem }
 .placement { display: flex; flex-wrap: wrap; align-items: end; gap: 0.5rem 1rem }
 .placement .hint { flex: 1 1 18rem }
+.heading { display: grid; grid-template-columns: 1fr auto; gap: 0.2rem }
+.close { grid-area: 1 / 2 / 3 }

@@ -12,10 +12,10 @@ pub view CustomerFile(sender: Sender) {
 
   <dialog.Dialog class="file" aria-label={sender.label} on.close={desk.close_dialog()}>
     <div class="stack">
-      <div class="row">
+      <div class="heading">
         <h2 class="dotted sender-{sender.name}">{sender.label}</h2>
         <p class="hint">"The last 24 hours. The clock waits while you read."</p>
-        <button class="ghost icon end" aria-label="Close" on.click={desk.close_dialog()}>
+        <button class="ghost icon close" aria-label="Close" on.click={desk.close_dialog()}>
           <Icon name={icons.x}/>
         </button>
       </div>

@@ -41,7 +41,7 @@ test "a large customer on a new address stops at its allowance, which doubles ov
   elm = css("tbody tr:nth-child(2) .usage p:first-child")
   expect tab.texts(elm) == ["600 of 600", "240 of 240", "180 of 180", "120 of 120", "60 of 60"]
   expect tab.texts(css("tbody tr:nth-child(2) .hint"))[..2]
-    == ["Pennywhistle Deals", "Heading for 480 tomorrow"]
+    == ["Pennywhistle Deals", "480 earned for tomorrow"]
   expect tab.count(css("[data-route^=elm].route-spent")) == 4
   tab.click("+1 hour")
   expect tab.texts(elm)[1].ends_with(" of 480")

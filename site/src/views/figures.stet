@@ -10,7 +10,7 @@ pub view Figures() {
 
   <dl class="figures" aria-label="The last 24 hours">
     <Figure
-      label="Accepted in 24 hours"
+      label="Accepted, 24 h"
       count={@all.accepted}
       note="{percent(@all.on_time, @all.accepted)} within an hour"
     />
@@ -19,11 +19,11 @@ pub view Figures() {
       count={@queued - @paused}
       note="and {@paused.with_commas()} paused"
     />
-    <Figure label="Refused for now" count={@all.refused} note="retried for up to a day"/>
-    <Figure label="Bounced" count={@all.bounced} note="never tried again"/>
+    <Figure label="Refused, 24 h" count={@all.refused} note="retried for up to a day"/>
+    <Figure label="Bounced, 24 h" count={@all.bounced} note="never tried again"/>
     <Figure label="Complaints" count={@all.complaints} note="so far, about this mail"/>
     <Figure
-      label="Dropped"
+      label="Dropped, 24 h"
       count={@all.withheld + @all.expired}
       note="{@all.withheld.with_commas()} suppressed, {@all.expired.with_commas()} expired"
     />

@@ -10,7 +10,7 @@ pub view Opinions() {
   <div class="opinions">
     <div class="row">
       <h3>"What the providers thought of each address, from 0 to 100"</h3>
-      <ul class="legend end">
+      <ul class="legend">
         for provider in Provider.all { <li class="provider-{provider.name}">{provider.label}</li> }
       </ul>
     </div>

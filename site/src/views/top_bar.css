@@ -22,3 +22,21 @@ h1 { display: flex; align-items: center; gap: 0.5rem; margin: 0 auto 0 0; font-s
 .time small { color: var(--muted-foreground); font-size: 0.75rem }
 .controls { display: flex; align-items: center; gap: 0.5rem }
 .run { min-width: 5.5rem }
+.extras { display: flex; align-items: center }
+
+@media (width < 68rem) {
+  .top-bar { display: grid; grid-template-columns: auto 1fr auto; gap: 0.25rem }
+  h1 { grid-area: 1 / 1 / 2 / 3 }
+  .extras { grid-area: 1 / 3 }
+  .controls { grid-area: 2 / 2 / 3 / 4; justify-self: end }
+}
+
+@media (width < 44rem) {
+  h1 { font-size: 0.9rem }
+  .time { display: block }
+  .time strong { font-size: 0.95rem }
+  .time progress, .time small { display: none }
+  .controls { gap: 0.3rem }
+  button { padding-inline: 0.5rem }
+  .run { min-width: 4.5rem }
+}

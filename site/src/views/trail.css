@@ -6,3 +6,7 @@ text { fill: var(--muted-foreground); font-size: 11.5px }
 rect { fill: var(--tone) }
 .sent rect { opacity: 0.7 }
 .thread { fill: none; stroke: var(--tone); stroke-width: 1.3; opacity: 0.55 }
+
+/* Where the picture has to scroll, this starts it at the newest hours. */
+.wide-picture { direction: rtl }
+.trail { direction: ltr }

@@ -47,7 +47,7 @@ view Share(warmup: Warmup) {
   <Usage
     used={warmup.used}
     limit={warmup.share()}
-    note="Heading for {warmup.next_share().with_commas()} tomorrow"
+    note="{warmup.next_share().with_commas()} earned for tomorrow"
   />
 }
 
