@@ -14,6 +14,7 @@ body { background: light-dark(#f6f3ec, #131211) }
 
 .desk { display: grid; grid-template-columns: minmax(0, 1fr); gap: 1rem; padding: 1rem var(--gutter) 3rem }
 .board { display: grid; grid-template-columns: minmax(0, 1fr) 27rem; gap: 1rem }
+.board > .panel { display: flex; flex-direction: column }
 
 .panel {
   --background: var(--card);
@@ -39,7 +40,7 @@ h3 { margin: 0 0 0.4rem; font-size: 0.95rem }
 .hint.lead { margin-block: 0.75rem }
 
 /* A picture scrolls sideways on a phone, so that its words stay large enough to read. */
-.wide-picture { overflow-x: auto }
+.wide-picture { margin-block: auto; overflow-x: auto }
 .wide-picture > svg { display: block; width: 100%; min-width: 44rem }
 
 .legend { display: flex; flex-wrap: wrap; gap: 0 1rem; margin: 0; padding: 0; list-style: none }

@@ -1,4 +1,4 @@
-.suspects { grid-row: span 2; display: flex; flex-direction: column }
+.suspects { grid-row: span 2 }
 ol { flex: 1; display: grid; margin: 0 -0.5rem; padding: 0; list-style: none }
 
 li {
