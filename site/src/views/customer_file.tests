@@ -39,7 +39,10 @@ test "a paused campaign's mail waits, and goes once it's resumed" {
   expect tab.is_visible("and 50 paused")
   expect tab.has_text(css(".suspects .sender-juniper"), "1 paused")
   tab.click(role(:button, "Juniper Pets"))
+  expect tab.texts(css("dialog tr:has([aria-label='Resume Vet reminders']) > *"))[3] == "50"
+  waiting = tab.texts(css(".figures .count"))[1].to_int() else panic("it's a small number")
   tab.click("Resume Vet reminders")
+  expect tab.texts(css(".figures .count"))[1] == "{waiting + 50}"
   tab.press("escape")
   expect tab.is_visible("and 0 paused") and tab.count(css("dialog")) == 0
 }

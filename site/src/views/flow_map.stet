@@ -108,10 +108,10 @@ view SenderBox(sender: Sender) {
 }
 
 view AddressBox(address: Address) {
-  live waiting =
-    desk.all_routes.filter(route => route.address == address).sum(route => route.waiting)
+  live waiting = routes.waiting_on(address, desk.all_routes)
 
   <g
+    id="address-{address.name}"
     class="address"
     class.unused={desk.week.plan.senders_on(address).is_empty()}
     transform="translate({address_left} {address_y(address)})"

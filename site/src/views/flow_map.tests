@@ -1,6 +1,6 @@
 import test_tabs { css, open_tab }
 import ../rules/mail { Tally }
-import ../rules/week { Week }
+import ../rules/week { Decision, Week }
 
 with test_tabs
 
@@ -32,4 +32,14 @@ test "lines join the right boxes, and an address that sends nothing has none" {
     == "M171 330 C230 330 230 205 290 205"
   expect tab.count(css("#flow .route")) == 16 and tab.count(css("[data-route^=elm]")) == 0
   expect tab.texts(css("#flow .unused .usage")) == ["New: 0/600", "New: 0/600"]
+}
+
+test "an address shows its use of the allowance, and the mail that's waiting for it" {
+  tab = open_tab("/")
+  tab.click("Isolate Pennywhistle Deals")
+  for _ in 0..14 { tab.click("+1 hour") }
+  played = Week.replay(7, [Decision { at: 132, order: :move(:pennywhistle, :elm) }], 188)
+  waiting = played.count_queued(campaign => campaign.sender == :pennywhistle)
+  expect tab.texts(css("#address-elm text.small"))
+    == ["New: 600/600", "{waiting.with_commas()} waiting"]
 }

@@ -37,3 +37,20 @@ test "the trail can be narrowed to one address" with test_tabs {
   tab.type("Address to trace", "Elm")
   expect tab.texts(css(".caption")) == ["Mail accepted, up to 0 an hour", "No complaints have come"]
 }
+
+test "the upper bars are of mail that was accepted, and not of what's still waiting"
+    with test_tabs {
+  tab = open_tab("/")
+  for _ in 0..9 { tab.click("+1 hour") }
+  var by_hour = List.filled(43, 0)
+  for lane in Week.replay(7, [], 168).lanes {
+    for address in Address.all {
+      for i, reading in lane.readings_of(address) {
+        by_hour[(i + 1) / 4] += reading.replies.accepted
+      }
+    }
+  }
+
+  busiest = by_hour[19..].max() else 0
+  expect tab.texts(css(".caption"))[0] == "Mail accepted, up to {busiest.with_commas()} an hour"
+}
