@@ -68,11 +68,7 @@ fn Week.advance(edit self) {
   claim identical(self, Week { ..old self, lanes: @lanes, now: old @now + 1 })
 
   @now += 1
-  for i, edit lane in @lanes {
-    invariant every done in 0..i { @lanes[done].gate.now == @now }
-
-    lane.advance(@plan, @schedule.new_mail(lane.provider, @now))
-  }
+  for edit lane in @lanes { lane.advance(@plan, @schedule.new_mail(lane.provider, @now)) }
 }
 
 fn advanced_alone(before: Lane, plan: Plan, schedule: Schedule, now: Tick) -> Lane {
