@@ -52,6 +52,10 @@ pub fn Lane.advance(edit self, plan: Plan, new_mail: [Message]) {
   // Complaints are heard before anything is sent, and no reply goes unheard.
   claim before Lane.send_queue(_, _) { Lane.hear_complaints called }
   claim never uses Receiver.answer except [Lane.send]
+  claim never uses Receiver.start_tick except [Lane.hear_complaints]
+
+  // No mail goes around the plan.
+  claim never uses Lane.send except [Lane.send_queue]
 
   @gate.tick()
   @hear_complaints()
