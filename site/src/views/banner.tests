@@ -1,4 +1,7 @@
-import test_tabs { css, open_tab, wait }
+import json
+import test_tabs { BrowserTab, css, open_blank_tab, open_tab, wait }
+import ../rules/week { Decision }
+import ../saved { Saved }
 
 with test_tabs
 
@@ -23,4 +26,104 @@ test "the clock stops once for a campaign that's caught, and the banner follows 
   expect tab.has_text(css(".banner"), "Mail is flowing.")
   wait(20s)
   expect tab.has_text(css(".banner"), "Mail is backing up on Alder.")
+}
+
+const spoiled_alder = "Larkspur Books spoiled Alder. The complaints lead back to “Join the book club”, which isn't paused and now sends from Elm."
+
+fn monday(hour: Int, minute: Int = 0) -> Int { 96 + hour * 4 + minute / 15 }
+
+fn tuesday(hour: Int, minute: Int = 0) -> Int { 96 + monday(hour, minute) }
+
+fn open_saved(saved: Saved) -> BrowserTab {
+  tab = open_blank_tab()
+  tab.store(:local, "week", json.encode(saved))
+  tab.visit("/")
+  tab
+}
+
+fn move_offender(tab: BrowserTab, to: Address) {
+  tab.click("Open their file")
+  tab.type("Sends from", to.name)
+  tab.click("Close")
+}
+
+fn run_one_tick(tab: BrowserTab) {
+  tab.press("r")
+  wait(1100ms)
+  tab.press("r")
+}
+
+fn expect_warning(tab: BrowserTab, time: Str, words: Str) {
+  expect tab.texts(css("#clock")) == [time] and tab.texts(css(".banner.urgent p")) == [words]
+}
+
+test "isolating a customer leaves the blame on the address that they spoiled" {
+  tab = open_tab("/")
+  tab.click("Run")
+  wait(30s)
+  tab.click("Isolate Larkspur Books")
+  expect_warning(tab, "Mon 10:15", spoiled_alder)
+  tab.reload()
+  expect_warning(tab, "Mon 10:15", spoiled_alder)
+}
+
+test "once an isolation is undone, they're spoiling their old address again" {
+  tab = open_saved(Saved { now: monday(10, 15) })
+  tab.click("Isolate Larkspur Books")
+  tab.click("Undo")
+  expect_warning(
+    tab,
+    "Mon 10:15",
+    "Larkspur Books is spoiling Alder. The complaints lead back to “Join the book club”, and everyone on that address pays for it.",
+  )
+}
+
+test "the new address is only blamed once the campaign's mail from it earns a complaint" {
+  decisions: List<Decision> = [Decision { at: monday(12), order: :move(:larkspur, :elm) }]
+  tab = open_saved(Saved { now: monday(22), decisions })
+  expect tab.texts(css("#address-elm .usage")) == ["New: 600/600"]
+  expect_warning(tab, "Mon 22:00", spoiled_alder)
+  for _ in 0..8 { tab.click("+1 hour") }
+  run_one_tick(tab)
+  expect_warning(tab, "Tue 06:15", spoiled_alder)
+  run_one_tick(tab)
+  expect_warning(
+    tab,
+    "Tue 06:30",
+    "Larkspur Books is spoiling Elm. The complaints lead back to “Join the book club”, and their own wanted mail queues with it.",
+  )
+}
+
+test "a move to a shared address doesn't blame that one either" {
+  tab = open_saved(Saved { now: monday(12) })
+  move_offender(tab, :birch)
+  expect_warning(
+    tab,
+    "Mon 12:00",
+    "Larkspur Books spoiled Alder. The complaints lead back to “Join the book club”, which isn't paused and now sends from Birch.",
+  )
+}
+
+test "of two earlier addresses, the one with more complaints in the last 24 hours is named" {
+  decisions: List<Decision> = [Decision { at: monday(12), order: :move(:larkspur, :birch) }]
+  tab = open_saved(Saved { now: tuesday(9), decisions })
+  move_offender(tab, :elm)
+  expect_warning(tab, "Tue 09:00", spoiled_alder)
+  for _ in 0..7 { run_one_tick(tab) }
+  expect_warning(
+    tab,
+    "Tue 10:45",
+    "Larkspur Books spoiled Birch. The complaints lead back to “Join the book club”, which isn't paused and now sends from Elm.",
+  )
+}
+
+test "a tie goes to the address that's higher on the map" {
+  decisions: List<Decision> = [Decision { at: monday(12), order: :move(:brightloom, :birch) }]
+  tab = open_saved(Saved { seed: 4, now: tuesday(9, 15), decisions })
+  move_offender(tab, :elm)
+  expect_warning(
+    tab,
+    "Tue 09:15",
+    "Brightloom Home spoiled Birch. The complaints lead back to “Sofa clearance”, which isn't paused and now sends from Elm.",
+  )
 }
