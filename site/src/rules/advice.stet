@@ -1,7 +1,7 @@
 // What most needs the specialist's attention. It goes only by what the desk can see.
 import ./books { Entry }
 import ./campaigns { Campaign }
-import ./cast { Address }
+import ./cast { Address, Sender }
 import ./clock { Tick }
 import ./evidence
 import ./plan { Plan }
@@ -10,7 +10,10 @@ import ./routes { Route }
 
 const long_queue = 300
 
-pub type Advice = spoiling(Campaign) | backed_up(address: Address, is_spent: Bool) | calm
+pub type Advice =
+  | spoiling(campaign: Campaign, blamed: Address)
+  | backed_up(address: Address, is_spent: Bool)
+  | calm
 
 // The campaigns that earn too many complaints and aren't paused, in the order of the ranking.
 pub fn offenders(recent: [Entry], plan: Plan, now: Tick) -> List<Campaign> {
@@ -21,10 +24,29 @@ pub fn offenders(recent: [Entry], plan: Plan, now: Tick) -> List<Campaign> {
   })
 }
 
-pub fn advise(offending: [Campaign], all_routes: [Route], plan: Plan) -> Advice {
+pub fn advise(recent: [Entry], all_routes: [Route], plan: Plan, now: Tick) -> Advice {
+  // No address is blamed unless the campaign's mail from it earned a complaint.
+  claim if result is :spoiling(campaign, blamed) { earned(campaign, blamed, recent) > 0 }
+
+  // It's the customer's present address if that earned one. Otherwise it's the one that earned the
+  // most, and the highest on the map of any that tie.
+  claim if result is :spoiling(campaign, blamed) {
+    present = plan.address_of(campaign.sender)
+    if earned(campaign, present, recent) > 0 {
+      blamed == present
+    } else {
+      earned_most(campaign, blamed, recent)
+    }
+  }
+
+  // There's a warning whenever there's an offender, and never about a paused campaign.
+  claim (result is :spoiling(_, _)) == not offenders(recent, plan, now).is_empty()
+  claim if result is :spoiling(campaign, _) { not plan.is_paused(campaign) }
+
   // An offender who has neighbors to hurt comes before one who's isolated.
-  if offending.min_by(campaign => plan.is_alone(campaign.sender)) is some(worst) {
-    return :spoiling(worst)
+  if offenders(recent, plan, now).min_by(campaign => plan.is_alone(campaign.sender))
+      is some(worst) {
+    return :spoiling(worst, plan.address_of(worst.sender))
   }
 
   fullest = Address.all.max_by(address => routes.waiting_on(address, all_routes)) else return :calm
@@ -32,4 +54,35 @@ pub fn advise(offending: [Campaign], all_routes: [Route], plan: Plan) -> Advice 
   if waiting < long_queue { return :calm }
   held = routes.waiting_on(fullest, all_routes.filter(route => route.state == :spent))
   :backed_up(fullest, held * 2 > waiting)
+}
+
+spec fn earned(campaign: Campaign, address: Address, recent: [Entry]) -> Int {
+  recent
+    .filter(entry => entry.campaign == campaign and entry.address == address)
+    .sum(entry => entry.tally.complaints)
+}
+
+spec fn earned_most(campaign: Campaign, address: Address, recent: [Entry]) -> Bool {
+  every other: Address {
+    lead = earned(campaign, address, recent) - earned(campaign, other, recent)
+    lead > 0 or (lead == 0 and Int(address) <= Int(other))
+  }
+}
+
+// There's a warning after a move just when there was one before it, whatever it does to the routes.
+pub fn a_move_never_silences_the_warning(
+  recent: [Entry],
+  routes_before: [Route],
+  routes_after: [Route],
+  take plan: Plan,
+  now: Tick,
+  sender: Sender,
+  to: Address,
+) -> ProofOnly<Bool> {
+  claim result
+
+  before = advise(recent, routes_before, plan, now)
+  _ = plan.apply(:move(sender, to))
+  after = advise(recent, routes_after, plan, now)
+  proof_only((before is :spoiling(_, _)) == (after is :spoiling(_, _)))
 }

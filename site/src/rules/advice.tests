@@ -1,10 +1,10 @@
 import ./mail { Tally }
 
-fn sent(campaign: Campaign, complaints: Int) -> Entry {
+fn sent(campaign: Campaign, complaints: Int, from: Address = :alder) -> Entry {
   Entry {
     hour: 0,
     campaign,
-    address: :alder,
+    address: from,
     provider: :yonder,
     tally: Tally { accepted: 1000, complaints },
   }
@@ -23,15 +23,16 @@ test "a spoiler's clean campaigns and paused ones aren't offenders" {
 }
 
 test "an offender who shares an address comes first" {
+  recent = [sent(:book_club, 40), sent(:gala_night, 60, from: :birch)]
   var orders = Plan()
-  expect advise([:gala_night, :book_club], [], orders) == :spoiling(:gala_night)
+  expect advise(recent, [], orders, 80) == :spoiling(:gala_night, :birch)
   _ = orders.apply(:move(:marlow, :elm))
-  expect advise([:gala_night, :book_club], [], orders) == :spoiling(:book_club)
+  expect advise(recent, [], orders, 80) == :spoiling(:book_club, :alder)
 }
 
 test "without an offender, the advice is about the longest queue, if it's long" {
-  expect advise([], [route(:alder, :backing_off, 299)], Plan()) == :calm
+  expect advise([], [route(:alder, :backing_off, 299)], Plan(), 80) == :calm
   busy = [route(:alder, :backing_off, 200), route(:alder, :steady, 200), route(:elm, :spent, 300)]
-  expect advise([], busy, Plan()) == :backed_up(:alder, false)
-  expect advise([], busy[1..], Plan()) == :backed_up(:elm, true)
+  expect advise([], busy, Plan(), 80) == :backed_up(:alder, false)
+  expect advise([], busy[1..], Plan(), 80) == :backed_up(:elm, true)
 }

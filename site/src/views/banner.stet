@@ -7,9 +7,9 @@ import ../rules/cast { Address }
 import ../rules/clock
 
 pub view Banner() {
-  live now = advice.advise(desk.offenders, desk.all_routes, desk.week.plan)
+  live now = advice.advise(desk.recent, desk.all_routes, desk.week.plan, desk.week.now)
 
-  <div class="banner" class.urgent={@now is :spoiling(_)} role="status">
+  <div class="banner" class.urgent={@now is :spoiling(_, _)} role="status">
     if desk.week.now == clock.shift_start {
       <Icon name={icons.coffee}/>
       <p>
@@ -18,7 +18,7 @@ pub view Banner() {
       </p>
     } else {
       match @now {
-        :spoiling(campaign) => <Spoiling campaign={campaign}/>
+        :spoiling(campaign, blamed) => <Spoiling campaign={campaign} blamed={blamed}/>
         :backed_up(address, is_spent) => <BackedUp address={address} is_spent={is_spent}/>
         :calm => {
           <Icon name={icons.circle_check}/>
@@ -32,12 +32,12 @@ pub view Banner() {
   </div>
 }
 
-view Spoiling(campaign: Campaign) {
+view Spoiling(campaign: Campaign, blamed: Address) {
   sender = campaign.sender
 
   <Icon name={icons.siren}/>
   <p>
-    <strong>"{sender.label} is spoiling {desk.week.plan.address_of(sender).label}. "</strong>
+    <strong>"{sender.label} is spoiling {blamed.label}. "</strong>
     "The complaints lead back to “{campaign.title}”, and "
     if desk.week.plan.is_alone(sender) {
       "their own wanted mail queues with it."

@@ -1,6 +1,7 @@
 import json
+import random
 import test_tabs { BrowserTab, css, open_blank_tab, open_tab, wait }
-import ../rules/week { Decision }
+import ../rules/week { Decision, Week }
 import ../saved { Saved }
 
 with test_tabs
@@ -126,4 +127,55 @@ test "a tie goes to the address that's higher on the map" {
     "Tue 09:15",
     "Brightloom Home spoiled Birch. The complaints lead back to “Sofa clearance”, which isn't paused and now sends from Elm.",
   )
+}
+
+fn warned_of(week: Week) -> Campaign? {
+  offending = advice.offenders(week.entries_since(week.first_recent_hour()), week.plan, week.now)
+  offending.first_where(campaign => not week.plan.is_alone(campaign.sender))
+    else try offending.first()
+}
+
+// This goes by the complaints themselves, and not by the books that the page counts them in.
+fn right_warning(campaign: Campaign, week: Week) -> Text {
+  sources = week.complaints_since(week.now / 4 - 23)
+    .filter(complaint => complaint.about.message.campaign == campaign)
+    .map(complaint => complaint.about.address)
+  (name, present) = (campaign.sender.label, week.plan.address_of(campaign.sender))
+  lead = "The complaints lead back to “{campaign.title}”"
+  if sources.has(present) {
+    cost = if week.plan.is_alone(campaign.sender) {
+      "their own wanted mail queues with it"
+    } else {
+      "everyone on that address pays for it"
+    }
+
+    return "{name} is spoiling {present.label}. {lead}, and {cost}."
+  }
+
+  worst = sources.sorted_by(address => (-sources.count(each => each == address), Int(address)))[0]
+  "{name} spoiled {worst.label}. {lead}, which isn't paused and now sends from {present.label}."
+}
+
+test "wherever an offender has been, and wherever they go, the warning follows the complaints" {
+  set_time_limit(120s)
+  seed = each(1..=12)
+  var chance = random.new(seed), week = Week.replay(seed, [], monday(14))
+  for _ in 0..3 {
+    to = Address.all[chance.below(Address.all.size)]
+    if warned_of(week) is some(campaign) { _ = week.decide(:move(campaign.sender, to)) }
+    week.advance_to(week.now + chance.below(60))
+  }
+
+  tab = open_saved(Saved { seed, now: week.now, decisions: week.decisions })
+  var campaign = warned_of(week) else {
+    expect tab.count(css(".banner.urgent")) == 0
+    return
+  }
+
+  for address in Address.all {
+    move_offender(tab, address)
+    _ = week.decide(:move(campaign.sender, address))
+    campaign = warned_of(week) else panic("a move silenced the warning")
+    expect_warning(tab, clock.label(week.now), right_warning(campaign, week))
+  }
 }
