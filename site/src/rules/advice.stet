@@ -17,6 +17,10 @@ pub type Advice =
 
 // The campaigns that earn too many complaints and aren't paused, in the order of the ranking.
 pub fn offenders(recent: [Entry], plan: Plan, now: Tick) -> List<Campaign> {
+  claim every campaign in result {
+    any entry in recent { earned(campaign, entry.address, recent) > 0 }
+  }
+
   accused = ranking.rank(recent, now).filter(each => each.evidence.verdict() == :spoiling)
   accused.flat_map(each => campaigns.of_sender(each.sender)).filter(campaign => {
     not plan.is_paused(campaign)
@@ -46,7 +50,7 @@ pub fn advise(recent: [Entry], all_routes: [Route], plan: Plan, now: Tick) -> Ad
   // An offender who has neighbors to hurt comes before one who's isolated.
   if offenders(recent, plan, now).min_by(campaign => plan.is_alone(campaign.sender))
       is some(worst) {
-    return :spoiling(worst, plan.address_of(worst.sender))
+    return :spoiling(worst, address_to_blame(worst, recent, plan))
   }
 
   fullest = Address.all.max_by(address => routes.waiting_on(address, all_routes)) else return :calm
@@ -67,6 +71,21 @@ spec fn earned_most(campaign: Campaign, address: Address, recent: [Entry]) -> Bo
     lead = earned(campaign, address, recent) - earned(campaign, other, recent)
     lead > 0 or (lead == 0 and Int(address) <= Int(other))
   }
+}
+
+fn address_to_blame(campaign: Campaign, recent: [Entry], plan: Plan) -> Address {
+  present = plan.address_of(campaign.sender)
+  if complaints_about(campaign, present, recent) > 0 { return present }
+
+  // A tie goes to the first, which is the higher on the map.
+  Address.all.max_by(address => complaints_about(campaign, address, recent))
+    else panic("there is always an address")
+}
+
+fn complaints_about(campaign: Campaign, address: Address, recent: [Entry]) -> Int {
+  claim result == earned(campaign, address, recent)
+
+  books.total(recent, entry => entry.campaign == campaign and entry.address == address).complaints
 }
 
 // There's a warning after a move just when there was one before it, whatever it does to the routes.

@@ -30,6 +30,16 @@ test "an offender who shares an address comes first" {
   expect advise(recent, [], orders, 80) == :spoiling(:book_club, :alder)
 }
 
+test "the blame goes by all of the campaign's complaints, and none about the customer's other mail" {
+  recent = [
+    sent(:book_club, 30), sent(:book_club, 20, from: :cedar), sent(:book_club, 20, from: :cedar),
+    sent(:book_club, 0, from: :elm), sent(:staff_picks, 3, from: :elm),
+  ]
+  var orders = Plan()
+  _ = orders.apply(:move(:larkspur, :elm))
+  expect advise(recent, [], orders, 80) == :spoiling(:book_club, :cedar)
+}
+
 test "without an offender, the advice is about the longest queue, if it's long" {
   expect advise([], [route(:alder, :backing_off, 299)], Plan(), 80) == :calm
   busy = [route(:alder, :backing_off, 200), route(:alder, :steady, 200), route(:elm, :spent, 300)]

@@ -30,6 +30,11 @@ pub fn weigh(entries: [Entry], now: Tick) -> Evidence {
 }
 
 pub fn on_campaign(campaign: Campaign, entries: [Entry], now: Tick) -> Evidence {
+  // No campaign is convicted without a complaint of its own.
+  claim if result.verdict() == :spoiling {
+    any entry in entries { entry.campaign == campaign and entry.tally.complaints > 0 }
+  }
+
   weigh(entries.filter(entry => entry.campaign == campaign), now)
 }
 
@@ -44,9 +49,13 @@ pub fn Evidence.rate(self) -> Int? {
 
 // The rate less two standard deviations, so that a few unlucky complaints convict nobody.
 fn Evidence.cautious_rate(self) -> Int {
+  claim if @tally.complaints == 0 { result == 0 }
+
   if @sample < least_sample { return 0 }
   complaints = F64(@tally.complaints)
-  ((complaints - 2.0 * complaints.sqrt()) * 10_000.0 / F64(@sample)).to_int_clamped(0, 10_000)
+  rate = (complaints - 2.0 * complaints.sqrt()) * 10_000.0 / F64(@sample)
+  prove if @tally.complaints == 0 { rate < 1.0 }
+  rate.to_int_clamped(0, 10_000)
 }
 
 pub fn Evidence.has_many_bounces(self) -> Bool {

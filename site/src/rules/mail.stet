@@ -38,7 +38,7 @@ pub data Tally {
   on_time: Int = 0,  // The part of `accepted` that had waited an hour at most.
   refused: Int = 0,
   bounced: Int = 0,
-  complaints: Int = 0,
+  complaints: Size = 0,
   withheld: Int = 0,  // Taken out of the queue because its recipient was suppressed.
   expired: Int = 0,
 }

@@ -34,15 +34,22 @@ pub view Banner() {
 
 view Spoiling(campaign: Campaign, blamed: Address) {
   sender = campaign.sender
+  present = desk.week.plan.address_of(sender)
 
   <Icon name={icons.siren}/>
   <p>
-    <strong>"{sender.label} is spoiling {blamed.label}. "</strong>
-    "The complaints lead back to “{campaign.title}”, and "
-    if desk.week.plan.is_alone(sender) {
-      "their own wanted mail queues with it."
+    if blamed == present {
+      <strong>"{sender.label} is spoiling {blamed.label}. "</strong>
+      "The complaints lead back to “{campaign.title}”, and "
+      if desk.week.plan.is_alone(sender) {
+        "their own wanted mail queues with it."
+      } else {
+        "everyone on that address pays for it."
+      }
     } else {
-      "everyone on that address pays for it."
+      <strong>"{sender.label} spoiled {blamed.label}. "</strong>
+      "The complaints lead back to “{campaign.title}”, "
+      "which isn't paused and now sends from {present.label}."
     }
   </p>
   <button class="primary" on.click={desk.open(:file(sender))}>"Open their file"</button>

@@ -20,7 +20,7 @@ test "the clock stops once for a campaign that's caught, and the banner follows 
   wait(3100ms)
   expect tab.texts(css("#clock")) == ["Mon 11:00"]
   tab.click("Isolate Larkspur Books")
-  expect tab.has_text(css(".banner"), "their own wanted mail queues with it")
+  expect_warning(tab, "Mon 11:00", spoiled_alder)
   tab.click("Open their file")
   tab.click("Pause Join the book club")
   tab.click("Close")
