@@ -18,6 +18,11 @@ a thread between the two. The clock stops when a campaign is caught. **Isolate**
 spare address, or choose their name to **pause** a campaign or move them. The tabs show each route's
 pace, the allowances and the suppressed recipients, and `?` opens the help.
 
+The warning above the map goes by its campaign's complaints, over the same 24 hours of mail as the
+ranking. If any is about mail from the customer's present address, it says that they're spoiling
+that one. Otherwise it says that they spoiled the address whose mail earned the most, and where they
+send from now. A tie goes to the address that's higher on the map.
+
 On Friday evening you see the hidden opinions, and how much wanted mail you got through, beside the
 same week played by the book and left unattended. The browser keeps your week, and its tabs share it.
 
@@ -30,6 +35,8 @@ same week played by the book and left unattended. The browser keeps your week, a
 - A suppression covers all of one customer's campaigns and addresses, receipts included, and can't
   be lifted. Other customers can still write to that recipient.
 - Mail expires after a day in the queue, even if it's paused. A move takes queued mail along.
+- A campaign isn't judged on fewer than 200 messages that are old enough to have earned complaints.
+  So its warning can lapse a day later, if refusals or a new address's allowance let little through.
 
 ## The rules, and what's proved
 
@@ -49,6 +56,14 @@ and only grows if half of it was used. The gate holds back no mail except for th
 **One provider's refusals never slow the mail going to another.** Given the same orders, what
 happens to one provider's mail in each quarter hour is exactly the same whatever state the other
 providers are in. That covers its queue, its paces and its shares of the allowances. (week.stet)
+
+**The warning never blames an address unless the named campaign's mail from it earned a complaint.**
+Going by the books, it picks just the address described above, and never names a paused campaign.
+Entering complaints in the books, choosing the 24 hours and the wording are only tested. (advice.stet)
+
+**Moving a customer never silences the warning.** If there's a warning just before a move, there's
+one just after it, though an offender who still shares an address comes before one who's alone. That
+says nothing of later hours, whose mail is judged afresh. (advice.stet)
 
 Also proved:
 
