@@ -18,7 +18,7 @@ pub type Advice =
 // The campaigns that earn too many complaints and aren't paused, in the order of the ranking.
 pub fn offenders(recent: [Entry], plan: Plan, now: Tick) -> List<Campaign> {
   claim every campaign in result {
-    any entry in recent { earned(campaign, entry.address, recent) > 0 }
+    any entry in recent { entry.campaign == campaign and entry.tally.complaints > 0 }
   }
 
   accused = ranking.rank(recent, now).filter(each => each.evidence.verdict() == :spoiling)
@@ -61,6 +61,10 @@ pub fn advise(recent: [Entry], all_routes: [Route], plan: Plan, now: Tick) -> Ad
 }
 
 spec fn earned(campaign: Campaign, address: Address, recent: [Entry]) -> Int {
+  claim (result > 0) == any entry in recent {
+    entry.campaign == campaign and entry.address == address and entry.tally.complaints > 0
+  }
+
   recent
     .filter(entry => entry.campaign == campaign and entry.address == address)
     .sum(entry => entry.tally.complaints)
