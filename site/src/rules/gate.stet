@@ -46,17 +46,25 @@ pub type Gate {
       @warmups[Int(address)].used == passed_on(@history, address, day_of(@now))
     }
   }
-  // A suppression is never lifted, and a share never changes during the day.
+  // A suppression is never lifted.
   claim every method {
     every contact, _ in old @suppressed { @suppressed.has(contact) }
   }
-  claim every method {
-    every address: Address {
-      if day_of(@now) == day_of(old @now) {
-        @warmup(address).share() == old @warmup(address).share()
-      }
+  claim every method { builds_up_gradually(old self, self) }
+
+// A share never changes during the day. Overnight it at most doubles, and only grows if half of it
+// was used, going by the mail that really passed.
+pub spec fn builds_up_gradually(before: Gate, after: Gate) -> Bool {
+  every address: Address {
+    (was, share) = (before.warmup(address).share(), after.warmup(address).share())
+    used = passed_on(before.history, address, day_of(before.now))
+    if day_of(after.now) == day_of(before.now) {
+      share == was
+    } else {
+      share <= 2 * was and if address.is_new and share > was { 2 * used >= was }
     }
   }
+}
 
 pub spec fn passed_on(history: [Event], address: Address, day: Int) -> Int {
   history.count(
@@ -67,6 +75,10 @@ pub spec fn passed_on(history: [Event], address: Address, day: Int) -> Int {
 }
 
 pub fn Gate.new(provider: Provider) -> Gate {
+  claim every address: Address {
+    result.warmup(address).share() * 100 == 600 * provider.percent
+  }
+
   warmups = List.filled(Address.all.size, Warmup(provider.percent))
   Gate { now: 0, suppressed: Map(), warmups, history: proof_only([]) }
 }
@@ -121,6 +133,13 @@ fn Gate.suppress(edit self, cause: Attempt, reason: Reason) {
 pub fn Gate.tick(edit self) {
   require @now < clock.shift_end
   claim @now == old @now + 1
+
+  // Each share becomes what the page said that it had earned.
+  claim if day_of(@now) != day_of(old @now) {
+    every address: Address {
+      @warmup(address).share() == old @warmup(address).next_share()
+    }
+  }
 
   @now += 1
   if @now % clock.ticks_per_day == 0 {

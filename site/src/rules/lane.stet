@@ -23,8 +23,9 @@ pub type Lane {
   paces: List<Pace>,
   readings: List<List<Reading>>,
 }
-  // A lane never swaps its gate for one that has forgotten something.
+  // A lane never swaps its gate for one that has forgotten something, or has larger shares.
   claim every method { (old @gate.history).is_prefix_of(@gate.history) }
+  claim every method { gate.builds_up_gradually(old @gate, @gate) }
 
 pub fn Lane.new(provider: Provider, seed: Int) -> Lane {
   Lane {

@@ -23,8 +23,12 @@ pub type Week {
   pub readonly lanes: List<Lane>,
 }
   claim every lane in @lanes { lane.gate.now == @now }
+  claim @lanes.size == Provider.all.size
+  claim every i, lane in @lanes { Int(lane.provider) == i }
 
 pub fn Week.new(seed: Int) -> Week {
+  claim every address: Address { result.allowance(address) == 600 }
+
   Week { seed, schedule: Schedule(seed), lanes: Provider.all.map(provider => Lane(provider, seed)) }
 }
 
