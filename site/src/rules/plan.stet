@@ -5,8 +5,12 @@ import ./cast { Address, Sender }
 pub type Order = move(sender: Sender, to: Address) | pause(Campaign) | resume(Campaign)
 
 pub type Plan { addresses: List<Address>, paused: List<Bool> }
+  claim @addresses.size == Sender.all.size and @paused.size == Campaign.all.size
 
 pub fn Plan.new() -> Plan {
+  claim every sender: Sender { result.address_of(sender) == sender.home }
+  claim every campaign: Campaign { not result.is_paused(campaign) }
+
   Plan {
     addresses: Sender.all.map(sender => sender.home),
     paused: List.filled(Campaign.all.size, false),
@@ -30,6 +34,21 @@ pub fn Plan.spare_address(self) -> Address? {
 
 // Returns false if the order changes nothing.
 pub fn Plan.apply(edit self, order: Order) -> Bool {
+  // An order does what it says, and nothing to any other customer or campaign.
+  claim every sender: Sender {
+    @address_of(sender) == match order {
+      :move(moved, to) if moved == sender => to
+      else => old @address_of(sender)
+    }
+  }
+
+  claim every campaign: Campaign {
+    @is_paused(campaign)
+      == (order == :pause(campaign) or (old @is_paused(campaign) and order != :resume(campaign)))
+  }
+
+  claim result == (self != old self)
+
   match order {
     :move(sender, to) => replace(edit @addresses[Int(sender)], to) != to
     :pause(campaign) => not replace(edit @paused[Int(campaign)], true)
