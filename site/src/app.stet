@@ -3,6 +3,8 @@ import widgets/shortcuts
 import widgets/toasts
 import ./commands
 import ./desk
+import ./rules/outcome
+import ./rules/week { Week }
 import ./views/banner { Banner }
 import ./views/customer_file { CustomerFile }
 import ./views/debrief { Debrief }
@@ -11,9 +13,15 @@ import ./views/figures { Figures }
 import ./views/flow_map { FlowMap }
 import ./views/help { Help }
 import ./views/new_week { NewWeekDialog }
+import ./views/orders
 import ./views/suspects { Suspects }
 import ./views/top_bar { TopBar }
 import ./views/trail { TrailPanel }
+
+// The page gives no orders of its own, which could carry one provider's trouble to the others. They
+// come from her controls, from a saved week, or from the debrief's own copy of the week.
+claim never uses Week.decide except [desk.decide, Week.replay, outcome.by_the_book]
+claim never uses desk.decide except [orders.IsolateButton, orders.PauseButton, orders.AddressPicker]
 
 view Page() {
   var listener = shortcuts.Listener()

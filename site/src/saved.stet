@@ -20,4 +20,8 @@ pub fn snapshot(played: Week) -> Saved {
   Saved { seed: played.seed, now: played.now, decisions: played.decisions }
 }
 
-pub fn Saved.restore(self) -> Week { Week.replay(@seed, @decisions, @now) }
+pub fn Saved.restore(self) -> Week {
+  claim identical(result, Week.replay(@seed, @decisions, @now))
+
+  Week.replay(@seed, @decisions, @now)
+}

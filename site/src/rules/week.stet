@@ -9,6 +9,7 @@ import ./lane { Lane }
 import ./mail { Complaint }
 import ./plan { Order, Plan }
 import ./schedule { Schedule }
+import ./solo { Solo }
 
 // An order that was given when the clock showed `at`. It takes effect in the tick after.
 pub data Decision { at: Tick, order: Order }
@@ -28,14 +29,26 @@ pub type Week {
 
 pub fn Week.new(seed: Int) -> Week {
   claim every address: Address { result.allowance(address) == 600 }
+  claim every provider: Provider {
+    identical(result.solo(provider), solo.started(provider, seed))
+  }
 
   Week { seed, schedule: Schedule(seed), lanes: Provider.all.map(provider => Lane(provider, seed)) }
 }
 
 // A week depends only on its seed and its decisions, so those are all that it takes to rebuild one.
 pub fn Week.replay(seed: Int, decisions: [Decision], until: Tick) -> Week {
+  // Each provider's mail goes just as it would in a week that had no other provider.
+  claim every provider: Provider {
+    identical(result.solo(provider), solo.run_to(solo.replayed(provider, seed, decisions), until))
+  }
+
   var week = Week(seed)
-  for decision in decisions {
+  for done, decision in decisions {
+    invariant every provider: Provider {
+      identical(week.solo(provider), solo.replayed(provider, seed, decisions[..done]))
+    }
+
     week.advance_to(decision.at)
     _ = week.decide(decision.order)
   }
@@ -49,6 +62,14 @@ pub fn Week.is_over(self) -> Bool { @now == clock.shift_end }
 // Returns false if the order changes nothing.
 pub fn Week.decide(edit self, order: Order) -> Bool {
   claim identical(@lanes, old @lanes)
+  claim every provider: Provider {
+    identical(@solo(provider), solo.ordered(old @solo(provider), order))
+  }
+
+  // Just the orders that changed the plan are kept for a replay.
+  claim result == (@plan != old @plan)
+  claim @decisions
+    == if result { old @decisions + [Decision { at: @now, order }] } else { old @decisions }
 
   if @is_over() or not @plan.apply(order) { return false }
   @decisions.push(Decision { at: @now, order })
@@ -56,47 +77,64 @@ pub fn Week.decide(edit self, order: Order) -> Bool {
 }
 
 pub fn Week.advance_to(edit self, until: Tick) {
-  while @now < until { @advance() }
+  // However long the clock runs, no lane is affected by another, and the plan stays as it is.
+  claim every provider: Provider {
+    identical(@solo(provider), solo.run_to(old @solo(provider), until))
+  }
+
+  claim identical(self, Week { ..old self, lanes: @lanes, now: max(old @now, until) })
+
+  while @now < until {
+    invariant every provider: Provider {
+      identical(@solo(provider), solo.run_to(old @solo(provider), @now))
+    }
+
+    @advance()
+  }
+}
+
+spec fn Week.solo(self, provider: Provider) -> Solo? {
+  Solo { lane: @lanes[Int(provider)], plan: @plan, schedule: @schedule }
 }
 
 fn Week.advance(edit self) {
   require @now < clock.shift_end
 
   // Each lane does just what it would have done if it were the only one.
-  claim @lanes.size == old @lanes.size
-  claim every i in 0..@lanes.size {
-    identical(@lanes[i], advanced_alone(old @lanes[i], @plan, @schedule, @now))
-  }
+  claim every provider: Provider { identical(@solo(provider), solo.ticked(old @solo(provider))) }
 
   // No reply changes anything that the lanes have in common.
   claim identical(self, Week { ..old self, lanes: @lanes, now: old @now + 1 })
 
   @now += 1
-  for edit lane in @lanes { lane.advance(@plan, @schedule.new_mail(lane.provider, @now)) }
-}
+  for i, edit lane in @lanes {
+    invariant every j in i..@lanes.size { identical(@lanes[j], old @lanes[j]) }
+    invariant every j in 0..i {
+      identical(
+        some(Solo { lane: @lanes[j], plan: @plan, schedule: @schedule }),
+        solo.ticked(Solo { lane: old @lanes[j], plan: @plan, schedule: @schedule }),
+      )
+    }
 
-fn advanced_alone(before: Lane, plan: Plan, schedule: Schedule, now: Tick) -> Lane {
-  var lane = copy before
-  lane.advance(plan, schedule.new_mail(lane.provider, now))
-  lane
+    lane.advance(@plan, @schedule.new_mail(lane.provider, @now))
+  }
 }
 
 // Take two weeks that agree about one provider, and differ in any way about the rest, which may be
-// refusing everything. After a tick, they still agree about that provider's mail.
+// refusing everything. However long they run, they still agree about that provider's mail.
 pub fn other_providers_make_no_difference(
   take calm: Week,
   take stormy: Week,
-  i: Size,
+  provider: Provider,
+  until: Tick,
 ) -> ProofOnly<Bool> {
-  proved require i < calm.lanes.size and i < stormy.lanes.size
-  proved require identical(calm.lanes[i], stormy.lanes[i])
+  proved require identical(calm.lane(provider), stormy.lane(provider))
   proved require calm.plan == stormy.plan and calm.schedule == stormy.schedule
-  proved require calm.now == stormy.now < clock.shift_end
   claim result
 
-  calm.advance()
-  stormy.advance()
-  proof_only(identical(calm.lanes[i], stormy.lanes[i]))
+  calm.advance_to(until)
+  stormy.advance_to(until)
+  proof_only(identical(calm.lane(provider), stormy.lane(provider)))
 }
 
 pub fn Week.lane(self, provider: Provider) -> read Lane { @lanes[Int(provider)] }
