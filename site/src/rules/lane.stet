@@ -23,6 +23,7 @@ pub type Lane {
   paces: List<Pace>,
   readings: List<List<Reading>>,
 }
+  claim @paces.size == Address.all.size and @readings.size == Address.all.size
   // A lane never swaps its gate for one that has forgotten something, or has larger shares.
   claim every method { (old @gate.history).is_prefix_of(@gate.history) }
   claim every method { gate.builds_up_gradually(old @gate, @gate) }
@@ -34,7 +35,7 @@ pub fn Lane.new(provider: Provider, seed: Int) -> Lane {
     books: Books(provider),
     receiver: Receiver(provider, seed),
     paces: List.filled(Address.all.size, pace.starting_pace),
-    readings: List.filled(Address.all.size, List<Reading>()),
+    readings: Address.all.map(_ => List<Reading>()),
   }
 }
 
@@ -43,12 +44,35 @@ pub fn Lane.pace_of(self, address: Address) -> Pace { @paces[Int(address)] }
 // There's a reading for each tick so far, from tick 1 on.
 pub fn Lane.readings_of(self, address: Address) -> [Reading] { @readings[Int(address)] }
 
+// How often the provider has given this reply to mail from this address.
+spec fn Lane.heard(self, address: Address, reply: Reply) -> Int {
+  @receiver.answers.count(answer => answer.attempt.address == address and answer.reply == reply)
+}
+
+// Whether `replies` is just what a route has heard since the lane was `before`.
+spec fn Lane.has_heard(self, replies: Tally, address: Address, before: Lane) -> Bool {
+  replies.accepted == @heard(address, :accepted) - before.heard(address, :accepted)
+    and replies.refused == @heard(address, :refused) - before.heard(address, :refused)
+    and replies.bounced == @heard(address, :bounced) - before.heard(address, :bounced)
+}
+
 // Runs the next tick, in which customers hand in `new_mail`.
 pub fn Lane.advance(edit self, plan: Plan, new_mail: [Message]) {
   claim @gate.now == old @gate.now + 1
 
   // Mail for a suppressed recipient doesn't even stay in the queue.
   claim every message in @queue { not @gate.suppressed.has(message.contact()) }
+
+  // Each route makes no more attempts than its pace, and its next pace goes by its replies alone.
+  // Its new reading records both truly.
+  claim every address: Address {
+    @readings_of(address).last() is some(reading)
+      and @readings_of(address) == old @readings_of(address) + [reading]
+      and reading.pace == old @pace_of(address)
+      and @has_heard(reading.replies, address, old self)
+      and reading.replies.attempts() <= reading.pace
+      and @pace_of(address) == pace.next_pace(reading.pace, reading.replies)
+  }
 
   // Complaints are heard before anything is sent, and no reply goes unheard.
   claim before Lane.send_queue(_, _) { Lane.hear_complaints called }
@@ -88,8 +112,20 @@ fn Lane.send_queue(edit self, plan: Plan) -> List<Tally> {
     not plan.is_paused(message.campaign) and address == plan.address_of(message.campaign.sender)
   }
 
+  claim result.size == Address.all.size
+  claim every address: Address {
+    @has_heard(result[Int(address)], address, old self)
+      and result[Int(address)].attempts() <= @pace_of(address)
+  }
+
   var replies = List.filled(Address.all.size, Tally {})
   for message in replace(edit @queue, []) {
+    invariant replies.size == Address.all.size
+    invariant every each: Address { @has_heard(replies[Int(each)], each, old self) }
+    invariant every i, route in replies {
+      route.accepted + route.refused + route.bounced <= @paces[i]
+    }
+
     address = plan.address_of(message.campaign.sender)
     edit route = replies[Int(address)]
     may_go = not plan.is_paused(message.campaign) and route.attempts() < @pace_of(address)

@@ -23,6 +23,8 @@ pub data Attempt { message: Message, address: Address, sent_at: Tick }
 // A refusal is temporary, so the message is tried again. A bounce is permanent.
 pub type Reply = accepted | refused | bounced
 
+pub data Answer { attempt: Attempt, reply: Reply }
+
 // A complaint quotes the mail that it's about, as a real feedback report quotes its headers.
 pub data Complaint { about: Attempt, arrived_at: Tick }
 

@@ -4,7 +4,7 @@ import ./audience
 import ./cast { Address, Provider }
 import ./clock { Tick, ticks_per_hour }
 import ./gate { Pass }
-import ./mail { Attempt, Complaint, Reply }
+import ./mail { Answer, Attempt, Complaint, Reply }
 
 const full_trust = 1_000_000
 
@@ -29,7 +29,10 @@ pub type Receiver {
   // Mail that will be complained about, and when.
   grudges: List<(Attempt, Int)>,
   chance: random.Rng,
+  // All that it has been offered and what it said, for the claims to speak of.
+  pub readonly answers: ProofOnly<List<Answer>> = proof_only([]),
 }
+  claim every method except [answer] { @answers == old @answers }
 
 pub fn Receiver.new(provider: Provider, seed: Int) -> Receiver {
   Receiver {
@@ -49,7 +52,16 @@ fn first_opinion(address: Address) -> Opinion {
 pub fn Receiver.opinion(self, address: Address) -> Int { @opinions[Int(address)] / 10_000 }
 
 pub fn Receiver.answer(edit self, take pass: Pass) -> Reply {
-  (address, mailbox) = (pass.attempt.address, pass.attempt.message.mailbox)
+  claim @answers == old @answers + [Answer { attempt: pass.attempt, reply: result }]
+
+  reply = @reply_to(pass.attempt)
+  @answers = proof_only(@answers + [Answer { attempt: pass.attempt, reply }])
+  if reply == :accepted { @deliver(pass.attempt) }
+  reply
+}
+
+fn Receiver.reply_to(edit self, attempt: Attempt) -> Reply {
+  (address, mailbox) = (attempt.address, attempt.message.mailbox)
   if @taken_this_tick[Int(address)] >= @capacity(address) { return :refused }
   @taken_this_tick[Int(address)] += 1
 
@@ -59,15 +71,18 @@ pub fn Receiver.answer(edit self, take pass: Pass) -> Reply {
   }
 
   @think_more_of(address, @temper.acceptance)
-  if @chance.below(10_000) < audience.audience_of(mailbox).complaints_per_10_000 {
+  :accepted
+}
+
+// Decides whether the recipient will complain.
+fn Receiver.deliver(edit self, attempt: Attempt) {
+  if @chance.below(10_000) < audience.audience_of(attempt.message.mailbox).complaints_per_10_000 {
     delay = @chance.between(
       mail.first_complaint_hour * ticks_per_hour,
       mail.last_complaint_hour * ticks_per_hour,
     )
-    @grudges.push((pass.attempt, pass.attempt.sent_at + delay))
+    @grudges.push((attempt, attempt.sent_at + delay))
   }
-
-  :accepted
 }
 
 // Starts a tick, and returns the complaints that recipients make in it.
