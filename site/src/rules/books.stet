@@ -2,18 +2,58 @@
 import ./campaigns { Campaign }
 import ./cast { Address, Provider }
 import ./clock { Tick, hour_of }
-import ./mail { Attempt, Reply, Tally }
+import ./mail { Attempt, Column, Reply, Tally }
 
 // What happened in one hour to one campaign's mail on one route.
 pub data Entry { hour: Int, campaign: Campaign, address: Address, provider: Provider, tally: Tally }
 
+// Some of the mail. A claim about every scope covers each single entry, and the totals too.
+pub data Scope { first_hour: Int, last_hour: Int, campaign: Campaign?, address: Address? }
+
+pub spec fn Scope.covers(self, hour: Int, campaign: Campaign, address: Address) -> Bool {
+  @first_hour <= hour <= @last_hour
+    and (@campaign is none or @campaign == campaign)
+    and (@address is none or @address == address)
+}
+
+pub spec fn Scope.has(self, attempt: Attempt) -> Bool {
+  @covers(hour_of(attempt.sent_at), attempt.message.campaign, attempt.address)
+}
+
+pub spec fn figure_in(entries: [Entry], scope: Scope, column: Column) -> Int {
+  entries.sum(entry => if scope.covers(entry.hour, entry.campaign, entry.address) {
+    entry.tally.figure(column)
+  } else {
+    0
+  })
+}
+
 pub type Books { provider: Provider, hours: List<List<Entry>> }
+  claim every hour, entries in @hours {
+    every entry in entries { entry.hour == hour }
+  }
+
+pub spec fn Books.figure(self, scope: Scope, column: Column) -> Int {
+  @hours.sum(entries => figure_in(entries, scope, column))
+}
 
 pub fn Books.new(provider: Provider) -> Books {
+  claim every scope: Scope {
+    every column: Column { result.figure(scope, column) == 0 }
+  }
+
   Books { provider, hours: List.filled(hour_of(clock.shift_end) + 1, List<Entry>()) }
 }
 
 pub fn Books.add(edit self, at: Tick, campaign: Campaign, address: Address, tally: Tally) {
+  // It's counted once, under this hour, campaign and address, and nowhere else.
+  claim every scope: Scope {
+    every column: Column {
+      added = if scope.covers(hour_of(at), campaign, address) { tally.figure(column) } else { 0 }
+      @figure(scope, column) == old @figure(scope, column) + added
+    }
+  }
+
   hour = hour_of(at)
   edit entries = @hours[hour]
   if entries.find_where(entry => entry.campaign == campaign and entry.address == address)
@@ -25,6 +65,13 @@ pub fn Books.add(edit self, at: Tick, campaign: Campaign, address: Address, tall
 }
 
 pub fn Books.add_reply(edit self, attempt: Attempt, reply: Reply) {
+  claim every scope: Scope {
+    every column: Column {
+      added = if scope.has(attempt) and column == mail.column_of(reply) { 1 } else { 0 }
+      column == :on_time or @figure(scope, column) == old @figure(scope, column) + added
+    }
+  }
+
   waited = attempt.sent_at - attempt.message.queued_at
   var tally = Tally {}
   tally.count(reply)
@@ -35,10 +82,49 @@ pub fn Books.add_reply(edit self, attempt: Attempt, reply: Reply) {
 // A complaint is entered under the hour and the address of the mail that earned it, however much
 // later it arrives, and wherever its sender has been moved since.
 pub fn Books.add_complaint(edit self, about: Attempt) {
+  claim every scope: Scope {
+    every column: Column {
+      added = if scope.has(about) and column == :complaints { 1 } else { 0 }
+      @figure(scope, column) == old @figure(scope, column) + added
+    }
+  }
+
   @add(about.sent_at, about.message.campaign, about.address, Tally { complaints: 1 })
 }
 
-pub fn Books.since(self, hour: Int) -> List<Entry> { @hours[hour..].flat_map(entries => entries) }
+pub fn Books.since(self, hour: Int) -> List<Entry> {
+  claim every entry in result { entry.hour >= hour }
+  claim every scope: Scope {
+    every column: Column {
+      if scope.first_hour >= hour { figure_in(result, scope, column) == @figure(scope, column) }
+    }
+  } by {
+    earlier_hours_add_nothing(@hours, hour, scope, column)
+  }
+
+  @hours[hour..].flat_map(entries => entries)
+}
+
+proof fn earlier_hours_add_nothing(hours: [List<Entry>], from: Int, scope: Scope, column: Column) {
+  require 0 <= from <= hours.size and from <= scope.first_hour
+  require every hour, entries in hours {
+    every entry in entries { entry.hour == hour }
+  }
+
+  claim figure_in(hours[from..].flat_map(entries => entries), scope, column)
+    == hours.sum(entries => figure_in(entries, scope, column))
+
+  prove every entries in hours[..from] { figure_in(entries, scope, column) == 0 }
+  prove hours[..from].sum(entries => figure_in(entries, scope, column)) == 0
+
+  sum_join(hours[..from], hours[from..], entries => figure_in(entries, scope, column))
+  pieces_add_up(hours[from..], scope, column)
+}
+
+proof fn pieces_add_up(pieces: [List<Entry>], scope: Scope, column: Column) {
+  claim figure_in(pieces.flat_map(entries => entries), scope, column)
+    == pieces.sum(entries => figure_in(entries, scope, column))
+}
 
 pub fn total(entries: [Entry], counts: fn(Entry) -> Bool) -> Tally {
   var sum = Tally {}

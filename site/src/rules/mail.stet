@@ -45,6 +45,30 @@ pub data Tally {
   expired: Int = 0,
 }
 
+// Names a tally's counts, so that one claim can speak of them all.
+pub type Column = queued | accepted | on_time | refused | bounced | complaints | withheld | expired
+
+pub spec fn Tally.figure(self, column: Column) -> Int {
+  match column {
+    :queued => @queued
+    :accepted => @accepted
+    :on_time => @on_time
+    :refused => @refused
+    :bounced => @bounced
+    :complaints => @complaints
+    :withheld => @withheld
+    :expired => @expired
+  }
+}
+
+pub spec fn column_of(reply: Reply) -> Column {
+  match reply {
+    :accepted => :accepted
+    :refused => :refused
+    :bounced => :bounced
+  }
+}
+
 pub fn Tally.attempts(self) -> Int { @accepted + @refused + @bounced }
 
 pub fn Tally.count(edit self, reply: Reply) {
