@@ -1,5 +1,5 @@
 // What most needs the specialist's attention. It goes only by what the desk can see.
-import ./books { Entry }
+import ./books { Entry, Scope }
 import ./campaigns { Campaign }
 import ./cast { Address, Sender }
 import ./clock { Tick }
@@ -7,6 +7,7 @@ import ./evidence
 import ./plan { Plan }
 import ./ranking
 import ./routes { Route }
+import ./week { Week }
 
 const long_queue = 300
 
@@ -90,6 +91,40 @@ fn complaints_about(campaign: Campaign, address: Address, recent: [Entry]) -> In
   claim result == earned(campaign, address, recent)
 
   books.total(recent, entry => entry.campaign == campaign and entry.address == address).complaints
+}
+
+// In any week, the address that's blamed sent mail for that campaign within the last 24 hours, and
+// a provider reported a complaint about it.
+pub fn blame_rests_on_a_real_complaint(played: Week, all_routes: [Route]) -> ProofOnly<Bool> {
+  claim result
+
+  recent = played.entries_since(played.first_recent_hour())
+  :spoiling(campaign, address) =
+    advise(recent, all_routes, played.plan, played.now) else return proof_only(true)
+  prove every entry in recent {
+    scope = Scope {
+      first_hour: entry.hour,
+      last_hour: entry.hour,
+      campaign: entry.campaign,
+      address: entry.address,
+    }
+
+    if entry.tally.complaints > 0 {
+      books.figure_in(recent, scope, :complaints) > 0 and week.reported_by(played.lanes, scope) > 0
+    }
+  }
+
+  proof_only(has_recent_complaint(played, campaign, address))
+}
+
+spec fn has_recent_complaint(played: Week, campaign: Campaign, address: Address) -> Bool {
+  any lane in played.lanes {
+    any complaint in lane.complaints {
+      complaint.about.message.campaign == campaign
+        and complaint.about.address == address
+        and played.now - complaint.about.sent_at < clock.ticks_per_day
+    }
+  }
 }
 
 // There's a warning after a move just when there was one before it, whatever it does to the routes.

@@ -1,6 +1,6 @@
 // All that has to do with one provider: its queue, its gate, the pace of each route to it, and the
 // provider itself. Lanes share nothing, which is why one provider can't slow another's mail.
-import ./books { Books }
+import ./books { Books, Scope }
 import ./cast { Address, Provider }
 import ./gate { Gate }
 import ./mail { Complaint, Message, Reply, Tally }
@@ -24,6 +24,18 @@ pub type Lane {
   readings: List<List<Reading>>,
 }
   claim @paces.size == Address.all.size and @readings.size == Address.all.size
+  // Each complaint that the provider has reported is in the books once, under the hour, the
+  // campaign and the address of the mail that earned it. So is each reply.
+  claim @complaints == @receiver.reported
+  claim every scope: Scope {
+    @books.figure(scope, :complaints) == @complaints.count(complaint => scope.has(complaint.about))
+  }
+  claim every scope: Scope {
+    every reply: Reply {
+      @books.figure(scope, mail.column_of(reply))
+        == @receiver.answers.count(answer => answer.reply == reply and scope.has(answer.attempt))
+    }
+  }
   // A lane never swaps its gate for one that has forgotten something, or has larger shares.
   claim every method { (old @gate.history).is_prefix_of(@gate.history) }
   claim every method { gate.builds_up_gradually(old @gate, @gate) }
@@ -180,5 +192,8 @@ fn Lane.sweep_queue(edit self, plan: Plan) {
 }
 
 fn Lane.count(edit self, message: Message, plan: Plan, tally: Tally) {
+  proved require tally
+    == Tally { queued: tally.queued, withheld: tally.withheld, expired: tally.expired }
+
   @books.add(@gate.now, message.campaign, plan.address_of(message.campaign.sender), tally)
 }

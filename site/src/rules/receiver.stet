@@ -29,9 +29,16 @@ pub type Receiver {
   // Mail that will be complained about, and when.
   grudges: List<(Attempt, Int)>,
   chance: random.Rng,
-  // All that it has been offered and what it said, for the claims to speak of.
+  // All that it has told the desk, for the claims to speak of.
   pub readonly answers: ProofOnly<List<Answer>> = proof_only([]),
+  pub readonly reported: ProofOnly<List<Complaint>> = proof_only([]),
 }
+  // A complaint quotes mail that really was accepted, with the address and the time that it had.
+  claim every grudge in @grudges { @answers.has(Answer { attempt: grudge.0, reply: :accepted }) }
+  claim every complaint in @reported {
+    @answers.has(Answer { attempt: complaint.about, reply: :accepted })
+  }
+  claim every method except [start_tick] { @reported == old @reported }
   claim every method except [answer] { @answers == old @answers }
 
 pub fn Receiver.new(provider: Provider, seed: Int) -> Receiver {
@@ -76,6 +83,8 @@ fn Receiver.reply_to(edit self, attempt: Attempt) -> Reply {
 
 // Decides whether the recipient will complain.
 fn Receiver.deliver(edit self, attempt: Attempt) {
+  proved require @answers.has(Answer { attempt, reply: :accepted })
+
   if @chance.below(10_000) < audience.audience_of(attempt.message.mailbox).complaints_per_10_000 {
     delay = @chance.between(
       mail.first_complaint_hour * ticks_per_hour,
@@ -87,11 +96,15 @@ fn Receiver.deliver(edit self, attempt: Attempt) {
 
 // Starts a tick, and returns the complaints that recipients make in it.
 pub fn Receiver.start_tick(edit self, now: Tick) -> List<Complaint> {
+  claim @reported == old @reported + result
+
   @taken_this_tick.fill(0)
   made = @grudges.filter(((_, due)) => due <= now)
   @grudges.retain(((_, due)) => due > now)
   for (about, _) in made { @think_less_of(about.address, @temper.complaint) }
-  made.map(((about, _)) => Complaint { about, arrived_at: now })
+  complaints = made.map(((about, _)) => Complaint { about, arrived_at: now })
+  @reported = proof_only(@reported + complaints)
+  complaints
 }
 
 // This falls with the cube of the opinion. A little always gets through, so an address can recover.

@@ -1,6 +1,6 @@
 // A week at the desk: four lanes that run side by side, under one plan.
 import json { Json }
-import ./books { Entry }
+import ./books { Entry, Scope }
 import ./campaigns { Campaign }
 import ./cast { Address, Provider }
 import ./clock { Tick }
@@ -161,7 +161,24 @@ pub fn Week.allowance_used(self, address: Address) -> Int {
 // The desk's figures cover this hour and the 23 before it.
 pub fn Week.first_recent_hour(self) -> Int { max(clock.hour_of(@now) - 23, 0) }
 
+// How many complaints the providers have reported about this mail.
+pub spec fn reported_by(lanes: [Lane], scope: Scope) -> Int {
+  claim (result > 0) == any lane in lanes {
+    any complaint in lane.complaints { scope.has(complaint.about) }
+  }
+
+  lanes.sum(lane => lane.complaints.count(complaint => scope.has(complaint.about)))
+}
+
 pub fn Week.entries_since(self, hour: Int) -> List<Entry> {
+  // These have just the complaints about mail since that hour, each under the mail that earned it.
+  claim every entry in result { entry.hour >= hour }
+  claim every scope: Scope {
+    if scope.first_hour >= hour {
+      books.figure_in(result, scope, :complaints) == reported_by(@lanes, scope)
+    }
+  }
+
   @lanes.flat_map(lane => lane.books.since(hour))
 }
 
