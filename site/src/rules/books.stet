@@ -10,6 +10,10 @@ pub data Entry { hour: Int, campaign: Campaign, address: Address, provider: Prov
 // Some of the mail. A claim about every scope covers each single entry, and the totals too.
 pub data Scope { first_hour: Int, last_hour: Int, campaign: Campaign?, address: Address? }
 
+spec fn whole_week(campaign: Campaign) -> Scope {
+  Scope { first_hour: 0, last_hour: hour_of(clock.shift_end), campaign, address: none }
+}
+
 pub spec fn Scope.covers(self, hour: Int, campaign: Campaign, address: Address) -> Bool {
   @first_hour <= hour <= @last_hour
     and (@campaign is none or @campaign == campaign)
@@ -34,7 +38,22 @@ pub type Books { provider: Provider, hours: List<List<Entry>> }
   }
 
 pub spec fn Books.figure(self, scope: Scope, column: Column) -> Int {
+  opaque
+
   @hours.sum(entries => figure_in(entries, scope, column))
+}
+
+pub spec fn Books.handed_in(self, campaign: Campaign) -> Int {
+  @figure(whole_week(campaign), :queued)
+}
+
+// The mail that has left the queue for good.
+pub spec fn Books.finished(self, campaign: Campaign) -> Int {
+  scope = whole_week(campaign)
+  @figure(scope, :accepted)
+    + @figure(scope, :bounced)
+    + @figure(scope, :withheld)
+    + @figure(scope, :expired)
 }
 
 pub fn Books.new(provider: Provider) -> Books {

@@ -1,9 +1,10 @@
 // All that has to do with one provider: its queue, its gate, the pace of each route to it, and the
 // provider itself. Lanes share nothing, which is why one provider can't slow another's mail.
 import ./books { Books, Scope }
+import ./campaigns { Campaign }
 import ./cast { Address, Provider }
 import ./gate { Gate }
-import ./mail { Complaint, Message, Reply, Tally }
+import ./mail { Answer, Attempt, Complaint, Message, Reply, Tally }
 import ./pace { Pace }
 import ./plan { Plan }
 import ./receiver { Receiver }
@@ -36,11 +37,20 @@ pub type Lane {
         == @receiver.answers.count(answer => answer.reply == reply and scope.has(answer.attempt))
     }
   }
+  // The books and the queue change together. `send` and `count` each do half of such a change.
+  claim every method except [send, count] {
+    every campaign: Campaign { @unexplained(campaign) == old @unexplained(campaign) }
+  }
+  claim every method except [advance, enqueue, count] {
+    every campaign: Campaign { @books.handed_in(campaign) == old @books.handed_in(campaign) }
+  }
   // A lane never swaps its gate for one that has forgotten something, or has larger shares.
   claim every method { (old @gate.history).is_prefix_of(@gate.history) }
   claim every method { gate.builds_up_gradually(old @gate, @gate) }
 
 pub fn Lane.new(provider: Provider, seed: Int) -> Lane {
+  claim every campaign: Campaign { result.unexplained(campaign) == 0 }
+
   Lane {
     provider,
     gate: Gate(provider),
@@ -68,12 +78,47 @@ spec fn Lane.has_heard(self, replies: Tally, address: Address, before: Lane) -> 
     and replies.bounced == @heard(address, :bounced) - before.heard(address, :bounced)
 }
 
+// How many copies of this message the provider has accepted or bounced.
+spec fn Lane.settled(self, message: Message) -> Int {
+  @receiver.answers.count(answer => answer.attempt.message == message and answer.reply != :refused)
+}
+
+spec fn Lane.may_drop(self, message: Message) -> Bool {
+  @gate.suppressed.has(message.contact()) or @gate.now - message.queued_at >= clock.ticks_per_day
+}
+
+spec fn copies(messages: [Message], message: Message) -> Int {
+  messages.count(each => each == message)
+}
+
+spec fn count_of(messages: [Message], campaign: Campaign) -> Int {
+  messages.count(message => message.campaign == campaign)
+}
+
+// A campaign's mail that should be waiting, going by the books, and isn't in the queue.
+pub spec fn Lane.unexplained(self, campaign: Campaign) -> Int {
+  @books.handed_in(campaign) - @books.finished(campaign) - count_of(@queue, campaign)
+}
+
 // Runs the next tick, in which customers hand in `new_mail`.
 pub fn Lane.advance(edit self, plan: Plan, new_mail: [Message]) {
   claim @gate.now == old @gate.now + 1
 
   // Mail for a suppressed recipient doesn't even stay in the queue.
   claim every message in @queue { not @gate.suppressed.has(message.contact()) }
+
+  // No message goes missing, and none is delivered twice. It stays in the queue until it's accepted
+  // or bounced, its recipient is suppressed, or it has waited for a day.
+  claim every message: Message {
+    had = copies(old @queue, message) + copies(new_mail, message)
+    left = had - (@settled(message) - old @settled(message))
+    left >= 0 and copies(@queue, message) == if @may_drop(message) { 0 } else { left }
+  }
+
+  // The books count all that's handed in.
+  claim every campaign: Campaign {
+    @books.handed_in(campaign) == old @books.handed_in(campaign) + count_of(new_mail, campaign)
+  }
 
   // Each route makes no more attempts than its pace, and its next pace goes by its replies alone.
   // Its new reading records both truly.
@@ -96,11 +141,7 @@ pub fn Lane.advance(edit self, plan: Plan, new_mail: [Message]) {
 
   @gate.tick()
   @hear_complaints()
-  for message in new_mail {
-    @queue.push(message)
-    @count(message, plan, Tally { queued: 1 })
-  }
-
+  @enqueue(plan, new_mail)
   @adjust_paces(@send_queue(plan))
   @sweep_queue(plan)
 }
@@ -117,11 +158,33 @@ fn Lane.hear_complaints(edit self) {
   }
 }
 
+fn Lane.enqueue(edit self, plan: Plan, new_mail: [Message]) {
+  claim @queue == old @queue + new_mail
+  claim every campaign: Campaign {
+    @books.handed_in(campaign) == old @books.handed_in(campaign) + count_of(new_mail, campaign)
+  }
+
+  for done, message in new_mail {
+    invariant every each: Campaign { @unexplained(each) == old @unexplained(each) }
+    invariant every each: Campaign {
+      @books.handed_in(each) == old @books.handed_in(each) + count_of(new_mail[..done], each)
+    }
+
+    @queue.push(message)
+    @count(message, plan, Tally { queued: 1 })
+  }
+}
+
 // Sends the oldest mail that each route's pace has room for, and returns each route's replies. A
 // message's address is looked up only now, so a move takes a sender's queued mail along.
 fn Lane.send_queue(edit self, plan: Plan) -> List<Tally> {
   claim before Lane.send(_, message, address) {
     not plan.is_paused(message.campaign) and address == plan.address_of(message.campaign.sender)
+  }
+
+  claim every message: Message {
+    copies(@queue, message) + @settled(message)
+      == copies(old @queue, message) + old @settled(message)
   }
 
   claim result.size == Address.all.size
@@ -131,7 +194,18 @@ fn Lane.send_queue(edit self, plan: Plan) -> List<Tally> {
   }
 
   var replies = List.filled(Address.all.size, Tally {})
-  for message in replace(edit @queue, []) {
+  for done, message in replace(edit @queue, []) {
+    invariant every each: Message {
+      copies(@queue, each) + @settled(each)
+        == copies((old @queue)[..done], each) + old @settled(each)
+    }
+
+    invariant every each: Campaign {
+      @books.finished(each) + count_of(@queue, each)
+        == old @books.finished(each) + count_of((old @queue)[..done], each)
+    }
+
+    invariant every each: Campaign { @books.handed_in(each) == old @books.handed_in(each) }
     invariant replies.size == Address.all.size
     invariant every each: Address { @has_heard(replies[Int(each)], each, old self) }
     invariant every i, route in replies {
@@ -155,6 +229,23 @@ fn Lane.send_queue(edit self, plan: Plan) -> List<Tally> {
 // Returns none if the gate holds the message back.
 fn Lane.send(edit self, message: Message, address: Address) -> Reply? {
   claim if Receiver.answer returned :bounced { @gate.suppressed.has(message.contact()) }
+  claim @receiver.answers
+    == old @receiver.answers + match result {
+      some(reply) => [Answer { attempt: Attempt { message, address, sent_at: @gate.now }, reply }]
+      none => []
+    }
+
+  claim every each: Address {
+    every reply: Reply {
+      @heard(each, reply)
+        == old @heard(each, reply) + if each == address and result == reply { 1 } else { 0 }
+    }
+  }
+
+  claim every campaign: Campaign {
+    is_settled = campaign == message.campaign and (result == :accepted or result == :bounced)
+    @books.finished(campaign) == old @books.finished(campaign) + if is_settled { 1 } else { 0 }
+  }
 
   pass = try @gate.admit(message, address)
   attempt = copy pass.attempt
@@ -165,6 +256,15 @@ fn Lane.send(edit self, message: Message, address: Address) -> Reply? {
 }
 
 fn Lane.adjust_paces(edit self, replies: [Tally]) {
+  proved require replies.size == Address.all.size
+  claim every i in 0..Address.all.size {
+    @readings[i].last() is some(reading)
+      and @readings[i] == old @readings[i] + [reading]
+      and reading.pace == old @paces[i]
+      and reading.replies == replies[i]
+      and @paces[i] == pace.next_pace(reading.pace, reading.replies)
+  }
+
   for i, address in Address.all {
     @readings[i].push(Reading {
       pace: @paces[i],
@@ -179,8 +279,21 @@ fn Lane.adjust_paces(edit self, replies: [Tally]) {
 // Drops mail for suppressed recipients, and mail that has waited for a day.
 fn Lane.sweep_queue(edit self, plan: Plan) {
   claim every message in @queue { not @gate.suppressed.has(message.contact()) }
+  claim every message: Message {
+    copies(@queue, message) == if @may_drop(message) { 0 } else { copies(old @queue, message) }
+  }
 
-  for message in replace(edit @queue, []) {
+  for done, message in replace(edit @queue, []) {
+    invariant every each: Campaign {
+      @books.finished(each) + count_of(@queue, each)
+        == old @books.finished(each) + count_of((old @queue)[..done], each)
+    }
+
+    invariant every each: Campaign { @books.handed_in(each) == old @books.handed_in(each) }
+    invariant every each: Message {
+      copies(@queue, each) == if @may_drop(each) { 0 } else { copies((old @queue)[..done], each) }
+    }
+
     if @gate.suppressed.has(message.contact()) {
       @count(message, plan, Tally { withheld: 1 })
     } else if @gate.now - message.queued_at >= clock.ticks_per_day {
@@ -194,6 +307,12 @@ fn Lane.sweep_queue(edit self, plan: Plan) {
 fn Lane.count(edit self, message: Message, plan: Plan, tally: Tally) {
   proved require tally
     == Tally { queued: tally.queued, withheld: tally.withheld, expired: tally.expired }
+  claim every campaign: Campaign {
+    added = if campaign == message.campaign { tally } else { Tally {} }
+    @books.handed_in(campaign) == old @books.handed_in(campaign) + added.queued
+      and @books.finished(campaign)
+        == old @books.finished(campaign) + added.withheld + added.expired
+  }
 
   @books.add(@gate.now, message.campaign, plan.address_of(message.campaign.sender), tally)
 }

@@ -26,6 +26,10 @@ pub type Week {
   claim every lane in @lanes { lane.gate.now == @now }
   claim @lanes.size == Provider.all.size
   claim every i, lane in @lanes { Int(lane.provider) == i }
+  // All that was handed in has been accepted, bounced, withheld or expired, or is still queued.
+  claim every lane in @lanes {
+    every campaign: Campaign { lane.unexplained(campaign) == 0 }
+  }
 
 pub fn Week.new(seed: Int) -> Week {
   claim every address: Address { result.allowance(address) == 600 }
