@@ -61,7 +61,7 @@ pub fn Books.new(provider: Provider) -> Books {
     every column: Column { result.figure(scope, column) == 0 }
   }
 
-  Books { provider, hours: List.filled(hour_of(clock.shift_end) + 1, List<Entry>()) }
+  Books { provider, hours: List.filled_by(hour_of(clock.shift_end) + 1, _ => List<Entry>()) }
 }
 
 pub fn Books.add(edit self, at: Tick, campaign: Campaign, address: Address, tally: Tally) {

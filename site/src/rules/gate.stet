@@ -40,6 +40,7 @@ pub type Gate {
       :objected(contact) => @suppressed.has(contact)
     }
   }
+  claim every contact, why in @suppressed { why.cause.message.contact() == contact }
   // A warm-up's count is of the mail that really passed today.
   claim every address: Address {
     if address.is_new {
@@ -72,6 +73,10 @@ pub spec fn passed_on(history: [Event], address: Address, day: Int) -> Int {
       and attempt.address == address
       and day_of(attempt.sent_at) == day
   )
+}
+
+pub spec fn Gate.passed(self) -> [Attempt] {
+  @history.filter_map(event => if event is :passed(attempt) { some(attempt) } else { none })
 }
 
 pub fn Gate.new(provider: Provider) -> Gate {
@@ -115,6 +120,10 @@ pub fn Gate.note_reply(edit self, attempt: Attempt, reply: Reply) {
 }
 
 pub fn Gate.note_complaint(edit self, about: Attempt) {
+  claim every contact, why in @suppressed {
+    (old @suppressed).get(contact) == why or (why.reason == :complaint and why.cause == about)
+  }
+
   claim @history == old @history + [:objected(about.message.contact())]
 
   @warmups[Int(about.address)].note_complaint()

@@ -3,7 +3,7 @@
 import ./books { Books, Scope }
 import ./campaigns { Campaign }
 import ./cast { Address, Provider }
-import ./gate { Gate }
+import ./gate { Gate, Suppression }
 import ./mail { Answer, Attempt, Complaint, Message, Reply, Tally }
 import ./pace { Pace }
 import ./plan { Plan }
@@ -25,6 +25,10 @@ pub type Lane {
   readings: List<List<Reading>>,
 }
   claim @paces.size == Address.all.size and @readings.size == Address.all.size
+  // The provider has been offered just what this gate has passed.
+  claim @receiver.answers.map(answer => answer.attempt) == @gate.passed()
+  // Nobody is suppressed who didn't bounce or complain.
+  claim every _, why in @gate.suppressed { is_founded(why, @receiver) }
   // Each complaint that the provider has reported is in the books once, under the hour, the
   // campaign and the address of the mail that earned it. So is each reply.
   claim @complaints == @receiver.reported
@@ -47,6 +51,13 @@ pub type Lane {
   // A lane never swaps its gate for one that has forgotten something, or has larger shares.
   claim every method { (old @gate.history).is_prefix_of(@gate.history) }
   claim every method { gate.builds_up_gradually(old @gate, @gate) }
+
+spec fn is_founded(why: Suppression, source: Receiver) -> Bool {
+  match why.reason {
+    :bounce => source.answers.has(Answer { attempt: why.cause, reply: :bounced })
+    :complaint => any complaint in source.reported { complaint.about == why.cause }
+  }
+}
 
 pub fn Lane.new(provider: Provider, seed: Int) -> Lane {
   claim every campaign: Campaign { result.unexplained(campaign) == 0 }
@@ -85,6 +96,16 @@ spec fn Lane.settled(self, message: Message) -> Int {
 
 spec fn Lane.may_drop(self, message: Message) -> Bool {
   @gate.suppressed.has(message.contact()) or @gate.now - message.queued_at >= clock.ticks_per_day
+}
+
+// Whether a message that's still queued at the end of a tick had a reason not to go.
+spec fn Lane.must_wait(self, message: Message, plan: Plan, replies: Tally, limit: Pace) -> Bool {
+  address = plan.address_of(message.campaign.sender)
+  attempt = Attempt { message, address, sent_at: @gate.now }
+  plan.is_paused(message.campaign)
+    or replies.accepted + replies.refused + replies.bounced >= limit
+    or not @gate.has_allowance(address)
+    or @receiver.answers.has(Answer { attempt, reply: :refused })
 }
 
 spec fn copies(messages: [Message], message: Message) -> Int {
@@ -131,6 +152,13 @@ pub fn Lane.advance(edit self, plan: Plan, new_mail: [Message]) {
       and @pace_of(address) == pace.next_pace(reading.pace, reading.replies)
   }
 
+  // Mail is only left waiting if it's paused, its route's pace or allowance is used up, or it has
+  // just been refused.
+  claim every message in @queue {
+    @readings_of(plan.address_of(message.campaign.sender)).last() is some(reading)
+      and @must_wait(message, plan, reading.replies, reading.pace)
+  }
+
   // Complaints are heard before anything is sent, and no reply goes unheard.
   claim before Lane.send_queue(_, _) { Lane.hear_complaints called }
   claim never uses Receiver.answer except [Lane.send]
@@ -152,6 +180,8 @@ fn Lane.hear_complaints(edit self) {
   }
 
   for complaint in @receiver.start_tick(@gate.now) {
+    invariant every _, why in @gate.suppressed { is_founded(why, @receiver) }
+
     @gate.note_complaint(complaint.about)
     @books.add_complaint(complaint.about)
     @complaints.push(complaint)
@@ -188,6 +218,11 @@ fn Lane.send_queue(edit self, plan: Plan) -> List<Tally> {
   }
 
   claim result.size == Address.all.size
+  claim every message in @queue {
+    i = Int(plan.address_of(message.campaign.sender))
+    @gate.suppressed.has(message.contact()) or @must_wait(message, plan, result[i], @paces[i])
+  }
+
   claim every address: Address {
     @has_heard(result[Int(address)], address, old self)
       and result[Int(address)].attempts() <= @pace_of(address)
@@ -207,9 +242,19 @@ fn Lane.send_queue(edit self, plan: Plan) -> List<Tally> {
 
     invariant every each: Campaign { @books.handed_in(each) == old @books.handed_in(each) }
     invariant replies.size == Address.all.size
+    invariant every each in @queue {
+      i = Int(plan.address_of(each.campaign.sender))
+      @gate.suppressed.has(each.contact()) or @must_wait(each, plan, replies[i], @paces[i])
+    }
+
     invariant every each: Address { @has_heard(replies[Int(each)], each, old self) }
     invariant every i, route in replies {
       route.accepted + route.refused + route.bounced <= @paces[i]
+    }
+
+    prove every each: Campaign {
+      count_of((old @queue)[..done + 1], each)
+        == count_of((old @queue)[..done], each) + if each == message.campaign { 1 } else { 0 }
     }
 
     address = plan.address_of(message.campaign.sender)
@@ -234,6 +279,12 @@ fn Lane.send(edit self, message: Message, address: Address) -> Reply? {
       some(reply) => [Answer { attempt: Attempt { message, address, sent_at: @gate.now }, reply }]
       none => []
     }
+
+  claim (result is none)
+    == (old @gate.suppressed.has(message.contact()) or not old @gate.has_allowance(address))
+  claim every each: Address {
+    if @gate.has_allowance(each) { old @gate.has_allowance(each) }
+  }
 
   claim every each: Address {
     every reply: Reply {
