@@ -4,6 +4,8 @@ import widgets/toasts
 import ./commands
 import ./desk
 import ./rules/outcome
+import ./rules/receiver { Receiver }
+import ./rules/schedule { Schedule }
 import ./rules/week { Week }
 import ./views/banner { Banner }
 import ./views/customer_file { CustomerFile }
@@ -23,6 +25,12 @@ import ./views/trail { TrailPanel }
 claim never uses Week.decide except [desk.decide, Week.replay, outcome.by_the_book]
 claim never uses desk.decide except [orders.IsolateButton, orders.PauseButton, orders.AddressPicker]
 
+// The providers' opinions, and which lists were bought, only come out in the report, and there's no
+// report before Friday evening. Until then they show in nothing but replies and complaints.
+claim never uses Receiver.opinion except [Receiver.answer, Receiver.end_tick]
+claim never uses Receiver.opinions_of except [outcome.report]
+claim never uses Schedule.is_bought except [outcome.report]
+
 view Page() {
   var listener = shortcuts.Listener()
 
@@ -33,7 +41,7 @@ view Page() {
   >
     <TopBar/>
     <main class="desk">
-      if desk.week.is_over() { <Debrief/> } else { <Banner/> }
+      if desk.report is some(report) { <Debrief report={report}/> } else { <Banner/> }
       <Figures/>
       <div class="board">
         <FlowMap/>

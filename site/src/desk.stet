@@ -4,6 +4,7 @@ import ./rules/advice
 import ./rules/campaigns { Campaign }
 import ./rules/cast { Address, Sender }
 import ./rules/clock
+import ./rules/outcome
 import ./rules/plan { Order }
 import ./rules/ranking
 import ./rules/routes
@@ -35,6 +36,8 @@ pub live offenders = advice.offenders(@recent, @week.plan, @week.now)
 
 pub live all_routes =
   Address.all.flat_map(address => @week.lanes.map(lane => routes.survey(lane, @week.plan, address)))
+
+pub live report = outcome.report(@week)
 
 task run_clock {
   run while @is_running and @dialog is none

@@ -11,7 +11,7 @@ import ./receiver { Receiver }
 import ./clock
 
 // How a route did in one tick.
-pub data Reading { pace: Pace, replies: Tally, opinion: Int }
+pub data Reading { pace: Pace, replies: Tally }
 
 pub type Lane {
   pub readonly provider: Provider,
@@ -76,6 +76,9 @@ pub fn Lane.pace_of(self, address: Address) -> Pace { @paces[Int(address)] }
 
 // There's a reading for each tick so far, from tick 1 on.
 pub fn Lane.readings_of(self, address: Address) -> [Reading] { @readings[Int(address)] }
+
+// The provider's hidden opinion after each tick. This is only for Friday's report.
+pub fn Lane.opinions_of(self, address: Address) -> [Int] { @receiver.opinions_of(address) }
 
 // How often the provider has given this reply to mail from this address.
 spec fn Lane.heard(self, address: Address, reply: Reply) -> Int {
@@ -172,6 +175,7 @@ pub fn Lane.advance(edit self, plan: Plan, new_mail: [Message]) {
   @enqueue(plan, new_mail)
   @adjust_paces(@send_queue(plan))
   @sweep_queue(plan)
+  @receiver.end_tick()
 }
 
 fn Lane.hear_complaints(edit self) {
@@ -316,13 +320,8 @@ fn Lane.adjust_paces(edit self, replies: [Tally]) {
       and @paces[i] == pace.next_pace(reading.pace, reading.replies)
   }
 
-  for i, address in Address.all {
-    @readings[i].push(Reading {
-      pace: @paces[i],
-      replies: replies[i],
-      opinion: @receiver.opinion(address),
-    })
-
+  for i in 0..Address.all.size {
+    @readings[i].push(Reading { pace: @paces[i], replies: replies[i] })
     @paces[i] = pace.next_pace(@paces[i], replies[i])
   }
 }

@@ -2,6 +2,7 @@
 import ./advice
 import ./books
 import ./campaigns { Campaign }
+import ./cast { Address, Provider }
 import ./clock
 import ./week { Week }
 
@@ -14,7 +15,37 @@ pub data Outcome {
   complaints: Int,
 }
 
-pub fn judge(played: Week) -> Outcome {
+// What a provider thought of an address after each tick, from 0 to 100.
+pub data OpinionLine { address: Address, provider: Provider, opinions: List<Int> }
+
+// All that was hidden while the week ran, and the scores that go by it.
+pub data Report {
+  hers: Outcome,
+  careful: Outcome,
+  idle: Outcome,
+  bought: List<Campaign>,
+  opinions: List<OpinionLine>,
+}
+
+// This is the page's only way to those secrets, as app.stet claims.
+pub fn report(played: Week) -> Report? {
+  claim (result is none) == (played.now < clock.shift_end)
+
+  if not played.is_over() { return none }
+  Report {
+    hers: judge(played),
+    careful: by_the_book(played.seed),
+    idle: unattended(played.seed),
+    bought: bought_campaigns(played),
+    opinions: Address.all.flat_map(address => played.lanes.map(lane => OpinionLine {
+      address,
+      provider: lane.provider,
+      opinions: lane.opinions_of(address),
+    })),
+  }
+}
+
+fn judge(played: Week) -> Outcome {
   entries = played.entries_since(0)
   wanted = books.total(entries, entry => not played.schedule.is_bought(entry.campaign))
   unwanted = books.total(entries, entry => played.schedule.is_bought(entry.campaign))
@@ -51,7 +82,7 @@ fn pause_and_isolate(edit played: Week, campaign: Campaign) {
 }
 
 // In the order that they were launched.
-pub fn bought_campaigns(played: Week) -> List<Campaign> {
+fn bought_campaigns(played: Week) -> List<Campaign> {
   bought = Campaign.all.filter(campaign => played.schedule.is_bought(campaign))
-  bought.sorted_by(campaign => played.schedule.booking(campaign).start)
+  bought.sorted_by(campaign => played.schedule.start_of(campaign))
 }

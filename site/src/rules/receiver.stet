@@ -25,6 +25,7 @@ table temper_of(provider: Provider) -> Temper {
 pub type Receiver {
   temper: Temper,
   opinions: List<Opinion>,
+  past_opinions: List<List<Int>>,
   taken_this_tick: List<Int>,
   // Mail that will be complained about, and when.
   grudges: List<(Attempt, Int)>,
@@ -45,6 +46,7 @@ pub fn Receiver.new(provider: Provider, seed: Int) -> Receiver {
   Receiver {
     temper: temper_of(provider),
     opinions: Address.all.map(first_opinion),
+    past_opinions: Address.all.map(_ => List<Int>()),
     taken_this_tick: List.filled(Address.all.size, 0),
     grudges: [],
     chance: random.stream(seed, Int(provider)),
@@ -55,8 +57,11 @@ fn first_opinion(address: Address) -> Opinion {
   if address.is_new { 600_000 } else { 900_000 }
 }
 
-// From 0 to 100. The page shows this only once the week is over.
-pub fn Receiver.opinion(self, address: Address) -> Int { @opinions[Int(address)] / 10_000 }
+// From 0 to 100.
+fn Receiver.opinion(self, address: Address) -> Int { @opinions[Int(address)] / 10_000 }
+
+// What it thought at the end of each tick so far. This is only for Friday's report.
+pub fn Receiver.opinions_of(self, address: Address) -> [Int] { @past_opinions[Int(address)] }
 
 pub fn Receiver.answer(edit self, take pass: Pass) -> Reply {
   claim @answers == old @answers + [Answer { attempt: pass.attempt, reply: result }]
@@ -105,6 +110,10 @@ pub fn Receiver.start_tick(edit self, now: Tick) -> List<Complaint> {
   complaints = made.map(((about, _)) => Complaint { about, arrived_at: now })
   @reported = proof_only(@reported + complaints)
   complaints
+}
+
+pub fn Receiver.end_tick(edit self) {
+  for i, address in Address.all { @past_opinions[i].push(@opinion(address)) }
 }
 
 // This falls with the cube of the opinion. A little always gets through, so an address can recover.

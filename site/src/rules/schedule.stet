@@ -7,7 +7,7 @@ import ./clock { Tick, ticks_per_day, ticks_per_hour }
 import ./mail { Message }
 
 // A campaign first sends at `start`, and then again at the same time each day.
-pub data Booking { start: Int, audience: Audience = :subscribers }
+type Booking { start: Int, audience: Audience = :subscribers }
 
 pub type Schedule { bookings: List<Booking> }
 
@@ -52,12 +52,15 @@ fn Schedule.book_promotions(edit self, sender: Sender, audience: Audience, start
   }
 }
 
-pub fn Schedule.booking(self, campaign: Campaign) -> Booking { @bookings[Int(campaign)] }
+fn Schedule.booking(self, campaign: Campaign) -> Booking { @bookings[Int(campaign)] }
+
+pub fn Schedule.start_of(self, campaign: Campaign) -> Int { @booking(campaign).start }
 
 pub fn Schedule.launched_by(self, now: Tick) -> List<Campaign> {
   Campaign.all.filter(campaign => @booking(campaign).start <= now)
 }
 
+// This is only for Friday's report.
 pub fn Schedule.is_bought(self, campaign: Campaign) -> Bool {
   @booking(campaign).audience == :bought
 }

@@ -17,3 +17,16 @@ test "every week has two customers with bought lists, on different addresses" (s
   expect senders.size == 4 and senders[0] == senders[1] and senders[2] == senders[3]
   expect senders[0].home != senders[2].home
 }
+
+test "whether a list was bought makes no difference to how much is handed in" (
+  seed: u16,
+  now: Tick,
+) {
+  actual = Schedule(seed)
+  honest = Schedule { bookings: actual.bookings.map(booking => Booking { start: booking.start }) }
+  expect honest.launched_by(now) == actual.launched_by(now)
+  for provider in Provider.all {
+    expect honest.new_mail(provider, now).map(message => message.campaign)
+      == actual.new_mail(provider, now).map(message => message.campaign)
+  }
+}

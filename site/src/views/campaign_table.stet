@@ -46,7 +46,7 @@ pub view CampaignTable(listed: List<Campaign>, shows_customer: Bool) {
     view cell(row, field) {
       match field {
         "customer" => <span class="dotted sender-{row.campaign.sender.name}">{row.customer}</span>
-        "since" => "{clock.label(desk.week.schedule.booking(row.campaign).start)}"
+        "since" => "{clock.label(desk.week.schedule.start_of(row.campaign))}"
         "accepted" => "{row.accepted.with_commas()}"
         "queued" => "{row.queued.with_commas()}"
         "rate" => "{wording.rate(row.rate)}"

@@ -2,8 +2,9 @@
 import fields
 import extra/data_table
 import ../desk
+import ../rules/campaigns { Campaign }
 import ../rules/clock
-import ../rules/outcome { Outcome }
+import ../rules/outcome { Outcome, Report }
 import ../rules/week { Week }
 import ./opinions { Opinions }
 import ./orders
@@ -14,30 +15,27 @@ Row is fields.Fields
 
 type DiaryLine { at: Int, words: Text, is_launch: Bool }
 
-pub view Debrief() {
-  live seed = desk.week.seed
-  live hers = outcome.judge(desk.week)
-  live careful = outcome.by_the_book(@seed)
-  live idle = outcome.unattended(@seed)
+pub view Debrief(report: Report) {
+  (hers, careful, idle) = (report.hers, report.careful, report.idle)
 
   <section class="panel debrief">
     <header>
       <div>
-        <h2 tabindex="-1" autofocus>"{score(@hers)}% of the wanted mail arrived within an hour"</h2>
-        <p class="verdict">{verdict(score(@hers), score(@careful), score(@idle))}</p>
+        <h2 tabindex="-1" autofocus>"{score(hers)}% of the wanted mail arrived within an hour"</h2>
+        <p class="verdict">{verdict(score(hers), score(careful), score(idle))}</p>
       </div>
       <button class="primary" on.click={desk.open(:new_week)}>"Play again"</button>
     </header>
     <div>
       <Comparison
-        rows={[row_for("You", @hers), row_for("By the book", @careful), row_for("Nobody", @idle)]}
+        rows={[row_for("You", hers), row_for("By the book", careful), row_for("Nobody", idle)]}
       />
       <p class="hint">
         "The book looks once an hour, pauses each campaign that's caught, and isolates its sender."
       </p>
     </div>
-    <Diary/>
-    <Opinions/>
+    <Diary bought={report.bought}/>
+    <Opinions lines={report.opinions}/>
   </section>
 }
 
@@ -76,26 +74,26 @@ view Comparison(rows: List<Row>) {
   <data_table.Table table={@table} label="Mail delivered"/>
 }
 
-fn diary(played: Week) -> List<DiaryLine> {
+fn diary(played: Week, bought: [Campaign]) -> List<DiaryLine> {
   var lines = played.decisions.map(each => DiaryLine {
     at: each.at,
     words: orders.describe(each.order),
     is_launch: false,
   })
 
-  for campaign in outcome.bought_campaigns(played) {
+  for campaign in bought {
     words = "{campaign.sender.label} launched “{campaign.title}” to a bought list."
-    lines.push(DiaryLine { at: played.schedule.booking(campaign).start, words, is_launch: true })
+    lines.push(DiaryLine { at: played.schedule.start_of(campaign), words, is_launch: true })
   }
 
   lines.sorted_by(line => line.at)
 }
 
-view Diary() {
+view Diary(bought: List<Campaign>) {
   <div>
     <h3>"What really happened"</h3>
     <ol class="diary">
-      for i, line in diary(desk.week) key i {
+      for i, line in diary(desk.week, bought) key i {
         <li class.launch={line.is_launch}><time>{clock.label(line.at)}</time> " {line.words}"</li>
       }
     </ol>

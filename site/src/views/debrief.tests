@@ -1,7 +1,6 @@
 import json
 import test_tabs { css, open_blank_tab, wait }
 import ../rules/books
-import ../rules/campaigns { Campaign }
 import ../rules/week { Decision }
 import ../saved { Saved }
 
@@ -50,7 +49,7 @@ test "the week ends on Friday evening, with her score and what was hidden" with 
 
   expect tab.texts(css("figcaption")) == ["Alder", "Birch", "Cedar", "Dogwood", "Elm"]
   line = tab.attribute(css("#opinions-birch .provider-yonder"), "points") else ""
-  last = played.lanes[2].readings_of(:birch)[551].opinion
+  last = played.lanes[2].opinions_of(:birch)[551]
   expect line.starts_with("1,20 ") and line.ends_with(" 552,{200 - 2 * last}")
 
   all = books.total(played.entries_since(115), _ => true)

@@ -2,9 +2,9 @@
 import ../desk
 import ../rules/cast { Address, Provider }
 import ../rules/clock
-import ../rules/lane { Reading }
+import ../rules/outcome { OpinionLine }
 
-pub view Opinions() {
+pub view Opinions(lines: List<OpinionLine>) {
   live entries = desk.week.entries_since(0)
 
   <div class="opinions">
@@ -16,14 +16,16 @@ pub view Opinions() {
     </div>
     <div class="charts">
       for address in Address.all {
-        if @entries.any(entry => entry.address == address) { <OpinionChart address={address}/> }
+        if @entries.any(entry => entry.address == address) {
+          <OpinionChart address={address} lines={lines.filter(line => line.address == address)}/>
+        }
       }
     </div>
   </div>
 }
 
 // A tick is one unit wide, and a point of opinion is two units high.
-view OpinionChart(address: Address) {
+view OpinionChart(address: Address, lines: List<OpinionLine>) {
   <figure id="opinions-{address.name}">
     <figcaption>{address.label}</figcaption>
     <svg
@@ -40,11 +42,8 @@ view OpinionChart(address: Address) {
         <line x1={x} x2={x} y2="220"/>
         <text x={x + 6} y="220">{clock.day_name(day)}</text>
       }
-      for provider in Provider.all {
-        <polyline
-          class="provider-{provider.name}"
-          points={points(desk.week.lane(provider).readings_of(address))}
-        />
+      for line in lines key line.provider {
+        <polyline class="provider-{line.provider.name}" points={points(line.opinions)}/>
       }
     </svg>
   </figure>
@@ -52,6 +51,6 @@ view OpinionChart(address: Address) {
 
 fn y_of(opinion: Int) -> Int { 200 - 2 * opinion }
 
-fn points(readings: [Reading]) -> Text {
-  List.filled_by(readings.size, i => "{i + 1},{y_of(readings[i].opinion)}").join(" ")
+fn points(opinions: [Int]) -> Text {
+  List.filled_by(opinions.size, i => "{i + 1},{y_of(opinions[i])}").join(" ")
 }
