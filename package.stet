@@ -5,11 +5,15 @@ limits site
   may connect to self
 
   // No view or piece of advice can run a copy of the week ahead, to see what the providers will say.
+  only site/src/rules/week, site/src/rules/solo may use site/src/rules/schedule.Schedule.new_mail
   only site/src/rules/lane may use site/src/rules/receiver.stet
   only site/src/rules/week, site/src/rules/solo may use site/src/rules/lane.Lane.advance
   only site/src/desk, site/src/rules/outcome may use site/src/rules/week.Week.advance_to
   only site/src/saved, site/src/rules/outcome may use site/src/rules/week.Week.replay
   only site/src/desk may use site/src/saved.Saved.restore
   only site/src/rules/week may use site/src/rules/solo.stet
+
+  // An alias could be unshuffled, so it's only for showing.
+  only site/src/views/suppression_table may use site/src/rules/mail.Message.alias
 
 ui site/

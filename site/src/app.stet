@@ -3,6 +3,7 @@ import widgets/shortcuts
 import widgets/toasts
 import ./commands
 import ./desk
+import ./rules/mail { Message }
 import ./rules/outcome
 import ./rules/receiver { Receiver }
 import ./rules/schedule { Schedule }
@@ -30,6 +31,7 @@ claim never uses desk.decide except [orders.IsolateButton, orders.PauseButton, o
 claim never uses Receiver.opinion except [Receiver.answer, Receiver.end_tick]
 claim never uses Receiver.opinions_of except [outcome.report]
 claim never uses Schedule.is_bought except [outcome.report]
+claim never uses Message.recipient except [Receiver.answer]
 
 view Page() {
   var listener = shortcuts.Listener()

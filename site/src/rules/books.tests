@@ -1,7 +1,7 @@
 import ./mail { Message }
 
 fn attempt_at(sent_at: Tick, address: Address = :alder) -> Attempt {
-  Attempt { message: Message { campaign: :tickets, mailbox: 1, queued_at: 0 }, address, sent_at }
+  Attempt { message: Message(:tickets, 1, 0), address, sent_at }
 }
 
 test "mail is on time if it's accepted within an hour" {

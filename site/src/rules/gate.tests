@@ -7,7 +7,7 @@ fn try_to_send(
   mailbox: Mailbox,
   address: Address = :alder,
 ) -> Attempt? {
-  pass = try gate.admit(Message { campaign, mailbox, queued_at: 0 }, address)
+  pass = try gate.admit(Message(campaign, mailbox, 0), address)
   pass.attempt
 }
 

@@ -8,11 +8,7 @@ fn mail_to(
   positions: [Int],
   to: Audience = :subscribers,
 ) -> List<Message> {
-  positions.map(position => Message {
-    campaign,
-    mailbox: to.mailbox(position),
-    queued_at: lane.gate.now + 1,
-  })
+  positions.map(position => Message(campaign, to.mailbox(position), lane.gate.now + 1))
 }
 
 fn first(count: Int) -> List<Int> { List.filled_by(count, i => i + 1) }

@@ -3,13 +3,27 @@ import ./campaigns { Campaign }
 import ./cast { Address, Sender }
 import ./clock { Tick }
 
+const mailbox_count = 30_000
+
 // A mailbox's number tells it from the others at the same provider.
-pub type Mailbox = Int where 0 <= it < 30_000
+pub type Mailbox = Int where 0 <= it < mailbox_count
 
 // One recipient as one sender knows them. The same mailbox may be on several senders' lists.
-pub data Contact { sender: Sender, mailbox: Mailbox }
+pub type Contact { sender: Sender, mailbox: Mailbox }
 
-pub data Message { campaign: Campaign, mailbox: Mailbox, queued_at: Tick }
+// The mailbox is private, since its number says whether the list was bought (audience.stet).
+pub type Message { pub campaign: Campaign, mailbox: Mailbox, pub queued_at: Tick }
+
+pub fn Message.new(campaign: Campaign, mailbox: Mailbox, queued_at: Tick) -> Message {
+  Message { campaign, mailbox, queued_at }
+}
+
+// Only the provider may ask, as app.stet claims.
+pub fn Message.recipient(self) -> Mailbox { @mailbox }
+
+// The number that the desk knows the recipient by. Each mailbox has its own, but they're shuffled
+// so that the audiences mix.
+pub fn Message.alias(self) -> Int { @mailbox * 18_541 % mailbox_count }
 
 pub fn Message.contact(self) -> Contact {
   claim result.sender == @campaign.sender and result.mailbox == @mailbox
@@ -88,6 +102,11 @@ pub fn Tally.add(edit self, other: Tally) {
   @complaints += other.complaints
   @withheld += other.withheld
   @expired += other.expired
+}
+
+test "no two mailboxes share an alias" {
+  aliases = List.filled_by(mailbox_count, mailbox => Message(:tickets, mailbox, 0).alias())
+  expect Set.of(aliases).size == mailbox_count
 }
 
 test "a tally counts each kind of reply, and a complaint isn't an attempt" {

@@ -73,7 +73,7 @@ pub fn Receiver.answer(edit self, take pass: Pass) -> Reply {
 }
 
 fn Receiver.reply_to(edit self, attempt: Attempt) -> Reply {
-  (address, mailbox) = (attempt.address, attempt.message.mailbox)
+  (address, mailbox) = (attempt.address, attempt.message.recipient())
   if @taken_this_tick[Int(address)] >= @capacity(address) { return :refused }
   @taken_this_tick[Int(address)] += 1
 
@@ -90,7 +90,8 @@ fn Receiver.reply_to(edit self, attempt: Attempt) -> Reply {
 fn Receiver.deliver(edit self, attempt: Attempt) {
   proved require @answers.has(Answer { attempt, reply: :accepted })
 
-  if @chance.below(10_000) < audience.audience_of(attempt.message.mailbox).complaints_per_10_000 {
+  if @chance.below(10_000)
+      < audience.audience_of(attempt.message.recipient()).complaints_per_10_000 {
     delay = @chance.between(
       mail.first_complaint_hour * ticks_per_hour,
       mail.last_complaint_hour * ticks_per_hour,

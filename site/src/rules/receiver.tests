@@ -6,7 +6,7 @@ import ./mail { Message, Tally }
 fn offer(edit receiver: Receiver, to: Audience, first: Int, count: Int) -> Tally {
   var replies = Tally {}, open_gate = Gate(:heronmail)
   for position in first..first + count {
-    message = Message { campaign: :tickets, mailbox: to.mailbox(position), queued_at: 0 }
+    message = Message(:tickets, to.mailbox(position), 0)
     replies.count(receiver.answer(open_gate.admit(message, :alder) else panic("the gate is open")))
   }
 

@@ -3,8 +3,7 @@ import ./mail { Message }
 // Returns the route as it is after each of `ticks`, with 150 tickets handed in at the start.
 fn watch(provider: Provider, plan: Plan, ticks: Int) -> List<Route> {
   var lane = Lane(provider, 1)
-  var tickets =
-    List.filled_by(150, i => Message { campaign: :tickets, mailbox: i + 1, queued_at: 1 })
+  var tickets = List.filled_by(150, i => Message(:tickets, i + 1, 1))
   List.filled_by(ticks, _ => {
     lane.advance(plan, replace(edit tickets, []))
     survey(lane, plan, plan.address_of(:marlow))

@@ -80,9 +80,8 @@ fn Schedule.batch(self, campaign: Campaign, provider: Provider, now: Tick) -> Li
   list_start = Int(campaign) * 100
   list_size = campaign.per_day * provider.percent / 100
   (first, end) = (list_size * elapsed / length, list_size * (elapsed + 1) / length)
-  List.filled_by(end - first, i => Message {
-    campaign,
-    mailbox: booking.audience.mailbox(list_start + first + i),
-    queued_at: now,
-  })
+  List.filled_by(
+    end - first,
+    i => Message(campaign, booking.audience.mailbox(list_start + first + i), now),
+  )
 }

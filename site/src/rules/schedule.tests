@@ -4,7 +4,7 @@ test "in a day, each launched campaign hands in its whole list once" {
   for now in 0..ticks_per_day { sunday.append(schedule.new_mail(:quillbox, now)) }
   for campaign in Campaign.all {
     mailboxes =
-      sunday.filter(message => message.campaign == campaign).map(message => message.mailbox)
+      sunday.filter(message => message.campaign == campaign).map(message => message.recipient())
     expected = if campaign.kind == :promotion { 0 } else { campaign.per_day * 3 / 10 }
     expect mailboxes.size == expected and Set.of(mailboxes).size == expected
   }

@@ -53,11 +53,10 @@ test "a flood of refusals at one provider changes nothing at the others, even on
   calm.advance_to(1)
   stormy.advance_to(1)
 
-  flood = List.filled_by(8000, i => Message {
-    campaign: if i % 2 == 0 { :winter_sun } else { :flash_sale },
-    mailbox: Audience.bought.mailbox(i),
-    queued_at: 1,
-  })
+  flood = List.filled_by(
+    8000,
+    i => Message(if i % 2 == 0 { :winter_sun } else { :flash_sale }, Audience.bought.mailbox(i), 1),
+  )
 
   var flooded = Lane(:heronmail, 1)
   flooded.advance(stormy.plan, flood)

@@ -51,10 +51,11 @@ test "a dead mailbox can be looked up, with the mail that bounced" {
   tab = open_tab("/")
   tab.click(role(:tab, "Suppressions"))
 
-  // The book club's list starts at mailbox 20,600, and the first dead one is 20,605.
-  tab.type(css("input[type=search]"), "cleo1873@heronmail")
+  // The book club's list starts at mailbox 20,600, and the first dead one is 20,605, whose alias
+  // is 17,305.
+  tab.type(css("input[type=search]"), "cleo1573@heronmail")
   expect tab.texts(css("tbody tr > *")) == [
-    "cleo1873@heronmail.example", "Larkspur Books", "Bounced", "Join the book club", "Alder",
+    "cleo1573@heronmail.example", "Larkspur Books", "Bounced", "Join the book club", "Alder",
     "Mon 04:00", "Mon 04:00",
   ]
 }
@@ -66,4 +67,22 @@ test "a complainer is listed with when the mail went and when they complained" {
   newest = Week.replay(7, [], 132).complaints_since(0).sorted_by(each => -each.arrived_at)[0]
   expect tab.texts(css("tbody tr:first-child > *"))[5..]
     == [clock.label(newest.about.sent_at), clock.label(newest.arrived_at)]
+}
+
+test "a recipient's number doesn't give away that their list was bought" {
+  tab = open_tab("/")
+  tab.click(role(:tab, "Suppressions"))
+  [bought, honest] = ["Join the book club", "Daily deals"].map(title => {
+    tab.type(css("input[type=search]"), title)
+    tab.texts(css("tbody tr > :first-child")).map(recipient => number_in(recipient)).sorted()
+  }) else panic("there are two searches")
+
+  expect bought.size >= 10 and honest.size >= 10
+  expect bought[0] < honest[honest.size / 2] and honest[honest.size - 1] > bought[bought.size / 2]
+  expect honest[0] < bought[bought.size / 2] and bought[bought.size - 1] > honest[honest.size / 2]
+}
+
+fn number_in(recipient: Str) -> Int {
+  recipient.bytes.filter(byte => byte.is_digit()).utf8_lossy().to_int()
+    else panic("each has a number")
 }

@@ -56,7 +56,7 @@ pub view SuppressionTable() {
 fn row_for(provider: Provider, suppression: Suppression) -> Row {
   message = suppression.cause.message
   Row {
-    recipient: email_address(provider, message.mailbox),
+    recipient: email_address(provider, message.alias()),
     customer: message.campaign.sender.label,
     reason: match suppression.reason {
       :bounce => "Bounced"
@@ -69,9 +69,9 @@ fn row_for(provider: Provider, suppression: Suppression) -> Row {
   }
 }
 
-// Each mailbox gets a different one.
-fn email_address(provider: Provider, mailbox: Int) -> Text {
-  "{first_names[mailbox % first_names.size]}{mailbox / first_names.size}@{provider.name}.example"
+// Each alias gets a different one.
+fn email_address(provider: Provider, alias: Int) -> Text {
+  "{first_names[alias % first_names.size]}{alias / first_names.size}@{provider.name}.example"
 }
 
 expect email_address(:yonder, 24) == "cleo2@yonder.example"
