@@ -15,7 +15,16 @@ pub fn rank(entries: [Entry], now: Tick) -> List<Standing> {
 
   claim every standing in result { is_fair(standing, entries) }
 
-  Sender.all.map(sender => standing_of(sender, entries, now)).sorted_by(worst_first)
+  // The worst verdict comes first, and within a verdict, the highest rate.
+  claim every i in 1..result.size {
+    (above, below) = (result[i - 1].evidence, result[i].evidence)
+    Int(above.verdict()) > Int(below.verdict())
+      or (above.verdict() == below.verdict() and (above.rate() else 0) >= (below.rate() else 0))
+  }
+
+  ranked = Sender.all.map(sender => standing_of(sender, entries, now)).sorted_by(worst_first)
+  prove every i in 1..ranked.size { worst_first(ranked[i - 1]) <= worst_first(ranked[i]) }
+  ranked
 }
 
 spec fn is_fair(standing: Standing, entries: [Entry]) -> Bool {
@@ -31,6 +40,8 @@ fn standing_of(sender: Sender, entries: [Entry], now: Tick) -> Standing {
 }
 
 fn worst_first(standing: Standing) -> (Int, Int) {
+  claim result == (-Int(standing.evidence.verdict()), -(standing.evidence.rate() else 0))
+
   found = standing.evidence
   (-Int(found.verdict()), -(found.rate() else 0))
 }
