@@ -92,6 +92,9 @@ spec fn Lane.has_heard(self, replies: Tally, address: Address, before: Lane) -> 
     and replies.bounced == @heard(address, :bounced) - before.heard(address, :bounced)
 }
 
+// The claims don't use Tally.attempts, since they'd then share any mistake in it.
+spec fn attempts_in(replies: Tally) -> Int { replies.accepted + replies.refused + replies.bounced }
+
 // How many copies of this message the provider has accepted or bounced.
 spec fn Lane.settled(self, message: Message) -> Int {
   @receiver.answers.count(answer => answer.attempt.message == message and answer.reply != :refused)
@@ -106,7 +109,7 @@ spec fn Lane.must_wait(self, message: Message, plan: Plan, replies: Tally, limit
   address = plan.address_of(message.campaign.sender)
   attempt = Attempt { message, address, sent_at: @gate.now }
   plan.is_paused(message.campaign)
-    or replies.accepted + replies.refused + replies.bounced >= limit
+    or attempts_in(replies) >= limit
     or not @gate.has_allowance(address)
     or @receiver.answers.has(Answer { attempt, reply: :refused })
 }
@@ -151,7 +154,7 @@ pub fn Lane.advance(edit self, plan: Plan, new_mail: [Message]) {
       and @readings_of(address) == old @readings_of(address) + [reading]
       and reading.pace == old @pace_of(address)
       and @has_heard(reading.replies, address, old self)
-      and reading.replies.attempts() <= reading.pace
+      and attempts_in(reading.replies) <= reading.pace
       and @pace_of(address) == pace.next_pace(reading.pace, reading.replies)
   }
 
@@ -229,7 +232,7 @@ fn Lane.send_queue(edit self, plan: Plan) -> List<Tally> {
 
   claim every address: Address {
     @has_heard(result[Int(address)], address, old self)
-      and result[Int(address)].attempts() <= @pace_of(address)
+      and attempts_in(result[Int(address)]) <= @pace_of(address)
   }
 
   var replies = List.filled(Address.all.size, Tally {})
@@ -252,9 +255,7 @@ fn Lane.send_queue(edit self, plan: Plan) -> List<Tally> {
     }
 
     invariant every each: Address { @has_heard(replies[Int(each)], each, old self) }
-    invariant every i, route in replies {
-      route.accepted + route.refused + route.bounced <= @paces[i]
-    }
+    invariant every i, route in replies { attempts_in(route) <= @paces[i] }
 
     prove every each: Campaign {
       count_of((old @queue)[..done + 1], each)
