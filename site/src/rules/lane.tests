@@ -51,6 +51,18 @@ test "a route speeds up until it's refused, backs off, and delivers the refused 
   expect lane.pace_of(:alder) == 12
 }
 
+test "the oldest mail goes first, and refused mail keeps its place" {
+  var lane = Lane(:tinpost, 1), handed_in = List<Message>()
+  for _ in 0..6 {
+    batch = mail_to(lane, :tickets, first(40))
+    lane.advance(Plan(), batch)
+    handed_in.append(batch)
+    expect lane.queue == handed_in[total_of(lane).accepted..]
+  }
+
+  expect total_of(lane).refused > 0
+}
+
 test "a move takes a sender's queued mail to the new address" {
   var lane = Lane(:heronmail, 1), orders = Plan()
   lane.advance(orders, mail_to(lane, :tickets, first(20)))

@@ -84,6 +84,25 @@ test "replaying a week's decisions gives the same week" {
   expect again.decisions.size == 2 and again.entries_since(0) == week.entries_since(0)
 }
 
+type Quarters = Int where 0 <= it <= 8
+
+test "a replay gives the same week, even with idle orders and several in one quarter hour" (
+  seed: u16,
+  steps: [(Order, Quarters); 8],
+) {
+  var week = Week(seed)
+  for (order, quarters) in steps {
+    _ = week.decide(order)
+    week.advance_to(week.now + quarters)
+  }
+
+  again = Week.replay(seed, week.decisions, week.now)
+  expect (again.now, again.plan, again.decisions) == (week.now, week.plan, week.decisions)
+  for i, lane in week.lanes {
+    expect again.lanes[i].books == lane.books and again.lanes[i].queue == lane.queue
+  }
+}
+
 test "no orders are taken once the week is over" {
   var week = Week.replay(1, [], clock.shift_end)
   expect week.is_over() and not week.decide(:pause(:tickets))
