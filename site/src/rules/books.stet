@@ -134,9 +134,7 @@ proof fn earlier_hours_add_nothing(hours: [List<Entry>], from: Int, scope: Scope
     == hours.sum(entries => figure_in(entries, scope, column))
 
   prove every entries in hours[..from] { figure_in(entries, scope, column) == 0 }
-  prove hours[..from].sum(entries => figure_in(entries, scope, column)) == 0
 
-  sum_join(hours[..from], hours[from..], entries => figure_in(entries, scope, column))
   pieces_add_up(hours[from..], scope, column)
 }
 

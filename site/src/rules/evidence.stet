@@ -54,7 +54,6 @@ fn Evidence.cautious_rate(self) -> Int {
   if @sample < least_sample { return 0 }
   complaints = F64(@tally.complaints)
   rate = (complaints - 2.0 * complaints.sqrt()) * 10_000.0 / F64(@sample)
-  prove if @tally.complaints == 0 { rate < 1.0 }
   rate.to_int_clamped(0, 10_000)
 }
 

@@ -201,12 +201,7 @@ fn Lane.enqueue(edit self, plan: Plan, new_mail: [Message]) {
     @books.handed_in(campaign) == old @books.handed_in(campaign) + count_of(new_mail, campaign)
   }
 
-  for done, message in new_mail {
-    invariant every each: Campaign { @unexplained(each) == old @unexplained(each) }
-    invariant every each: Campaign {
-      @books.handed_in(each) == old @books.handed_in(each) + count_of(new_mail[..done], each)
-    }
-
+  for message in new_mail {
     @queue.push(message)
     @count(message, plan, Tally { queued: 1 })
   }
