@@ -111,6 +111,11 @@ pub fn Gate.admit(edit self, message: Message, address: Address) -> Pass? {
 }
 
 pub fn Gate.note_reply(edit self, attempt: Attempt, reply: Reply) {
+  claim every contact, why in @suppressed {
+    (old @suppressed).get(contact) == why
+      or (reply == :bounced and why.reason == :bounce and why.cause == attempt)
+  }
+
   claim if reply == :bounced {
     @history == old @history + [:objected(attempt.message.contact())]
   }

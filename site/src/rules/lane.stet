@@ -61,6 +61,9 @@ spec fn is_founded(why: Suppression, source: Receiver) -> Bool {
 
 pub fn Lane.new(provider: Provider, seed: Int) -> Lane {
   claim every campaign: Campaign { result.unexplained(campaign) == 0 }
+  claim every address: Address {
+    result.gate.warmup(address).share() * 100 == 600 * provider.percent
+  }
 
   Lane {
     provider,

@@ -32,12 +32,20 @@ pub type Week {
   }
 
 pub fn Week.new(seed: Int) -> Week {
-  claim every address: Address { result.allowance(address) == 600 }
+  claim every address: Address { result.allowance(address) == 600 } by {
+    sum_of_four(result.lanes, lane => lane.gate.warmup(address).share())
+  }
+
   claim every provider: Provider {
     identical(result.solo(provider), solo.started(provider, seed))
   }
 
   Week { seed, schedule: Schedule(seed), lanes: Provider.all.map(provider => Lane(provider, seed)) }
+}
+
+proof fn sum_of_four(lanes: [Lane], part: fn(Lane) -> Int) {
+  require lanes.size == 4
+  claim lanes.sum(part) == part(lanes[0]) + part(lanes[1]) + part(lanes[2]) + part(lanes[3])
 }
 
 // A week depends only on its seed and its decisions, so those are all that it takes to rebuild one.
