@@ -37,50 +37,85 @@ same week played by the book and left unattended. The browser keeps your week, a
 - Mail expires after a day in the queue, even if it's paused. A move takes queued mail along.
 - A campaign isn't judged on fewer than 200 messages that are old enough to have earned complaints.
   So its warning can lapse a day later, if refusals or a new address's allowance let little through.
+- Campaigns to bought lists start at the same four times in every week, and the page shows when each
+  campaign started. So someone who has played before could spot them that way. Should the times
+  vary? That's left open, since it would change every saved week.
 
 ## The rules, and what's proved
 
-The claims are in site/src/rules. They hold whatever the providers answer and whatever you order,
-for every call that returns. That the page never panics is only tested.
+The claims are in site/src/rules, and those about the whole page are in app.stet. They hold in every
+week and whatever you order, for every call that returns. No rule here is left to a check at run
+time. Some indexes and sums are, so that the page never panics is only tested.
 
 **A recipient who bounced or complained gets no more mail from that sender, even if it's queued.**
-Every bounce and complaint that a provider reports suppresses its recipient for good, and no later
-message from that sender to them gets a pass. Providers take nothing but passes. Their queued mail
-is gone by the end of the same quarter hour. (gate.stet, lane.stet)
+Every bounce and complaint that a provider reports suppresses its recipient for good, and nothing
+else does. No later message from that sender to them passes the gate, and a provider is offered just
+what its gate has passed. Their queued mail is gone by the end of the same quarter hour.
+(gate.stet, lane.stet)
 
 **A new address never exceeds its daily allowance.** The attempts that it has made today, at all
-the providers together, are within the allowance. A share only changes at midnight, at most doubles,
-and only grows if half of it was used. The gate holds back no mail except for these first two rules.
-(warmup.stet, gate.stet, week.stet)
+the providers together, are within the allowance, which starts at 600. Whatever a gate or a lane
+does, a share only changes at midnight, at most doubles, and only grows if half of it was used.
+Which of those days earn a larger share, and which a smaller, is only tested.
+(warmup.stet, gate.stet, lane.stet, week.stet)
 
-**One provider's refusals never slow the mail going to another.** Given the same orders, what
-happens to one provider's mail in each quarter hour is exactly the same whatever state the other
-providers are in. That covers its queue, its paces and its shares of the allowances. (week.stet)
+**One provider's refusals never slow the mail going to another.** Running the clock, giving an order
+and replaying a saved week each leave a provider's queue, paces and shares exactly as they'd be in a
+week that had no other provider. The compiler checks that the page's orders only come from the
+controls for isolating, pausing and moving. (week.stet, solo.stet, app.stet)
+
+**No message goes missing.** Once it's handed in, it stays queued until it's accepted or bounced,
+its recipient is suppressed, or it has waited a day, and it's never delivered twice. It's only left
+waiting if it's paused, it has just been refused, or its route's pace or share is used up. Each
+campaign's books balance with its queue. Whether a dropped message is counted as suppressed or as
+expired, what counts as on time, and that the oldest mail goes first are only tested.
+(lane.stet, week.stet)
+
+**Routes keep to their pace.** A route makes no more attempts in a quarter hour than its pace, and
+its next pace goes by that pace and its own replies alone. It falls after a refusal, down to a floor,
+and rises only after it was used in full with no refusal. How far it moves is only tested.
+(lane.stet, pace.stet)
+
+**A complaint is booked under the mail that earned it.** Each one that a provider reports quotes
+mail that the provider accepted. It's counted once, under that mail's hour, campaign and address,
+and the books count no others. Replies are booked in the same way. The entries that are read out for
+the ranking and the warning have all the complaints about their hours' mail.
+(receiver.stet, books.stet, lane.stet, week.stet)
 
 **The warning never blames an address unless the named campaign's mail from it earned a complaint.**
-Going by the books, it picks just the address described above, and never names a paused campaign.
-Entering complaints in the books, choosing the 24 hours and the wording are only tested. (advice.stet)
+That's one that a provider reported, about mail from the last 24 hours. It picks just the address
+described above, and never names a paused campaign. That it looks back over all of those hours, and
+its wording, are only tested. (advice.stet)
 
 **Moving a customer never silences the warning.** If there's a warning just before a move, there's
 one just after it, though an offender who still shares an address comes before one who's alone. That
 says nothing of later hours, whose mail is judged afresh. (advice.stet)
 
+**The providers' opinions, and which lists were bought, stay hidden until Friday evening.** They're
+in private fields. The compiler checks that the pacing, the advice and the views can only ask for
+them through the week's report, and it's proved that there's no report until the week is over. Nor
+can a view or the advice run a copy of the week ahead. (app.stet, outcome.stet, package.stet)
+
+That doesn't cover what you can infer, or a new way out that's added to receiver.stet, schedule.stet
+or mail.stet. It's only tested that a recipient's number and the amount of mail don't give a bought
+list away. Its start time can: see "Where the brief is silent".
+
 Also proved:
 
-- The rule for a route's next pace lowers it after a refusal, down to a floor, and raises it only
-  after it was used in full with no refusal. That routes keep to their pace is only tested.
-- Mail leaves only if the plan doesn't have it paused, and only from the address that the plan
-  gives. That your orders change the plan correctly is only tested.
-- The ranking lists every customer, each with just the complaints that the books have under their
-  campaigns. Entering them in the books, the rates, the verdicts and the order are only tested.
+- An order changes the plan just as it says. Mail leaves only if the plan doesn't have it paused,
+  and only from the address that the plan gives.
+- The ranking lists every customer, each with just the complaints that its entries have under their
+  campaigns, in order of verdict and then of rate. The rates and the verdicts are only tested.
 
 ## What's only tested
 
-- Mail does get sent, refused mail is retried, and no message goes missing, under generated orders.
-- How the providers behave, and which days earn a larger share.
+- How the providers behave, and what the customers hand in.
+- A replay gives the week that was played, under generated orders, and one saved week still ends
+  with the figures that it always had.
 - In 20 unattended weeks, the ranking accuses both customers who bought lists, and nobody else.
-- All that the page shows and does. Page tests read back its figures, tables and drawings, and try
-  reloads, two tabs, damaged saves, a phone's width and random use.
+- All that the page shows and does, including which entries it passes to the rules, and which order
+  each control gives. Page tests read back its figures, tables and drawings, and try reloads, two
+  tabs, damaged saves, a phone's width and random use.
 
 ## The code
 
