@@ -32,10 +32,14 @@ test "two tabs share one week, and the one that's used last leads" {
   expect first.texts(css("#clock")) == ["Mon 09:30"] and first.is_disabled("Isolate Okapi Travel")
 }
 
+fn saved_by(tab: BrowserTab) -> Saved {
+  json.decode<Saved>(tab.stored(:local, "week") else panic("the week has been saved"))
+}
+
 // What another tab would save at its next tick. A browser takes a moment to tell it of this tab's
 // saves, so that one can land on top of them.
 fn next_tick_elsewhere(tab: BrowserTab) -> Text {
-  known = json.decode<Saved>(tab.stored(:local, "week") else panic("the week has been saved"))
+  known = saved_by(tab)
   json.encode(Saved { ..known, now: known.now + 1 })
 }
 
@@ -69,6 +73,54 @@ test "a clock that's racing in another tab can be stopped from this one" {
   second.click("Stop")
   wait(10s)
   expect first.texts(css("#clock")) == ["Mon 09:15"] and first.is_visible("Run")
+}
+
+type Act = isolate | pause | move | skip_hour | run | open_file | start_week | replay_week
+
+fn perform(tab: BrowserTab, act: Act) {
+  match act {
+    :isolate => tab.click("Isolate Okapi Travel")
+    :pause => {
+      tab.click(role(:tab, "Campaigns"))
+      tab.click("Pause Daily deals")
+      tab.click(role(:tab, "Routes"))
+    }
+    :move => {
+      tab.click(role(:button, "Okapi Travel"))
+      tab.type("Sends from", "cedar")
+    }
+    :skip_hour => tab.click("+1 hour")
+    :run => tab.click("Run")
+    :open_file => tab.click(role(:button, "Okapi Travel"))
+    :start_week => {
+      tab.click("New week")
+      tab.type(css("dialog input"), "12")
+      tab.click("Start")
+    }
+    :replay_week => {
+      tab.click("New week")
+      tab.click("Replay week 7")
+    }
+  }
+}
+
+fn week_shown(tab: BrowserTab) -> List<Text> { tab.texts(css(".time, main")) }
+
+test "whatever she does goes as it would with one tab, though another was running the clock" {
+  set_time_limit(120s)
+  act = each(Act.all)
+  (other, tab, alone) = (open_tab("/"), open_tab("/"), open_tab("/", browser: "another"))
+  for each_tab in [other, alone] { each_tab.click("+1 hour") }
+  other.click("Run")
+  wait(500ms)
+  crossing = next_tick_elsewhere(tab)
+  for each_tab in [tab, alone] { perform(each_tab, act) }
+  tab.store(:local, "week", crossing)
+  wait(2200ms)
+  expect week_shown(tab) == week_shown(alone) and week_shown(other) == week_shown(alone)
+  expect tab.count(css("dialog")) == alone.count(css("dialog")) and other.is_visible("Run")
+  (kept, right) = (saved_by(tab), saved_by(alone))
+  expect (kept.seed, kept.now, kept.decisions) == (right.seed, right.now, right.decisions)
 }
 
 test "a save that makes no sense gives a fresh week" {
