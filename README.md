@@ -24,7 +24,10 @@ that one. Otherwise it says that they spoiled the address whose mail earned the 
 send from now. A tie goes to the address that's higher on the map.
 
 On Friday evening you see the hidden opinions, and how much wanted mail you got through, beside the
-same week played by the book and left unattended. The browser keeps your week, and its tabs share it.
+same week played by the book and left unattended.
+
+The browser keeps your week, and its tabs share it. Giving an order, working the clock or opening a
+dialog in one tab stops the clock in the others, which then follow it.
 
 ## Where the brief is silent
 

@@ -21,6 +21,7 @@ pub type Dialog = file(Sender) | new_week | help
 live store = storage.slot("week", Saved {}, on.outside_change: follow_other_tab())
 
 pub var week = @store.value.restore()
+var revision = @store.value.revision
 pub var is_running = false
 pub var speed = Speed.normal
 pub var dialog: Dialog? = none
@@ -46,14 +47,21 @@ task run_clock {
   loop {
     await sleep(@speed.tick)
     advance(1)
+    save()
   }
 }
 
-pub fn toggle_clock() { @is_running = not @is_running and not @week.is_over() }
+pub fn toggle_clock() {
+  @is_running = not @is_running and not @week.is_over()
+  take_lead()
+}
 
 pub fn set_speed(chosen: Speed) { @speed = chosen }
 
-pub fn skip_hour() { advance(clock.ticks_per_hour) }
+pub fn skip_hour() {
+  advance(clock.ticks_per_hour)
+  take_lead()
+}
 
 fn advance(ticks: Int) {
   for campaign in @offenders { @caught.add(campaign) }
@@ -61,28 +69,39 @@ fn advance(ticks: Int) {
   if @week.is_over() or @offenders.any(campaign => not @caught.has(campaign)) {
     @is_running = false
   }
-
-  save()
 }
 
 // Returns false if the order changes nothing.
 pub fn decide(order: Order) -> Bool {
   has_changed = @week.decide(order)
-  save()
+  take_lead()
   has_changed
 }
 
 pub fn start_week(seed: saved.WeekNumber) {
   load(Saved { seed })
+  take_lead()
+}
+
+fn save() { @store.set(saved.snapshot(@week, @revision)) }
+
+// Tabs share one week, so the one that was used last leads, and the others stop and follow it.
+fn take_lead() {
+  @revision += 1
   save()
 }
 
-fn save() { @store.set(saved.snapshot(@week)) }
-
-// Tabs share one week, so the one that was used last leads, and the others stop and follow it.
 fn follow_other_tab() {
   theirs = @store.value
-  @is_running = false
+
+  // A tab that hadn't yet heard what she did here has saved a tick on top of it. A save with no
+  // revision is from an earlier version of the page, and may be the newer of the two.
+  if 0 < theirs.revision < @revision {
+    save()
+    return
+  }
+
+  (@revision, @is_running) = (theirs.revision, false)
   if theirs.seed == @week.seed and theirs.decisions == @week.decisions and theirs.now >= @week.now {
     @week.advance_to(theirs.now)
   } else {
@@ -94,6 +113,9 @@ fn load(from: Saved) {
   (@week, @is_running, @dialog, @caught) = (from.restore(), false, none, Set())
 }
 
-pub fn open(chosen: Dialog) { @dialog = chosen }
+pub fn open(chosen: Dialog) {
+  @dialog = chosen
+  take_lead()
+}
 
 pub fn close_dialog() { @dialog = none }

@@ -25,11 +25,11 @@ test "two tabs share one week, and the one that's used last leads" {
   wait(500ms)
   second.click("Run")
   wait(1700ms)
-  expect second.texts(css("#clock")) == ["Mon 09:30"] and second.is_visible("Run")
-  second.click("Isolate Okapi Travel")
+  expect second.texts(css("#clock")) == ["Mon 09:15"] and first.is_visible("Run")
+  first.click("Isolate Okapi Travel")
   wait(5s)
   expect first.texts(css("main")) == second.texts(css("main"))
-  expect first.texts(css("#clock")) == ["Mon 09:30"] and first.is_disabled("Isolate Okapi Travel")
+  expect second.texts(css("#clock")) == ["Mon 09:15"] and second.is_disabled("Isolate Okapi Travel")
 }
 
 fn saved_by(tab: BrowserTab) -> Saved {
@@ -121,6 +121,15 @@ test "whatever she does goes as it would with one tab, though another was runnin
   expect tab.count(css("dialog")) == alone.count(css("dialog")) and other.is_visible("Run")
   (kept, right) = (saved_by(tab), saved_by(alone))
   expect (kept.seed, kept.now, kept.decisions) == (right.seed, right.now, right.decisions)
+}
+
+test "a tab doesn't fight with another version of the page over the save" {
+  (theirs, time) = each((`{"seed":7,"now":140}`, "Mon 11:00"), ("unreadable", "Mon 10:00"))
+  tab = open_tab("/")
+  tab.click("+1 hour")
+  tab.store(:local, "week", theirs)
+  wait(100ms)
+  expect tab.stored(:local, "week") == theirs and tab.texts(css("#clock")) == [time]
 }
 
 test "a save that makes no sense gives a fresh week" {

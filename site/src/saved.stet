@@ -12,12 +12,14 @@ pub data Saved {
   seed: WeekNumber = 7,
   now: Tick = clock.shift_start,
   decisions: List<Decision> = [],
+  // This goes up with each thing that she does, and not with the ticks of a running clock.
+  revision: Int = 0,
 } where now >= clock.shift_start
 
 Saved is Json
 
-pub fn snapshot(played: Week) -> Saved {
-  Saved { seed: played.seed, now: played.now, decisions: played.decisions }
+pub fn snapshot(played: Week, revision: Int) -> Saved {
+  Saved { seed: played.seed, now: played.now, decisions: played.decisions, revision }
 }
 
 pub fn Saved.restore(self) -> Week {

@@ -14,7 +14,7 @@ test "a week that was saved earlier still plays out as it did" {
   }
 
   played = stored.restore()
-  expect snapshot(played) == stored
+  expect snapshot(played, 0) == stored
   expect books.total(played.entries_since(0), _ => true) == Tally {
     queued: 175_339,
     accepted: 146_141,
