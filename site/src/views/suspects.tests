@@ -48,3 +48,28 @@ test "Undo sends an isolated customer back, unless they've been moved again" {
   tab.click("Undo")
   expect tab.has_text(css(".suspects .sender-okapi"), "Shares Cedar")
 }
+
+test "an Undo that's left over from another week does nothing to this one" {
+  tab = open_tab("/")
+  tab.click("Open the file on Okapi Travel")
+  tab.type("Sends from", "cedar")
+  tab.click("Close")
+  tab.click("Isolate Okapi Travel")
+  tab.click("New week")
+  tab.click("Start")
+  tab.click("Open the file on Okapi Travel")
+  tab.type("Sends from", "elm")
+  tab.click("Close")
+  tab.click("Undo")
+  expect tab.has_text(css(".suspects .sender-okapi"), "Alone on Elm")
+}
+
+test "Undo doesn't take back a later move to the same address" {
+  tab = open_tab("/")
+  tab.click("Isolate Okapi Travel")
+  tab.click("Open the file on Okapi Travel")
+  for address in ["cedar", "elm"] { tab.type("Sends from", address) }
+  tab.click("Close")
+  tab.click("Undo")
+  expect tab.has_text(css(".suspects .sender-okapi"), "Alone on Elm")
+}
