@@ -1,4 +1,4 @@
-import test_tabs { css, open_tab }
+import test_tabs { BrowserTab, css, open_tab, wait }
 import ../rules/week { Week }
 
 with test_tabs
@@ -72,4 +72,49 @@ test "Undo doesn't take back a later move to the same address" {
   tab.click("Close")
   tab.click("Undo")
   expect tab.has_text(css(".suspects .sender-okapi"), "Alone on Elm")
+}
+
+// What can happen between isolating Okapi Travel on Elm and pressing Undo. Each leaves them on Elm.
+table Meanwhile     | can_undo: Bool {
+  an_hour_passes    | true
+  another_is_moved  | true
+  moved_and_back    | false
+  moved_in_a_tab    | false
+  week_is_replayed  | false
+  week_is_different | false
+}
+
+fn move(tab: BrowserTab, sender: Str, addresses: [Text]) {
+  tab.click("Open the file on {sender}")
+  for address in addresses { tab.type("Sends from", address) }
+  tab.click("Close")
+}
+
+test "Undo takes back its own move or does nothing, whatever has happened since" {
+  set_time_limit(120s)
+  meanwhile = each(Meanwhile.all)
+  tab = open_tab("/")
+  tab.click("Isolate Okapi Travel")
+  match meanwhile {
+    :an_hour_passes => tab.click("+1 hour")
+    :another_is_moved => move(tab, "Marlow Playhouse", ["fir"])
+    :moved_and_back => move(tab, "Okapi Travel", ["alder", "elm"])
+    :moved_in_a_tab => move(open_tab("/"), "Okapi Travel", ["birch", "elm"])
+    :week_is_replayed => {
+      tab.click("New week")
+      tab.click("Replay week 7")
+      move(tab, "Okapi Travel", ["birch", "elm"])
+    }
+    :week_is_different => {
+      tab.click("New week")
+      tab.click("Start")
+      move(tab, "Okapi Travel", ["elm"])
+    }
+  }
+
+  wait(100ms)
+  tab.click("Undo")
+  place = if meanwhile.can_undo { "Shares Alder" } else { "Alone on Elm" }
+  expect tab.has_text(css(".suspects .sender-okapi"), place)
+  expect tab.is_visible("It's too late to undo that move.") == not meanwhile.can_undo
 }
