@@ -15,8 +15,9 @@ It's a web page with no server, written in Stet. Stet's pages are experimental.
 
 Press **Run**. The ranking charges each complaint to the mail that earned it, and the timeline draws
 a thread between the two. The clock stops when a campaign is caught. **Isolate** a customer on a
-spare address, or choose their name to **pause** a campaign or move them. The tabs show each route's
-pace, the allowances and the suppressed recipients, and `?` opens the help.
+spare address, or choose their name to **pause** a campaign or move them. An isolation's Undo only
+works while that's the customer's latest move. The tabs show each route's pace, the allowances and
+the suppressed recipients, and `?` opens the help.
 
 The warning above the map goes by its campaign's complaints, over the same 24 hours of mail as the
 ranking. If any is about mail from the customer's present address, it says that they're spoiling

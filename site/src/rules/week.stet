@@ -2,7 +2,7 @@
 import json { Json }
 import ./books { Entry, Scope }
 import ./campaigns { Campaign }
-import ./cast { Address, Provider }
+import ./cast { Address, Provider, Sender }
 import ./clock { Tick }
 import ./gate
 import ./lane { Lane }
@@ -86,6 +86,10 @@ pub fn Week.decide(edit self, order: Order) -> Bool {
   if @is_over() or not @plan.apply(order) { return false }
   @decisions.push(Decision { at: @now, order })
   true
+}
+
+pub fn Week.moves_of(self, sender: Sender) -> List<Decision> {
+  @decisions.filter(decision => decision.order is :move(moved, _) and moved == sender)
 }
 
 pub fn Week.advance_to(edit self, until: Tick) {

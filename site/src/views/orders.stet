@@ -42,8 +42,16 @@ action isolate(sender: Sender) {
 
   before = desk.week.plan.address_of(sender)
   if not desk.decide(:move(sender, spare)) { return }
+  (seed, moves) = (desk.week.seed, desk.week.moves_of(sender))
   wants_undo = await toasts.show_with_button(describe(:move(sender, spare)), "Undo", duration: 6s)
-  if wants_undo and desk.week.plan.address_of(sender) == spare { give(:move(sender, before)) }
+  if not wants_undo { return }
+
+  // The toast outlasts later moves, and even its week.
+  if desk.week.seed == seed and desk.week.moves_of(sender) == moves and not desk.week.is_over() {
+    give(:move(sender, before))
+  } else {
+    toasts.show("It's too late to undo that move.", kind: :warning)
+  }
 }
 
 pub view PauseButton(campaign: Campaign) {

@@ -1,4 +1,4 @@
-import test_tabs { BrowserTab, css, open_tab, wait }
+import test_tabs { BrowserTab, css, open_blank_tab, open_tab, wait }
 import ../rules/week { Week }
 
 with test_tabs
@@ -117,4 +117,13 @@ test "Undo takes back its own move or does nothing, whatever has happened since"
   place = if meanwhile.can_undo { "Shares Alder" } else { "Alone on Elm" }
   expect tab.has_text(css(".suspects .sender-okapi"), place)
   expect tab.is_visible("It's too late to undo that move.") == not meanwhile.can_undo
+}
+
+test "Undo says so if the week has ended" {
+  set_time_limit(120s)
+  tab = open_blank_tab()
+  tab.store(:local, "week", `{"seed":7,"now":551}`)
+  tab.visit("/")
+  for label in ["Isolate Okapi Travel", "+1 hour", "Undo"] { tab.click(label) }
+  expect tab.is_visible("It's too late to undo that move.")
 }
