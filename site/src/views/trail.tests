@@ -1,5 +1,7 @@
-import test_tabs { css, open_tab }
-import ../rules/week { Week }
+import json
+import test_tabs { css, open_blank_tab, open_tab }
+import ../rules/week { Decision, Week }
+import ../saved { Saved }
 
 test "an hour's counts are added up by customer, and stacked in a fixed order" {
   blocks =
@@ -53,4 +55,24 @@ test "the upper bars are of mail that was accepted, and not of what's still wait
 
   busiest = by_hour[19..].max() else 0
   expect tab.texts(css(".caption"))[0] == "Mail accepted, up to {busiest.with_commas()} an hour"
+}
+
+// The book club was paused on Monday at 10:15, and it's now noon on Tuesday.
+const day_after_a_pause = Saved {
+  now: 240,
+  decisions: [Decision { at: 137, order: :pause(:book_club) }],
+}
+
+test "the timeline doesn't pass off its complaints as all that arrived" with test_tabs {
+  // The picture starts at tick 148, and all but one of these are about mail from before then.
+  arrived = Week.replay(7, day_after_a_pause.decisions, 240)
+    .complaints_since(0)
+    .count(complaint => complaint.sender() == :larkspur and complaint.arrived_at >= 148)
+  expect arrived == 33
+
+  tab = open_blank_tab()
+  tab.store(:local, "week", json.encode(day_after_a_pause))
+  tab.visit("/")
+  tab.click("Open the file on Larkspur Books")
+  expect tab.texts(css("dialog .caption"))[1] == "Complaints about that mail, up to 1 an hour"
 }
