@@ -76,3 +76,35 @@ test "the timeline doesn't pass off its complaints as all that arrived" with tes
   tab.click("Open the file on Larkspur Books")
   expect tab.texts(css("dialog .caption"))[1] == "Complaints about that mail, up to 1 an hour"
 }
+
+// This goes by the lanes' own complaints, and not by the list that the page draws.
+fn right_caption(week: Week, is_shown: fn(Complaint) -> Bool) -> Text {
+  hours = week.lanes
+    .flat_map(lane => lane.complaints)
+    .filter(complaint => is_shown(complaint) and complaint.about.sent_at / 4 > week.now / 4 - 24)
+    .map(complaint => complaint.arrived_at / 4)
+  most = hours.map(hour => hours.count(other => other == hour)).max()
+    else return "No complaints about that mail"
+  "Complaints about that mail, up to {most} an hour"
+}
+
+test "every timeline's caption is true of the complaints that it names" with test_tabs {
+  set_time_limit(120s)
+  saved = Saved { ..day_after_a_pause, now: each(160, 240, 335) }
+  week = Week.replay(saved.seed, saved.decisions, saved.now)
+  tab = open_blank_tab()
+  tab.store(:local, "week", json.encode(saved))
+  tab.visit("/")
+  for address in Address.all {
+    tab.type("Address to trace", address.label)
+    expect tab.texts(css(".caption"))[1]
+      == right_caption(week, complaint => complaint.about.address == address)
+  }
+
+  for sender in Sender.all {
+    tab.click("Open the file on {sender.label}")
+    expect tab.texts(css("dialog .caption"))[1]
+      == right_caption(week, complaint => complaint.sender() == sender)
+    tab.click("Close")
+  }
+}
