@@ -60,9 +60,9 @@ pub view Trail(entries: List<Entry>, complaints: List<Complaint>) {
       </text>
       <text class="caption" x={left} y={arrived_y - 7}>
         if complaints.is_empty() {
-          "No complaints have come"
+          "No complaints about that mail"
         } else {
-          "Complaints arriving, up to {tallest(@arrived)} an hour"
+          "Complaints about that mail, up to {tallest(@arrived)} an hour"
         }
       </text>
     </svg>

@@ -37,7 +37,8 @@ test "the trail can be narrowed to one address" with test_tabs {
   expect tab.count(css(".trail .sender-larkspur")) == 0
     and tab.count(css(".sent .sender-marlow")) == 24
   tab.type("Address to trace", "Elm")
-  expect tab.texts(css(".caption")) == ["Mail accepted, up to 0 an hour", "No complaints have come"]
+  expect tab.texts(css(".caption"))
+    == ["Mail accepted, up to 0 an hour", "No complaints about that mail"]
 }
 
 test "the upper bars are of mail that was accepted, and not of what's still waiting"
