@@ -5,7 +5,7 @@ import ./cast { Address, Sender }
 import ./clock { Tick }
 import ./evidence
 import ./plan { Plan }
-import ./ranking
+import ./ranking { Standing }
 import ./routes { Route }
 import ./week { Week }
 
@@ -16,17 +16,46 @@ pub type Advice =
   | backed_up(address: Address, is_spent: Bool)
   | calm
 
-// The campaigns that earn too many complaints and aren't paused, in the order of the ranking.
+// Whether the ranking shows this customer as spoiling.
+spec fn is_accused(sender: Sender, standings: [Standing]) -> Bool {
+  any standing in standings {
+    standing.sender == sender and standing.evidence.verdict() == :spoiling
+  }
+}
+
+// The campaigns that are caught and aren't paused, in the order of the ranking. One is caught once
+// both it and its customer's mail as a whole earn too many complaints.
 pub fn offenders(recent: [Entry], plan: Plan, now: Tick) -> List<Campaign> {
+  claim every campaign in result {
+    is_accused(campaign.sender, ranking.rank(recent, now))
+      and evidence.on_campaign(campaign, recent, now).verdict() == :spoiling
+  }
+
+  // None is overlooked.
+  claim every campaign in campaigns_of_accused(ranking.rank(recent, now)) {
+    if not plan.is_paused(campaign)
+        and evidence.on_campaign(campaign, recent, now).verdict() == :spoiling {
+      result.has(campaign)
+    }
+  }
+
   claim every campaign in result {
     any entry in recent { entry.campaign == campaign and entry.tally.complaints > 0 }
   }
 
-  accused = ranking.rank(recent, now).filter(each => each.evidence.verdict() == :spoiling)
-  accused.flat_map(each => campaigns.of_sender(each.sender)).filter(campaign => {
+  campaigns_of_accused(ranking.rank(recent, now)).filter(campaign => {
     not plan.is_paused(campaign)
       and evidence.on_campaign(campaign, recent, now).verdict() == :spoiling
   })
+}
+
+fn campaigns_of_accused(standings: [Standing]) -> List<Campaign> {
+  claim every campaign: Campaign {
+    result.has(campaign) == is_accused(campaign.sender, standings)
+  }
+
+  accused = standings.filter(each => each.evidence.verdict() == :spoiling)
+  accused.flat_map(each => campaigns.of_sender(each.sender))
 }
 
 pub fn advise(recent: [Entry], all_routes: [Route], plan: Plan, now: Tick) -> Advice {
@@ -48,7 +77,13 @@ pub fn advise(recent: [Entry], all_routes: [Route], plan: Plan, now: Tick) -> Ad
   claim (result is :spoiling(_, _)) == not offenders(recent, plan, now).is_empty()
   claim if result is :spoiling(campaign, _) { not plan.is_paused(campaign) }
 
-  // An offender who has neighbors to hurt comes before one who's isolated.
+  // It names an offender, and one who has neighbors to hurt comes before one who's isolated.
+  claim if result is :spoiling(campaign, _) {
+    offenders(recent, plan, now).has(campaign) and every other in offenders(recent, plan, now) {
+      if plan.is_alone(campaign.sender) { plan.is_alone(other.sender) }
+    }
+  }
+
   if offenders(recent, plan, now).min_by(campaign => plan.is_alone(campaign.sender))
       is some(worst) {
     return :spoiling(worst, address_to_blame(worst, recent, plan))

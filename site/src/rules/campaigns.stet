@@ -39,6 +39,8 @@ pub table Campaign | sender: Sender | title: Str           | kind: Kind  | per_d
 }
 
 pub fn of_sender(sender: Sender) -> List<Campaign> {
+  claim every campaign: Campaign { result.has(campaign) == (campaign.sender == sender) }
+
   Campaign.all.filter(campaign => campaign.sender == sender)
 }
 

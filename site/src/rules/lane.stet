@@ -175,6 +175,7 @@ pub fn Lane.advance(edit self, plan: Plan, new_mail: [Message]) {
 
   // No mail goes around the plan.
   claim never uses Lane.send except [Lane.send_queue]
+  claim before Lane.send_queue(_, followed) { followed == plan }
 
   @gate.tick()
   @hear_complaints()

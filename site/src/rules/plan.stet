@@ -25,7 +25,12 @@ pub fn Plan.senders_on(self, address: Address) -> List<Sender> {
   Sender.all.filter(sender => @address_of(sender) == address)
 }
 
-pub fn Plan.is_alone(self, sender: Sender) -> Bool { @senders_on(@address_of(sender)).size == 1 }
+pub fn Plan.is_alone(self, sender: Sender) -> Bool {
+  claim result
+    == every other: Sender { other == sender or @address_of(other) != @address_of(sender) }
+
+  @senders_on(@address_of(sender)).size == 1
+}
 
 // A new address that nobody sends from, where a sender can be isolated.
 pub fn Plan.spare_address(self) -> Address? {
