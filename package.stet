@@ -13,6 +13,9 @@ limits site
   only site/src/desk may use site/src/saved.Saved.restore
   only site/src/rules/week may use site/src/rules/solo.stet
 
+  // A message's hidden mailbox could be found by comparing it with one that's made up.
+  only site/src/rules/schedule may use site/src/rules/mail.Message.new
+
   // An alias could be unshuffled, so it's only for showing.
   only site/src/views/suppression_table may use site/src/rules/mail.Message.alias
 

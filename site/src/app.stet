@@ -26,12 +26,23 @@ import ./views/trail { TrailPanel }
 claim never uses Week.decide except [desk.decide, Week.replay, outcome.by_the_book]
 claim never uses desk.decide except [orders.IsolateButton, orders.PauseButton, orders.AddressPicker]
 
+// Nor can the running clock slip an order into a save, and load that.
+claim never uses desk.load except [desk.start_week, desk.follow_other_tab]
+
 // The providers' opinions, and which lists were bought, only come out in the report, and there's no
 // report before Friday evening. Until then they show in nothing but replies and complaints.
 claim never uses Receiver.opinion except [Receiver.answer, Receiver.end_tick]
 claim never uses Receiver.opinions_of except [outcome.report]
 claim never uses Schedule.is_bought except [outcome.report]
 claim never uses Message.recipient except [Receiver.answer]
+
+// Only the clock, a replay and the report move a week on, so nothing else can run a copy to Friday.
+claim never uses Week.advance_to except [
+  desk.advance,
+  desk.follow_other_tab,
+  Week.replay,
+  outcome.report,
+]
 
 view Page() {
   var listener = shortcuts.Listener()
