@@ -11,13 +11,32 @@ It's a web page with no server, written in Stet. Stet's pages are experimental.
     stet prove --thorough
     stet test --thorough --scripts
 
+## Questions for the owner
+
+The first three would change when the warning appears or which campaign it names, which you asked to
+keep. The last would change every saved week.
+
+1. **Should a campaign be caught on its own figures?** Its customer has to be Spoiling too, so their
+   clean mail hides it for a while. In week 7 the Campaigns tab says Spoiling from Mon 09:30, under
+   "Mail is flowing", and the warning comes at 10:15. Some catch is late in 290 of 300 unattended
+   weeks, by up to 3¾ hours. Without the customer's test, 2 weeks in 9,999 would have a false alarm.
+2. **Should a warning last until its campaign is paused?** It lapses when little of that mail got
+   through in the last 24 hours, which isolating brings about. Isolate Larkspur Books at Mon 10:15 in
+   week 7. By Tue 12:00 they're Clean with no warning, and at Wed 02:00 they're ranked last, though
+   the campaign is still running. So "a move never silences the warning" holds only at that moment.
+3. **Should the page name the campaign that has just stopped the clock?** If an earlier offender
+   isn't paused, the warning may go on naming that one. That happened in all 300 unattended weeks.
+4. **Should bought campaigns start at different times each week?** They always start at Mon 04:00,
+   Tue 13:00, Wed 07:00 and Thu 02:00, and the page shows start times. That names the first culprit
+   on the opening screen in 88% of weeks, and pausing by it alone beat the book in 294 of 300.
+
 ## Using it
 
 Press **Run**. The ranking charges each complaint to the mail that earned it, and the timeline draws
-a thread between the two. The clock stops when a campaign is caught. **Isolate** a customer on a
-spare address, or choose their name to **pause** a campaign or move them. An isolation's Undo only
-works while that's the customer's latest move. The tabs show each route's pace, the allowances and
-the suppressed recipients, and `?` opens the help.
+a thread between the two. The clock stops when a campaign is caught, which is when both it and its
+customer are Spoiling. **Isolate** a customer on a spare address, or choose their name to **pause**
+a campaign or move them. An isolation's Undo only works while that's the customer's latest move. The
+tabs show each route's pace, the allowances and the suppressed recipients, and `?` opens the help.
 
 The warning above the map goes by its campaign's complaints, over the same 24 hours of mail as the
 ranking. If any is about mail from the customer's present address, it says that they're spoiling
@@ -39,11 +58,9 @@ dialog in one tab stops the clock in the others, which then follow it.
 - A suppression covers all of one customer's campaigns and addresses, receipts included, and can't
   be lifted. Other customers can still write to that recipient.
 - Mail expires after a day in the queue, even if it's paused. A move takes queued mail along.
-- A campaign isn't judged on fewer than 200 messages that are old enough to have earned complaints.
-  So its warning can lapse a day later, if refusals or a new address's allowance let little through.
-- Campaigns to bought lists start at the same four times in every week, and the page shows when each
-  campaign started. So someone who has played before could spot them that way. Should the times
-  vary? That's left open, since it would change every saved week.
+- No campaign or customer is judged on fewer than 200 messages that are old enough to have earned
+  complaints.
+- If the page can't read its save when it opens, it starts week 7 afresh, without saying so.
 
 ## The rules, and what's proved
 
@@ -66,7 +83,8 @@ Which of those days earn a larger share, and which a smaller, is only tested.
 **One provider's refusals never slow the mail going to another.** Running the clock, giving an order
 and replaying a saved week each leave a provider's queue, paces and shares exactly as they'd be in a
 week that had no other provider. The compiler checks that the page's orders only come from the
-controls for isolating, pausing and moving. (week.stet, solo.stet, app.stet)
+controls for isolating, pausing and moving, or from a saved week. That desk.stet saves and restores
+just the orders that you gave is only tested. (week.stet, solo.stet, app.stet)
 
 **No message goes missing.** Once it's handed in, it stays queued until it's accepted or bounced,
 its recipient is suppressed, or it has waited a day, and it's never delivered twice. It's only left
@@ -91,9 +109,12 @@ That's one that a provider reported, about mail from the last 24 hours. It picks
 described above, and never names a paused campaign. That it looks back over all of those hours, and
 its wording, are only tested. (advice.stet)
 
+**There's a warning just when a campaign is caught and isn't paused.** It names such a campaign, and
+one whose customer shares an address comes before one who's alone. Which figures count as Spoiling,
+and that the clock stops, are only tested. (advice.stet, plan.stet)
+
 **Moving a customer never silences the warning.** If there's a warning just before a move, there's
-one just after it, though an offender who still shares an address comes before one who's alone. That
-says nothing of later hours, whose mail is judged afresh. (advice.stet)
+one just after it. That says nothing of later hours: see question 2. (advice.stet)
 
 **The providers' opinions, and which lists were bought, stay hidden until Friday evening.** They're
 in private fields. The compiler checks that the pacing, the advice and the views can only ask for
@@ -101,8 +122,9 @@ them through the week's report, and it's proved that there's no report until the
 can a view or the advice run a copy of the week ahead. (app.stet, outcome.stet, package.stet)
 
 That doesn't cover what you can infer, or a new way out that's added to receiver.stet, schedule.stet
-or mail.stet. It's only tested that a recipient's number and the amount of mail don't give a bought
-list away. Its start time can: see "Where the brief is silent".
+or mail.stet. Nor does it stop desk.stet, saved.stet, outcome.stet or week.stet from replaying a
+week to its end. It's only tested that a recipient's number and the amount of mail don't give a
+bought list away. Its start time can: see question 4.
 
 Also proved:
 
@@ -119,13 +141,13 @@ Also proved:
 - In 20 unattended weeks, the ranking accuses both customers who bought lists, and nobody else.
 - All that the page shows and does, including which entries it passes to the rules, and which order
   each control gives. Page tests read back its figures, tables and drawings, and try reloads, two
-  tabs, damaged saves, a phone's width and random use.
+  tabs whose saves cross, late Undos, damaged saves, a phone's width and random use.
 
 ## The code
 
 site/src/rules has the simulation, with no vars or views: start at lane.stet. desk.stet has the
-page's state, and site/src/views draws it. Only the week's number, the time and your orders are
-saved, and the week is replayed from those, so a change to the simulation changes saved weeks too.
+page's state, and site/src/views draws it. A week is saved as its number, the time and your orders,
+and is replayed from those, so a change to the simulation changes saved weeks too.
 
 The page uses Stet's look, data tables, dialogs, tabs, toasts, shortcuts and icons. It leaves out:
 
