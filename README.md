@@ -11,40 +11,36 @@ It's a web page with no server, written in Stet. Stet's pages are experimental.
     stet prove --thorough
     stet test --thorough --scripts
 
-## Questions for the owner
-
-The first three would change when the warning appears or which campaign it names, which you asked to
-keep. The last would change every saved week.
-
-1. **Should a campaign be caught on its own figures?** Its customer has to be Spoiling too, so their
-   clean mail hides it for a while. In week 7 the Campaigns tab says Spoiling from Mon 09:30, under
-   "Mail is flowing", and the warning comes at 10:15. Some catch is late in 290 of 300 unattended
-   weeks, by up to 3¾ hours. Without the customer's test, 2 weeks in 9,999 would have a false alarm.
-2. **Should a warning last until its campaign is paused?** It lapses when little of that mail got
-   through in the last 24 hours, which isolating brings about. Isolate Larkspur Books at Mon 10:15 in
-   week 7. By Tue 12:00 they're Clean with no warning, and at Wed 02:00 they're ranked last, though
-   the campaign is still running. So "a move never silences the warning" holds only at that moment.
-3. **Should the page name the campaign that has just stopped the clock?** If an earlier offender
-   isn't paused, the warning may go on naming that one. That happened in all 300 unattended weeks.
-4. **Should bought campaigns start at different times each week?** They always start at Mon 04:00,
-   Tue 13:00, Wed 07:00 and Thu 02:00, and the page shows start times. That names the first culprit
-   on the opening screen in 88% of weeks, and pausing by it alone beat the book in 294 of 300.
-
 ## Using it
 
 Press **Run**. The ranking charges each complaint to the mail that earned it, and the timeline draws
-a thread between the two. The clock stops when a campaign is caught, which is when both it and its
-customer are Spoiling. **Isolate** a customer on a spare address, or choose their name to **pause**
-a campaign or move them. An isolation's Undo only works while that's the customer's latest move. The
-tabs show each route's pace, the allowances and the suppressed recipients, and `?` opens the help.
+a thread between the two. **Isolate** a customer on a spare address, or choose their name to
+**pause** a campaign or move them. An isolation's Undo only works while that's the customer's latest
+move. The tabs show each route's pace, the allowances and the suppressed recipients, and `?` opens
+the help.
 
-The warning above the map goes by its campaign's complaints, over the same 24 hours of mail as the
-ranking. If any is about mail from the customer's present address, it says that they're spoiling
-that one. Otherwise it says that they spoiled the address whose mail earned the most, and where they
-send from now. A tie goes to the address that's higher on the map.
+**A campaign is caught** at the quarter hour when its own verdict becomes Spoiling, whatever its
+customer's is, and even if it's paused. It stays caught until its own verdict is Clean. A move, a
+pause or too little mail to judge doesn't clear it. A running clock stops when a campaign that isn't
+paused becomes caught, or at 09:15 for one that was caught by Mon 09:00.
+
+**The warning** is above the map whenever a caught campaign isn't paused, except on the opening and
+Friday screens. Of those campaigns it names the one that was caught last, and then the others in the
+same order. A tie goes by title, from A to Z.
+
+Its address goes by the first campaign's complaints, over the same 24 hours of mail as the ranking.
+If any is about mail from the customer's present address, it says that they're spoiling that one.
+Otherwise it says that they spoiled the address whose mail earned the most, and where they now send
+from. If none is about those 24 hours, it says that they spoiled the address whose mail earned the
+most all week, and "still sends from" if that's their present one. A tie goes to the address that's
+higher on the map.
+
+**Start times.** A promotion to a bought or lapsed list has a fixed day, and starts at the hour that
+it would have had that week with an honest list. Week 7, which newcomers see first, has fixed hours
+too.
 
 On Friday evening you see the hidden opinions, and how much wanted mail you got through, beside the
-same week played by the book and left unattended.
+same week played by the book and left unattended. The book acts on the same catches, once an hour.
 
 The browser keeps your week, and its tabs share it. Giving an order, working the clock or opening a
 dialog in one tab stops the clock in the others, which then follow it.
@@ -114,7 +110,7 @@ one whose customer shares an address comes before one who's alone. Which figures
 and that the clock stops, are only tested. (advice.stet, plan.stet)
 
 **Moving a customer never silences the warning.** If there's a warning just before a move, there's
-one just after it. That says nothing of later hours: see question 2. (advice.stet)
+one just after it. (advice.stet)
 
 **The providers' opinions, and which lists were bought, stay hidden until Friday evening.** They're
 in private fields. The compiler checks that the pacing, the advice and the views can only ask for
@@ -124,7 +120,7 @@ can a view or the advice run a copy of the week ahead. (app.stet, outcome.stet, 
 That doesn't cover what you can infer, or a new way out that's added to receiver.stet, schedule.stet
 or mail.stet. Nor does it stop desk.stet, saved.stet, outcome.stet or week.stet from replaying a
 week to its end. It's only tested that a recipient's number and the amount of mail don't give a
-bought list away. Its start time can: see question 4.
+bought list away. The day that it starts is still a clue, and in week 7 so is the hour.
 
 Also proved:
 
