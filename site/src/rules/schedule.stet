@@ -11,6 +11,9 @@ type Booking { start: Int, audience: Audience = :subscribers }
 
 pub type Schedule { bookings: List<Booking> }
 
+// The week that newcomers see first.
+const first_week = 7
+
 // Each established address gets one customer with a poor list. Two have bought theirs, and start
 // days apart. The third has only let theirs go stale, so it bounces a lot but annoys few people.
 pub fn Schedule.new(seed: Int) -> Schedule {
@@ -23,9 +26,9 @@ pub fn Schedule.new(seed: Int) -> Schedule {
     .filter(address => not address.is_new)
     .map(address => pick_sender(address, edit chance))
   chance.shuffle(edit picks)
-  schedule.book_promotions(picks[0], :bought, [at(1, 4), at(2, 13)])
-  schedule.book_promotions(picks[1], :bought, [at(3, 7), at(4, 2)])
-  schedule.book_promotions(picks[2], :lapsed, [at(1, 5), at(3, 14)])
+  schedule.book_promotions(picks[0], :bought, [at(1, 4), at(2, 13)], seed)
+  schedule.book_promotions(picks[1], :bought, [at(3, 7), at(4, 2)], seed)
+  schedule.book_promotions(picks[2], :lapsed, [at(1, 5), at(3, 14)], seed)
   schedule
 }
 
@@ -46,9 +49,19 @@ fn pick_sender(address: Address, edit chance: random.Rng) -> Sender {
     else panic("each established address has customers")
 }
 
-fn Schedule.book_promotions(edit self, sender: Sender, audience: Audience, starts: [Int; 2]) {
+// Only the first week uses the hours in `starts`. In any other, a promotion takes its day from
+// there and keeps the hour that was drawn for it, so that the hour doesn't give its list away.
+fn Schedule.book_promotions(
+  edit self,
+  sender: Sender,
+  audience: Audience,
+  starts: [Int; 2],
+  seed: Int,
+) {
   for i, campaign in campaigns.of_sender(sender).filter(each => each.kind == :promotion) {
-    @bookings[Int(campaign)] = Booking { start: starts[i], audience }
+    at_usual_hour = at(starts[i] / ticks_per_day, 0) + @start_of(campaign) % ticks_per_day
+    start = if seed == first_week { starts[i] } else { at_usual_hour }
+    @bookings[Int(campaign)] = Booking { start, audience }
   }
 }
 

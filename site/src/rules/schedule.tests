@@ -30,3 +30,29 @@ test "whether a list was bought makes no difference to how much is handed in" (
       == actual.new_mail(provider, now).map(message => message.campaign)
   }
 }
+
+// The day and the time of each promotion to this kind of list, earliest first.
+fn launches(schedule: Schedule, audience: Audience) -> List<Text> {
+  listed = schedule.bookings.filter(booking => booking.audience == audience)
+  listed.map(booking => booking.start).sorted().map(start => clock.label(start))
+}
+
+test "a poor list keeps its day, and starts at the hour that an honest one would have" {
+  for seed in 1..=9999 {
+    if seed == 7 { continue }
+    var chance = random.new(seed)
+    schedule = Schedule(seed)
+    for campaign in Campaign.all {
+      honest = usual_booking(campaign, edit chance)
+      expect schedule.start_of(campaign) % 96 == honest.start % 96
+    }
+
+    expect launches(schedule, :bought).map(label => label[..3]) == ["Mon", "Tue", "Wed", "Thu"]
+    expect launches(schedule, :lapsed).map(label => label[..3]) == ["Mon", "Wed"]
+  }
+}
+
+test "week 7 has fixed hours too" {
+  expect launches(Schedule(7), :bought) == ["Mon 04:00", "Tue 13:00", "Wed 07:00", "Thu 02:00"]
+  expect launches(Schedule(7), :lapsed) == ["Mon 05:00", "Wed 14:00"]
+}

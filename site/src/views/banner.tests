@@ -119,12 +119,15 @@ test "of two earlier addresses, the one with more complaints in the last 24 hour
 }
 
 test "a tie goes to the address that's higher on the map" {
-  decisions: List<Decision> = [Decision { at: monday(12), order: :move(:brightloom, :birch) }]
-  tab = open_saved(Saved { seed: 4, now: tuesday(9, 15), decisions })
+  decisions: List<Decision> = [Decision { at: monday(18), order: :move(:brightloom, :birch) }]
+  sources = sources_of(:sofa_clearance, Week.replay(4, decisions, tuesday(6)), 0)
+  expect sources.sorted_by(each => Int(each))
+    == List.filled(30, Address.birch) + List.filled(30, Address.cedar)
+  tab = open_saved(Saved { seed: 4, now: tuesday(6), decisions })
   move_offender(tab, :elm)
   expect_warning(
     tab,
-    "Tue 09:15",
+    "Tue 06:00",
     "Brightloom Home spoiled Birch. The complaints lead back to “Sofa clearance”, which isn't paused and now sends from Elm.",
   )
 }
@@ -136,10 +139,14 @@ fn warned_of(week: Week) -> Campaign? {
 }
 
 // This goes by the complaints themselves, and not by the books that the page counts them in.
-fn right_warning(campaign: Campaign, week: Week) -> Text {
-  sources = week.complaints_since(week.now / 4 - 23)
+fn sources_of(campaign: Campaign, week: Week, first_hour: Int) -> List<Address> {
+  week.complaints_since(first_hour)
     .filter(complaint => complaint.about.message.campaign == campaign)
     .map(complaint => complaint.about.address)
+}
+
+fn right_warning(campaign: Campaign, week: Week) -> Text {
+  sources = sources_of(campaign, week, week.now / 4 - 23)
   (name, present) = (campaign.sender.label, week.plan.address_of(campaign.sender))
   lead = "The complaints lead back to “{campaign.title}”"
   if sources.has(present) {

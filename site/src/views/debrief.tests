@@ -1,5 +1,5 @@
 import json
-import test_tabs { css, open_blank_tab, wait }
+import test_tabs { css, open_blank_tab, role, wait }
 import ../rules/books
 import ../rules/week { Decision }
 import ../saved { Saved }
@@ -62,4 +62,21 @@ test "the week ends on Friday evening, with her score and what was hidden" with 
   tab.click("Play again")
   tab.click("Start")
   expect tab.texts(css("#clock")) == ["Mon 09:00"] and tab.count(css(".debrief")) == 0
+}
+
+test "in week 4, the poor lists start at that week's own hours" with test_tabs {
+  set_time_limit(120s)
+  tab = open_blank_tab()
+  tab.store(:local, "week", json.encode(Saved { seed: 4, now: 552 }))
+  tab.visit("/")
+  expect tab.texts(css(".diary li")) == [
+    "Mon 15:00 Brightloom Home launched “Sofa clearance” to a bought list.",
+    "Tue 03:00 Brightloom Home launched “Spring catalog” to a bought list.",
+    "Wed 09:00 Okapi Travel launched “Winter sun” to a bought list.",
+    "Thu 12:00 Okapi Travel launched “City breaks” to a bought list.",
+  ]
+
+  tab.click(role(:tab, "Campaigns"))
+  expect tab.texts(css("tr:has([aria-label='Pause Season pass']) > *"))[2] == "Mon 09:00"
+  expect tab.texts(css("tr:has([aria-label='Pause Gala night']) > *"))[2] == "Wed 12:00"
 }
