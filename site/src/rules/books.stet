@@ -124,6 +124,11 @@ pub fn Books.since(self, hour: Int) -> List<Entry> {
   @hours[hour..].flat_map(entries => entries)
 }
 
+// The same entries as `since`, but an hour at a time, so that none has to be copied.
+pub fn Books.hours_since(self, hour: Int) -> List<[Entry]> {
+  @hours[hour..].map(entries => entries[..])
+}
+
 proof fn earlier_hours_add_nothing(hours: [List<Entry>], from: Int, scope: Scope, column: Column) {
   require 0 <= from <= hours.size and from <= scope.first_hour
   require every hour, entries in hours {

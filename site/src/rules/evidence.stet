@@ -38,6 +38,23 @@ pub fn on_campaign(campaign: Campaign, entries: [Entry], now: Tick) -> Evidence 
   weigh(entries.filter(entry => entry.campaign == campaign), now)
 }
 
+// The evidence on all the campaigns, in one pass, since a replay needs it for every tick.
+pub fn on_each_campaign(pieces: [[Entry]], now: Tick) -> List<Evidence> {
+  var tallies = List.filled(Campaign.all.size, Tally {})
+  var weighted = List.filled(Campaign.all.size, 0)
+  for entries in pieces {
+    for entry in entries {
+      tallies[Int(entry.campaign)].add(entry.tally)
+      weighted[Int(entry.campaign)] += entry.tally.accepted * ticks_heard(entry.hour, now)
+    }
+  }
+
+  List.filled_by(Campaign.all.size, i => Evidence {
+    tally: tallies[i],
+    sample: weighted[i] / complaint_ticks,
+  })
+}
+
 fn ticks_heard(hour: Int, now: Tick) -> Int {
   (now - hour * ticks_per_hour - first_complaint_tick).clamp(0, complaint_ticks)
 }

@@ -3,7 +3,9 @@ import json { Json }
 import ./books { Entry, Scope }
 import ./campaigns { Campaign }
 import ./cast { Address, Provider, Sender }
+import ./catches { Catches }
 import ./clock { Tick }
+import ./evidence
 import ./gate
 import ./lane { Lane }
 import ./mail { Complaint }
@@ -22,6 +24,7 @@ pub type Week {
   pub readonly plan: Plan = Plan(),
   pub readonly decisions: List<Decision> = [],
   pub readonly lanes: List<Lane>,
+  pub readonly catches: Catches = Catches(),
 }
   claim every lane in @lanes { lane.gate.now == @now }
   claim @lanes.size == Provider.all.size
@@ -98,7 +101,12 @@ pub fn Week.advance_to(edit self, until: Tick) {
     identical(@solo(provider), solo.run_to(old @solo(provider), until))
   }
 
-  claim identical(self, Week { ..old self, lanes: @lanes, now: max(old @now, until) })
+  claim identical(self, Week {
+    ..old self,
+    lanes: @lanes,
+    catches: @catches,
+    now: max(old @now, until),
+  })
 
   while @now < until {
     invariant every provider: Provider {
@@ -119,8 +127,8 @@ fn Week.advance(edit self) {
   // Each lane does just what it would have done if it were the only one.
   claim every provider: Provider { identical(@solo(provider), solo.ticked(old @solo(provider))) }
 
-  // No reply changes anything that the lanes have in common.
-  claim identical(self, Week { ..old self, lanes: @lanes, now: old @now + 1 })
+  // No reply changes anything that the lanes have in common. They never see the catches.
+  claim identical(self, Week { ..old self, lanes: @lanes, catches: @catches, now: old @now + 1 })
 
   @now += 1
   for i, edit lane in @lanes {
@@ -134,6 +142,9 @@ fn Week.advance(edit self) {
 
     lane.advance(@plan, @schedule.new_mail(lane.provider, @now))
   }
+
+  recent = @lanes.flat_map(lane => lane.books.hours_since(@first_recent_hour()))
+  @catches.review(evidence.on_each_campaign(recent, @now), @now)
 }
 
 // Take two weeks that agree about one provider, and differ in any way about the rest, which may be

@@ -1,0 +1,27 @@
+// Which campaigns are caught, and since when. It goes only by what the desk can see.
+import ./campaigns { Campaign }
+import ./clock { Tick }
+import ./evidence { Evidence }
+
+pub type Catches { times: List<Tick?> }
+  claim @times.size == Campaign.all.size
+
+pub fn Catches.new() -> Catches {
+  claim every campaign: Campaign { result.since(campaign) is none }
+
+  Catches { times: Campaign.all.map(_ => none) }
+}
+
+// When the campaign was caught, or none if it isn't caught now.
+pub fn Catches.since(self, campaign: Campaign) -> Tick? { @times[Int(campaign)] }
+
+// Judges each campaign on its own figures, at the end of a tick.
+pub fn Catches.review(edit self, found: [Evidence], now: Tick) {
+  for i, own in found {
+    match own.verdict() {
+      :spoiling => @times[i] = @times[i] else now
+      :clean => @times[i] = none
+      :watch | :too_early => {}
+    }
+  }
+}
