@@ -1,7 +1,6 @@
 // The page's state: the week that's being played, and its clock.
 import storage
 import ./rules/advice
-import ./rules/campaigns { Campaign }
 import ./rules/cast { Address, Sender }
 import ./rules/clock
 import ./rules/outcome
@@ -26,14 +25,9 @@ pub var is_running = false
 pub var speed = Speed.normal
 pub var dialog: Dialog? = none
 
-// The campaigns that have stopped the clock, which each does only once.
-var caught = Set<Campaign>()
-
 pub live recent = @week.entries_since(@week.first_recent_hour())
 pub live complaints = @week.complaints_since(@week.first_recent_hour())
 pub live standings = ranking.rank(@recent, @week.now)
-
-pub live offenders = advice.offenders(@recent, @week.plan, @week.now)
 
 pub live all_routes =
   Address.all.flat_map(address => @week.lanes.map(lane => routes.survey(lane, @week.plan, address)))
@@ -64,9 +58,9 @@ pub fn skip_hour() {
 }
 
 fn advance(ticks: Int) {
-  for campaign in @offenders { @caught.add(campaign) }
+  before = @week.now
   @week.advance_to(min(@week.now + ticks, clock.shift_end))
-  if @week.is_over() or @offenders.any(campaign => not @caught.has(campaign)) {
+  if @week.is_over() or advice.has_new_offender(@week.catches, @week.plan, before) {
     @is_running = false
   }
 }
@@ -110,7 +104,7 @@ fn follow_other_tab() {
 }
 
 fn load(from: Saved) {
-  (@week, @is_running, @dialog, @caught) = (from.restore(), false, none, Set())
+  (@week, @is_running, @dialog) = (from.restore(), false, none)
 }
 
 pub fn open(chosen: Dialog) {

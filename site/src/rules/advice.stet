@@ -2,92 +2,84 @@
 import ./books { Entry, Scope }
 import ./campaigns { Campaign }
 import ./cast { Address, Sender }
+import ./catches { Catches }
 import ./clock { Tick }
-import ./evidence
 import ./plan { Plan }
-import ./ranking { Standing }
 import ./routes { Route }
 import ./week { Week }
 
 const long_queue = 300
 
-pub type Advice =
-  | spoiling(campaign: Campaign, blamed: Address)
-  | backed_up(address: Address, is_spent: Bool)
-  | calm
-
-// Whether the ranking shows this customer as spoiling.
-spec fn is_accused(sender: Sender, standings: [Standing]) -> Bool {
-  any standing in standings {
-    standing.sender == sender and standing.evidence.verdict() == :spoiling
-  }
+pub data Warning {
+  campaign: Campaign,
+  blamed: Address,
+  // Whether any of the campaign's complaints is about the last 24 hours of mail.
+  is_recent: Bool,
+  others: List<Campaign>,
 }
 
-// The campaigns that are caught and aren't paused, in the order of the ranking. One is caught once
-// both it and its customer's mail as a whole earn too many complaints.
-pub fn offenders(recent: [Entry], plan: Plan, now: Tick) -> List<Campaign> {
-  claim every campaign in result {
-    is_accused(campaign.sender, ranking.rank(recent, now))
-      and evidence.on_campaign(campaign, recent, now).verdict() == :spoiling
+pub type Advice = spoiling(Warning) | backed_up(address: Address, is_spent: Bool) | calm
+
+spec fn is_offender(campaign: Campaign, catches: Catches, plan: Plan) -> Bool {
+  catches.since(campaign) is not none and not plan.is_paused(campaign)
+}
+
+// The campaigns that are caught and aren't paused. The latest catch is first, and a tie goes by
+// title.
+pub fn offenders(catches: Catches, plan: Plan) -> List<Campaign> {
+  claim every campaign: Campaign { result.has(campaign) == is_offender(campaign, catches, plan) }
+  claim every i in 1..result.size {
+    (above, below) = (result[i - 1], result[i])
+    catches.since(above) is some(later)
+      and catches.since(below) is some(earlier)
+      and (later > earlier or (later == earlier and above.title <= below.title))
   }
 
-  // None is overlooked.
-  claim every campaign in campaigns_of_accused(ranking.rank(recent, now)) {
-    if not plan.is_paused(campaign)
-        and evidence.on_campaign(campaign, recent, now).verdict() == :spoiling {
-      result.has(campaign)
-    }
-  }
+  Campaign.all
+    .filter(campaign => catches.since(campaign) is not none and not plan.is_paused(campaign))
+    .sorted_by(campaign => (-caught_at(campaign, catches), campaign.title))
+}
 
-  claim every campaign in result {
-    any entry in recent { entry.campaign == campaign and entry.tally.complaints > 0 }
-  }
+fn caught_at(campaign: Campaign, catches: Catches) -> Tick {
+  catches.since(campaign) else panic("an offender is caught")
+}
 
-  campaigns_of_accused(ranking.rank(recent, now)).filter(campaign => {
+// Whether a clock that has just run on from `before` has to stop. Nothing could stop it before her
+// shift, so all that was caught by then is new to her.
+pub fn has_new_offender(catches: Catches, plan: Plan, before: Tick) -> Bool {
+  claim result == any campaign: Campaign {
     not plan.is_paused(campaign)
-      and evidence.on_campaign(campaign, recent, now).verdict() == :spoiling
-  })
+      and catches.since(campaign) is some(at)
+      and (at > before or before == clock.shift_start)
+  }
+
+  offenders(catches, plan)
+    .any(campaign => before == clock.shift_start or caught_at(campaign, catches) > before)
 }
 
-fn campaigns_of_accused(standings: [Standing]) -> List<Campaign> {
+pub fn advise(played: Week, all_routes: [Route]) -> Advice {
+  // There's a warning just when there's an offender. It names them all in order, and nothing else.
+  claim named_by(result) == offenders(played.catches, played.plan)
   claim every campaign: Campaign {
-    result.has(campaign) == is_accused(campaign.sender, standings)
+    named_by(result).has(campaign) == is_offender(campaign, played.catches, played.plan)
   }
 
-  accused = standings.filter(each => each.evidence.verdict() == :spoiling)
-  accused.flat_map(each => campaigns.of_sender(each.sender))
-}
-
-pub fn advise(recent: [Entry], all_routes: [Route], plan: Plan, now: Tick) -> Advice {
-  // No address is blamed unless the campaign's mail from it earned a complaint.
-  claim if result is :spoiling(campaign, blamed) { earned(campaign, blamed, recent) > 0 }
-
-  // It's the customer's present address if that earned one. Otherwise it's the one that earned the
-  // most, and the highest on the map of any that tie.
-  claim if result is :spoiling(campaign, blamed) {
-    present = plan.address_of(campaign.sender)
-    if earned(campaign, present, recent) > 0 {
-      blamed == present
-    } else {
-      earned_most(campaign, blamed, recent)
+  // No address is blamed unless a provider has reported a complaint about the campaign's mail from
+  // it. That's mail from the last 24 hours, if the warning says that it's recent.
+  claim if result is :spoiling(warning) {
+    any lane in played.lanes {
+      any complaint in lane.complaints {
+        complaint.about.message.campaign == warning.campaign
+          and complaint.about.address == warning.blamed
+          and (not warning.is_recent or played.now - complaint.about.sent_at < clock.ticks_per_day)
+      }
     }
   }
 
-  // There's a warning whenever there's an offender, and never about a paused campaign.
-  claim (result is :spoiling(_, _)) == not offenders(recent, plan, now).is_empty()
-  claim if result is :spoiling(campaign, _) { not plan.is_paused(campaign) }
+  claim if result is :spoiling(warning) { blames_rightly(warning, played) }
 
-  // It names an offender, and one who has neighbors to hurt comes before one who's isolated.
-  claim if result is :spoiling(campaign, _) {
-    offenders(recent, plan, now).has(campaign) and every other in offenders(recent, plan, now) {
-      if plan.is_alone(campaign.sender) { plan.is_alone(other.sender) }
-    }
-  }
-
-  if offenders(recent, plan, now).min_by(campaign => plan.is_alone(campaign.sender))
-      is some(worst) {
-    return :spoiling(worst, address_to_blame(worst, recent, plan))
-  }
+  offending = offenders(played.catches, played.plan)
+  if offending.first() is some(latest) { return :spoiling(warn_of(latest, offending[1..], played)) }
 
   fullest = Address.all.max_by(address => routes.waiting_on(address, all_routes)) else return :calm
   waiting = routes.waiting_on(fullest, all_routes)
@@ -96,86 +88,88 @@ pub fn advise(recent: [Entry], all_routes: [Route], plan: Plan, now: Tick) -> Ad
   :backed_up(fullest, held * 2 > waiting)
 }
 
-spec fn earned(campaign: Campaign, address: Address, recent: [Entry]) -> Int {
-  claim (result > 0) == any entry in recent {
-    entry.campaign == campaign and entry.address == address and entry.tally.complaints > 0
-  }
-
-  recent
-    .filter(entry => entry.campaign == campaign and entry.address == address)
-    .sum(entry => entry.tally.complaints)
+spec fn named_by(given: Advice) -> [Campaign] {
+  if given is :spoiling(warning) { [warning.campaign] + warning.others } else { [] }
 }
 
-spec fn earned_most(campaign: Campaign, address: Address, recent: [Entry]) -> Bool {
-  every other: Address {
-    lead = earned(campaign, address, recent) - earned(campaign, other, recent)
-    lead > 0 or (lead == 0 and Int(address) <= Int(other))
+// How many complaints the providers have reported about this mail, sent since this hour.
+spec fn reported(played: Week, campaign: Campaign, address: Address, first_hour: Int) -> Int {
+  week.reported_by(played.lanes, books.from_hour(first_hour, campaign, address))
+}
+
+// It's the customer's present address if that earned a recent complaint. Otherwise it's the one
+// that earned the most recent ones, or failing those the most all week, and the highest of any that
+// tie.
+spec fn blames_rightly(warning: Warning, played: Week) -> Bool {
+  (campaign, blamed) = (warning.campaign, warning.blamed)
+  (present, hour) = (played.plan.address_of(campaign.sender), played.first_recent_hour())
+  from = if warning.is_recent { hour } else { 0 }
+  warning.is_recent == (any address: Address { reported(played, campaign, address, hour) > 0 })
+    and if reported(played, campaign, present, hour) > 0 {
+      blamed == present
+    } else {
+      every other: Address {
+        lead = reported(played, campaign, blamed, from) - reported(played, campaign, other, from)
+        lead > 0 or (lead == 0 and Int(blamed) <= Int(other))
+      }
+    }
+}
+
+fn warn_of(campaign: Campaign, others: [Campaign], played: Week) -> Warning {
+  claim result.campaign == campaign and result.others == others and blames_rightly(result, played)
+
+  recent = played.entries_since(played.first_recent_hour())
+  is_recent = Address.all.any(address => complaints_about(campaign, address, recent) > 0)
+  blamed = if is_recent {
+    address_to_blame(campaign, recent, played.plan)
+  } else {
+    worst_address(campaign, played.entries_since(0))
   }
+
+  Warning { campaign, blamed, is_recent, others }
 }
 
 fn address_to_blame(campaign: Campaign, recent: [Entry], plan: Plan) -> Address {
   present = plan.address_of(campaign.sender)
-  if complaints_about(campaign, present, recent) > 0 { return present }
+  if complaints_about(campaign, present, recent) > 0 {
+    present
+  } else {
+    worst_address(campaign, recent)
+  }
+}
 
-  // A tie goes to the first, which is the higher on the map.
-  Address.all.max_by(address => complaints_about(campaign, address, recent))
+// A tie goes to the first, which is the higher on the map.
+fn worst_address(campaign: Campaign, entries: [Entry]) -> Address {
+  Address.all.max_by(address => complaints_about(campaign, address, entries))
     else panic("there is always an address")
 }
 
-fn complaints_about(campaign: Campaign, address: Address, recent: [Entry]) -> Int {
-  claim result == earned(campaign, address, recent)
-
-  books.total(recent, entry => entry.campaign == campaign and entry.address == address).complaints
-}
-
-// In any week, the address that's blamed sent mail for that campaign within the last 24 hours, and
-// a provider reported a complaint about it.
-pub fn blame_rests_on_a_real_complaint(played: Week, all_routes: [Route]) -> ProofOnly<Bool> {
-  claim result
-
-  recent = played.entries_since(played.first_recent_hour())
-  :spoiling(campaign, address) =
-    advise(recent, all_routes, played.plan, played.now) else return proof_only(true)
-  prove every entry in recent {
-    scope = Scope {
-      first_hour: entry.hour,
-      last_hour: entry.hour,
-      campaign: entry.campaign,
-      address: entry.address,
-    }
-
-    if entry.tally.complaints > 0 {
-      books.figure_in(recent, scope, :complaints) > 0 and week.reported_by(played.lanes, scope) > 0
+fn complaints_about(campaign: Campaign, address: Address, entries: [Entry]) -> Int {
+  claim every hour: Int {
+    if entries.all(entry => entry.hour >= hour) {
+      result == books.figure_in(entries, books.from_hour(hour, campaign, address), :complaints)
     }
   }
 
-  proof_only(has_recent_complaint(played, campaign, address))
+  books.total(entries, entry => entry.campaign == campaign and entry.address == address).complaints
 }
 
-spec fn has_recent_complaint(played: Week, campaign: Campaign, address: Address) -> Bool {
-  any lane in played.lanes {
-    any complaint in lane.complaints {
-      complaint.about.message.campaign == campaign
-        and complaint.about.address == address
-        and played.now - complaint.about.sent_at < clock.ticks_per_day
-    }
-  }
-}
-
-// There's a warning after a move just when there was one before it, whatever it does to the routes.
+// The warning names the same campaigns after a move as before it, whatever it does to the routes.
 pub fn a_move_never_silences_the_warning(
-  recent: [Entry],
+  take played: Week,
   routes_before: [Route],
   routes_after: [Route],
-  take plan: Plan,
-  now: Tick,
   sender: Sender,
   to: Address,
 ) -> ProofOnly<Bool> {
   claim result
 
-  before = advise(recent, routes_before, plan, now)
-  _ = plan.apply(:move(sender, to))
-  after = advise(recent, routes_after, plan, now)
-  proof_only((before is :spoiling(_, _)) == (after is :spoiling(_, _)))
+  before = advise(played, routes_before)
+  _ = played.decide(:move(sender, to))
+  after = advise(played, routes_after)
+  proof_only(
+    every campaign: Campaign {
+      named_by(before).has(campaign) == named_by(after).has(campaign)
+    }
+  )
 }

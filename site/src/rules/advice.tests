@@ -1,3 +1,4 @@
+import ./evidence
 import ./mail { Tally }
 
 fn sent(campaign: Campaign, complaints: Int, from: Address = :alder) -> Entry {
@@ -14,20 +15,39 @@ fn route(address: Address, state: routes.State, waiting: Int) -> Route {
   Route { address, provider: :yonder, state, pace_per_hour: 8, last_hour: Tally {}, waiting }
 }
 
-test "a spoiler's clean campaigns and paused ones aren't offenders" {
-  recent = [sent(:book_club, 40), sent(:staff_picks, 1), sent(:gala_night, 60)]
-  var orders = Plan()
-  expect offenders(recent, orders, 80) == [:gala_night, :book_club]
-  _ = orders.apply(:pause(:gala_night))
-  expect offenders(recent, orders, 80) == [:book_club]
+// Each of these is caught at the tick that's given with it.
+fn caught(times: [(Campaign, Tick)]) -> Catches {
+  var catches = Catches()
+  for (campaign, at) in times {
+    recent = [sent(campaign, 40)]
+    catches.review(Campaign.all.map(each => evidence.on_campaign(each, recent, 80)), at)
+  }
+
+  catches
 }
 
-test "an offender who shares an address comes first" {
-  recent = [sent(:book_club, 40), sent(:gala_night, 60, from: :birch)]
+test "the latest catch comes first, even if its customer is alone, and a paused one is left out" {
+  catches = caught([(:gala_night, 140), (:book_club, 150), (:winter_sun, 160)])
   var orders = Plan()
-  expect advise(recent, [], orders, 80) == :spoiling(:gala_night, :birch)
-  _ = orders.apply(:move(:marlow, :elm))
-  expect advise(recent, [], orders, 80) == :spoiling(:book_club, :alder)
+  _ = orders.apply(:move(:okapi, :elm))
+  expect offenders(catches, orders) == [:winter_sun, :book_club, :gala_night]
+  _ = orders.apply(:pause(:book_club))
+  expect offenders(catches, orders) == [:winter_sun, :gala_night]
+}
+
+test "campaigns that are caught together go by title, from A to Z" {
+  titles = offenders(caught(Campaign.all.map(each => (each, 140))), Plan())
+    .map(each => each.title.lower_ascii())
+  expect titles.size == 30 and titles == titles.sorted()
+}
+
+test "a catch is new once, or as her shift begins, and never while it's paused" {
+  var orders = Plan()
+  (early, late) = (caught([(:book_club, 120)]), caught([(:book_club, 140)]))
+  expect has_new_offender(late, orders, 139) and not has_new_offender(late, orders, 140)
+  expect has_new_offender(early, orders, 132) and not has_new_offender(early, orders, 133)
+  _ = orders.apply(:pause(:book_club))
+  expect not has_new_offender(late, orders, 139) and not has_new_offender(early, orders, 132)
 }
 
 test "the blame goes by all of the campaign's complaints, and none about the customer's other mail" {
@@ -37,12 +57,12 @@ test "the blame goes by all of the campaign's complaints, and none about the cus
   ]
   var orders = Plan()
   _ = orders.apply(:move(:larkspur, :elm))
-  expect advise(recent, [], orders, 80) == :spoiling(:book_club, :cedar)
+  expect address_to_blame(:book_club, recent, orders) == :cedar
 }
 
 test "without an offender, the advice is about the longest queue, if it's long" {
-  expect advise([], [route(:alder, :backing_off, 299)], Plan(), 80) == :calm
+  expect advise(Week(1), [route(:alder, :backing_off, 299)]) == :calm
   busy = [route(:alder, :backing_off, 200), route(:alder, :steady, 200), route(:elm, :spent, 300)]
-  expect advise([], busy, Plan(), 80) == :backed_up(:alder, false)
-  expect advise([], busy[1..], Plan(), 80) == :backed_up(:elm, true)
+  expect advise(Week(1), busy) == :backed_up(:alder, false)
+  expect advise(Week(1), busy[1..]) == :backed_up(:elm, true)
 }

@@ -14,6 +14,10 @@ spec fn whole_week(campaign: Campaign) -> Scope {
   Scope { first_hour: 0, last_hour: hour_of(clock.shift_end), campaign, address: none }
 }
 
+pub spec fn from_hour(first_hour: Int, campaign: Campaign, address: Address) -> Scope {
+  Scope { first_hour, last_hour: Int.max_value(), campaign, address }
+}
+
 pub spec fn Scope.covers(self, hour: Int, campaign: Campaign, address: Address) -> Bool {
   @first_hour <= hour <= @last_hour
     and (@campaign is none or @campaign == campaign)

@@ -65,8 +65,7 @@ pub fn by_the_book(seed: Int) -> Outcome {
   var played = Week(seed)
   for now in clock.shift_start..=clock.shift_end by clock.ticks_per_hour {
     played.advance_to(now)
-    recent = played.entries_since(played.first_recent_hour())
-    for campaign in advice.offenders(recent, played.plan, now) {
+    for campaign in advice.offenders(played.catches, played.plan) {
       pause_and_isolate(edit played, campaign)
     }
   }

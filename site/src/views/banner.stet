@@ -1,15 +1,14 @@
 // One line that says what needs doing now.
 import icons { Icon }
 import ../desk
-import ../rules/advice
-import ../rules/campaigns { Campaign }
+import ../rules/advice { Warning }
 import ../rules/cast { Address }
 import ../rules/clock
 
 pub view Banner() {
-  live now = advice.advise(desk.recent, desk.all_routes, desk.week.plan, desk.week.now)
+  live now = advice.advise(desk.week, desk.all_routes)
 
-  <div class="banner" class.urgent={@now is :spoiling(_, _)} role="status">
+  <div class="banner" class.urgent={@now is :spoiling(_)} role="status">
     if desk.week.now == clock.shift_start {
       <Icon name={icons.coffee}/>
       <p>
@@ -18,7 +17,7 @@ pub view Banner() {
       </p>
     } else {
       match @now {
-        :spoiling(campaign, blamed) => <Spoiling campaign={campaign} blamed={blamed}/>
+        :spoiling(warning) => <Spoiling warning={warning}/>
         :backed_up(address, is_spent) => <BackedUp address={address} is_spent={is_spent}/>
         :calm => {
           <Icon name={icons.circle_check}/>
@@ -32,13 +31,14 @@ pub view Banner() {
   </div>
 }
 
-view Spoiling(campaign: Campaign, blamed: Address) {
+view Spoiling(warning: Warning) {
+  (campaign, blamed) = (warning.campaign, warning.blamed)
   sender = campaign.sender
   present = desk.week.plan.address_of(sender)
 
   <Icon name={icons.siren}/>
   <p>
-    if blamed == present {
+    if blamed == present and warning.is_recent {
       <strong>"{sender.label} is spoiling {blamed.label}. "</strong>
       "The complaints lead back to “{campaign.title}”, and "
       if desk.week.plan.is_alone(sender) {
@@ -49,7 +49,11 @@ view Spoiling(campaign: Campaign, blamed: Address) {
     } else {
       <strong>"{sender.label} spoiled {blamed.label}. "</strong>
       "The complaints lead back to “{campaign.title}”, "
-      "which isn't paused and now sends from {present.label}."
+      "which isn't paused and {if blamed == present { "still" } else { "now" }} sends from {present.label}."
+    }
+    if not warning.others.is_empty() {
+      others = warning.others.map(other => "“{other.title}” by {other.sender.label}")
+      " Also caught and not paused: {others.join(", ")}."
     }
   </p>
   <button class="primary" on.click={desk.open(:file(sender))}>"Open their file"</button>

@@ -1,6 +1,7 @@
 import json
 import random
 import test_tabs { BrowserTab, css, open_blank_tab, open_tab, wait }
+import ../rules/campaigns { Campaign }
 import ../rules/week { Decision, Week }
 import ../saved { Saved }
 
@@ -11,13 +12,13 @@ test "the clock stops once for a campaign that's caught, and the banner follows 
   expect tab.has_text(css(".banner"), "Good morning.")
   tab.click("Run")
   wait(30s)
-  expect tab.texts(css("#clock")) == ["Mon 10:15"]
+  expect tab.texts(css("#clock")) == ["Mon 09:30"]
   expect tab.texts(css(".banner p")) == [
     "Larkspur Books is spoiling Alder. The complaints lead back to “Join the book club”, and everyone on that address pays for it.",
   ]
 
   tab.click("Run")
-  wait(3100ms)
+  wait(6100ms)
   expect tab.texts(css("#clock")) == ["Mon 11:00"]
   tab.click("Isolate Larkspur Books")
   expect_warning(tab, "Mon 11:00", spoiled_alder)
@@ -63,9 +64,9 @@ test "isolating a customer leaves the blame on the address that they spoiled" {
   tab.click("Run")
   wait(30s)
   tab.click("Isolate Larkspur Books")
-  expect_warning(tab, "Mon 10:15", spoiled_alder)
+  expect_warning(tab, "Mon 09:30", spoiled_alder)
   tab.reload()
-  expect_warning(tab, "Mon 10:15", spoiled_alder)
+  expect_warning(tab, "Mon 09:30", spoiled_alder)
 }
 
 test "once an isolation is undone, they're spoiling their old address again" {
@@ -132,10 +133,16 @@ test "a tie goes to the address that's higher on the map" {
   )
 }
 
-fn warned_of(week: Week) -> Campaign? {
-  offending = advice.offenders(week.entries_since(week.first_recent_hour()), week.plan, week.now)
-  offending.first_where(campaign => not week.plan.is_alone(campaign.sender))
-    else try offending.first()
+// The campaigns that the warning has to name, in order.
+fn warned_of(week: Week) -> List<Campaign> {
+  by_title =
+    Campaign.all.filter(each => not week.plan.is_paused(each)).sorted_by(each => each.title)
+  var named = List<Campaign>()
+  for at in reverse 0..=week.now {
+    named.append(by_title.filter(each => week.catches.since(each) == at))
+  }
+
+  named
 }
 
 // This goes by the complaints themselves, and not by the books that the page counts them in.
@@ -145,11 +152,11 @@ fn sources_of(campaign: Campaign, week: Week, first_hour: Int) -> List<Address> 
     .map(complaint => complaint.about.address)
 }
 
-fn right_warning(campaign: Campaign, week: Week) -> Text {
-  sources = sources_of(campaign, week, week.now / 4 - 23)
+fn right_blame(campaign: Campaign, week: Week) -> Text {
+  recent = sources_of(campaign, week, week.now / 4 - 23)
   (name, present) = (campaign.sender.label, week.plan.address_of(campaign.sender))
   lead = "The complaints lead back to “{campaign.title}”"
-  if sources.has(present) {
+  if recent.has(present) {
     cost = if week.plan.is_alone(campaign.sender) {
       "their own wanted mail queues with it"
     } else {
@@ -159,30 +166,33 @@ fn right_warning(campaign: Campaign, week: Week) -> Text {
     return "{name} is spoiling {present.label}. {lead}, and {cost}."
   }
 
+  sources = if recent.is_empty() { sources_of(campaign, week, 0) } else { recent }
   worst = sources.sorted_by(address => (-sources.count(each => each == address), Int(address)))[0]
-  "{name} spoiled {worst.label}. {lead}, which isn't paused and now sends from {present.label}."
+  sends = if worst == present { "still sends" } else { "now sends" }
+  "{name} spoiled {worst.label}. {lead}, which isn't paused and {sends} from {present.label}."
+}
+
+fn right_warning(named: [Campaign], week: Week) -> Text {
+  if named.size == 1 { return right_blame(named[0], week) }
+  others = named[1..].map(each => "“{each.title}” by {each.sender.label}").join(", ")
+  "{right_blame(named[0], week)} Also caught and not paused: {others}."
 }
 
 test "wherever an offender has been, and wherever they go, the warning follows the complaints" {
   set_time_limit(120s)
   seed = each(1..=12)
-  var chance = random.new(seed), week = Week.replay(seed, [], monday(14))
+  var chance = random.new(seed), week = Week.replay(seed, [], tuesday(0))
   for _ in 0..3 {
     to = Address.all[chance.below(Address.all.size)]
-    if warned_of(week) is some(campaign) { _ = week.decide(:move(campaign.sender, to)) }
+    if warned_of(week).first() is some(campaign) { _ = week.decide(:move(campaign.sender, to)) }
     week.advance_to(week.now + chance.below(60))
   }
 
   tab = open_saved(Saved { seed, now: week.now, decisions: week.decisions })
-  var campaign = warned_of(week) else {
-    expect tab.count(css(".banner.urgent")) == 0
-    return
-  }
-
+  named = warned_of(week)
   for address in Address.all {
     move_offender(tab, address)
-    _ = week.decide(:move(campaign.sender, address))
-    campaign = warned_of(week) else panic("a move silenced the warning")
-    expect_warning(tab, clock.label(week.now), right_warning(campaign, week))
+    _ = week.decide(:move(named[0].sender, address))
+    expect_warning(tab, clock.label(week.now), right_warning(named, week))
   }
 }
