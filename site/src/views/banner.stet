@@ -7,9 +7,10 @@ import ../rules/clock
 
 pub view Banner() {
   live now = advice.advise(desk.week, desk.all_routes)
+  live is_opening = desk.week.now == clock.shift_start
 
-  <div class="banner" class.urgent={@now is :spoiling(_)} role="status">
-    if desk.week.now == clock.shift_start {
+  <div class="banner" class.urgent={@now is :spoiling(_) and not @is_opening} role="status">
+    if @is_opening {
       <Icon name={icons.coffee}/>
       <p>
         <strong>"Good morning. "</strong>

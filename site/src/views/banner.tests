@@ -1,6 +1,6 @@
 import json
 import random
-import test_tabs { BrowserTab, css, open_blank_tab, open_tab, wait }
+import test_tabs { BrowserTab, css, open_blank_tab, open_tab, role, wait }
 import ../rules/campaigns { Campaign }
 import ../rules/week { Decision, Week }
 import ../saved { Saved }
@@ -131,6 +131,145 @@ test "a tie goes to the address that's higher on the map" {
     "Tue 06:00",
     "Brightloom Home spoiled Birch. The complaints lead back to “Sofa clearance”, which isn't paused and now sends from Elm.",
   )
+}
+
+fn run_until_it_stops(tab: BrowserTab) {
+  tab.click("8×")
+  tab.click("Run")
+  wait(1m)
+  tab.click("1×")
+}
+
+fn expect_stop(tab: BrowserTab, time: Str, first_words: Str) {
+  run_until_it_stops(tab)
+  expect tab.texts(css("#clock")) == [time]
+  expect tab.texts(css(".banner.urgent strong")) == [first_words]
+}
+
+fn skip_hours(tab: BrowserTab, hours: Int) {
+  for _ in 0..hours { tab.click("+1 hour") }
+}
+
+test "left alone, week 7 stops once for each campaign, and names that one first" {
+  set_time_limit(120s)
+  tab = open_tab("/")
+  expect_stop(tab, "Mon 09:30", "Larkspur Books is spoiling Alder.")
+  expect_stop(tab, "Wed 06:30", "Larkspur Books is spoiling Alder.")
+  expect tab.has_text(css(".banner"), "lead back to “Signed editions”")
+  run_until_it_stops(tab)
+  expect_warning(
+    tab,
+    "Wed 13:00",
+    "Marlow Playhouse is spoiling Birch. The complaints lead back to “Season pass”, and everyone on that address pays for it. Also caught and not paused: “Signed editions” by Larkspur Books, “Join the book club” by Larkspur Books.",
+  )
+
+  tab.click("Open their file")
+  expect tab.texts(css("dialog h2")) == ["Marlow Playhouse"]
+  tab.click("Close")
+  expect_stop(tab, "Thu 09:15", "Marlow Playhouse is spoiling Birch.")
+  expect tab.has_text(css(".banner"), "lead back to “Gala night”")
+  run_until_it_stops(tab)
+  expect tab.texts(css("#clock")) == ["Fri 18:00"] and tab.count(css(".banner")) == 0
+  expect tab.texts(css(".debrief tbody tr > *"))[5..]
+    == ["By the book", "85%", "97%", "4,360", "319", "Nobody", "59%", "76%", "10,054", "481"]
+}
+
+test "an isolated offender stays in the warning, after a reload and in another tab too" {
+  set_time_limit(120s)
+  tab = open_saved(Saved { now: monday(10, 15) })
+  tab.click("Isolate Larkspur Books")
+  other = open_tab("/")
+  for _ in 0..3 { run_one_tick(tab) }
+  for (hours, time) in [(25, "Tue 12:00"), (14, "Wed 02:00")] {
+    skip_hours(tab, hours)
+    expect_warning(tab, time, spoiled_alder)
+    expect_warning(other, time, spoiled_alder)
+    tab.reload()
+    expect_warning(tab, time, spoiled_alder)
+  }
+
+  for _ in 0..6 { run_one_tick(tab) }
+  expect_warning(tab, "Wed 03:30", spoiled_alder)
+  run_one_tick(tab)
+  expect_warning(
+    tab,
+    "Wed 03:45",
+    "Larkspur Books is spoiling Elm. The complaints lead back to “Join the book club”, and their own wanted mail queues with it.",
+  )
+}
+
+test "a campaign that's caught while it's paused stops nothing, and is named once it's resumed" {
+  set_time_limit(120s)
+  tab = open_tab("/")
+  tab.click(role(:button, "Larkspur Books"))
+  tab.click("Pause Join the book club")
+  tab.click("Close")
+  tab.click("8×")
+  tab.click("Run")
+  always(() => tab.count(css(".banner.urgent")) == 0, () => wait(13_550ms))
+  tab.click("Stop")
+  tab.reload()
+  tab.click(role(:button, "Larkspur Books"))
+  tab.click("Resume Join the book club")
+  tab.click("Close")
+  still = "Larkspur Books spoiled Alder. The complaints lead back to “Join the book club”, which isn't paused and still sends from Alder."
+  expect_warning(tab, "Tue 12:00", still)
+  tab.click("Run")
+  wait(9100ms)
+  expect_warning(tab, "Tue 14:15", still)
+  wait(1s)
+  expect_warning(
+    tab,
+    "Tue 14:30",
+    "Larkspur Books is spoiling Alder. The complaints lead back to “Join the book club”, and everyone on that address pays for it.",
+  )
+}
+
+test "week 4 first stops in the evening" {
+  expect_stop(open_saved(Saved { seed: 4 }), "Mon 21:00", "Brightloom Home is spoiling Cedar.")
+}
+
+test "a campaign that was caught before her shift stops the clock at 09:15, and only then" {
+  tab = open_saved(Saved { seed: 24 })
+  expect tab.has_text(css(".banner"), "Good morning.") and tab.count(css(".banner.urgent")) == 0
+  expect_stop(tab, "Mon 09:15", "Larkspur Books is spoiling Alder.")
+  tab.reload()
+  tab.click("Run")
+  wait(2100ms)
+  expect tab.texts(css("#clock")) == ["Mon 09:45"]
+}
+
+test "a catch in an hour that she skips stops a running clock too" {
+  tab = open_tab("/")
+  tab.click("Run")
+  tab.click("+1 hour")
+  wait(5s)
+  expect tab.texts(css("#clock")) == ["Mon 10:00"]
+}
+
+test "two campaigns that are caught together go by title, though one's customer is alone" {
+  set_time_limit(120s)
+  tab = open_saved(Saved { seed: 57 })
+  expect_stop(tab, "Mon 16:00", "Fernway Fitness is spoiling Birch.")
+  tab.click("Isolate Fernway Fitness")
+  run_until_it_stops(tab)
+  expect_warning(
+    tab,
+    "Wed 09:45",
+    "Fernway Fitness is spoiling Elm. The complaints lead back to “Bring a friend”, and their own wanted mail queues with it. Also caught and not paused: “Winter sun” by Okapi Travel, “First month free” by Fernway Fitness.",
+  )
+}
+
+test "a false alarm lasts until the campaign is Clean" {
+  tab = open_saved(Saved { seed: 3341, now: tuesday(11) })
+  expect_stop(tab, "Tue 11:15", "Fernway Fitness is spoiling Birch.")
+  expect tab.has_text(css(".banner"), "lead back to “Class reminders”")
+  skip_hours(tab, 13)
+  for _ in 0..2 { run_one_tick(tab) }
+  expect tab.has_text(css(".banner"), "“Class reminders”")
+  run_one_tick(tab)
+  expect tab.texts(css("#clock")) == ["Wed 01:00"]
+    and not tab.has_text(css(".banner"), "“Class reminders”")
 }
 
 // The campaigns that the warning has to name, in order.
