@@ -132,9 +132,45 @@ test "a tab doesn't fight with another version of the page over the save" {
   expect tab.stored(:local, "week") == theirs and tab.texts(css("#clock")) == [time]
 }
 
-test "a save that makes no sense gives a fresh week" {
+const notice = "Your saved week couldn't be read, so this is a new one."
+
+fn open_on(stored: Str) -> BrowserTab {
   tab = open_blank_tab()
-  tab.store(:local, "week", each("nonsense", `{"seed":7,"now":9000}`, `{"seed":7,"now":3}`))
+  tab.store(:local, "week", stored)
   tab.visit("/")
-  expect tab.texts(css("#clock")) == ["Mon 09:00"]
+  tab
+}
+
+test "a damaged save gives a fresh week 7, and says so until she goes on" {
+  tab = open_on(
+    each(
+      `{"seed":4,"now":140,"decisions":[{"at":400,"order":{"pause":"book_club"}}]}`,
+      `{"seed":4,"now":`,
+      `{"seed":4,"now":200,"decisions":[{"at":100,"order":{"pause":"book_club"}}]}`,
+      `{"seed":4,"now":200,"decisions":[{"at":150,"order":{"pause":"book_club"}},{"at":140,"order":{"pause":"tickets"}}]}`,
+      "nonsense",
+      "",
+      `{"seed":7,"now":9000}`,
+      `{"seed":7,"now":3}`,
+    )
+  )
+
+  expect tab.texts(css("#clock")) == ["Mon 09:00"] and tab.is_visible("Week 7 ends Fri 18:00")
+  expect tab.is_visible(notice) and tab.has_text(css(".banner"), "Good morning.")
+  tab.click("+1 hour")
+  expect not tab.is_visible(notice)
+  tab.reload()
+  expect tab.texts(css("#clock")) == ["Mon 10:00"] and not tab.is_visible(notice)
+}
+
+test "neither a first visit nor a sound save says that anything was lost" {
+  expect not open_tab("/", browser: "another").is_visible(notice)
+  tab = open_on(
+    `{"seed":4,"now":140,"decisions":[{"at":140,"order":{"pause":"daily_deals"}},{"at":140,"order":{"pause":"tickets"}}]}`
+  )
+
+  expect tab.texts(css("#clock")) == ["Mon 11:00"] and not tab.is_visible(notice)
+  expect ["pennywhistle", "marlow"].all(
+    name => tab.has_text(css(".suspects .sender-{name}"), "1 paused")
+  )
 }
