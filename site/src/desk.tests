@@ -174,3 +174,22 @@ test "neither a first visit nor a sound save says that anything was lost" {
     name => tab.has_text(css(".suspects .sender-{name}"), "1 paused")
   )
 }
+
+test "word of a lost week stays, in every tab and after a reload, until she has done something" {
+  set_time_limit(120s)
+  act = each(Act.all)
+  (tab, other) = (open_on(`{"seed":4,"now":`), open_tab("/"))
+  tab.click("3×")
+  tab.click("Help")
+  tab.click("Close")
+  wait(1m)
+  tab.reload()
+  expect tab.is_visible(notice) and other.is_visible(notice)
+
+  perform(tab, act)
+  wait(100ms)
+  stays = act == :open_file
+  expect tab.has_text(css("main"), notice) == stays and other.is_visible(notice) == stays
+  tab.reload()
+  expect tab.is_visible(notice) == stays
+}

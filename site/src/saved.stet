@@ -25,5 +25,12 @@ pub fn snapshot(played: Week, revision: Int) -> Saved {
 pub fn Saved.restore(self) -> Week {
   claim identical(result, Week.replay(@seed, @decisions, @now))
 
+  // Any save that can be read opens at its own time, and no order moves to another time or lands
+  // before her shift.
+  claim result.now == @now
+  claim every decision in result.decisions {
+    @decisions.has(decision) and decision.at >= clock.shift_start
+  }
+
   Week.replay(@seed, @decisions, @now)
 }
