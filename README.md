@@ -45,6 +45,10 @@ same week played by the book and left unattended. The book acts on the same catc
 The browser keeps your week, and its tabs share it. Giving an order, working the clock or opening a
 dialog in one tab stops the clock in the others, which then follow it.
 
+**A save is damaged** if it can't be read, or if an order is dated before Mon 09:00, after the save's
+own time, or earlier than the order before it. The page then opens week 7 afresh, and says so until
+you work the clock, give an order or start a week. Opening a dialog or choosing a speed doesn't count.
+
 ## Where the brief is silent
 
 - An allowance counts every attempt, even one that's refused, and starts again at midnight.
@@ -56,7 +60,6 @@ dialog in one tab stops the clock in the others, which then follow it.
 - Mail expires after a day in the queue, even if it's paused. A move takes queued mail along.
 - No campaign or customer is judged on fewer than 200 messages that are old enough to have earned
   complaints.
-- If the page can't read its save when it opens, it starts week 7 afresh, without saying so.
 
 ## The rules, and what's proved
 

@@ -17,10 +17,14 @@ pub table Speed | label: Str | tick: Duration {
 
 pub type Dialog = file(Sender) | new_week | help
 
-live store = storage.slot("week", Saved {}, on.outside_change: follow_other_tab())
+live store =
+  storage.slot("week", Saved {}, from_text: saved.from_text, on.outside_change: follow_other_tab())
 
 pub var week = @store.value.restore()
 var revision = @store.value.revision
+
+// Whether this week stands in for a damaged save, and she has yet to do anything in it.
+pub var has_lost_week = @store.is_unreadable
 pub var is_running = false
 pub var speed = Speed.normal
 pub var dialog: Dialog? = none
@@ -81,6 +85,7 @@ fn save() { @store.set(saved.snapshot(@week, @revision)) }
 
 // Tabs share one week, so the one that was used last leads, and the others stop and follow it.
 fn take_lead() {
+  @has_lost_week = false
   @revision += 1
   save()
 }
@@ -95,7 +100,7 @@ fn follow_other_tab() {
     return
   }
 
-  (@revision, @is_running) = (theirs.revision, false)
+  (@revision, @is_running, @has_lost_week) = (theirs.revision, false, false)
   if theirs.seed == @week.seed and theirs.decisions == @week.decisions and theirs.now >= @week.now {
     @week.advance_to(theirs.now)
   } else {
@@ -109,7 +114,10 @@ fn load(from: Saved) {
 
 pub fn open(chosen: Dialog) {
   @dialog = chosen
-  take_lead()
+
+  // The damaged save is left in place, so that a reload still tells her of it. No other tab can be
+  // running the clock, or it would have saved over it.
+  if not @has_lost_week { take_lead() }
 }
 
 pub fn close_dialog() { @dialog = none }

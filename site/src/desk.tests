@@ -124,12 +124,18 @@ test "whatever she does goes as it would with one tab, though another was runnin
 }
 
 test "a tab doesn't fight with another version of the page over the save" {
-  (theirs, time) = each((`{"seed":7,"now":140}`, "Mon 11:00"), ("unreadable", "Mon 10:00"))
+  (theirs, time) = each(
+    (`{"seed":7,"now":140}`, "Mon 11:00"),
+    ("unreadable", "Mon 10:00"),
+    (`{"seed":7,"now":140,"decisions":[{"at":400,"order":{"pause":"book_club"}}]}`, "Mon 10:00"),
+  )
+
   tab = open_tab("/")
   tab.click("+1 hour")
   tab.store(:local, "week", theirs)
   wait(100ms)
   expect tab.stored(:local, "week") == theirs and tab.texts(css("#clock")) == [time]
+  expect not tab.is_visible(notice)
 }
 
 const notice = "Your saved week couldn't be read, so this is a new one."

@@ -22,7 +22,22 @@ pub fn snapshot(played: Week, revision: Int) -> Saved {
   Saved { seed: played.seed, now: played.now, decisions: played.decisions, revision }
 }
 
+// Returns none if the save is damaged.
+pub fn from_text(text: Str) -> Saved? {
+  claim if result is some(found) { found.is_in_order() }
+
+  found = try json.try_decode<Saved>(text)
+  if found.is_in_order() { found } else { none }
+}
+
+// Whether she could have given these orders at these times.
+fn Saved.is_in_order(self) -> Bool {
+  @decisions.all(decision => clock.shift_start <= decision.at <= @now)
+    and @decisions.is_sorted_by(decision => decision.at)
+}
+
 pub fn Saved.restore(self) -> Week {
+  require @is_in_order()
   claim identical(result, Week.replay(@seed, @decisions, @now))
 
   // Any save that can be read opens at its own time, and no order moves to another time or lands

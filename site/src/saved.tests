@@ -32,7 +32,7 @@ test "a save can be read just if she could have given its orders at those times"
   (now, ats) =
     (each(132, 140), [each(times), each(times), each(times)][..each(0..=3)].map(at => at))
   orders = ats.map(at => json.encode(Decision { at, order: :pause(:tickets) }))
-  found = json.try_decode<Saved>("\{\"now\":{now},\"decisions\":[{orders.join(",")}]}")
+  found = from_text("\{\"now\":{now},\"decisions\":[{orders.join(",")}]}")
   shift = [132] + ats + [now]
   expect (found is not none) == (shift == shift.sorted())
 }

@@ -58,8 +58,20 @@ pub fn Week.replay(seed: Int, decisions: [Decision], until: Tick) -> Week {
     identical(result.solo(provider), solo.run_to(solo.replayed(provider, seed, decisions), until))
   }
 
+  // It stops on time, and each order keeps its own time, unless they're dated wrongly.
+  claim if decisions.all(decision => decision.at <= until) { result.now == until }
+  claim if decisions.is_sorted_by(decision => decision.at) {
+    every kept in result.decisions { decisions.has(kept) }
+  }
+
   var week = Week(seed)
   for done, decision in decisions {
+    invariant if decisions.all(each => each.at <= until) { week.now <= until }
+    invariant if decisions.is_sorted_by(each => each.at) {
+      week.now == (if done == 0 { 0 } else { decisions[done - 1].at })
+        and every kept in week.decisions { decisions.has(kept) }
+    }
+
     invariant every provider: Provider {
       identical(week.solo(provider), solo.replayed(provider, seed, decisions[..done]))
     }
