@@ -1,5 +1,5 @@
 import json
-import test_tabs { css, open_blank_tab, role, wait }
+import test_tabs { css, open_blank_tab, open_tab, role, wait }
 import ../rules/books
 import ../rules/week { Decision }
 import ../saved { Saved }
@@ -79,4 +79,22 @@ test "in week 4, the poor lists start at that week's own hours" with test_tabs {
   tab.click(role(:tab, "Campaigns"))
   expect tab.texts(css("tr:has([aria-label='Pause Season pass']) > *"))[2] == "Mon 09:00"
   expect tab.texts(css("tr:has([aria-label='Pause Gala night']) > *"))[2] == "Wed 12:00"
+}
+
+test "the diary leaves out moves that never carried mail" with test_tabs {
+  set_time_limit(120s)
+  tab = open_tab("/")
+  tab.click(role(:button, "Larkspur Books"))
+  for address in ["birch", "cedar", "dogwood", "elm"] { tab.type("Sends from", address) }
+  tab.click("Close")
+  tab.click("+1 hour")
+  tab.click("Isolate Okapi Travel")
+  tab.click("Undo")
+
+  // Another tab runs the clock to the end.
+  so_far = json.decode<Saved>(tab.stored(:local, "week") else panic("the week has been saved"))
+  expect so_far.decisions.size == 6
+  tab.store(:local, "week", json.encode(Saved { ..so_far, now: 552 }))
+  wait(100ms)
+  expect tab.texts(css(".diary li:not(.launch)")) == ["Mon 09:00 Moved Larkspur Books to Elm."]
 }
