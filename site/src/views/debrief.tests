@@ -1,6 +1,8 @@
 import json
 import test_tabs { css, open_blank_tab, open_tab, role, wait }
 import ../rules/books
+import ../rules/cast { Address, Sender }
+import ../rules/plan { Order }
 import ../rules/week { Decision }
 import ../saved { Saved }
 
@@ -97,4 +99,48 @@ test "the diary leaves out moves that never carried mail" with test_tabs {
   tab.store(:local, "week", json.encode(Saved { ..so_far, now: 552 }))
   wait(100ms)
   expect tab.texts(css(".diary li:not(.launch)")) == ["Mon 09:00 Moved Larkspur Books to Elm."]
+}
+
+// With so few choices, moves often overtake each other, and end where they began.
+type Choice = Int where 0 <= it <= 2
+type Step = move(Choice, Choice) | toggle_pause
+
+test "each quarter hour, the diary has her pauses, and a move for just those whose mail moved" (
+  quarters: [[Step; 5]; 4],
+) {
+  var played = Week(7), expected = List<(Int, Text)>()
+  for steps in quarters {
+    before = copy played.plan
+    var given = List<Order>()
+    for step in steps {
+      order: Order = match step {
+        :move(who, to) =>
+          :move([Sender.larkspur, :okapi, :marlow][who], [Address.alder, :birch, :elm][to])
+        :toggle_pause => if played.plan.is_paused(:tickets) {
+          :resume(:tickets)
+        } else {
+          :pause(:tickets)
+        }
+      }
+
+      if not played.decide(order) { continue }
+      if order is :move(sender, _) {
+        given.retain(each => not (each is :move(moved, _) and moved == sender))
+      }
+
+      given.push(order)
+    }
+
+    for order in given {
+      if order is :move(sender, _) and played.plan.address_of(sender) == before.address_of(sender) {
+        continue
+      }
+
+      expected.push((played.now, orders.describe(order)))
+    }
+
+    played.advance_to(played.now + 1)
+  }
+
+  expect diary(played, []).map(line => (line.at, line.words)) == expected
 }
