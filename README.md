@@ -41,6 +41,8 @@ too.
 
 On Friday evening you see the hidden opinions, and how much wanted mail you got through, beside the
 same week played by the book and left unattended. The book acts on the same catches, once an hour.
+Of one customer's moves within a quarter hour, the diary lists only the last, and none if they end
+where they began.
 
 The browser keeps your week, and its tabs share it. Giving an order, working the clock or opening a
 dialog in one tab stops the clock in the others, which then follow it.

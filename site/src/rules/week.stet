@@ -107,6 +107,23 @@ pub fn Week.moves_of(self, sender: Sender) -> List<Decision> {
   @decisions.filter(decision => decision.order is :move(moved, _) and moved == sender)
 }
 
+// Her orders, less the moves that never carried mail. Of a customer's moves in one quarter hour, that
+// leaves the last, unless it's back to where they began.
+pub fn Week.decisions_less_idle_moves(self) -> List<Decision> {
+  var last_move = Map<(Tick, Sender), Int>()
+  for i, decision in @decisions {
+    if decision.order is :move(sender, _) { last_move[(decision.at, sender)] = i }
+  }
+
+  var kept = List<Decision>(), so_far = Plan()
+  for i, decision in @decisions {
+    if decision.order is :move(sender, _) and last_move.get((decision.at, sender)) != i { continue }
+    if so_far.apply(decision.order) { kept.push(decision) }
+  }
+
+  kept
+}
+
 pub fn Week.advance_to(edit self, until: Tick) {
   // However long the clock runs, no lane is affected by another, and the plan stays as it is.
   claim every provider: Provider {

@@ -75,11 +75,8 @@ view Comparison(rows: List<Row>) {
 }
 
 fn diary(played: Week, bought: [Campaign]) -> List<DiaryLine> {
-  var lines = played.decisions.map(each => DiaryLine {
-    at: each.at,
-    words: orders.describe(each.order),
-    is_launch: false,
-  })
+  var lines = played.decisions_less_idle_moves()
+    .map(each => DiaryLine { at: each.at, words: orders.describe(each.order), is_launch: false })
 
   for campaign in bought {
     words = "{campaign.sender.label} launched “{campaign.title}” to a bought list."
