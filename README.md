@@ -66,8 +66,9 @@ you work the clock, give an order or start a week. Opening a dialog or choosing 
 ## The rules, and what's proved
 
 The claims are in site/src/rules, and those about the whole page are in app.stet. They hold in every
-week and whatever you order, for every call that returns. No rule here is left to a check at run
-time. Some indexes and sums are, so that the page never panics is only tested.
+week and whatever you order, for every call that returns. Apart from one about saves, no rule here
+is left to a check at run time. Some indexes and sums are, so that the page never panics is only
+tested.
 
 **A recipient who bounced or complained gets no more mail from that sender, even if it's queued.**
 Every bounce and complaint that a provider reports suppresses its recipient for good, and nothing
@@ -105,17 +106,21 @@ and the books count no others. Replies are booked in the same way. The entries t
 the ranking and the warning have all the complaints about their hours' mail.
 (receiver.stet, books.stet, lane.stet, week.stet)
 
+**What's caught depends only on the week and your orders.** At each quarter hour, each campaign is
+caught or cleared as described above, by the evidence in its own recent mail, which is what the
+Campaigns tab weighs too. No order changes a catch. Running the clock by any amount is the same as
+going a quarter hour at a time. Which figures count as Spoiling or Clean is only tested, and so is
+that a reload or another tab rebuilds the same week. (catches.stet, evidence.stet, week.stet)
+
+**A campaign that's caught and isn't paused is always named in the warning.** The warning names just
+those, in the order described above, however long ago they were caught, and a move never changes
+which. The rule for stopping the clock says yes just when one of them is new. That the page draws
+the warning, and stops the clock when it's told to, is only tested. (advice.stet, plan.stet)
+
 **The warning never blames an address unless the named campaign's mail from it earned a complaint.**
-That's one that a provider reported, about mail from the last 24 hours. It picks just the address
-described above, and never names a paused campaign. That it looks back over all of those hours, and
-its wording, are only tested. (advice.stet)
-
-**There's a warning just when a campaign is caught and isn't paused.** It names such a campaign, and
-one whose customer shares an address comes before one who's alone. Which figures count as Spoiling,
-and that the clock stops, are only tested. (advice.stet, plan.stet)
-
-**Moving a customer never silences the warning.** If there's a warning just before a move, there's
-one just after it. (advice.stet)
+That's one that a provider reported that week, and if the campaign has any about the last 24 hours
+of mail, it's one of those. It picks just the address described above. That it looks back over all
+of those hours, and its wording, are only tested. (advice.stet, week.stet)
 
 **The providers' opinions, and which lists were bought, stay hidden until Friday evening.** They're
 in private fields. The compiler checks that the pacing, the advice and the views can only ask for
@@ -129,6 +134,9 @@ bought list away. The day that it starts is still a clue, and in week 7 so is th
 
 Also proved:
 
+- A save whose orders are misdated isn't read. Any other opens at its own time, and no order moves to
+  another time. That the page restores only what that reader gave it is checked on every call. That
+  every sound save is read is only tested.
 - An order changes the plan just as it says. Mail leaves only if the plan doesn't have it paused,
   and only from the address that the plan gives.
 - The ranking lists every customer, each with just the complaints that its entries have under their
@@ -136,7 +144,8 @@ Also proved:
 
 ## What's only tested
 
-- How the providers behave, and what the customers hand in.
+- How the providers behave, and what the customers hand in. Start times are tested in all 9,999 weeks.
+- Which moves the diary lists, under generated orders.
 - A replay gives the week that was played, under generated orders, and one saved week still ends
   with the figures that it always had.
 - In 20 unattended weeks, the ranking accuses both customers who bought lists, and nobody else.

@@ -35,9 +35,14 @@ pub fn offenders(catches: Catches, plan: Plan) -> List<Campaign> {
       and (later > earlier or (later == earlier and above.title <= below.title))
   }
 
-  Campaign.all
-    .filter(campaign => catches.since(campaign) is not none and not plan.is_paused(campaign))
-    .sorted_by(campaign => (-caught_at(campaign, catches), campaign.title))
+  running = Campaign.all.filter(
+    campaign => catches.since(campaign) is not none and not plan.is_paused(campaign)
+  )
+  prove every campaign: Campaign {
+    running.has(campaign) == is_offender(campaign, catches, plan)
+  }
+
+  running.sorted_by(campaign => (-caught_at(campaign, catches), campaign.title))
 }
 
 fn caught_at(campaign: Campaign, catches: Catches) -> Tick {
@@ -66,14 +71,8 @@ pub fn advise(played: Week, all_routes: [Route]) -> Advice {
 
   // No address is blamed unless a provider has reported a complaint about the campaign's mail from
   // it. That's mail from the last 24 hours, if the warning says that it's recent.
-  claim if result is :spoiling(warning) {
-    any lane in played.lanes {
-      any complaint in lane.complaints {
-        complaint.about.message.campaign == warning.campaign
-          and complaint.about.address == warning.blamed
-          and (not warning.is_recent or played.now - complaint.about.sent_at < clock.ticks_per_day)
-      }
-    }
+  claim if result is :spoiling(warning) { rests_on_a_complaint(warning, played) } by {
+    if result is :spoiling(warning) { right_blame_rests_on_a_complaint(warning, played) }
   }
 
   claim if result is :spoiling(warning) { blames_rightly(warning, played) }
@@ -90,6 +89,33 @@ pub fn advise(played: Week, all_routes: [Route]) -> Advice {
 
 spec fn named_by(given: Advice) -> [Campaign] {
   if given is :spoiling(warning) { [warning.campaign] + warning.others } else { [] }
+}
+
+spec fn rests_on_a_complaint(warning: Warning, played: Week) -> Bool {
+  any lane in played.lanes {
+    any complaint in lane.complaints {
+      complaint.about.message.campaign == warning.campaign
+        and complaint.about.address == warning.blamed
+        and (not warning.is_recent or played.now - complaint.about.sent_at < clock.ticks_per_day)
+    }
+  }
+}
+
+proof fn right_blame_rests_on_a_complaint(warning: Warning, played: Week) {
+  require played.catches.since(warning.campaign) is not none and blames_rightly(warning, played)
+  claim rests_on_a_complaint(warning, played)
+
+  prove every lane in played.lanes {
+    every complaint in lane.complaints {
+      reported(played, complaint.about.message.campaign, complaint.about.address, 0) > 0
+    }
+  }
+
+  if warning.is_recent {
+    prove reported(played, warning.campaign, warning.blamed, played.first_recent_hour()) > 0
+  } else {
+    prove reported(played, warning.campaign, warning.blamed, 0) > 0
+  }
 }
 
 // How many complaints the providers have reported about this mail, sent since this hour.

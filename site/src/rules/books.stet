@@ -14,7 +14,7 @@ spec fn whole_week(campaign: Campaign) -> Scope {
   Scope { first_hour: 0, last_hour: hour_of(clock.shift_end), campaign, address: none }
 }
 
-pub spec fn from_hour(first_hour: Int, campaign: Campaign, address: Address) -> Scope {
+pub spec fn from_hour(first_hour: Int, campaign: Campaign, address: Address?) -> Scope {
   Scope { first_hour, last_hour: Int.max_value(), campaign, address }
 }
 
@@ -115,7 +115,14 @@ pub fn Books.add_complaint(edit self, about: Attempt) {
   @add(about.sent_at, about.message.campaign, about.address, Tally { complaints: 1 })
 }
 
+pub spec fn Books.listed_since(self, hour: Int) -> [Entry] {
+  claim every entry in result { entry.hour >= hour }
+
+  if 0 <= hour <= @hours.size { @hours[hour..].flat_map(entries => entries) } else { [] }
+}
+
 pub fn Books.since(self, hour: Int) -> List<Entry> {
+  claim result == @listed_since(hour)
   claim every entry in result { entry.hour >= hour }
   claim every scope: Scope {
     every column: Column {
@@ -130,7 +137,22 @@ pub fn Books.since(self, hour: Int) -> List<Entry> {
 
 // The same entries as `since`, but an hour at a time, so that none has to be copied.
 pub fn Books.hours_since(self, hour: Int) -> List<[Entry]> {
+  claim result.flat_map(entries => entries) == @listed_since(hour) by {
+    flat_map_same(result, entries => entries, @hours[hour..], entries => entries)
+  }
+
   @hours[hour..].map(entries => entries[..])
+}
+
+pub proof fn Books.lists_truly(self, hour: Int, scope: Scope) {
+  require scope.first_hour >= hour
+  claim if not @listed_since(hour).is_empty() {
+    figure_in(@listed_since(hour), scope, :complaints) == @figure(scope, :complaints)
+  }
+
+  if 0 <= hour <= @hours.size {
+    proof earlier_hours_add_nothing(@hours, hour, scope, :complaints)
+  }
 }
 
 proof fn earlier_hours_add_nothing(hours: [List<Entry>], from: Int, scope: Scope, column: Column) {

@@ -5,7 +5,7 @@
 import ./books { Entry }
 import ./campaigns { Campaign }
 import ./clock { Tick, ticks_per_hour }
-import ./mail { Tally }
+import ./mail { Column, Tally }
 
 // Rates are in complaints for each 10,000 messages, so this is 0.3%.
 pub const tolerated_rate = 30
@@ -24,12 +24,39 @@ pub data Evidence { tally: Tally, sample: Int }
 
 pub fn weigh(entries: [Entry], now: Tick) -> Evidence {
   claim result.tally.complaints == entries.sum(entry => entry.tally.complaints)
+  claim every column: Column {
+    result.tally.figure(column) == entries.sum(entry => entry.tally.figure(column))
+  }
+
+  claim result.sample == entries.sum(entry => weight(entry, now)) / complaint_ticks
 
   weighted = entries.sum(entry => entry.tally.accepted * ticks_heard(entry.hour, now))
   Evidence { tally: books.total(entries, _ => true), sample: weighted / complaint_ticks }
 }
 
+spec fn weight(entry: Entry, now: Tick) -> Int {
+  age = now - entry.hour * ticks_per_hour
+  entry.tally.accepted * min(max(age - first_complaint_tick, 0), complaint_ticks)
+}
+
+pub spec fn figure_of(campaign: Campaign, column: Column, entries: [Entry]) -> Int {
+  entries.sum(entry => if entry.campaign == campaign { entry.tally.figure(column) } else { 0 })
+}
+
+spec fn weight_of(campaign: Campaign, entries: [Entry], now: Tick) -> Int {
+  entries.sum(entry => if entry.campaign == campaign { weight(entry, now) } else { 0 })
+}
+
+// Whether this is the evidence in just that campaign's entries.
+pub spec fn is_about(found: Evidence, campaign: Campaign, entries: [Entry], now: Tick) -> Bool {
+  found.sample == weight_of(campaign, entries, now) / complaint_ticks and every column: Column {
+    found.tally.figure(column) == figure_of(campaign, column, entries)
+  }
+}
+
 pub fn on_campaign(campaign: Campaign, entries: [Entry], now: Tick) -> Evidence {
+  claim is_about(result, campaign, entries, now)
+
   // No campaign is convicted without a complaint of its own.
   claim if result.verdict() == :spoiling {
     any entry in entries { entry.campaign == campaign and entry.tally.complaints > 0 }
@@ -40,10 +67,25 @@ pub fn on_campaign(campaign: Campaign, entries: [Entry], now: Tick) -> Evidence 
 
 // The evidence on all the campaigns, in one pass, since a replay needs it for every tick.
 pub fn on_each_campaign(pieces: [[Entry]], now: Tick) -> List<Evidence> {
+  claim result.size == Campaign.all.size
+  claim every campaign: Campaign {
+    is_about(result[Int(campaign)], campaign, pieces.flat_map(entries => entries), now)
+  }
+
   var tallies = List.filled(Campaign.all.size, Tally {})
   var weighted = List.filled(Campaign.all.size, 0)
-  for entries in pieces {
-    for entry in entries {
+  for done, entries in pieces {
+    invariant are_totals(tallies, weighted, pieces[..done].flat_map(each => each), now)
+
+    for at, entry in entries {
+      invariant are_totals(
+        tallies,
+        weighted,
+        pieces[..done].flat_map(each => each) + entries[..at],
+        now,
+      )
+
+      prove weight(entry, now) == entry.tally.accepted * ticks_heard(entry.hour, now)
       tallies[Int(entry.campaign)].add(entry.tally)
       weighted[Int(entry.campaign)] += entry.tally.accepted * ticks_heard(entry.hour, now)
     }
@@ -53,6 +95,16 @@ pub fn on_each_campaign(pieces: [[Entry]], now: Tick) -> List<Evidence> {
     tally: tallies[i],
     sample: weighted[i] / complaint_ticks,
   })
+}
+
+spec fn are_totals(tallies: [Tally], weighted: [Int], entries: [Entry], now: Tick) -> Bool {
+  tallies.size == Campaign.all.size
+    and weighted.size == Campaign.all.size
+    and every campaign: Campaign {
+      weighted[Int(campaign)] == weight_of(campaign, entries, now) and every column: Column {
+        tallies[Int(campaign)].figure(column) == figure_of(campaign, column, entries)
+      }
+    }
 }
 
 fn ticks_heard(hour: Int, now: Tick) -> Int {

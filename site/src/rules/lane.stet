@@ -48,6 +48,8 @@ pub type Lane {
   claim every method except [advance, enqueue, count] {
     every campaign: Campaign { @books.handed_in(campaign) == old @books.handed_in(campaign) }
   }
+  // No complaint is forgotten.
+  claim every method { (old @complaints).is_prefix_of(@complaints) }
   // A lane never swaps its gate for one that has forgotten something, or has larger shares.
   claim every method { (old @gate.history).is_prefix_of(@gate.history) }
   claim every method { gate.builds_up_gradually(old @gate, @gate) }

@@ -5,7 +5,7 @@ import ./campaigns { Campaign }
 import ./cast { Address, Provider, Sender }
 import ./catches { Catches }
 import ./clock { Tick }
-import ./evidence
+import ./evidence { Evidence }
 import ./gate
 import ./lane { Lane }
 import ./mail { Complaint }
@@ -33,6 +33,18 @@ pub type Week {
   claim every lane in @lanes {
     every campaign: Campaign { lane.unexplained(campaign) == 0 }
   }
+  // No campaign is caught unless a provider has reported a complaint about its mail.
+  claim every campaign: Campaign {
+    if @catches.since(campaign) is not none { has_complaint(@lanes, campaign) }
+  }
+  // Only the clock changes what's caught, so no move or pause can.
+  claim every method except [advance_to, advance] { @catches == old @catches }
+
+spec fn has_complaint(lanes: [Lane], campaign: Campaign) -> Bool {
+  any lane in lanes {
+    any complaint in lane.complaints { complaint.about.message.campaign == campaign }
+  }
+}
 
 pub fn Week.new(seed: Int) -> Week {
   claim every address: Address { result.allowance(address) == 600 } by {
@@ -107,8 +119,8 @@ pub fn Week.moves_of(self, sender: Sender) -> List<Decision> {
   @decisions.filter(decision => decision.order is :move(moved, _) and moved == sender)
 }
 
-// Her orders, less the moves that never carried mail. Of a customer's moves in one quarter hour, that
-// leaves the last, unless it's back to where they began.
+// Her orders, less the moves that never carried mail. Of a customer's moves in one quarter hour,
+// that leaves the last, unless it's back to where they began.
 pub fn Week.decisions_less_idle_moves(self) -> List<Decision> {
   var last_move = Map<(Tick, Sender), Int>()
   for i, decision in @decisions {
@@ -137,13 +149,30 @@ pub fn Week.advance_to(edit self, until: Tick) {
     now: max(old @now, until),
   })
 
+  // It's the same as going a tick at a time, so no catch depends on how the clock is worked.
+  claim identical(some(self), ticked_to(old self, until))
+
   while @now < until {
+    invariant identical(some(self), ticked_to(old self, @now))
     invariant every provider: Provider {
       identical(@solo(provider), solo.run_to(old @solo(provider), @now))
     }
 
     @advance()
   }
+}
+
+// These give none only if the code that they call would panic.
+spec fn ticked_to(start: Week, until: Tick) -> Week? {
+  decreases until
+
+  if until <= start.now { some(start) } else { ticked(ticked_to(start, until - 1)) }
+}
+
+fn ticked(before: Week?) -> Week? {
+  var week = try before
+  week.advance()
+  week
 }
 
 spec fn Week.solo(self, provider: Provider) -> Solo? {
@@ -159,6 +188,20 @@ fn Week.advance(edit self) {
   // No reply changes anything that the lanes have in common. They never see the catches.
   claim identical(self, Week { ..old self, lanes: @lanes, catches: @catches, now: old @now + 1 })
 
+  // Each campaign is caught or cleared by the verdict that the Campaigns tab now shows for it.
+  claim every campaign: Campaign {
+    every found: Evidence {
+      if evidence.is_about(found, campaign, listed_since(@lanes, @first_recent_hour()), @now) {
+        catches.follows(
+          old @catches.since(campaign),
+          found.verdict(),
+          @now,
+          @catches.since(campaign),
+        )
+      }
+    }
+  }
+
   @now += 1
   for i, edit lane in @lanes {
     invariant every j in i..@lanes.size { identical(@lanes[j], old @lanes[j]) }
@@ -172,8 +215,50 @@ fn Week.advance(edit self) {
     lane.advance(@plan, @schedule.new_mail(lane.provider, @now))
   }
 
-  recent = @lanes.flat_map(lane => lane.books.hours_since(@first_recent_hour()))
-  @catches.review(evidence.on_each_campaign(recent, @now), @now)
+  @catches.review(evidence_since(@lanes, @first_recent_hour(), @now), @now)
+}
+
+// The evidence on each campaign, in the mail since this hour.
+fn evidence_since(lanes: [Lane], hour: Int, now: Tick) -> List<Evidence> {
+  proved require 0 <= hour <= clock.shift_end
+  claim result.size == Campaign.all.size
+  claim every campaign: Campaign {
+    evidence.is_about(result[Int(campaign)], campaign, listed_since(lanes, hour), now)
+  }
+
+  claim every campaign: Campaign {
+    if result[Int(campaign)].tally.complaints > 0 { has_complaint(lanes, campaign) }
+  } by {
+    booked_complaints_are_real(lanes, hour, campaign)
+  }
+
+  var pieces = List<[Entry]>()
+  for done, lane in lanes {
+    invariant pieces.flat_map(entries => entries) == listed_since(lanes[..done], hour)
+
+    pieces.append(lane.books.hours_since(hour))
+  }
+
+  evidence.on_each_campaign(pieces, now)
+}
+
+spec fn listed_since(lanes: [Lane], hour: Int) -> [Entry] {
+  lanes.flat_map(lane => lane.books.listed_since(hour))
+}
+
+proof fn booked_complaints_are_real(lanes: [Lane], hour: Int, campaign: Campaign) {
+  require 0 <= hour <= clock.shift_end
+  claim if evidence.figure_of(campaign, :complaints, listed_since(lanes, hour)) > 0 {
+    has_complaint(lanes, campaign)
+  }
+
+  scope = books.from_hour(hour, campaign, none)
+  prove every lane in lanes {
+    books.figure_in(lane.books.listed_since(hour), scope, :complaints)
+      <= lane.complaints.count(complaint => scope.has(complaint.about))
+  } by {
+    lane.books.lists_truly(hour, scope)
+  }
 }
 
 // Take two weeks that agree about one provider, and differ in any way about the rest, which may be
@@ -227,6 +312,8 @@ pub spec fn reported_by(lanes: [Lane], scope: Scope) -> Int {
 }
 
 pub fn Week.entries_since(self, hour: Int) -> List<Entry> {
+  claim result == listed_since(@lanes, hour)
+
   // These have just the complaints about mail since that hour, each under the mail that earned it.
   claim every entry in result { entry.hour >= hour }
   claim every scope: Scope {
