@@ -137,9 +137,7 @@ pub fn Books.since(self, hour: Int) -> List<Entry> {
 
 // The same entries as `since`, but an hour at a time, so that none has to be copied.
 pub fn Books.hours_since(self, hour: Int) -> List<[Entry]> {
-  claim result.flat_map(entries => entries) == @listed_since(hour) by {
-    flat_map_same(result, entries => entries, @hours[hour..], entries => entries)
-  }
+  claim result.flat_map(entries => entries) == @listed_since(hour)
 
   @hours[hour..].map(entries => entries[..])
 }
