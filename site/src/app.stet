@@ -54,11 +54,6 @@ view Page() {
   >
     <TopBar/>
     <main class="desk">
-      if desk.has_lost_week {
-        <p class="alert warning" role="alert">
-          "Your saved week couldn't be read, so this is a new one."
-        </p>
-      }
       if desk.report is some(report) { <Debrief report={report}/> } else { <Banner/> }
       <Figures/>
       <div class="board">
