@@ -49,7 +49,8 @@ dialog in one tab stops the clock in the others, which then follow it.
 
 **A save is damaged** if it can't be read, or if an order is dated before Mon 09:00, after the save's
 own time, or earlier than the order before it. The page then opens week 7 afresh, and says so until
-you work the clock, give an order or start a week. Opening a dialog or choosing a speed doesn't count.
+you work the clock, give an order or start a week. Opening a dialog or choosing a speed doesn't
+count.
 
 ## Where the brief is silent
 
@@ -134,9 +135,9 @@ bought list away. The day that it starts is still a clue, and in week 7 so is th
 
 Also proved:
 
-- A save whose orders are misdated isn't read. Any other opens at its own time, and no order moves to
-  another time. That the page restores only what that reader gave it is checked on every call. That
-  every sound save is read is only tested.
+- The save's reader refuses misdated orders. What it accepts opens at its own time, and no order
+  moves to another time. That no misdated save is restored some other way is checked on every call.
+  That every sound save is accepted is only tested.
 - An order changes the plan just as it says. Mail leaves only if the plan doesn't have it paused,
   and only from the address that the plan gives.
 - The ranking lists every customer, each with just the complaints that its entries have under their
@@ -144,7 +145,8 @@ Also proved:
 
 ## What's only tested
 
-- How the providers behave, and what the customers hand in. Start times are tested in all 9,999 weeks.
+- How the providers behave, and what the customers hand in.
+- When each promotion starts, in all 9,999 weeks.
 - Which moves the diary lists, under generated orders.
 - A replay gives the week that was played, under generated orders, and one saved week still ends
   with the figures that it always had.

@@ -124,8 +124,7 @@ spec fn reported(played: Week, campaign: Campaign, address: Address, first_hour:
 }
 
 // It's the customer's present address if that earned a recent complaint. Otherwise it's the one
-// that earned the most recent ones, or failing those the most all week, and the highest of any that
-// tie.
+// that earned the most of those, or with none the most all week, and the highest of any that tie.
 spec fn blames_rightly(warning: Warning, played: Week) -> Bool {
   (campaign, blamed) = (warning.campaign, warning.blamed)
   (present, hour) = (played.plan.address_of(campaign.sender), played.first_recent_hour())
