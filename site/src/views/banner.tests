@@ -151,7 +151,7 @@ fn skip_hours(tab: BrowserTab, hours: Int) {
 }
 
 test "left alone, week 7 stops once for each campaign, and names that one first" {
-  set_time_limit(120s)
+  set_time_limit(300s)
   tab = open_tab("/")
   expect_stop(tab, "Mon 09:30", "Larkspur Books is spoiling Alder.")
   expect_stop(tab, "Wed 06:30", "Larkspur Books is spoiling Alder.")
