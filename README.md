@@ -14,38 +14,54 @@ It's a web page with no server, written in Stet. Stet's pages are experimental.
 ## Using it
 
 Press **Run**. The ranking charges each complaint to the mail that earned it, and the timeline draws
-a thread between the two. **Isolate** a customer on a spare address, or choose their name to
-**pause** a campaign or move them. An isolation's Undo only works while that's the customer's latest
-move. The tabs show each route's pace, the allowances and the suppressed recipients, and `?` opens
-the help.
+a thread between the two. **Isolate** a customer's bulk mail on a spare address, or choose their name
+to **pause** a campaign or move either stream. The tabs show each route's pace, the allowances and
+the suppressed recipients, and `?` opens the help.
+
+**Two streams.** A customer's *receipts* are their one campaign that trickles out all day, and their
+newsletters and promotions are *bulk mail*. Each stream has its own address, and a move takes just
+that stream's queued mail along. An address's customers are those with either stream on it. In every
+quarter hour, a provider is offered its waiting receipts and then its bulk mail, each oldest first,
+under the same paces and allowances.
+
+**Isolate** moves the bulk mail to the first new address with no customers, and is disabled if no
+other customer uses the bulk mail's address. Its Undo works until that customer's next move of
+either stream.
+
+**Late receipts** are those in the queue that aren't paused and have waited more than an hour. The
+figure's note names the address that the most are now to leave from, and a tie goes to the higher on
+the map.
 
 **A campaign is caught** at the quarter hour when its own verdict becomes Spoiling, whatever its
 customer's is, and even if it's paused. It stays caught until its own verdict is Clean. A move, a
-pause or too little mail to judge doesn't clear it. A running clock stops when a campaign that isn't
-paused becomes caught, or at 09:15 for one that was caught by Mon 09:00.
+pause or too little mail to judge doesn't clear it, and the tables mark it "Caught" all that time. A
+running clock stops when a campaign that isn't paused becomes caught, or at 09:15 for one that was
+caught by Mon 09:00.
 
 **The warning** is above the map whenever a caught campaign isn't paused, except on the opening and
 Friday screens. Of those campaigns it names the one that was caught last, and then the others in the
 same order. A tie goes by title, from A to Z.
 
 Its address goes by the first campaign's complaints, over the same 24 hours of mail as the ranking.
-If any is about mail from the customer's present address, it says that they're spoiling that one.
-Otherwise it says that they spoiled the address whose mail earned the most, and where they now send
-from. If none is about those 24 hours, it says that they spoiled the address whose mail earned the
-most all week, and "still sends from" if that's their present one. A tie goes to the address that's
-higher on the map.
+If any is about mail from the present address of that campaign's stream, it says that the customer
+is spoiling that one. Otherwise it says that they spoiled the address whose mail earned the most, and
+where the campaign now sends from. If none is about those 24 hours, it says that they spoiled the
+address whose mail earned the most all week, and "still sends from" if that's the present one. A tie
+goes to the address that's higher on the map.
 
 **Start times.** A promotion to a bought or lapsed list has a fixed day, and starts at the hour that
 it would have had that week with an honest list. Week 7, which newcomers see first, has fixed hours
 too.
 
-On Friday evening you see the hidden opinions, and how much wanted mail you got through, beside the
-same week played by the book and left unattended. The book acts on the same catches, once an hour.
-Of one customer's moves within a quarter hour, the diary lists only the last, and none if they end
-where they began.
+On Friday evening you see the hidden opinions, and how much wanted mail and how many receipts you got
+through, beside the same week played by the book and left unattended. The book acts on the same
+catches, once an hour, and isolates as you do. Of one stream's moves within a quarter hour, the diary
+lists only the last, and none if they end where they began.
 
 The browser keeps your week, and its tabs share it. Giving an order, working the clock or opening a
-dialog in one tab stops the clock in the others, which then follow it.
+dialog in one tab stops the clock in the others, which then follow it. A save from before there were
+streams still opens, though it plays out differently. Each of its moves counts as a move of the
+receipts and then one of the bulk mail.
 
 **A save is damaged** if it can't be read, or if an order is dated before Mon 09:00, after the save's
 own time, or earlier than the order before it. The page then opens week 7 afresh, and says so until
@@ -60,7 +76,7 @@ count.
   600, and doubles, holds or halves each night. A new address stays new for the whole week.
 - A suppression covers all of one customer's campaigns and addresses, receipts included, and can't
   be lifted. Other customers can still write to that recipient.
-- Mail expires after a day in the queue, even if it's paused. A move takes queued mail along.
+- Mail expires after a day in the queue, even if it's paused.
 - No campaign or customer is judged on fewer than 200 messages that are old enough to have earned
   complaints.
 
