@@ -17,13 +17,13 @@ test "a week that was saved earlier still plays out as it did" {
   expect snapshot(played, 0) == stored
   expect books.total(played.entries_since(0), _ => true) == Tally {
     queued: 175_339,
-    accepted: 146_141,
-    on_time: 124_113,
-    refused: 2090,
-    bounced: 390,
-    complaints: 431,
-    withheld: 3984,
-    expired: 11_389,
+    accepted: 147_666,
+    on_time: 126_632,
+    refused: 2174,
+    bounced: 388,
+    complaints: 440,
+    withheld: 3964,
+    expired: 11_602,
   }
 }
 

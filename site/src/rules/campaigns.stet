@@ -38,6 +38,16 @@ pub table Campaign | sender: Sender | title: Str           | kind: Kind  | per_d
   daily_wag        | :juniper       | "The Daily Wag"      | :newsletter | 500
 }
 
+// Each of a customer's two streams has its own address.
+pub table Stream | label: Str {
+  receipts       | "receipts"
+  bulk           | "bulk mail"
+}
+
+pub fn Campaign.stream(self) -> Stream {
+  if @kind == :receipts { :receipts } else { :bulk }
+}
+
 pub fn of_sender(sender: Sender) -> List<Campaign> {
   claim every campaign: Campaign { result.has(campaign) == (campaign.sender == sender) }
 
@@ -45,3 +55,4 @@ pub fn of_sender(sender: Sender) -> List<Campaign> {
 }
 
 expect of_sender(:juniper) == [:vet_reminders, :daily_wag]
+expect Sender.all.all(sender => of_sender(sender).count(each => each.stream() == :receipts) == 1)

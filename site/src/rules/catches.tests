@@ -35,9 +35,9 @@ test "a campaign is caught on its own figures, even if it's paused or her shift 
   var played = Week.replay(7, [], clock.shift_start)
   if each(false, true) { _ = played.decide(:pause(:book_club)) }
   played.advance_to(140)
-  expect played.catches.since(:book_club).map(at => clock.label(at)) == "Mon 09:30"
+  expect played.catches.since(:book_club).map(at => clock.label(at)) == "Mon 10:00"
   expect Week.replay(24, [], 140).catches.since(:book_club).map(at => clock.label(at))
-    == "Mon 08:45"
+    == "Mon 08:30"
 }
 
 type Act = pause | resume | move(Address)

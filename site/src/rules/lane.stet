@@ -1,7 +1,7 @@
 // All that has to do with one provider: its queue, its gate, the pace of each route to it, and the
 // provider itself. Lanes share nothing, which is why one provider can't slow another's mail.
 import ./books { Books, Scope }
-import ./campaigns { Campaign }
+import ./campaigns { Campaign, Stream }
 import ./cast { Address, Provider }
 import ./gate { Gate, Suppression }
 import ./mail { Answer, Attempt, Complaint, Message, Reply, Tally }
@@ -213,13 +213,9 @@ fn Lane.enqueue(edit self, plan: Plan, new_mail: [Message]) {
   }
 }
 
-// Sends the oldest mail that each route's pace has room for, and returns each route's replies. A
-// message's address is looked up only now, so a move takes a sender's queued mail along.
+// Offers the receipts and then the bulk mail, and returns each route's replies.
 fn Lane.send_queue(edit self, plan: Plan) -> List<Tally> {
-  claim before Lane.send(_, message, address) {
-    not plan.is_paused(message.campaign) and address == plan.address_of(message.campaign.sender)
-  }
-
+  claim before Lane.send_stream(_, followed, _, _) { followed == plan }
   claim every message: Message {
     copies(@queue, message) + @settled(message)
       == copies(old @queue, message) + old @settled(message)
@@ -237,6 +233,18 @@ fn Lane.send_queue(edit self, plan: Plan) -> List<Tally> {
   }
 
   var replies = List.filled(Address.all.size, Tally {})
+  @send_stream(plan, :receipts, edit replies)
+  @send_stream(plan, :bulk, edit replies)
+  replies
+}
+
+// Sends the stream's oldest mail that each route's pace has room for, and adds to each route's
+// replies. A message's address is looked up only now, so a move takes queued mail along.
+fn Lane.send_stream(edit self, plan: Plan, stream: Stream, edit replies: List<Tally>) {
+  claim before Lane.send(_, message, address) {
+    not plan.is_paused(message.campaign) and address == plan.address_of(message.campaign.sender)
+  }
+
   for done, message in replace(edit @queue, []) {
     invariant every each: Message {
       copies(@queue, each) + @settled(each)
@@ -249,32 +257,24 @@ fn Lane.send_queue(edit self, plan: Plan) -> List<Tally> {
     }
 
     invariant every each: Campaign { @books.handed_in(each) == old @books.handed_in(each) }
-    invariant replies.size == Address.all.size
-    invariant every each in @queue {
-      i = Int(plan.address_of(each.campaign.sender))
-      @gate.suppressed.has(each.contact()) or @must_wait(each, plan, replies[i], @paces[i])
-    }
-
-    invariant every each: Address { @has_heard(replies[Int(each)], each, old self) }
-    invariant every i, route in replies { attempts_in(route) <= @paces[i] }
 
     prove every each: Campaign {
       count_of((old @queue)[..done + 1], each)
         == count_of((old @queue)[..done], each) + if each == message.campaign { 1 } else { 0 }
     }
 
-    address = plan.address_of(message.campaign.sender)
-    edit route = replies[Int(address)]
-    may_go = not plan.is_paused(message.campaign) and route.attempts() < @pace_of(address)
-    if may_go and @send(message, address) is some(reply) {
-      route.count(reply)
-      if reply != :refused { continue }
+    if message.campaign.stream() == stream {
+      address = plan.address_of(message.campaign.sender)
+      edit route = replies[Int(address)]
+      may_go = not plan.is_paused(message.campaign) and route.attempts() < @pace_of(address)
+      if may_go and @send(message, address) is some(reply) {
+        route.count(reply)
+        if reply != :refused { continue }
+      }
     }
 
     @queue.push(message)
   }
-
-  replies
 }
 
 // Returns none if the gate holds the message back.

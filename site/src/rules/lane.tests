@@ -63,6 +63,42 @@ test "the oldest mail goes first, and refused mail keeps its place" {
   expect total_of(lane).refused > 0
 }
 
+test "receipts go ahead of older bulk mail, which gets what's left of the same pace" {
+  var lane = Lane(:heronmail, 1)
+  news = mail_to(lane, :on_tonight, first(40))
+  lane.advance(Plan(), news)
+
+  // The pace is now 15, and Fernway's receipts share the route with Marlow's.
+  receipts = mail_to(lane, :tickets, first(10)) + mail_to(lane, :class_reminders, first(10))
+  lane.advance(Plan(), receipts)
+  expect lane.queue == news[12..] + receipts[15..]
+
+  // Of the next 19, the receipts need 5.
+  lane.advance(Plan(), [])
+  expect lane.queue == news[26..]
+}
+
+test "receipts get the last of a new address's allowance" {
+  var lane = Lane(:tinpost, 1)
+  lane.advance(Plan(), mail_to(lane, :daily_wag, first(100)))
+  while lane.gate.warmup(:dogwood).used < 40 { lane.advance(Plan(), []) }
+  (used, waiting) = (lane.gate.warmup(:dogwood).used, lane.queue.size)
+  lane.advance(Plan(), mail_to(lane, :vet_reminders, first(30)))
+  for _ in 0..20 { lane.advance(Plan(), []) }
+  expect lane.gate.warmup(:dogwood).used == 60
+  expect lane.queue.count(message => message.campaign == :daily_wag) == waiting
+  expect books.total(lane.books.since(0), entry => entry.campaign == :vet_reminders).attempts()
+    == 60 - used
+}
+
+test "paused receipts don't hold up bulk mail" {
+  var lane = Lane(:heronmail, 1), orders = Plan()
+  _ = orders.apply(:pause(:tickets))
+  receipts = mail_to(lane, :tickets, first(20))
+  lane.advance(orders, receipts + mail_to(lane, :on_tonight, first(12)))
+  expect lane.queue == receipts
+}
+
 test "a move takes a sender's queued mail to the new address" {
   var lane = Lane(:heronmail, 1), orders = Plan()
   lane.advance(orders, mail_to(lane, :tickets, first(20)))

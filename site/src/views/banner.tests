@@ -12,13 +12,13 @@ test "the clock stops once for a campaign that's caught, and the banner follows 
   expect tab.has_text(css(".banner"), "Good morning.")
   tab.click("Run")
   wait(30s)
-  expect tab.texts(css("#clock")) == ["Mon 09:30"]
+  expect tab.texts(css("#clock")) == ["Mon 10:00"]
   expect tab.texts(css(".banner p")) == [
     "Larkspur Books is spoiling Alder. The complaints lead back to “Join the book club”, and everyone on that address pays for it.",
   ]
 
   tab.click("Run")
-  wait(6100ms)
+  wait(4100ms)
   expect tab.texts(css("#clock")) == ["Mon 11:00"]
   tab.click("Isolate Larkspur Books")
   expect_warning(tab, "Mon 11:00", spoiled_alder)
@@ -64,9 +64,9 @@ test "isolating a customer leaves the blame on the address that they spoiled" {
   tab.click("Run")
   wait(30s)
   tab.click("Isolate Larkspur Books")
-  expect_warning(tab, "Mon 09:30", spoiled_alder)
+  expect_warning(tab, "Mon 10:00", spoiled_alder)
   tab.reload()
-  expect_warning(tab, "Mon 09:30", spoiled_alder)
+  expect_warning(tab, "Mon 10:00", spoiled_alder)
 }
 
 test "once an isolation is undone, they're spoiling their old address again" {
@@ -85,13 +85,12 @@ test "the new address is only blamed once the campaign's mail from it earns a co
   tab = open_saved(Saved { now: monday(22), decisions })
   expect tab.texts(css("#address-elm .usage")) == ["New: 600/600"]
   expect_warning(tab, "Mon 22:00", spoiled_alder)
-  for _ in 0..8 { tab.click("+1 hour") }
-  run_one_tick(tab)
-  expect_warning(tab, "Tue 06:15", spoiled_alder)
+  for _ in 0..9 { tab.click("+1 hour") }
+  expect_warning(tab, "Tue 07:00", spoiled_alder)
   run_one_tick(tab)
   expect_warning(
     tab,
-    "Tue 06:30",
+    "Tue 07:15",
     "Larkspur Books is spoiling Elm. The complaints lead back to “Join the book club”, and their own wanted mail queues with it.",
   )
 }
@@ -111,24 +110,24 @@ test "of two earlier addresses, the one with more complaints in the last 24 hour
   tab = open_saved(Saved { now: tuesday(9), decisions })
   move_offender(tab, :elm)
   expect_warning(tab, "Tue 09:00", spoiled_alder)
-  for _ in 0..7 { run_one_tick(tab) }
+  for _ in 0..8 { run_one_tick(tab) }
   expect_warning(
     tab,
-    "Tue 10:45",
+    "Tue 11:00",
     "Larkspur Books spoiled Birch. The complaints lead back to “Join the book club”, which isn't paused and now sends from Elm.",
   )
 }
 
 test "a tie goes to the address that's higher on the map" {
   decisions: List<Decision> = [Decision { at: monday(18), order: :move(:brightloom, :birch) }]
-  sources = sources_of(:sofa_clearance, Week.replay(4, decisions, tuesday(6)), 0)
+  sources = sources_of(:sofa_clearance, Week.replay(4, decisions, tuesday(7, 15)), 0)
   expect sources.sorted_by(each => Int(each))
     == List.filled(30, Address.birch) + List.filled(30, Address.cedar)
-  tab = open_saved(Saved { seed: 4, now: tuesday(6), decisions })
+  tab = open_saved(Saved { seed: 4, now: tuesday(7, 15), decisions })
   move_offender(tab, :elm)
   expect_warning(
     tab,
-    "Tue 06:00",
+    "Tue 07:15",
     "Brightloom Home spoiled Birch. The complaints lead back to “Sofa clearance”, which isn't paused and now sends from Elm.",
   )
 }
@@ -153,8 +152,8 @@ fn skip_hours(tab: BrowserTab, hours: Int) {
 test "left alone, week 7 stops once for each campaign, and names that one first" {
   set_time_limit(300s)
   tab = open_tab("/")
-  expect_stop(tab, "Mon 09:30", "Larkspur Books is spoiling Alder.")
-  expect_stop(tab, "Wed 06:30", "Larkspur Books is spoiling Alder.")
+  expect_stop(tab, "Mon 10:00", "Larkspur Books is spoiling Alder.")
+  expect_stop(tab, "Wed 04:30", "Larkspur Books is spoiling Alder.")
   expect tab.has_text(css(".banner"), "lead back to “Signed editions”")
   run_until_it_stops(tab)
   expect_warning(
@@ -166,12 +165,12 @@ test "left alone, week 7 stops once for each campaign, and names that one first"
   tab.click("Open their file")
   expect tab.texts(css("dialog h2")) == ["Marlow Playhouse"]
   tab.click("Close")
-  expect_stop(tab, "Thu 09:15", "Marlow Playhouse is spoiling Birch.")
+  expect_stop(tab, "Thu 10:30", "Marlow Playhouse is spoiling Birch.")
   expect tab.has_text(css(".banner"), "lead back to “Gala night”")
   run_until_it_stops(tab)
   expect tab.texts(css("#clock")) == ["Fri 18:00"] and tab.count(css(".banner")) == 0
   expect tab.texts(css(".debrief tbody tr > *"))[5..]
-    == ["By the book", "85%", "97%", "4,360", "319", "Nobody", "59%", "76%", "10,054", "481"]
+    == ["By the book", "88%", "97%", "4,108", "293", "Nobody", "66%", "76%", "9,112", "470"]
 }
 
 test "an isolated offender stays in the warning, after a reload and in another tab too" {
@@ -188,12 +187,12 @@ test "an isolated offender stays in the warning, after a reload and in another t
     expect_warning(tab, time, spoiled_alder)
   }
 
-  for _ in 0..6 { run_one_tick(tab) }
-  expect_warning(tab, "Wed 03:30", spoiled_alder)
+  for _ in 0..11 { run_one_tick(tab) }
+  expect_warning(tab, "Wed 04:45", spoiled_alder)
   run_one_tick(tab)
   expect_warning(
     tab,
-    "Wed 03:45",
+    "Wed 05:00",
     "Larkspur Books is spoiling Elm. The complaints lead back to “Join the book club”, and their own wanted mail queues with it.",
   )
 }
@@ -249,27 +248,27 @@ test "a catch in an hour that she skips stops a running clock too" {
 
 test "two campaigns that are caught together go by title, though one's customer is alone" {
   set_time_limit(120s)
-  tab = open_saved(Saved { seed: 57 })
-  expect_stop(tab, "Mon 16:00", "Fernway Fitness is spoiling Birch.")
+  tab = open_saved(Saved { seed: 3945 })
+  expect_stop(tab, "Mon 19:00", "Fernway Fitness is spoiling Birch.")
   tab.click("Isolate Fernway Fitness")
   run_until_it_stops(tab)
   expect_warning(
     tab,
-    "Wed 09:45",
-    "Fernway Fitness is spoiling Elm. The complaints lead back to “Bring a friend”, and their own wanted mail queues with it. Also caught and not paused: “Winter sun” by Okapi Travel, “First month free” by Fernway Fitness.",
+    "Wed 08:30",
+    "Fernway Fitness is spoiling Elm. The complaints lead back to “Bring a friend”, and their own wanted mail queues with it. Also caught and not paused: “Join the book club” by Larkspur Books, “First month free” by Fernway Fitness.",
   )
 }
 
 test "a false alarm lasts until the campaign is Clean" {
-  tab = open_saved(Saved { seed: 3341, now: tuesday(11) })
-  expect_stop(tab, "Tue 11:15", "Fernway Fitness is spoiling Birch.")
-  expect tab.has_text(css(".banner"), "lead back to “Class reminders”")
+  tab = open_saved(Saved { seed: 1573, now: tuesday(20, 45) })
+  expect_stop(tab, "Tue 21:00", "Brightloom Home is spoiling Cedar.")
+  expect tab.has_text(css(".banner"), "lead back to “Sofa clearance”")
   skip_hours(tab, 13)
-  for _ in 0..2 { run_one_tick(tab) }
-  expect tab.has_text(css(".banner"), "“Class reminders”")
+  for _ in 0..3 { run_one_tick(tab) }
+  expect tab.has_text(css(".banner"), "“Sofa clearance”")
   run_one_tick(tab)
-  expect tab.texts(css("#clock")) == ["Wed 01:00"]
-    and not tab.has_text(css(".banner"), "“Class reminders”")
+  expect tab.texts(css("#clock")) == ["Wed 11:00"]
+    and not tab.has_text(css(".banner"), "“Sofa clearance”")
 }
 
 // The campaigns that the warning has to name, in order.

@@ -35,5 +35,5 @@ test "in a replay, the same campaign stops the clock again" {
   tab.click("Replay week 7")
   tab.click("Run")
   wait(10s)
-  expect tab.texts(css("#clock")) == ["Mon 09:30"]
+  expect tab.texts(css("#clock")) == ["Mon 10:00"]
 }

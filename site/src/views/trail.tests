@@ -69,7 +69,7 @@ test "the timeline doesn't pass off its complaints as all that arrived" with tes
   arrived = Week.replay(7, day_after_a_pause.decisions, 240)
     .complaints_since(0)
     .count(complaint => complaint.sender() == :larkspur and complaint.arrived_at >= 148)
-  expect arrived == 33
+  expect arrived == 24
 
   tab = open_blank_tab()
   tab.store(:local, "week", json.encode(day_after_a_pause))
