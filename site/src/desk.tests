@@ -87,7 +87,7 @@ fn perform(tab: BrowserTab, act: Act) {
     }
     :move => {
       tab.click(role(:button, "Okapi Travel"))
-      tab.type("Sends from", "cedar")
+      tab.type("Bulk mail from", "cedar")
     }
     :skip_hour => tab.click("+1 hour")
     :run => tab.click("Run")

@@ -1,5 +1,7 @@
 // What the browser keeps of a week. The rest is worked out again when the page opens.
 import json { Json }
+import ./rules/campaigns { Campaign }
+import ./rules/cast { Address, Sender }
 import ./rules/clock { Tick }
 import ./rules/week { Decision, Week }
 
@@ -16,7 +18,45 @@ pub data Saved {
   revision: Int = 0,
 } where now >= clock.shift_start
 
-Saved is Json
+pub Saved is Json {
+  is_saved = true
+  version = 2
+  fn upgrade(take old: SavedV1) -> Saved {
+    Saved {
+      seed: old.seed,
+      now: old.now,
+      decisions: old.decisions.flat_map(decision => with_streams(decision)),
+      revision: old.revision,
+    }
+  }
+}
+
+// A save from when each customer had one address.
+data SavedV1 {
+  seed: WeekNumber = 7,
+  now: Tick = clock.shift_start,
+  decisions: List<DecisionV1> = [],
+  revision: Int = 0,
+} where now >= clock.shift_start
+
+pub SavedV1 is Json
+
+data DecisionV1 { at: Tick, order: OrderV1 }
+pub DecisionV1 is Json
+
+type OrderV1 = move(sender: Sender, to: Address) | pause(Campaign) | resume(Campaign)
+
+fn with_streams(decision: DecisionV1) -> List<Decision> {
+  at = decision.at
+  match decision.order {
+    :move(sender, to) => [
+      Decision { at, order: :move(sender, :receipts, to) },
+      Decision { at, order: :move(sender, :bulk, to) },
+    ]
+    :pause(campaign) => [Decision { at, order: :pause(campaign) }]
+    :resume(campaign) => [Decision { at, order: :resume(campaign) }]
+  }
+}
 
 pub fn snapshot(played: Week, revision: Int) -> Saved {
   Saved { seed: played.seed, now: played.now, decisions: played.decisions, revision }

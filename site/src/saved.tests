@@ -1,17 +1,12 @@
 import ./rules/books
 import ./rules/mail { Tally }
+import ./rules/plan { Order }
 
 // Only the orders are saved, so if these figures change, so has every week that a browser keeps.
 test "a week that was saved earlier still plays out as it did" {
-  stored = Saved {
-    seed: 7,
-    now: clock.shift_end,
-    decisions: [
-      Decision { at: 140, order: :move(:larkspur, :elm) },
-      Decision { at: 200, order: :pause(:book_club) },
-      Decision { at: 400, order: :resume(:book_club) },
-    ],
-  }
+  stored = from_text(
+    `{"stet_version":2,"seed":7,"now":552,"decisions":[{"at":140,"order":{"move":["larkspur","receipts","elm"]}},{"at":140,"order":{"move":["larkspur","bulk","elm"]}},{"at":200,"order":{"pause":"book_club"}},{"at":400,"order":{"resume":"book_club"}}]}`
+  ) else panic("the save is sound")
 
   played = stored.restore()
   expect snapshot(played, 0) == stored
@@ -32,7 +27,30 @@ test "a save can be read just if she could have given its orders at those times"
   (now, ats) =
     (each(132, 140), [each(times), each(times), each(times)][..each(0..=3)].map(at => at))
   orders = ats.map(at => json.encode(Decision { at, order: :pause(:tickets) }))
-  found = from_text("\{\"now\":{now},\"decisions\":[{orders.join(",")}]}")
+  version = each("", `"stet_version":2,`)
+  found = from_text("\{{version}\"now\":{now},\"decisions\":[{orders.join(",")}]}")
   shift = [132] + ats + [now]
   expect (found is not none) == (shift == shift.sorted())
+}
+
+test "each move in an older save is one of the receipts and then one of the bulk mail" {
+  older = `{"seed":4,"now":180,"revision":9,"decisions":[{"at":136,"order":{"move":["larkspur","elm"]}},{"at":136,"order":{"pause":"tickets"}},{"at":140,"order":{"move":["okapi","cedar"]}},{"at":150,"order":{"resume":"tickets"}}]}`
+  expect from_text(older) == Saved {
+    seed: 4,
+    now: 180,
+    revision: 9,
+    decisions: [
+      Decision { at: 136, order: :move(:larkspur, :receipts, :elm) },
+      Decision { at: 136, order: :move(:larkspur, :bulk, :elm) },
+      Decision { at: 136, order: :pause(:tickets) },
+      Decision { at: 140, order: :move(:okapi, :receipts, :cedar) },
+      Decision { at: 140, order: :move(:okapi, :bulk, :cedar) },
+      Decision { at: 150, order: :resume(:tickets) },
+    ],
+  }
+}
+
+test "a save reads back with each order as it was given" (given: List<Order>) {
+  stored = Saved { decisions: given.map(order => Decision { at: clock.shift_start, order }) }
+  expect from_text(json.encode(stored)) == stored
 }

@@ -1,6 +1,6 @@
 // What most needs the specialist's attention. It goes only by what the desk can see.
 import ./books { Entry, Scope }
-import ./campaigns { Campaign }
+import ./campaigns { Campaign, Stream }
 import ./cast { Address, Sender }
 import ./catches { Catches }
 import ./clock { Tick }
@@ -123,11 +123,12 @@ spec fn reported(played: Week, campaign: Campaign, address: Address, first_hour:
   week.reported_by(played.lanes, books.from_hour(first_hour, campaign, address))
 }
 
-// It's the customer's present address if that earned a recent complaint. Otherwise it's the one
-// that earned the most of those, or with none the most all week, and the highest of any that tie.
+// It's the present address of the campaign's stream, if that earned a recent complaint. Otherwise
+// it's the one that earned the most of those, or with none the most all week, and the highest of
+// any that tie.
 spec fn blames_rightly(warning: Warning, played: Week) -> Bool {
   (campaign, blamed) = (warning.campaign, warning.blamed)
-  (present, hour) = (played.plan.address_of(campaign.sender), played.first_recent_hour())
+  (present, hour) = (played.plan.address_for(campaign), played.first_recent_hour())
   from = if warning.is_recent { hour } else { 0 }
   warning.is_recent == (any address: Address { reported(played, campaign, address, hour) > 0 })
     and if reported(played, campaign, present, hour) > 0 {
@@ -155,7 +156,7 @@ fn warn_of(campaign: Campaign, others: [Campaign], played: Week) -> Warning {
 }
 
 fn address_to_blame(campaign: Campaign, recent: [Entry], plan: Plan) -> Address {
-  present = plan.address_of(campaign.sender)
+  present = plan.address_for(campaign)
   if complaints_about(campaign, present, recent) > 0 {
     present
   } else {
@@ -185,12 +186,13 @@ pub fn a_move_never_silences_the_warning(
   routes_before: [Route],
   routes_after: [Route],
   sender: Sender,
+  stream: Stream,
   to: Address,
 ) -> ProofOnly<Bool> {
   claim result
 
   before = advise(played, routes_before)
-  _ = played.decide(:move(sender, to))
+  _ = played.decide(:move(sender, stream, to))
   after = advise(played, routes_after)
   proof_only(
     every campaign: Campaign {

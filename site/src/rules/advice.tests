@@ -29,7 +29,7 @@ fn caught(times: [(Campaign, Tick)]) -> Catches {
 test "the latest catch comes first, even if its customer is alone, and a paused one is left out" {
   catches = caught([(:gala_night, 140), (:book_club, 150), (:winter_sun, 160)])
   var orders = Plan()
-  _ = orders.apply(:move(:okapi, :elm))
+  _ = orders.apply(:move(:okapi, :bulk, :elm))
   expect offenders(catches, orders) == [:winter_sun, :book_club, :gala_night]
   _ = orders.apply(:pause(:book_club))
   expect offenders(catches, orders) == [:winter_sun, :gala_night]
@@ -56,8 +56,15 @@ test "the blame goes by all of the campaign's complaints, and none about the cus
     sent(:book_club, 0, from: :elm), sent(:staff_picks, 3, from: :elm),
   ]
   var orders = Plan()
-  _ = orders.apply(:move(:larkspur, :elm))
+  _ = orders.apply(:move(:larkspur, :bulk, :elm))
   expect address_to_blame(:book_club, recent, orders) == :cedar
+}
+
+test "a receipts campaign's present address is that of the receipts" {
+  recent = [sent(:tickets, 30), sent(:tickets, 1, from: :birch), sent(:tickets, 1, from: :elm)]
+  var orders = Plan()
+  _ = orders.apply(:move(:marlow, :receipts, :elm))
+  expect address_to_blame(:tickets, recent, orders) == :elm
 }
 
 test "without an offender, the advice is about the longest queue, if it's long" {

@@ -22,7 +22,7 @@ pub table Provider | label: Str  | percent: Percent {
 
 expect Provider.all.sum(provider => Int(provider.percent)) == 100
 
-// `home` is the address that the customer sends from until the specialist moves them.
+// `home` is where both of the customer's streams start.
 pub table Sender | label: Str           | home: Address {
   pennywhistle   | "Pennywhistle Deals" | :alder
   larkspur       | "Larkspur Books"     | :alder

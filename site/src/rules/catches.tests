@@ -1,3 +1,4 @@
+import ./campaigns { Stream }
 import ./cast { Address }
 import ./mail { Tally }
 import ./plan { Order }
@@ -40,7 +41,7 @@ test "a campaign is caught on its own figures, even if it's paused or her shift 
     == "Mon 08:30"
 }
 
-type Act = pause | resume | move(Address)
+type Act = pause | resume | move(Stream, Address)
 type Culprit = Int where 0 <= it <= 3
 type Quarters = Int where 0 <= it <= 100
 
@@ -70,7 +71,7 @@ test "whatever she does to the culprits, the catches follow the verdicts, and a 
     order: Order = match act {
       :pause => :pause(bought[culprit])
       :resume => :resume(bought[culprit])
-      :move(to) => :move(bought[culprit].sender, to)
+      :move(stream, to) => :move(bought[culprit].sender, stream, to)
     }
 
     _ = played.decide(order)

@@ -111,7 +111,7 @@ spec fn Lane.may_drop(self, message: Message) -> Bool {
 
 // Whether a message that's still queued at the end of a tick had a reason not to go.
 spec fn Lane.must_wait(self, message: Message, plan: Plan, replies: Tally, limit: Pace) -> Bool {
-  address = plan.address_of(message.campaign.sender)
+  address = plan.address_for(message.campaign)
   attempt = Attempt { message, address, sent_at: @gate.now }
   plan.is_paused(message.campaign)
     or attempts_in(replies) >= limit
@@ -166,7 +166,7 @@ pub fn Lane.advance(edit self, plan: Plan, new_mail: [Message]) {
   // Mail is only left waiting if it's paused, its route's pace or allowance is used up, or it has
   // just been refused.
   claim every message in @queue {
-    @readings_of(plan.address_of(message.campaign.sender)).last() is some(reading)
+    @readings_of(plan.address_for(message.campaign)).last() is some(reading)
       and @must_wait(message, plan, reading.replies, reading.pace)
   }
 
@@ -223,7 +223,7 @@ fn Lane.send_queue(edit self, plan: Plan) -> List<Tally> {
 
   claim result.size == Address.all.size
   claim every message in @queue {
-    i = Int(plan.address_of(message.campaign.sender))
+    i = Int(plan.address_for(message.campaign))
     @gate.suppressed.has(message.contact()) or @must_wait(message, plan, result[i], @paces[i])
   }
 
@@ -242,7 +242,7 @@ fn Lane.send_queue(edit self, plan: Plan) -> List<Tally> {
 // replies. A message's address is looked up only now, so a move takes queued mail along.
 fn Lane.send_stream(edit self, plan: Plan, stream: Stream, edit replies: List<Tally>) {
   claim before Lane.send(_, message, address) {
-    not plan.is_paused(message.campaign) and address == plan.address_of(message.campaign.sender)
+    not plan.is_paused(message.campaign) and address == plan.address_for(message.campaign)
   }
 
   for done, message in replace(edit @queue, []) {
@@ -264,7 +264,7 @@ fn Lane.send_stream(edit self, plan: Plan, stream: Stream, edit replies: List<Ta
     }
 
     if message.campaign.stream() == stream {
-      address = plan.address_of(message.campaign.sender)
+      address = plan.address_for(message.campaign)
       edit route = replies[Int(address)]
       may_go = not plan.is_paused(message.campaign) and route.attempts() < @pace_of(address)
       if may_go and @send(message, address) is some(reply) {
@@ -366,5 +366,5 @@ fn Lane.count(edit self, message: Message, plan: Plan, tally: Tally) {
         == old @books.finished(campaign) + added.withheld + added.expired
   }
 
-  @books.add(@gate.now, message.campaign, plan.address_of(message.campaign.sender), tally)
+  @books.add(@gate.now, message.campaign, plan.address_for(message.campaign), tally)
 }

@@ -99,13 +99,39 @@ test "paused receipts don't hold up bulk mail" {
   expect lane.queue == receipts
 }
 
-test "a move takes a sender's queued mail to the new address" {
+test "a move takes a stream's queued mail to the new address" {
   var lane = Lane(:heronmail, 1), orders = Plan()
   lane.advance(orders, mail_to(lane, :tickets, first(20)))
-  _ = orders.apply(:move(:marlow, :elm))
+  _ = orders.apply(:move(:marlow, :receipts, :elm))
   lane.advance(orders, [])
   expect lane.books.since(0).map(entry => (entry.address, entry.tally.accepted))
     == [(:birch, 12), (:elm, 8)]
+}
+
+test "moving one stream leaves the other's queued mail where it was" {
+  var lane = Lane(:heronmail, 1), orders = Plan()
+  lane.advance(orders, mail_to(lane, :on_tonight, first(5)) + mail_to(lane, :tickets, first(20)))
+  (moved, sent) = each(
+    (Stream.bulk, [(Campaign.on_tonight, Address.elm, 5), (:tickets, :birch, 20)]),
+    (Stream.receipts, [(Campaign.on_tonight, Address.birch, 5), (:tickets, :elm, 8)]),
+  )
+
+  _ = orders.apply(:move(:marlow, moved, :elm))
+  lane.advance(orders, [])
+  expect total_of(lane).accepted == 25
+  for (campaign, address, count) in sent {
+    own = lane.books.since(0).filter(entry => entry.campaign == campaign)
+    expect books.total(own, entry => entry.address == address).accepted == count
+  }
+}
+
+test "a bounce in either stream stops the other, on its own address" {
+  (bounced, queued) =
+    each((Campaign.tickets, Campaign.on_tonight), (Campaign.on_tonight, Campaign.tickets))
+  var lane = Lane(:heronmail, 1), orders = Plan()
+  _ = orders.apply(:move(:marlow, :bulk, :elm))
+  lane.advance(orders, mail_to(lane, queued, first(20) + [331]) + mail_to(lane, bounced, [331]))
+  expect total_of(lane) == Tally { queued: 22, accepted: 12, on_time: 12, bounced: 1, withheld: 1 }
 }
 
 test "paused mail goes when it's resumed, unless it has waited for a day" {

@@ -75,9 +75,9 @@ pub fn by_the_book(seed: Int) -> Outcome {
 
 fn pause_and_isolate(edit played: Week, campaign: Campaign) {
   _ = played.decide(:pause(campaign))
-  if played.plan.is_alone(campaign.sender) { return }
+  if played.plan.is_alone(campaign.sender, :bulk) { return }
   spare = played.plan.spare_address() else return
-  _ = played.decide(:move(campaign.sender, spare))
+  _ = played.decide(:move(campaign.sender, :bulk, spare))
 }
 
 // In the order that they were launched.

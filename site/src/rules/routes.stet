@@ -41,7 +41,7 @@ pub fn survey(lane: Lane, plan: Plan, address: Address) -> Route {
     pace_per_hour: pace * clock.ticks_per_hour,
     last_hour,
     waiting: lane.queue.count(
-      message => plan.address_of(message.campaign.sender) == address
+      message => plan.address_for(message.campaign) == address
         and not plan.is_paused(message.campaign)
     ),
   }

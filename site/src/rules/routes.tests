@@ -6,7 +6,7 @@ fn watch(provider: Provider, plan: Plan, ticks: Int) -> List<Route> {
   var tickets = List.filled_by(150, i => Message(:tickets, i + 1, 1))
   List.filled_by(ticks, _ => {
     lane.advance(plan, replace(edit tickets, []))
-    survey(lane, plan, plan.address_of(:marlow))
+    survey(lane, plan, plan.address_for(:tickets))
   })
 }
 
@@ -20,7 +20,7 @@ test "a route speeds up, backs off for the hour after a refusal, and goes idle" 
 
 test "a route that has spent its allowance says so" {
   var plan = Plan()
-  _ = plan.apply(:move(:marlow, :elm))
+  _ = plan.apply(:move(:marlow, :receipts, :elm))
   route = watch(:tinpost, plan, 20)[19]
   expect route.state == :spent and route.waiting >= 90
 }

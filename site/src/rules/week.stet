@@ -1,7 +1,7 @@
 // A week at the desk: four lanes that run side by side, under one plan.
 import json { Json }
 import ./books { Entry, Scope }
-import ./campaigns { Campaign }
+import ./campaigns { Campaign, Stream }
 import ./cast { Address, Provider, Sender }
 import ./catches { Catches }
 import ./clock { Tick }
@@ -115,21 +115,26 @@ pub fn Week.decide(edit self, order: Order) -> Bool {
   true
 }
 
+// The moves of either of the customer's streams.
 pub fn Week.moves_of(self, sender: Sender) -> List<Decision> {
-  @decisions.filter(decision => decision.order is :move(moved, _) and moved == sender)
+  @decisions.filter(decision => decision.order is :move(moved, _, _) and moved == sender)
 }
 
-// Her orders, less the moves that never carried mail. Of a customer's moves in one quarter hour,
+// Her orders, less the moves that never carried mail. Of a stream's moves in one quarter hour,
 // that leaves the last, unless it's back to where they began.
 pub fn Week.decisions_less_idle_moves(self) -> List<Decision> {
-  var last_move = Map<(Tick, Sender), Int>()
+  var last_move = Map<(Tick, Sender, Stream), Int>()
   for i, decision in @decisions {
-    if decision.order is :move(sender, _) { last_move[(decision.at, sender)] = i }
+    if decision.order is :move(sender, stream, _) { last_move[(decision.at, sender, stream)] = i }
   }
 
   var kept = List<Decision>(), so_far = Plan()
   for i, decision in @decisions {
-    if decision.order is :move(sender, _) and last_move.get((decision.at, sender)) != i { continue }
+    if decision.order is :move(sender, stream, _)
+        and last_move.get((decision.at, sender, stream)) != i {
+      continue
+    }
+
     if so_far.apply(decision.order) { kept.push(decision) }
   }
 

@@ -37,7 +37,10 @@ test "whatever she orders, no mail is lost and the rules hold" (
 
 test "a new address keeps to its allowance with every customer on it, all week" {
   var week = Week(3)
-  for sender in cast.Sender.all { _ = week.decide(:move(sender, :elm)) }
+  for sender in cast.Sender.all {
+    for stream in Stream.all { _ = week.decide(:move(sender, stream, :elm)) }
+  }
+
   week.advance_to(95)
   expect week.allowance_used(:elm) == 600
   for day in 2..=5 {
@@ -48,7 +51,7 @@ test "a new address keeps to its allowance with every customer on it, all week" 
 
 test "a flood of refusals at one provider changes nothing at the others, even on a new address" {
   var calm = Week(1)
-  _ = calm.decide(:move(:okapi, :elm))
+  _ = calm.decide(:move(:okapi, :bulk, :elm))
   var stormy = copy calm
   calm.advance_to(1)
   stormy.advance_to(1)
@@ -76,7 +79,7 @@ fn refusals(lane: Lane) -> Int { books.total(lane.books.since(0), _ => true).ref
 test "replaying a week's decisions gives the same week" {
   var week = Week(5)
   week.advance_to(130)
-  expect week.decide(:move(:marlow, :fir)) and not week.decide(:move(:marlow, :fir))
+  expect week.decide(:move(:marlow, :bulk, :fir)) and not week.decide(:move(:marlow, :bulk, :fir))
   week.advance_to(150)
   expect week.decide(:pause(:daily_deals))
   week.advance_to(220)

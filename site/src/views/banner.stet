@@ -38,14 +38,14 @@ pub view Banner() {
 view Spoiling(warning: Warning) {
   (campaign, blamed) = (warning.campaign, warning.blamed)
   sender = campaign.sender
-  present = desk.week.plan.address_of(sender)
+  present = desk.week.plan.address_for(campaign)
 
   <Icon name={icons.siren}/>
   <p>
     if blamed == present and warning.is_recent {
       <strong>"{sender.label} is spoiling {blamed.label}. "</strong>
       "The complaints lead back to “{campaign.title}”, and "
-      if desk.week.plan.is_alone(sender) {
+      if desk.week.plan.is_alone(sender, campaign.stream()) {
         "their own wanted mail queues with it."
       } else {
         "everyone on that address pays for it."

@@ -1,7 +1,7 @@
 import json
 import random
 import test_tabs { BrowserTab, css, open_blank_tab, open_tab, role, wait }
-import ../rules/campaigns { Campaign }
+import ../rules/campaigns { Campaign, Stream }
 import ../rules/week { Decision, Week }
 import ../saved { Saved }
 
@@ -43,9 +43,9 @@ fn open_saved(saved: Saved) -> BrowserTab {
   tab
 }
 
-fn move_offender(tab: BrowserTab, to: Address) {
+fn move_offender(tab: BrowserTab, to: Address, picker: Str = "Bulk mail from") {
   tab.click("Open their file")
-  tab.type("Sends from", to.name)
+  tab.type(picker, to.name)
   tab.click("Close")
 }
 
@@ -81,16 +81,17 @@ test "once an isolation is undone, they're spoiling their old address again" {
 }
 
 test "the new address is only blamed once the campaign's mail from it earns a complaint" {
-  decisions: List<Decision> = [Decision { at: monday(12), order: :move(:larkspur, :elm) }]
+  decisions: List<Decision> = [Decision { at: monday(12), order: :move(:larkspur, :bulk, :elm) }]
   tab = open_saved(Saved { now: monday(22), decisions })
   expect tab.texts(css("#address-elm .usage")) == ["New: 600/600"]
   expect_warning(tab, "Mon 22:00", spoiled_alder)
-  for _ in 0..9 { tab.click("+1 hour") }
-  expect_warning(tab, "Tue 07:00", spoiled_alder)
+  for _ in 0..8 { tab.click("+1 hour") }
+  for _ in 0..2 { run_one_tick(tab) }
+  expect_warning(tab, "Tue 06:30", spoiled_alder)
   run_one_tick(tab)
   expect_warning(
     tab,
-    "Tue 07:15",
+    "Tue 06:45",
     "Larkspur Books is spoiling Elm. The complaints lead back to “Join the book club”, and their own wanted mail queues with it.",
   )
 }
@@ -105,8 +106,33 @@ test "a move to a shared address doesn't blame that one either" {
   )
 }
 
+test "the warning goes by the named campaign's stream, and counts a neighbor's receipts" {
+  tab = open_saved(Saved { now: monday(10) })
+  move_offender(tab, :elm, picker: "Receipts from")
+  shared = "Larkspur Books is spoiling Alder. The complaints lead back to “Join the book club”, and everyone on that address pays for it."
+  expect_warning(tab, "Mon 10:00", shared)
+  for (picker, words) in [
+    ("Bulk mail from", shared),
+    (
+      "Receipts from",
+      shared.replace(
+        "everyone on that address pays for it",
+        "their own wanted mail queues with it",
+      ),
+    ),
+  ] {
+    for name in ["Okapi Travel", "Pennywhistle Deals"] {
+      tab.click("Open the file on {name}")
+      tab.type(picker, "birch")
+      tab.click("Close")
+    }
+
+    expect_warning(tab, "Mon 10:00", words)
+  }
+}
+
 test "of two earlier addresses, the one with more complaints in the last 24 hours is named" {
-  decisions: List<Decision> = [Decision { at: monday(12), order: :move(:larkspur, :birch) }]
+  decisions: List<Decision> = [Decision { at: monday(12), order: :move(:larkspur, :bulk, :birch) }]
   tab = open_saved(Saved { now: tuesday(9), decisions })
   move_offender(tab, :elm)
   expect_warning(tab, "Tue 09:00", spoiled_alder)
@@ -119,7 +145,9 @@ test "of two earlier addresses, the one with more complaints in the last 24 hour
 }
 
 test "a tie goes to the address that's higher on the map" {
-  decisions: List<Decision> = [Decision { at: monday(18), order: :move(:brightloom, :birch) }]
+  decisions: List<Decision> = [
+    Decision { at: monday(18), order: :move(:brightloom, :bulk, :birch) },
+  ]
   sources = sources_of(:sofa_clearance, Week.replay(4, decisions, tuesday(7, 15)), 0)
   expect sources.sorted_by(each => Int(each))
     == List.filled(30, Address.birch) + List.filled(30, Address.cedar)
@@ -170,7 +198,7 @@ test "left alone, week 7 stops once for each campaign, and names that one first"
   run_until_it_stops(tab)
   expect tab.texts(css("#clock")) == ["Fri 18:00"] and tab.count(css(".banner")) == 0
   expect tab.texts(css(".debrief tbody tr > *"))[5..]
-    == ["By the book", "88%", "97%", "4,108", "293", "Nobody", "66%", "76%", "9,112", "470"]
+    == ["By the book", "90%", "96%", "3,548", "276", "Nobody", "66%", "76%", "9,112", "470"]
 }
 
 test "an isolated offender stays in the warning, after a reload and in another tab too" {
@@ -187,12 +215,12 @@ test "an isolated offender stays in the warning, after a reload and in another t
     expect_warning(tab, time, spoiled_alder)
   }
 
-  for _ in 0..11 { run_one_tick(tab) }
-  expect_warning(tab, "Wed 04:45", spoiled_alder)
+  for _ in 0..3 { run_one_tick(tab) }
+  expect_warning(tab, "Wed 02:45", spoiled_alder)
   run_one_tick(tab)
   expect_warning(
     tab,
-    "Wed 05:00",
+    "Wed 03:00",
     "Larkspur Books is spoiling Elm. The complaints lead back to “Join the book club”, and their own wanted mail queues with it.",
   )
 }
@@ -251,6 +279,7 @@ test "two campaigns that are caught together go by title, though one's customer 
   tab = open_saved(Saved { seed: 3945 })
   expect_stop(tab, "Mon 19:00", "Fernway Fitness is spoiling Birch.")
   tab.click("Isolate Fernway Fitness")
+  move_offender(tab, :elm, picker: "Receipts from")
   run_until_it_stops(tab)
   expect_warning(
     tab,
@@ -292,10 +321,11 @@ fn sources_of(campaign: Campaign, week: Week, first_hour: Int) -> List<Address> 
 
 fn right_blame(campaign: Campaign, week: Week) -> Text {
   recent = sources_of(campaign, week, week.now / 4 - 23)
-  (name, present) = (campaign.sender.label, week.plan.address_of(campaign.sender))
+  stream: Stream = if campaign.kind == :receipts { :receipts } else { :bulk }
+  (name, present) = (campaign.sender.label, week.plan.address_of(campaign.sender, stream))
   lead = "The complaints lead back to “{campaign.title}”"
   if recent.has(present) {
-    cost = if week.plan.is_alone(campaign.sender) {
+    cost = if week.plan.is_alone(campaign.sender, stream) {
       "their own wanted mail queues with it"
     } else {
       "everyone on that address pays for it"
@@ -322,7 +352,11 @@ test "wherever an offender has been, and wherever they go, the warning follows t
   var chance = random.new(seed), week = Week.replay(seed, [], tuesday(0))
   for _ in 0..3 {
     to = Address.all[chance.below(Address.all.size)]
-    if warned_of(week).first() is some(campaign) { _ = week.decide(:move(campaign.sender, to)) }
+    stream = Stream.all[chance.below(2)]
+    if warned_of(week).first() is some(campaign) {
+      _ = week.decide(:move(campaign.sender, stream, to))
+    }
+
     week.advance_to(week.now + chance.below(60))
   }
 
@@ -330,7 +364,7 @@ test "wherever an offender has been, and wherever they go, the warning follows t
   named = warned_of(week)
   for address in Address.all {
     move_offender(tab, address)
-    _ = week.decide(:move(named[0].sender, address))
+    _ = week.decide(:move(named[0].sender, :bulk, address))
     expect_warning(tab, clock.label(week.now), right_warning(named, week))
   }
 }

@@ -20,10 +20,11 @@ pub view CustomerFile(sender: Sender) {
         </button>
       </div>
       <div class="placement">
-        <AddressPicker sender={sender}/>
+        <AddressPicker sender={sender} stream={:bulk}/>
         <IsolateButton sender={sender}/>
+        <AddressPicker sender={sender} stream={:receipts}/>
         <p class="hint">
-          "Isolating protects the neighbors, but holds all of this customer's mail to a new address's allowance. Pausing stops just one campaign."
+          "Isolating moves only the bulk mail, which is the newsletters and promotions. That protects the neighbors, but holds it to a new address's allowance. Receipts stay where they are, and go first on any address. Pausing stops just one campaign."
         </p>
       </div>
       <CampaignTable

@@ -51,8 +51,8 @@ test "a customer can be moved to any address, which frees the one that they were
   tab = open_tab("/")
   tab.click("Isolate Okapi Travel")
   tab.click(role(:button, "Okapi Travel"))
-  expect tab.value("Sends from") == "elm"
-  tab.type("Sends from", "Birch (with 2 others)")
+  expect tab.value("Bulk mail from") == "elm"
+  tab.type("Bulk mail from", "Birch (with 2 others)")
   tab.click("Close")
   expect tab.has_text(css(".suspects .sender-okapi"), "Shares Birch")
   expect tab.count(css("#flow .unused")) == 2

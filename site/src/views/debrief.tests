@@ -1,6 +1,7 @@
 import json
-import test_tabs { css, open_blank_tab, open_tab, role, wait }
+import test_tabs { BrowserTab, css, open_blank_tab, open_tab, role, wait }
 import ../rules/books
+import ../rules/campaigns { Stream }
 import ../rules/cast { Address, Sender }
 import ../rules/plan { Order }
 import ../rules/week { Decision }
@@ -13,7 +14,7 @@ expect verdict(61, 80, 60).starts_with("You helped") and verdict(60, 80, 60).sta
 
 test "the week ends on Friday evening, with her score and what was hidden" with test_tabs {
   set_time_limit(120s)
-  decisions: List<Decision> = [Decision { at: 140, order: :move(:larkspur, :elm) }]
+  decisions: List<Decision> = [Decision { at: 140, order: :move(:larkspur, :bulk, :elm) }]
   tab = open_blank_tab()
   tab.store(:local, "week", json.encode(Saved { now: 550, decisions }))
   tab.visit("/")
@@ -43,7 +44,7 @@ test "the week ends on Friday evening, with her score and what was hidden" with 
 
   expect tab.texts(css(".diary li")) == [
     "Mon 04:00 Larkspur Books launched “Join the book club” to a bought list.",
-    "Mon 11:00 Moved Larkspur Books to Elm.",
+    "Mon 11:00 Moved bulk mail for Larkspur Books to Elm.",
     "Tue 13:00 Larkspur Books launched “Signed editions” to a bought list.",
     "Wed 07:00 Marlow Playhouse launched “Season pass” to a bought list.",
     "Thu 02:00 Marlow Playhouse launched “Gala night” to a bought list.",
@@ -87,7 +88,7 @@ test "the diary leaves out moves that never carried mail" with test_tabs {
   set_time_limit(120s)
   tab = open_tab("/")
   tab.click(role(:button, "Larkspur Books"))
-  for address in ["birch", "cedar", "dogwood", "elm"] { tab.type("Sends from", address) }
+  for address in ["birch", "cedar", "dogwood", "elm"] { tab.type("Bulk mail from", address) }
   tab.click("Close")
   tab.click("+1 hour")
   tab.click("Isolate Okapi Travel")
@@ -98,12 +99,47 @@ test "the diary leaves out moves that never carried mail" with test_tabs {
   expect so_far.decisions.size == 6
   tab.store(:local, "week", json.encode(Saved { ..so_far, now: 552 }))
   wait(100ms)
-  expect tab.texts(css(".diary li:not(.launch)")) == ["Mon 09:00 Moved Larkspur Books to Elm."]
+  expect tab.texts(css(".diary li:not(.launch)"))
+    == ["Mon 09:00 Moved bulk mail for Larkspur Books to Elm."]
+}
+
+// Another tab runs the clock to the end.
+fn moves_on_friday(tab: BrowserTab) -> List<Text> {
+  so_far = json.decode<Saved>(tab.stored(:local, "week") else panic("the week has been saved"))
+  tab.store(:local, "week", json.encode(Saved { ..so_far, now: 552 }))
+  wait(100ms)
+  tab.texts(css(".diary li:not(.launch)"))
+}
+
+test "the diary keeps each stream's last move in a quarter hour" with test_tabs {
+  set_time_limit(120s)
+  tab = open_tab("/")
+  tab.click(role(:button, "Larkspur Books"))
+  tab.type("Bulk mail from", "birch")
+  tab.type("Receipts from", "cedar")
+  tab.type("Bulk mail from", "elm")
+  tab.click("Close")
+  tab.click("+1 hour")
+  tab.click("Isolate Okapi Travel")
+  tab.click("Undo")
+  tab.click("+1 hour")
+  tab.click("Isolate Marlow Playhouse")
+  tab.click(role(:button, "Marlow Playhouse"))
+  tab.type("Receipts from", "cedar")
+  tab.click("Close")
+  tab.click("Undo")
+  expect tab.is_visible("It's too late to undo that move.")
+  expect moves_on_friday(tab) == [
+    "Mon 09:00 Moved receipts for Larkspur Books to Cedar.",
+    "Mon 09:00 Moved bulk mail for Larkspur Books to Elm.",
+    "Mon 11:00 Moved bulk mail for Marlow Playhouse to Fir.",
+    "Mon 11:00 Moved receipts for Marlow Playhouse to Cedar.",
+  ]
 }
 
 // With so few choices, moves often overtake each other, and end where they began.
 type Choice = Int where 0 <= it <= 2
-type Step = move(Choice, Choice) | toggle_pause
+type Step = move(Choice, Stream, Choice) | toggle_pause
 
 test "each quarter hour, the diary has her pauses, and a move for just those whose mail moved" (
   quarters: [[Step; 5]; 4],
@@ -114,8 +150,8 @@ test "each quarter hour, the diary has her pauses, and a move for just those who
     var given = List<Order>()
     for step in steps {
       order: Order = match step {
-        :move(who, to) =>
-          :move([Sender.larkspur, :okapi, :marlow][who], [Address.alder, :birch, :elm][to])
+        :move(who, stream, to) =>
+          :move([Sender.larkspur, :okapi, :marlow][who], stream, [Address.alder, :birch, :elm][to])
         :toggle_pause => if played.plan.is_paused(:tickets) {
           :resume(:tickets)
         } else {
@@ -124,15 +160,18 @@ test "each quarter hour, the diary has her pauses, and a move for just those who
       }
 
       if not played.decide(order) { continue }
-      if order is :move(sender, _) {
-        given.retain(each => not (each is :move(moved, _) and moved == sender))
+      if order is :move(sender, stream, _) {
+        given.retain(
+          each => not (each is :move(whose, moved, _) and whose == sender and moved == stream)
+        )
       }
 
       given.push(order)
     }
 
     for order in given {
-      if order is :move(sender, _) and played.plan.address_of(sender) == before.address_of(sender) {
+      if order is :move(sender, stream, _)
+          and played.plan.address_of(sender, stream) == before.address_of(sender, stream) {
         continue
       }
 

@@ -77,7 +77,7 @@ view RouteLine(route: Route) {
 }
 
 view SenderBox(sender: Sender) {
-  live address = desk.week.plan.address_of(sender)
+  live address = desk.week.plan.address_of(sender, :bulk)
   live neighbors = desk.week.plan.senders_on(@address)
 
   y = row_y(Int(sender), Sender.all.size)

@@ -38,8 +38,9 @@ test "an address shows its use of the allowance, and the mail that's waiting for
   tab = open_tab("/")
   tab.click("Isolate Pennywhistle Deals")
   for _ in 0..14 { tab.click("+1 hour") }
-  played = Week.replay(7, [Decision { at: 132, order: :move(:pennywhistle, :elm) }], 188)
-  waiting = played.count_queued(campaign => campaign.sender == :pennywhistle)
+  played = Week.replay(7, [Decision { at: 132, order: :move(:pennywhistle, :bulk, :elm) }], 188)
+  waiting =
+    played.count_queued(campaign => campaign.sender == :pennywhistle and campaign.kind != :receipts)
   expect tab.texts(css("#address-elm text.small"))
     == ["New: 600/600", "{waiting.with_commas()} waiting"]
 }

@@ -20,9 +20,15 @@ pub view Help() {
         "They take two to ten hours, so whoever is sending as they arrive may be innocent. "
         "Bounces are an earlier clue, but an honest customer's old list bounces too."
       </Topic>
+      <Topic title="Receipts and bulk mail">
+        "Each customer has two streams, and each stream has its own address. "
+        "Receipts, such as tickets, trickle out all day. Newsletters and promotions are bulk mail. "
+        "Receipts go first, but on one address the two share its pace, its allowance and its reputation. "
+        "A bounce or a complaint in either stream stops both to that recipient."
+      </Topic>
       <Topic title="You decide">
-        "Choose a customer's name to pause a campaign or move them. "
-        "A pause won't stop their next bad campaign. Isolation contains it, but slows their good mail. "
+        "Choose a customer's name to pause a campaign or move either stream. "
+        "A pause won't stop their next bad campaign. Isolating their bulk mail contains it, but slows their good newsletters too. Their receipts stay where they are. "
         "Your score is the part of the wanted mail that arrives within an hour."
       </Topic>
       <Topic title="The desk does the rest">

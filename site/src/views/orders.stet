@@ -1,13 +1,13 @@
 // The controls that give the specialist's orders, wherever on the page they appear.
 import widgets/toasts
 import ../desk
-import ../rules/campaigns { Campaign }
+import ../rules/campaigns { Campaign, Stream }
 import ../rules/cast { Address, Sender }
 import ../rules/plan { Order }
 
 pub fn describe(order: Order) -> Text {
   match order {
-    :move(sender, to) => "Moved {sender.label} to {to.label}."
+    :move(sender, stream, to) => "Moved {stream.label} for {sender.label} to {to.label}."
     :pause(campaign) => "Paused “{campaign.title}” by {campaign.sender.label}."
     :resume(campaign) => "Resumed “{campaign.title}” by {campaign.sender.label}."
   }
@@ -17,9 +17,9 @@ fn give(order: Order) {
   if desk.decide(order) { toasts.show(describe(order), duration: 3s) }
 }
 
-// A customer who is alone keeps a disabled button, so that a double click doesn't move them twice.
+// Bulk mail that's alone keeps a disabled button, so that a double click doesn't move it twice.
 pub view IsolateButton(sender: Sender) {
-  live is_alone = desk.week.plan.is_alone(sender)
+  live is_alone = desk.week.plan.is_alone(sender, :bulk)
 
   <button
     class="small"
@@ -40,15 +40,16 @@ action isolate(sender: Sender) {
     return
   }
 
-  before = desk.week.plan.address_of(sender)
-  if not desk.decide(:move(sender, spare)) { return }
+  before = desk.week.plan.address_of(sender, :bulk)
+  order: Order = :move(sender, :bulk, spare)
+  if not desk.decide(order) { return }
   (seed, moves) = (desk.week.seed, desk.week.moves_of(sender))
-  wants_undo = await toasts.show_with_button(describe(:move(sender, spare)), "Undo", duration: 6s)
+  wants_undo = await toasts.show_with_button(describe(order), "Undo", duration: 6s)
   if not wants_undo { return }
 
   // The toast outlasts later moves, and even its week.
   if desk.week.seed == seed and desk.week.moves_of(sender) == moves and not desk.week.is_over() {
-    give(:move(sender, before))
+    give(:move(sender, :bulk, before))
   } else {
     toasts.show("It's too late to undo that move.", kind: :warning)
   }
@@ -69,13 +70,16 @@ pub view PauseButton(campaign: Campaign) {
   </button>
 }
 
-pub view AddressPicker(sender: Sender) {
+pub view AddressPicker(sender: Sender, stream: Stream) {
   <label>
-    "Sends from"
+    match stream {
+      :bulk => "Bulk mail from"
+      :receipts => "Receipts from"
+    }
     <select
       disabled={desk.week.is_over()}
-      value={desk.week.plan.address_of(sender)}
-      on.change={give(:move(sender, value))}
+      value={desk.week.plan.address_of(sender, stream)}
+      on.change={give(:move(sender, stream, value))}
     >
       for address in Address.all {
         <option value={address.name}>{offer(address, sender)}</option>

@@ -1,6 +1,7 @@
 // The ranking of customers, with the likeliest to be spoiling an address at the top.
 import ../desk
 import ../rules/campaigns
+import ../rules/cast { Sender }
 import ../rules/evidence
 import ../rules/ranking { Standing }
 import ./badges { VerdictBadge }
@@ -42,12 +43,19 @@ view Suspect(place: Int, standing: Standing) {
         <div class="limit" style.left="{bar_percent(evidence.tolerated_rate)}%"></div>
       </div>
       <p class="hint">
-        if desk.week.plan.is_alone(sender) { "Alone on " } else { "Shares " }
-        "{desk.week.plan.address_of(sender).label} · {found.tally.complaints.with_noun("complaint", "complaints")} · {found.tally.bounced} bounced"
+        "{placement(sender)} · {found.tally.complaints.with_noun("complaint", "complaints")} · {found.tally.bounced} bounced"
       </p>
     </div>
     <IsolateButton sender={sender}/>
   </li>
+}
+
+fn placement(sender: Sender) -> Text {
+  plan = desk.week.plan
+  (bulk, receipts) = (plan.address_of(sender, :bulk), plan.address_of(sender, :receipts))
+  company = if plan.is_alone(sender, :bulk) { "Alone on" } else { "Shares" }
+  elsewhere = if receipts == bulk { "" } else { ", receipts from {receipts.label}" }
+  "{company} {bulk.label}{elsewhere}"
 }
 
 fn bar_percent(rate: Int) -> Int { min(rate, full_bar) * 100 / full_bar }

@@ -1,4 +1,4 @@
-import test_tabs { BrowserTab, css, open_blank_tab, open_tab, wait }
+import test_tabs { BrowserTab, css, open_blank_tab, open_tab, role, wait }
 import ../rules/week { Week }
 
 with test_tabs
@@ -26,7 +26,8 @@ test "by noon, the complaints about its morning's mail put Larkspur at the top" 
 test "isolating takes one spare address for each customer, even on a double click, until none is left" {
   tab = open_tab("/")
   tab.double_click("Isolate Okapi Travel")
-  expect tab.is_visible("Moved Okapi Travel to Elm.") and tab.is_disabled("Isolate Okapi Travel")
+  expect tab.is_visible("Moved bulk mail for Okapi Travel to Elm.")
+    and tab.is_disabled("Isolate Okapi Travel")
   expect tab.has_text(css(".suspects .sender-okapi"), "Alone on Elm")
   tab.click("Isolate Marlow Playhouse")
   tab.click("Isolate Saffron Kitchen")
@@ -43,7 +44,7 @@ test "Undo sends an isolated customer back, unless they've been moved again" {
 
   tab.click("Isolate Okapi Travel")
   tab.click("Open the file on Okapi Travel")
-  tab.type("Sends from", "Cedar (with 2 others)")
+  tab.type("Bulk mail from", "Cedar (with 2 others)")
   tab.click("Close")
   tab.click("Undo")
   expect tab.has_text(css(".suspects .sender-okapi"), "Shares Cedar")
@@ -52,13 +53,13 @@ test "Undo sends an isolated customer back, unless they've been moved again" {
 test "an Undo that's left over from another week does nothing to this one" {
   tab = open_tab("/")
   tab.click("Open the file on Okapi Travel")
-  tab.type("Sends from", "cedar")
+  tab.type("Bulk mail from", "cedar")
   tab.click("Close")
   tab.click("Isolate Okapi Travel")
   tab.click("New week")
   tab.click("Start")
   tab.click("Open the file on Okapi Travel")
-  tab.type("Sends from", "elm")
+  tab.type("Bulk mail from", "elm")
   tab.click("Close")
   tab.click("Undo")
   expect tab.has_text(css(".suspects .sender-okapi"), "Alone on Elm")
@@ -68,25 +69,27 @@ test "Undo doesn't take back a later move to the same address" {
   tab = open_tab("/")
   tab.click("Isolate Okapi Travel")
   tab.click("Open the file on Okapi Travel")
-  for address in ["cedar", "elm"] { tab.type("Sends from", address) }
+  for address in ["cedar", "elm"] { tab.type("Bulk mail from", address) }
   tab.click("Close")
   tab.click("Undo")
   expect tab.has_text(css(".suspects .sender-okapi"), "Alone on Elm")
 }
 
-// What can happen between isolating Okapi Travel on Elm and pressing Undo. Each leaves them on Elm.
+// What can happen between isolating Okapi Travel on Elm and pressing Undo. Each leaves their bulk
+// mail on Elm.
 table Meanwhile     | can_undo: Bool {
   an_hour_passes    | true
   another_is_moved  | true
   moved_and_back    | false
   moved_in_a_tab    | false
+  receipts_moved    | false
   week_is_replayed  | false
   week_is_different | false
 }
 
-fn move(tab: BrowserTab, sender: Str, addresses: [Text]) {
+fn move(tab: BrowserTab, sender: Str, addresses: [Text], picker: Str = "Bulk mail from") {
   tab.click("Open the file on {sender}")
-  for address in addresses { tab.type("Sends from", address) }
+  for address in addresses { tab.type(picker, address) }
   tab.click("Close")
 }
 
@@ -100,6 +103,7 @@ test "Undo takes back its own move or does nothing, whatever has happened since"
     :another_is_moved => move(tab, "Marlow Playhouse", ["fir"])
     :moved_and_back => move(tab, "Okapi Travel", ["alder", "elm"])
     :moved_in_a_tab => move(open_tab("/"), "Okapi Travel", ["birch", "elm"])
+    :receipts_moved => move(tab, "Okapi Travel", ["cedar", "alder"], picker: "Receipts from")
     :week_is_replayed => {
       tab.click("New week")
       tab.click("Replay week 7")
@@ -126,4 +130,68 @@ test "Undo says so if the week has ended" {
   tab.visit("/")
   for label in ["Isolate Okapi Travel", "+1 hour", "Undo"] { tab.click(label) }
   expect tab.is_visible("It's too late to undo that move.")
+}
+
+fn row_of(tab: BrowserTab, sender: Sender) -> Text {
+  tab.texts(css(".suspects .sender-{sender.name} .hint"))[0]
+}
+
+test "isolating moves just the bulk mail, so the receipts aren't held to the allowance" {
+  tab = open_tab("/")
+  tab.click("+1 hour")
+  tab.click("Isolate Larkspur Books")
+  expect tab.is_visible("Moved bulk mail for Larkspur Books to Elm.")
+  expect row_of(tab, :larkspur) == "Alone on Elm, receipts from Alder · 7 complaints · 110 bounced"
+  expect tab.is_disabled("Isolate Larkspur Books")
+  expect tab.texts(css(".banner p")) == [
+    "Larkspur Books spoiled Alder. The complaints lead back to “Join the book club”, which isn't paused and now sends from Elm.",
+  ]
+
+  for _ in 0..8 { tab.click("+1 hour") }
+  for _ in 0..2 {
+    tab.click(role(:tab, "Campaigns"))
+    expect tab.texts(css("#address-elm .usage")) == ["New: 600/600"]
+    expect ["Staff picks", "Shipping notices"].map(
+      title => tab.texts(css("tr:has([aria-label='Pause {title}']) > *"))[4]
+    ) == ["220", "8"]
+    tab.reload()
+  }
+}
+
+test "an address with only receipts on it isn't spare, and nobody else is alone there" {
+  (tab, other) = (open_tab("/"), open_tab("/"))
+  tab.click("+1 hour")
+  move(tab, "Larkspur Books", ["elm"], picker: "Receipts from")
+  expect tab.is_visible("Moved receipts for Larkspur Books to Elm.")
+  expect tab.texts(css(".banner strong")) == ["Larkspur Books is spoiling Alder."]
+  tab.click("Isolate Larkspur Books")
+  expect row_of(tab, :larkspur).starts_with("Alone on Fir, receipts from Elm · ")
+  tab.click("Isolate Okapi Travel")
+  expect tab.is_visible("No new address is free. Move a customer off one first.")
+  expect tab.is_disabled("Isolate Juniper Pets")
+  move(tab, "Okapi Travel", ["dogwood"], picker: "Receipts from")
+  expect not tab.is_disabled("Isolate Juniper Pets")
+  expect row_of(tab, :juniper).starts_with("Shares Dogwood · ")
+  wait(100ms)
+  expect other.texts(css("main")) == tab.texts(css("main"))
+
+  tab.click(role(:tab, "New addresses"))
+  expect tab.texts(css("tbody tr > :nth-child(2) .hint"))
+    == ["2 customers", "Larkspur Books", "Larkspur Books"]
+  tab.click("Open the file on Juniper Pets")
+  offers = tab.texts(css("dialog option"))
+  expect offers[..6] == offers[6..]
+    and offers[..6] == [
+      "Alder (with 2 others)", "Birch (with 2 others)", "Cedar (with 2 others)",
+      "Dogwood (with 1 other, 1,200 a day)", "Elm (with 1 other, 600 a day)",
+      "Fir (with 1 other, 600 a day)",
+    ]
+}
+
+test "Undo brings the bulk mail back to its own address, and not to the receipts'" {
+  tab = open_tab("/")
+  move(tab, "Okapi Travel", ["cedar"], picker: "Receipts from")
+  tab.click("Isolate Okapi Travel")
+  tab.click("Undo")
+  expect row_of(tab, :okapi).starts_with("Shares Alder, receipts from Cedar · ")
 }
