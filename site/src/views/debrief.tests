@@ -56,7 +56,7 @@ test "the week ends on Friday evening, with her score and what was hidden" with 
   expect line.starts_with("1,20 ") and line.ends_with(" 552,{200 - 2 * last}")
 
   all = books.total(played.entries_since(115), _ => true)
-  expect tab.texts(css(".figures div:last-child dd")) == [
+  expect tab.texts(css(".figures div:nth-child(6) dd")) == [
     (all.withheld + all.expired).with_commas(),
     "{all.withheld.with_commas()} suppressed, {all.expired.with_commas()} expired",
   ]
@@ -134,6 +134,38 @@ test "the diary keeps each stream's last move in a quarter hour" with test_tabs 
     "Mon 09:00 Moved bulk mail for Larkspur Books to Elm.",
     "Mon 11:00 Moved bulk mail for Marlow Playhouse to Fir.",
     "Mon 11:00 Moved receipts for Marlow Playhouse to Cedar.",
+  ]
+}
+
+test "an older save opens with both streams moved, and the diary has a move for each"
+    with test_tabs {
+  set_time_limit(120s)
+  tab = open_blank_tab()
+  tab.store(
+    :local,
+    "week",
+    `{"seed":7,"now":180,"decisions":[{"at":136,"order":{"move":["larkspur","elm"]}}]}`,
+  )
+  tab.visit("/")
+  late = css(".figures div:last-child dd")
+  expect tab.texts(css("#clock")) == ["Mon 21:00"]
+    and not tab.has_text(css("main"), "couldn't be read")
+  expect tab.texts(css(".suspects .sender-larkspur .hint"))
+    == ["Alone on Elm · 65 complaints · 139 bounced"]
+  expect tab.texts(late) == ["152", "most on Elm"]
+  tab.click(role(:button, "Larkspur Books"))
+  tab.type("Receipts from", "cedar")
+  tab.click("Close")
+  expect tab.texts(late) == ["152", "most on Cedar"]
+  tab.click("+1 hour")
+  tab.reload()
+  tab.click(role(:tab, "Campaigns"))
+  expect tab.texts(late) == ["0", "none over an hour"]
+  expect tab.texts(css("tr:has([aria-label='Pause Staff picks']) > *"))[4] == "728"
+  expect moves_on_friday(tab) == [
+    "Mon 10:00 Moved receipts for Larkspur Books to Elm.",
+    "Mon 10:00 Moved bulk mail for Larkspur Books to Elm.",
+    "Mon 21:00 Moved receipts for Larkspur Books to Cedar.",
   ]
 }
 

@@ -1,12 +1,14 @@
 // The totals for all the mail of the last 24 hours.
 import ../desk
 import ../rules/books
+import ../rules/late
 import ./wording { percent }
 
 pub view Figures() {
   live all = books.total(desk.recent, _ => true)
   live queued = desk.week.count_queued(_ => true)
   live paused = desk.week.count_queued(campaign => desk.week.plan.is_paused(campaign))
+  live overdue = late.receipts(desk.week)
 
   <dl class="figures" aria-label="The last 24 hours">
     <Figure
@@ -26,6 +28,11 @@ pub view Figures() {
       label="Dropped, 24 h"
       count={@all.withheld + @all.expired}
       note="{@all.withheld.with_commas()} suppressed, {@all.expired.with_commas()} expired"
+    />
+    <Figure
+      label="Late receipts"
+      count={@overdue.count}
+      note={@overdue.worst.map(address => "most on {address.label}") else "none over an hour"}
     />
   </dl>
 }
