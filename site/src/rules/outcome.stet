@@ -4,12 +4,16 @@ import ./books
 import ./campaigns { Campaign }
 import ./cast { Address, Provider }
 import ./clock
+import ./mail { Tally }
 import ./week { Week }
 
 // `wanted` is the mail that wasn't for a bought list, less what bounced or was suppressed.
+// `receipts` is the part of it that was receipts.
 pub data Outcome {
   wanted: Int,
   on_time: Int,
+  receipts: Int,
+  receipts_on_time: Int,
   delivered: Int,
   unwanted_delivered: Int,
   complaints: Int,
@@ -49,14 +53,19 @@ fn judge(played: Week) -> Outcome {
   entries = played.entries_since(0)
   wanted = books.total(entries, entry => not played.schedule.is_bought(entry.campaign))
   unwanted = books.total(entries, entry => played.schedule.is_bought(entry.campaign))
+  receipts = books.total(entries, entry => entry.campaign.stream() == :receipts)
   Outcome {
-    wanted: wanted.queued - wanted.bounced - wanted.withheld,
+    wanted: deliverable(wanted),
     on_time: wanted.on_time,
+    receipts: deliverable(receipts),
+    receipts_on_time: receipts.on_time,
     delivered: wanted.accepted,
     unwanted_delivered: unwanted.accepted,
     complaints: wanted.complaints + unwanted.complaints,
   }
 }
+
+fn deliverable(tally: Tally) -> Int { tally.queued - tally.bounced - tally.withheld }
 
 pub fn unattended(seed: Int) -> Outcome { judge(Week.replay(seed, [], clock.shift_end)) }
 

@@ -12,8 +12,15 @@ test "pausing everything earns no complaints, and no credit" {
   played.advance_to(96)
 
   // That's one day of every customer's receipts and newsletter.
-  expect judge(played)
-    == Outcome { wanted: 18_300, on_time: 0, delivered: 0, unwanted_delivered: 0, complaints: 0 }
+  expect judge(played) == Outcome {
+    wanted: 18_300,
+    on_time: 0,
+    receipts: 7200,
+    receipts_on_time: 0,
+    delivered: 0,
+    unwanted_delivered: 0,
+    complaints: 0,
+  }
 }
 
 test "the report comes with the last tick, and not before" {

@@ -197,8 +197,10 @@ test "left alone, week 7 stops once for each campaign, and names that one first"
   expect tab.has_text(css(".banner"), "lead back to “Gala night”")
   run_until_it_stops(tab)
   expect tab.texts(css("#clock")) == ["Fri 18:00"] and tab.count(css(".banner")) == 0
-  expect tab.texts(css(".debrief tbody tr > *"))[5..]
-    == ["By the book", "90%", "96%", "3,548", "276", "Nobody", "66%", "76%", "9,112", "470"]
+  expect tab.texts(css(".debrief tbody tr > *"))[6..] == [
+    "By the book", "90%", "97%", "96%", "3,548", "276", "Nobody", "66%", "89%", "76%", "9,112",
+    "470",
+  ]
 }
 
 test "an isolated offender stays in the warning, after a reload and in another tab too" {

@@ -10,7 +10,15 @@ import ./opinions { Opinions }
 import ./orders
 import ./wording { percent }
 
-data Row { who: Text, on_time: Text, delivered: Text, unwanted: Text, complaints: Text }
+data Row {
+  who: Text,
+  on_time: Text,
+  receipts: Text,
+  delivered: Text,
+  unwanted: Text,
+  complaints: Text,
+}
+
 Row is fields.Fields
 
 type DiaryLine { at: Int, words: Text, is_launch: Bool }
@@ -31,7 +39,7 @@ pub view Debrief(report: Report) {
         rows={[row_for("You", hers), row_for("By the book", careful), row_for("Nobody", idle)]}
       />
       <p class="hint">
-        "The book looks once an hour, pauses each campaign that's caught, and isolates its sender."
+        "The book looks once an hour, pauses each campaign that's caught, and isolates its sender's bulk mail."
       </p>
     </div>
     <Diary bought={report.bought}/>
@@ -55,6 +63,7 @@ fn row_for(who: Str, judged: Outcome) -> Row {
   Row {
     who,
     on_time: percent(judged.on_time, judged.wanted),
+    receipts: percent(judged.receipts_on_time, judged.receipts),
     delivered: percent(judged.delivered, judged.wanted),
     unwanted: judged.unwanted_delivered.with_commas(),
     complaints: judged.complaints.with_commas(),
@@ -65,6 +74,7 @@ view Comparison(rows: List<Row>) {
   live columns = [
     data_table.column("who", "At the desk", sortable: false),
     data_table.column("on_time", "Wanted, on time", sortable: false, numeric: true),
+    data_table.column("receipts", "Receipts, on time", sortable: false, numeric: true),
     data_table.column("delivered", "Wanted, at all", sortable: false, numeric: true),
     data_table.column("unwanted", "Unwanted", sortable: false, numeric: true),
     data_table.column("complaints", "Complaints", sortable: false, numeric: true),

@@ -29,11 +29,18 @@ test "the week ends on Friday evening, with her score and what was hidden" with 
   good = books.total(played.entries_since(0), entry => not bought.has(entry.campaign))
   bad = books.total(played.entries_since(0), entry => bought.has(entry.campaign))
   wanted = good.accepted + good.expired + played.count_queued(campaign => not bought.has(campaign))
+  receipts = books.total(played.entries_since(0), entry => entry.campaign.kind == :receipts)
+  owed = receipts.accepted
+    + receipts.expired
+    + played.count_queued(campaign => campaign.kind == :receipts)
   on_time = "{good.on_time * 100 / wanted}%"
   expect tab.texts(css(".debrief h2")) == ["{on_time} of the wanted mail arrived within an hour"]
+  expect tab.texts(css(".debrief thead th"))[1..4]
+    == ["Wanted, on time", "Receipts, on time", "Wanted, at all"]
   expect tab.texts(css(".debrief tbody tr:first-child > *")) == [
     "You",
     on_time,
+    "{receipts.on_time * 100 / owed}%",
     "{good.accepted * 100 / wanted}%",
     bad.accepted.with_commas(),
     "{played.complaints_since(0).size}",
