@@ -45,12 +45,23 @@ pub view CampaignTable(listed: List<Campaign>, shows_customer: Bool) {
   <data_table.Table table={@table} label="Campaigns">
     view cell(row, field) {
       match field {
+        "title" => <span class="marked">
+          <span>{row.title}</span>
+          if row.campaign.stream() == :receipts {
+            " " <span class="badge primary">"Receipts"</span>
+          }
+        </span>
         "customer" => <span class="dotted sender-{row.campaign.sender.name}">{row.customer}</span>
         "since" => "{clock.label(desk.week.schedule.start_of(row.campaign))}"
         "accepted" => "{row.accepted.with_commas()}"
         "queued" => "{row.queued.with_commas()}"
         "rate" => "{wording.rate(row.rate)}"
-        "verdict" => <VerdictBadge found={evidence_on(row.campaign)}/>
+        "verdict" => <span class="marked">
+          <VerdictBadge found={evidence_on(row.campaign)}/>
+          if desk.week.catches.since(row.campaign) is not none {
+            " " <span class="badge danger">"Caught"</span>
+          }
+        </span>
         "actions" => <PauseButton campaign={row.campaign}/>
         else => "{@table.cell_text(row, field)}"
       }

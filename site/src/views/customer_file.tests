@@ -22,7 +22,7 @@ test "a customer's file lists the campaigns launched so far, worst first" {
     "{sent.bounced}",
     "{sent.complaints}",
     "{(F64(sent.complaints * 10_000 / sample) / 100.0).to_fixed(2)}%",
-    "Spoiling",
+    "Spoiling Caught",
     "Pause",
   ]
   expect tab.count(css("dialog .thread")) == tab.count(css(".panel .thread.sender-larkspur"))

@@ -15,7 +15,7 @@ table Topic    | label: Str {
 
 table hint(topic: Topic) -> Str {
   :routes       => "Each route speeds up until it's refused, and then slows by a third. The line is its pace over 24 hours, and the marks below it show when it was refused."
-  :campaigns    => "The last 24 hours of each campaign. Paused mail stays in the queue, and expires after a day."
+  :campaigns    => "The last 24 hours of each campaign. One that's caught spoiling stays caught until it's Clean. Paused mail stays in the queue, and expires after a day."
   :warmups      => "Every attempt counts against the allowance. At midnight, a provider's share doubles if half of it went out with little trouble, and halves after a bad day."
   :suppressions => "These recipients bounced for good or complained. That customer's queued mail to them was dropped, and no more will go."
 }

@@ -1,0 +1,1 @@
+.marked { display: inline-flex; flex-wrap: wrap; align-items: center; gap: 0.15rem 0.4rem }
