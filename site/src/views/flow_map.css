@@ -14,7 +14,9 @@ path { fill: none; stroke: var(--tone); transition: d 0.5s, stroke-width 0.5s, s
 .pipe { opacity: 0.28 }
 .route-backing_off .pipe { opacity: 0.5 }
 .route-spent .pipe { opacity: 0.8; stroke-dasharray: 5 5 }
-.route-spent .letters { display: none }
+.route-spent .letters, .receipts .letters { display: none }
+.receipts .pipe { opacity: 1; stroke-width: 1.5 }
+.legend .receipts::before { width: 1.4em; height: 1.5px; border-radius: 0; background: currentColor; vertical-align: middle }
 
 .letters {
   stroke-width: 3;

@@ -22,6 +22,7 @@ pub view FlowMap() {
         <li class="route-steady">"Flowing"</li>
         <li class="route-backing_off">"Refused, backing off"</li>
         <li class="route-spent">"Allowance spent"</li>
+        <li class="receipts">"Receipts, sent apart"</li>
       </ul>
     </header>
     <div class="wide-picture">
@@ -45,6 +46,8 @@ pub view FlowMap() {
 
 // The middle of one row, in a column of `rows`.
 fn row_y(row: Int, rows: Int) -> F64 { ((F64(row) + 0.5) * height / F64(rows)).round() }
+
+fn sender_y(sender: Sender) -> F64 { row_y(Int(sender), Sender.all.size) }
 
 fn address_y(address: Address) -> F64 { row_y(Int(address), Address.all.size) }
 
@@ -76,11 +79,24 @@ view RouteLine(route: Route) {
   </g>
 }
 
-view SenderBox(sender: Sender) {
-  live address = desk.week.plan.address_of(sender, :bulk)
-  live neighbors = desk.week.plan.senders_on(@address)
+view SenderLine(sender: Sender, address: Address) {
+  neighbors = desk.week.plan.senders_on(address)
+  above = neighbors.count(other => Int(other) < Int(sender))
 
-  y = row_y(Int(sender), Sender.all.size)
+  <Line
+    x1={sender_left + sender_width}
+    y1={sender_y(sender)}
+    x2={address_left}
+    y2={address_y(address) + fan(above, neighbors.size) * 0.6}
+    thickness={4.0}
+  />
+}
+
+view SenderBox(sender: Sender) {
+  live bulk = desk.week.plan.address_of(sender, :bulk)
+  live receipts = desk.week.plan.address_of(sender, :receipts)
+
+  y = sender_y(sender)
 
   <g
     class="sender sender-{sender.name}"
@@ -91,16 +107,10 @@ view SenderBox(sender: Sender) {
     on.keydown.enter.prevent={desk.open(:file(sender))}
     on.keydown.space.prevent={desk.open(:file(sender))}
   >
-    <Line
-      x1={sender_left + sender_width}
-      y1={y}
-      x2={address_left}
-      y2={
-        address_y(@address)
-          + fan(@neighbors.count(other => Int(other) < Int(sender)), @neighbors.size) * 0.6
-      }
-      thickness={4.0}
-    />
+    <SenderLine sender={sender} address={@bulk}/>
+    if @receipts != @bulk {
+      <g class="receipts"><SenderLine sender={sender} address={@receipts}/></g>
+    }
     <rect x={sender_left} y={y - 16.0} width={sender_width} height="32" rx="16"/>
     <circle cx={sender_left + 17} cy={y} r="5"/>
     <text x={sender_left + 30} y={y + 4.5}>{sender.label}</text>

@@ -34,6 +34,23 @@ test "lines join the right boxes, and an address that sends nothing has none" {
   expect tab.texts(css("#flow .unused .usage")) == ["New: 0/600", "New: 0/600"]
 }
 
+test "a customer is joined to each address that they use, with a line of its own for receipts" {
+  tab = open_tab("/")
+  expect tab.count(css("#flow .sender .pipe")) == 8 and tab.count(css("#flow .receipts")) == 0
+  tab.click("Open the file on Juniper Pets")
+  tab.type("Receipts from", "fir")
+
+  // Fir's middle is at 323.
+  expect tab.attribute(css("#flow .sender-juniper > .pipe"), "d")
+    == "M171 330 C230 330 230 205 290 205"
+  expect tab.attribute(css("#flow .sender-juniper .receipts .pipe"), "d")
+    == "M171 330 C230 330 230 323 290 323"
+  expect tab.texts(css(".legend .receipts")) == ["Receipts, sent apart"]
+  expect tab.count(css("#flow .unused")) == 1
+  tab.type("Bulk mail from", "fir")
+  expect tab.count(css("#flow .sender .pipe")) == 8 and tab.count(css("#flow .receipts")) == 0
+}
+
 test "an address shows its use of the allowance, and the mail that's waiting for it" {
   tab = open_tab("/")
   tab.click("Isolate Pennywhistle Deals")
