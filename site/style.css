@@ -39,6 +39,10 @@ h3 { margin: 0 0 0.4rem; font-size: 0.95rem }
 .hint { margin: 0; color: var(--muted-foreground); font-size: 0.82rem }
 .hint.lead { margin-block: 0.75rem }
 
+.picture { margin-block: auto }
+.picture > svg { display: block; width: 100% }
+.picture > svg.narrow { width: calc(100% + 1.2rem); max-width: none; margin-inline: -0.6rem }
+
 /* A picture scrolls sideways on a phone, so that its words stay large enough to read. */
 .wide-picture { margin-block: auto; overflow-x: auto }
 .wide-picture > svg { display: block; width: 100%; min-width: 44rem }

@@ -9,6 +9,10 @@ text { fill: var(--foreground); font-size: 13px }
 .provider rect { fill: var(--muted) }
 .unused rect { fill: none; stroke-dasharray: 4 4 }
 .unused .name { fill: var(--muted-foreground) }
+.narrow text { font-size: 12px }
+.narrow .name { font-size: 13px }
+.narrow .small { font-size: 11px }
+.narrow .sender rect { stroke: var(--tone) }
 
 path { fill: none; stroke: var(--tone); transition: d 0.5s, stroke-width 0.5s, stroke 0.5s }
 .pipe { opacity: 0.28 }
@@ -24,6 +28,7 @@ path { fill: none; stroke: var(--tone); transition: d 0.5s, stroke-width 0.5s, s
   animation: travel 0.7s linear infinite paused;
 }
 
+.narrow .letters { stroke-width: 2 }
 .route-backing_off .letters { animation-duration: 2.4s }
 
 @media (prefers-reduced-motion: no-preference) {

@@ -61,3 +61,24 @@ test "an address shows its use of the allowance, and the mail that's waiting for
   expect tab.texts(css("#address-elm text.small"))
     == ["New: 600/600", "{waiting.with_commas()} waiting"]
 }
+
+test "the map fits a phone or a tablet, and its words stay in their boxes, large enough to read" {
+  set_time_limit(120s)
+  tab = open_tab("/")
+  tab.click("Isolate Pennywhistle Deals")
+  for _ in 0..9 { tab.click("+1 hour") }
+  for (width, least_height) in [(390, 11.5), (320, 8.5), (600, 11.5), (800, 9.5)] {
+    tab.resize(width, 800)
+    expect not tab.overflows_horizontally(css("html"))
+    expect tab.texts(css("#flow .provider .name")) == ["Heronmail", "Quillbox", "Yonder", "Tinpost"]
+    for group in 1..=tab.count(css("#flow > g")) {
+      within = "#flow > g:nth-of-type({group})"
+      for line in 1..=tab.count(css("{within} > text")) {
+        frame = tab.bounding_box(css("{within} > rect"))
+        words = tab.bounding_box(css("{within} > text:nth-of-type({line})"))
+        expect 0.0 <= frame.x <= words.x and words.height >= least_height
+        expect words.x + words.width <= frame.x + frame.width <= F64(width)
+      }
+    }
+  }
+}
