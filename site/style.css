@@ -43,10 +43,6 @@ h3 { margin: 0 0 0.4rem; font-size: 0.95rem }
 .picture > svg { display: block; width: 100% }
 .picture > svg.narrow { width: calc(100% + 1.2rem); max-width: none; margin-inline: -0.6rem }
 
-/* A picture scrolls sideways on a phone, so that its words stay large enough to read. */
-.wide-picture { margin-block: auto; overflow-x: auto }
-.wide-picture > svg { display: block; width: 100%; min-width: 44rem }
-
 .legend { display: flex; flex-wrap: wrap; gap: 0 1rem; margin: 0; padding: 0; list-style: none }
 .legend li { margin: 0; color: var(--muted-foreground); font-size: 0.8rem }
 

@@ -4,10 +4,16 @@ import ../rules/books { Entry }
 import ../rules/cast { Address, Sender }
 import ../rules/clock
 import ../rules/mail { Complaint }
+import ./pictures
 
 const left = 36
-const tick_width = 9
-const hour_width = tick_width * clock.ticks_per_hour
+
+// An hour's label reaches this far to each side of its line.
+const half_label = 30
+
+live tick_width = (pictures.width - left) / clock.ticks_per_day
+live hour_width = @tick_width * clock.ticks_per_hour
+live right = left + 24 * @hour_width
 
 // Mail is stacked up from one line, and complaints hang down from the other.
 const sent_y = 84
@@ -40,10 +46,12 @@ pub view Trail(entries: List<Entry>, complaints: List<Complaint>) {
   live sent = stack(entries.map(entry => (entry.hour, entry.campaign.sender, entry.tally.accepted)))
   live arrived = stack(complaints.map(each => (clock.hour_of(each.arrived_at), each.sender(), 1)))
 
-  <div class="wide-picture">
+  <div class="picture">
+    <p class="caption">"Mail accepted, up to {tallest(@sent).with_commas()} an hour"</p>
     <svg
       class="trail"
-      viewBox="0 0 900 232"
+      class.narrow={pictures.is_narrow}
+      viewBox="0 16 {@right + max(half_label - @hour_width, 0)} 218"
       role="img"
       aria-label="{complaints.size.with_noun("complaint", "complaints")}, each joined to the time that its mail was sent"
     >
@@ -55,17 +63,14 @@ pub view Trail(entries: List<Entry>, complaints: List<Complaint>) {
         <Bars blocks={@arrived} height={tallest_complaints}/>
       </g>
       for i, complaint in complaints key i { <Thread complaint={complaint}/> }
-      <text class="caption" x={left} y="11">
-        "Mail accepted, up to {tallest(@sent).with_commas()} an hour"
-      </text>
-      <text class="caption" x={left} y={arrived_y - 7}>
-        if complaints.is_empty() {
-          "No complaints about that mail"
-        } else {
-          "Complaints about that mail, up to {tallest(@arrived)} an hour"
-        }
-      </text>
     </svg>
+    <p class="caption">
+      if complaints.is_empty() {
+        "No complaints about that mail"
+      } else {
+        "Complaints about that mail, up to {tallest(@arrived)} an hour"
+      }
+    </p>
   </div>
 }
 
@@ -87,19 +92,23 @@ fn stack(counts: [(Int, Sender, Int)]) -> List<Block> {
 fn tallest(blocks: [Block]) -> Int { blocks.map(block => block.below + block.count).max() else 0 }
 
 fn x_of(tick: Int) -> Int {
-  left + tick * tick_width - desk.week.first_recent_hour() * hour_width
+  left + tick * @tick_width - desk.week.first_recent_hour() * @hour_width
 }
 
 view HourMarks() {
+  hours_apart = if 3 * @hour_width < 2 * half_label { 6 } else { 3 }
+
   for hour in desk.week.first_recent_hour()..=clock.hour_of(desk.week.now) {
-    if hour % 3 != 0 { continue }
+    if hour % hours_apart != 0 { continue }
     tick = hour * clock.ticks_per_hour
     <line x1={x_of(tick)} x2={x_of(tick)} y1="18" y2="216"/>
     <text class="hour" x={x_of(tick)} y="229" text-anchor="middle">
       if hour % 24 == 0 { {clock.label(tick)} } else { {clock.time_of_day(tick)} }
     </text>
   }
-  for y in [sent_y, arrived_y] { <line class="axis" x1={left} x2="900" y1={y} y2={y}/> }
+  for y in [sent_y, arrived_y] {
+    <line class="axis" x1={left} x2={@right} y1={y} y2={y}/>
+  }
 }
 
 view Bars(blocks: List<Block>, height: F64) {
@@ -111,15 +120,15 @@ view Bars(blocks: List<Block>, height: F64) {
       class="sender-{block.sender.name}"
       x={x_of(block.hour * clock.ticks_per_hour) + 1}
       y={F64(block.below) * scale}
-      width={hour_width - 2}
+      width={@hour_width - 2}
       height={F64(block.count) * scale}
     />
   }
 }
 
 view Thread(complaint: Complaint) {
-  from = x_of(complaint.about.sent_at) + tick_width / 2
-  to = x_of(complaint.arrived_at) + tick_width / 2
+  from = x_of(complaint.about.sent_at) + @tick_width / 2
+  to = x_of(complaint.arrived_at) + @tick_width / 2
   middle = (sent_y + arrived_y) / 2
 
   <path

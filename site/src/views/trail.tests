@@ -109,3 +109,37 @@ test "every timeline's caption is true of the complaints that it names" with tes
     tab.click("Close")
   }
 }
+
+test "at any width, the timeline and its words fit, and no thread or bar meets a caption"
+    with test_tabs {
+  set_time_limit(120s)
+
+  // At these times, "Tue 00:00" is the last label and then the first.
+  tab = open_blank_tab()
+  tab.store(:local, "week", json.encode(Saved { now: each(192, 284) }))
+  tab.visit("/")
+  for within in ["main", "dialog"] {
+    if within == "dialog" { tab.click("Open the file on Larkspur Books") }
+    for width in [320, 390, 600, 1280] {
+      tab.resize(width, 800)
+      drawing = tab.bounding_box(css("{within} .trail"))
+      upper = tab.bounding_box(css("{within} .caption:first-child"))
+      lower = tab.bounding_box(css("{within} .caption:last-child"))
+      expect upper.y + upper.height <= drawing.y + 0.01
+        and drawing.y + drawing.height <= lower.y + 0.01
+      expect [drawing, upper, lower].all(
+        part => part.x >= 0.0 and part.x + part.width <= F64(width)
+      )
+      expect not tab.overflows_horizontally(css(if within == "main" { "html" } else { "dialog" }))
+
+      var reached = drawing.x
+      for i in 1..=tab.count(css("{within} .hour")) {
+        words = tab.bounding_box(css("{within} .hour:nth-of-type({i})"))
+        expect words.x >= reached and words.height >= 9.0
+        reached = words.x + words.width
+      }
+
+      expect drawing.x < reached <= drawing.x + drawing.width
+    }
+  }
+}
