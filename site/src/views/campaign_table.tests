@@ -46,3 +46,22 @@ test "the mark goes when a false alarm is cleared" {
   tab.click("+1 hour")
   expect tab.texts(css("tr:has([aria-label='Pause Sofa clearance']) .badge")) == ["Clean"]
 }
+
+test "the marks leave room for Resume in the file" {
+  tab = open_blank_tab()
+  tab.store(
+    :local,
+    "week",
+    `{"seed":7,"now":248,"decisions":[{"at":136,"order":{"pause":"book_club"}}]}`,
+  )
+  tab.visit("/")
+  tab.click(role(:button, "Larkspur Books"))
+  for width in [390, 1024, 1440] {
+    tab.resize(width, 900)
+    frame = tab.bounding_box(css("dialog"))
+    for target in [Text("Resume Join the book club"), css("dialog .badge", text: "Caught")] {
+      part = tab.bounding_box(target)
+      expect part.x + part.width <= frame.x + frame.width
+    }
+  }
+}

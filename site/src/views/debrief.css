@@ -1,4 +1,4 @@
-.debrief { display: grid; grid-template-columns: repeat(2, minmax(0, 1fr)); gap: 1rem 2.5rem; padding: 1.4rem }
+.debrief { display: grid; grid-template-columns: minmax(41rem, 1fr) minmax(0, 1fr); gap: 1rem 2.5rem; padding: 1.4rem }
 header { grid-column: 1 / -1 }
 h2 { font-size: 1.7rem; outline: none }
 .verdict { margin: 0.25rem 0 0; color: var(--muted-foreground); font-size: 1.1rem }

@@ -74,6 +74,16 @@ test "the week ends on Friday evening, with her score and what was hidden" with 
   expect tab.texts(css("#clock")) == ["Mon 09:00"] and tab.count(css(".debrief")) == 0
 }
 
+test "Friday's table fits beside the diary" with test_tabs {
+  set_time_limit(120s)
+  tab = open_blank_tab()
+  tab.store(:local, "week", json.encode(Saved { now: 552 }))
+  tab.visit("/")
+  tab.resize(1220, 800)
+  comparison = tab.bounding_box(css(".debrief table"))
+  expect comparison.x + comparison.width < tab.bounding_box(css(".diary")).x
+}
+
 test "in week 4, the poor lists start at that week's own hours" with test_tabs {
   set_time_limit(120s)
   tab = open_blank_tab()
