@@ -126,30 +126,31 @@ view SenderBox(sender: Sender) {
 
   y = sender_y(sender)
 
-  <g
-    class="sender sender-{sender.name}"
-    role="button"
-    tabindex="0"
-    aria-label="Open the file on {sender.label}"
-    on.click={desk.open(:file(sender))}
-    on.keydown.enter.prevent={desk.open(:file(sender))}
-    on.keydown.space.prevent={desk.open(:file(sender))}
-  >
+  <g class="sender sender-{sender.name}" on.click={desk.open(:file(sender))}>
     <SenderLine sender={sender} address={@bulk}/>
     if @receipts != @bulk {
       <g class="receipts"><SenderLine sender={sender} address={@receipts}/></g>
     }
-    if pictures.is_narrow {
-      (first_word, rest) = sender.label.cut(' ')
-      <rect x={sender_left} y={y - 21.0} width={@layout.sender_width} height="42" rx="10"/>
-      <text x={sender_left + 6} y={y - 3.0}>
-        "{first_word} " <tspan x={sender_left + 6} dy="14">{rest else ""}</tspan>
-      </text>
-    } else {
-      <rect x={sender_left} y={y - 16.0} width={@layout.sender_width} height="32" rx="16"/>
-      <circle cx={sender_left + 17} cy={y} r="5"/>
-      <text x={sender_left + 30} y={y + 4.5}>{sender.label}</text>
-    }
+    // The lines are outside the button, or its focus ring would run through other boxes' words.
+    <g
+      role="button"
+      tabindex="0"
+      aria-label="Open the file on {sender.label}"
+      on.keydown.enter.prevent={desk.open(:file(sender))}
+      on.keydown.space.prevent={desk.open(:file(sender))}
+    >
+      if pictures.is_narrow {
+        (first_word, rest) = sender.label.cut(' ')
+        <rect x={sender_left} y={y - 21.0} width={@layout.sender_width} height="42" rx="10"/>
+        <text x={sender_left + 6} y={y - 3.0}>
+          "{first_word} " <tspan x={sender_left + 6} dy="14">{rest else ""}</tspan>
+        </text>
+      } else {
+        <rect x={sender_left} y={y - 16.0} width={@layout.sender_width} height="32" rx="16"/>
+        <circle cx={sender_left + 17} cy={y} r="5"/>
+        <text x={sender_left + 30} y={y + 4.5}>{sender.label}</text>
+      }
+    </g>
   </g>
 }
 

@@ -73,9 +73,9 @@ test "the map fits a phone or a tablet, and its words stay in their boxes, large
     expect tab.texts(css("#flow .provider .name")) == ["Heronmail", "Quillbox", "Yonder", "Tinpost"]
     for group in 1..=tab.count(css("#flow > g")) {
       within = "#flow > g:nth-of-type({group})"
-      for line in 1..=tab.count(css("{within} > text")) {
-        frame = tab.bounding_box(css("{within} > rect"))
-        words = tab.bounding_box(css("{within} > text:nth-of-type({line})"))
+      for line in 1..=tab.count(css("{within} text")) {
+        frame = tab.bounding_box(css("{within} rect"))
+        words = tab.bounding_box(css("{within} text:nth-of-type({line})"))
         expect 0.0 <= frame.x <= words.x and words.height >= least_height
         expect words.x + words.width <= frame.x + frame.width <= F64(width)
       }
