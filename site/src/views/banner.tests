@@ -302,6 +302,22 @@ test "a false alarm lasts until the campaign is Clean" {
     and not tab.has_text(css(".banner"), "“Sofa clearance”")
 }
 
+test "a warning about receipts goes by the receipts' address, and isolating doesn't move them" {
+  set_time_limit(120s)
+
+  // With this pause, "Boarding passes" raises a false alarm on Thursday at 18:00.
+  decisions: List<Decision> = [Decision { at: monday(9), order: :pause(:daily_deals) }]
+  tab = open_saved(Saved { seed: 1197, now: 456, decisions })
+  tab.click("Isolate Okapi Travel")
+  expect tab.texts(css(".banner p"))[0].starts_with(
+    "Okapi Travel is spoiling Alder. The complaints lead back to “Boarding passes”, and everyone on that address pays for it."
+  )
+  move_offender(tab, :cedar, picker: "Receipts from")
+  expect tab.texts(css(".banner p"))[0].starts_with(
+    "Okapi Travel spoiled Alder. The complaints lead back to “Boarding passes”, which isn't paused and now sends from Cedar."
+  )
+}
+
 // The campaigns that the warning has to name, in order.
 fn warned_of(week: Week) -> List<Campaign> {
   by_title =
