@@ -126,7 +126,7 @@ view SenderBox(sender: Sender) {
 
   y = sender_y(sender)
 
-  <g class="sender sender-{sender.name}" on.click={desk.open(:file(sender))}>
+  <g class="sender sender-{sender.name}" role="presentation" on.click={desk.open(:file(sender))}>
     <SenderLine sender={sender} address={@bulk}/>
     if @receipts != @bulk {
       <g class="receipts"><SenderLine sender={sender} address={@receipts}/></g>
