@@ -119,6 +119,44 @@ spec fn Lane.must_wait(self, message: Message, plan: Plan, replies: Tally, limit
     or @receiver.answers.has(Answer { attempt, reply: :refused })
 }
 
+// These three speak of the answers from `first` on, which are those of one tick.
+
+// No receipt is offered after any bulk mail.
+spec fn Lane.offered_receipts_first(self, first: Int) -> Bool {
+  every later in first..@receiver.answers.size {
+    every earlier in first..later {
+      is_receipt(@receiver.answers[earlier].attempt.message)
+        or not is_receipt(@receiver.answers[later].attempt.message)
+    }
+  }
+}
+
+// If bulk mail was tried on a route, no receipt that's still waiting for it was passed over.
+spec fn Lane.passed_over_no_receipt(self, first: Int, plan: Plan) -> Bool {
+  every i in first..@receiver.answers.size {
+    tried = @receiver.answers[i].attempt
+    is_receipt(tried.message) or every message in @queue {
+      attempt = Attempt { message, address: tried.address, sent_at: @gate.now }
+      if is_receipt(message) and plan.address_for(message.campaign) == tried.address {
+        plan.is_paused(message.campaign)
+          or @gate.suppressed.has(message.contact())
+          or @receiver.answers.has(Answer { attempt, reply: :refused })
+      }
+    }
+  }
+}
+
+// All that was offered came from its own stream's address, and wasn't paused.
+spec fn Lane.kept_to(self, plan: Plan, first: Int) -> Bool {
+  every i in first..@receiver.answers.size {
+    tried = @receiver.answers[i].attempt
+    campaign = tried.message.campaign
+    tried.address == plan.address_for(campaign) and not plan.is_paused(campaign)
+  }
+}
+
+spec fn is_receipt(message: Message) -> Bool { message.campaign.kind == :receipts }
+
 spec fn copies(messages: [Message], message: Message) -> Int {
   messages.count(each => each == message)
 }
@@ -169,6 +207,11 @@ pub fn Lane.advance(edit self, plan: Plan, new_mail: [Message]) {
     @readings_of(plan.address_for(message.campaign)).last() is some(reading)
       and @must_wait(message, plan, reading.replies, reading.pace)
   }
+
+  // Bulk mail is never tried ahead of a waiting receipt, and neither uses the other's address.
+  claim @offered_receipts_first(old @receiver.answers.size)
+  claim @passed_over_no_receipt(old @receiver.answers.size, plan)
+  claim @kept_to(plan, old @receiver.answers.size)
 
   // Complaints are heard before anything is sent, and no reply goes unheard.
   claim before Lane.send_queue(_, _) { Lane.hear_complaints called }
@@ -232,6 +275,10 @@ fn Lane.send_queue(edit self, plan: Plan) -> List<Tally> {
       and attempts_in(result[Int(address)]) <= @pace_of(address)
   }
 
+  claim @offered_receipts_first(old @receiver.answers.size)
+  claim @passed_over_no_receipt(old @receiver.answers.size, plan)
+  claim @kept_to(plan, old @receiver.answers.size)
+
   var replies = List.filled(Address.all.size, Tally {})
   @send_stream(plan, :receipts, edit replies)
   @send_stream(plan, :bulk, edit replies)
@@ -241,11 +288,25 @@ fn Lane.send_queue(edit self, plan: Plan) -> List<Tally> {
 // Sends the stream's oldest mail that each route's pace has room for, and adds to each route's
 // replies. A message's address is looked up only now, so a move takes queued mail along.
 fn Lane.send_stream(edit self, plan: Plan, stream: Stream, edit replies: List<Tally>) {
+  proved require replies.size == Address.all.size
+  proved require every i, route in replies { attempts_in(route) <= @paces[i] }
   claim before Lane.send(_, message, address) {
     not plan.is_paused(message.campaign) and address == plan.address_for(message.campaign)
   }
 
+  claim every message: Message {
+    copies(@queue, message) + @settled(message)
+      == copies(old @queue, message) + old @settled(message)
+  }
+
+  claim every message in @queue { (old @queue).has(message) }
+  claim @has_waiting_reasons(stream, plan, replies)
+  claim @has_only_sent(stream, plan, replies, old self, old replies)
+
   for done, message in replace(edit @queue, []) {
+    invariant every each in @queue { (old @queue).has(each) }
+    invariant @has_waiting_reasons(stream, plan, replies)
+    invariant @has_only_sent(stream, plan, replies, old self, old replies)
     invariant every each: Message {
       copies(@queue, each) + @settled(each)
         == copies((old @queue)[..done], each) + old @settled(each)
@@ -275,6 +336,48 @@ fn Lane.send_stream(edit self, plan: Plan, stream: Stream, edit replies: List<Ta
 
     @queue.push(message)
   }
+}
+
+// Whether all of the stream that's left in the queue had a reason not to go.
+spec fn Lane.has_waiting_reasons(self, stream: Stream, plan: Plan, replies: [Tally]) -> Bool {
+  replies.size == Address.all.size and every message in @queue {
+    i = Int(plan.address_for(message.campaign))
+    message.campaign.stream() != stream
+      or @gate.suppressed.has(message.contact())
+      or @must_wait(message, plan, replies[i], @paces[i])
+  }
+}
+
+// Whether all that has happened since `before`, when the replies were `had`, is that some of the
+// stream has gone by the plan, on routes that had room for it.
+spec fn Lane.has_only_sent(
+  self,
+  stream: Stream,
+  plan: Plan,
+  replies: [Tally],
+  before: Lane,
+  had: [Tally],
+) -> Bool {
+  first = before.receiver.answers.size
+  before.receiver.answers.is_prefix_of(@receiver.answers)
+    and @kept_to(plan, first)
+    and (every i in first..@receiver.answers.size {
+      tried = @receiver.answers[i].attempt
+      tried.message.campaign.stream() == stream
+        and before.gate.has_allowance(tried.address)
+        and attempts_in(had[Int(tried.address)]) < @pace_of(tried.address)
+    })
+    and (every contact, _ in before.gate.suppressed { @gate.suppressed.has(contact) })
+    and every address: Address {
+      (route, was) = (replies[Int(address)], had[Int(address)])
+      route.accepted - was.accepted == @heard(address, :accepted) - before.heard(address, :accepted)
+        and route.refused - was.refused
+          == @heard(address, :refused) - before.heard(address, :refused)
+        and route.bounced - was.bounced
+          == @heard(address, :bounced) - before.heard(address, :bounced)
+        and attempts_in(was) <= attempts_in(route) <= @pace_of(address)
+        and (before.gate.has_allowance(address) or not @gate.has_allowance(address))
+    }
 }
 
 // Returns none if the gate holds the message back.

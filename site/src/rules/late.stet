@@ -8,9 +8,28 @@ import ./week { Week }
 pub data LateReceipts { count: Int, worst: Address? }
 
 pub fn receipts(played: Week) -> LateReceipts {
+  claim result.count == Address.all.sum(address => late_on(address, played))
+  claim (result.worst is none) == (result.count == 0)
+  claim if result.worst is some(worst) {
+    every other: Address {
+      lead = late_on(worst, played) - late_on(other, played)
+      lead > 0 or (lead == 0 and Int(worst) <= Int(other))
+    }
+  }
+
   var counts = List.filled(Address.all.size, 0)
-  for lane in played.lanes {
-    for message in lane.queue {
+  for done, lane in played.lanes {
+    invariant counts.size == Address.all.size and every address: Address {
+      counts[Int(address)] == played.lanes[..done].sum(each => late_in(each.queue, address, played))
+    }
+
+    for at, message in lane.queue {
+      invariant counts.size == Address.all.size and every address: Address {
+        counts[Int(address)]
+          == played.lanes[..done].sum(each => late_in(each.queue, address, played))
+            + late_in(lane.queue[..at], address, played)
+      }
+
       if is_late_receipt(message, played) {
         counts[Int(played.plan.address_for(message.campaign))] += 1
       }
@@ -27,4 +46,17 @@ fn is_late_receipt(message: Message, played: Week) -> Bool {
   message.campaign.stream() == :receipts
     and played.now - message.queued_at > clock.ticks_per_hour
     and not played.plan.is_paused(message.campaign)
+}
+
+spec fn late_on(address: Address, played: Week) -> Int {
+  played.lanes.sum(lane => late_in(lane.queue, address, played))
+}
+
+spec fn late_in(queue: [Message], address: Address, played: Week) -> Int {
+  queue.count(
+    message => message.campaign.kind == :receipts
+      and not played.plan.is_paused(message.campaign)
+      and (played.now - message.queued_at) * 15 > 60
+      and played.plan.address_of(message.campaign.sender, :receipts) == address
+  )
 }

@@ -65,6 +65,14 @@ pub fn Plan.is_alone(self, sender: Sender, stream: Stream) -> Bool {
 
 // A new address with no customers, where bulk mail can be isolated.
 pub fn Plan.spare_address(self) -> Address? {
+  claim every address: Address {
+    is_spare = address.is_new and every sender: Sender {
+      every stream: Stream { @address_of(sender, stream) != address }
+    }
+
+    if is_spare { result is some(first) and Int(first) <= Int(address) } else { result != address }
+  }
+
   Address.all.first_where(address => address.is_new and @senders_on(address).is_empty())
 }
 

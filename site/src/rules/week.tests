@@ -35,6 +35,40 @@ test "whatever she orders, no mail is lost and the rules hold" (
   }
 }
 
+fn bulk_delivered(lane: Lane, address: Address, hour: Int) -> Int {
+  books.total(
+    lane.books.since(hour),
+    entry => entry.address == address and entry.campaign.kind != :receipts,
+  ).accepted
+}
+
+// Bulk mail may be tried behind a receipt that was refused, so this checks that it's refused too.
+test "no bulk mail is delivered on a route that leaves a receipt waiting" (
+  seed: u16,
+  earlier: [Order; 8],
+) {
+  set_time_limit(120s)
+  var week = Week(seed), waited = 0
+  for order in earlier { _ = week.decide(order) }
+  for stream in Stream.all { _ = week.decide(:move(:pennywhistle, stream, :elm)) }
+  _ = week.decide(:resume(:order_receipts))
+  for now in 1..=200 {
+    before = week.lanes.map(lane => Address.all.map(each => bulk_delivered(lane, each, now / 4)))
+    week.advance_to(now)
+    for i, lane in week.lanes {
+      held = lane.queue
+        .filter(each => each.campaign.kind == :receipts and not week.plan.is_paused(each.campaign))
+        .map(each => week.plan.address_of(each.campaign.sender, :receipts))
+      for address in Set.of(held) {
+        waited += 1
+        expect bulk_delivered(lane, address, now / 4) == before[i][Int(address)]
+      }
+    }
+  }
+
+  expect waited > 0
+}
+
 test "a new address keeps to its allowance with every customer on it, all week" {
   var week = Week(3)
   for sender in cast.Sender.all {
