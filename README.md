@@ -14,9 +14,9 @@ It's a web page with no server, written in Stet. Stet's pages are experimental.
 ## Using it
 
 Press **Run**. The ranking charges each complaint to the mail that earned it, and the timeline draws
-a thread between the two. **Isolate** a customer's bulk mail on a spare address, or choose their name
-to **pause** a campaign or move either stream. The tabs show each route's pace, the allowances and
-the suppressed recipients, and `?` opens the help.
+a thread between the two. **Isolate** a customer's bulk mail on a spare address, or choose their
+name to **pause** a campaign or move either stream. The tabs show each route's pace, the allowances
+and the suppressed recipients, and `?` opens the help.
 
 **Two streams.** A customer's *receipts* are their one campaign that trickles out all day, and their
 newsletters and promotions are *bulk mail*. Each stream has its own address, and a move takes just
@@ -44,29 +44,29 @@ same order. A tie goes by title, from A to Z.
 
 Its address goes by the first campaign's complaints, over the same 24 hours of mail as the ranking.
 If any is about mail from the present address of that campaign's stream, it says that the customer
-is spoiling that one. Otherwise it says that they spoiled the address whose mail earned the most, and
-where the campaign now sends from. If none is about those 24 hours, it says that they spoiled the
-address whose mail earned the most all week, and "still sends from" if that's the present one. A tie
-goes to the address that's higher on the map.
+is spoiling that one. Otherwise it says that they spoiled the address whose mail earned the most,
+and where the campaign now sends from. If none is about those 24 hours, it says that they spoiled
+the address whose mail earned the most all week, and "still sends from" if that's the present one. A
+tie goes to the address that's higher on the map.
 
 **Start times.** A promotion to a bought or lapsed list has a fixed day, and starts at the hour that
 it would have had that week with an honest list. Week 7, which newcomers see first, has fixed hours
 too.
 
-On Friday evening you see the hidden opinions, and how much wanted mail and how many receipts you got
-through, beside the same week played by the book and left unattended. The book acts on the same
-catches, once an hour, and isolates as you do. Of one stream's moves within a quarter hour, the diary
-lists only the last, and none if they end where they began.
+On Friday evening you see the hidden opinions, and how much wanted mail and how many receipts you
+got through, beside the same week played by the book and left unattended. The book acts on the same
+catches, once an hour, and isolates as you do. Of one stream's moves within a quarter hour, the
+diary lists only the last, and none if they end where they began.
 
 The browser keeps your week, and its tabs share it. Giving an order, working the clock or opening a
 dialog in one tab stops the clock in the others, which then follow it. A save from before there were
 streams still opens, though it plays out differently. Each of its moves counts as a move of the
 receipts and then one of the bulk mail.
 
-**A save is damaged** if it can't be read, or if an order is dated before Mon 09:00, after the save's
-own time, or earlier than the order before it. The page then opens week 7 afresh, and says so until
-you work the clock, give an order or start a week. Opening a dialog or choosing a speed doesn't
-count.
+**A save is damaged** if it can't be read, or if an order is dated before Mon 09:00, after the
+save's own time, or earlier than the order before it. The page then opens week 7 afresh, and says so
+until you work the clock, give an order or start a week. Opening a dialog or choosing a speed
+doesn't count.
 
 ## Where the brief is silent
 
@@ -90,13 +90,13 @@ tested.
 **A recipient who bounced or complained gets no more mail from that sender, even if it's queued.**
 Every bounce and complaint that a provider reports suppresses its recipient for good, and nothing
 else does. No later message from that sender to them passes the gate, and a provider is offered just
-what its gate has passed. Their queued mail is gone by the end of the same quarter hour.
-(gate.stet, lane.stet)
+what its gate has passed. Their queued mail is gone by the end of the same quarter hour. All of
+that covers both streams, whichever one they objected to. (gate.stet, lane.stet)
 
-**A new address never exceeds its daily allowance.** The attempts that it has made today, at all
-the providers together, are within the allowance, which starts at 600. Whatever a gate or a lane
-does, a share only changes at midnight, at most doubles, and only grows if half of it was used.
-Which of those days earn a larger share, and which a smaller, is only tested.
+**A new address never exceeds its daily allowance.** The attempts that it has made today, at all the
+providers and in both streams together, are within the allowance, which starts at 600. Whatever a
+gate or a lane does, a share only changes at midnight, at most doubles, and only grows if half of it
+was used. Which of those days earn a larger share, and which a smaller, is only tested.
 (warmup.stet, gate.stet, lane.stet, week.stet)
 
 **One provider's refusals never slow the mail going to another.** Running the clock, giving an order
@@ -105,16 +105,26 @@ week that had no other provider. The compiler checks that the page's orders only
 controls for isolating, pausing and moving, or from a saved week. That desk.stet saves and restores
 just the orders that you gave is only tested. (week.stet, solo.stet, app.stet)
 
+**Bulk mail is never tried on a route ahead of a waiting receipt that isn't paused.** In a quarter
+hour, a provider is offered no receipt after any bulk mail. If bulk mail was tried on a route, each
+receipt that's left waiting for that route is paused, or was offered first and refused. That the
+bulk mail behind a refused receipt is refused too is only tested. (lane.stet)
+
+**Mail leaves only from its own stream's address, and moving one stream never moves the other.** All
+that a provider is offered comes from the address that the plan gives its stream, and isn't paused.
+An order changes the plan just as it says. That Isolate, its Undo and the book order a move of just
+the bulk mail is only tested. (lane.stet, plan.stet)
+
 **No message goes missing.** Once it's handed in, it stays queued until it's accepted or bounced,
 its recipient is suppressed, or it has waited a day, and it's never delivered twice. It's only left
 waiting if it's paused, it has just been refused, or its route's pace or share is used up. Each
 campaign's books balance with its queue. Whether a dropped message is counted as suppressed or as
-expired, what counts as on time, and that the oldest mail goes first are only tested.
+expired, what counts as on time, and that each stream's oldest mail goes first are only tested.
 (lane.stet, week.stet)
 
 **Routes keep to their pace.** A route makes no more attempts in a quarter hour than its pace, and
-its next pace goes by that pace and its own replies alone. It falls after a refusal, down to a floor,
-and rises only after it was used in full with no refusal. How far it moves is only tested.
+its next pace goes by that pace and its own replies alone. It falls after a refusal, down to a
+floor, and rises only after it was used in full with no refusal. How far it moves is only tested.
 (lane.stet, pace.stet)
 
 **A complaint is booked under the mail that earned it.** Each one that a provider reports quotes
@@ -154,8 +164,9 @@ Also proved:
 - The save's reader refuses misdated orders. What it accepts opens at its own time, and no order
   moves to another time. That no misdated save is restored some other way is checked on every call.
   That every sound save is accepted is only tested.
-- An order changes the plan just as it says. Mail leaves only if the plan doesn't have it paused,
-  and only from the address that the plan gives.
+- A stream is alone just when no other customer has either stream on its address, and the spare
+  address is the first new one with neither stream of anyone's.
+- The count of late receipts, and the address that has the most, are as described above.
 - The ranking lists every customer, each with just the complaints that its entries have under their
   campaigns, in order of verdict and then of rate. The rates and the verdicts are only tested.
 
@@ -165,7 +176,8 @@ Also proved:
 - When each promotion starts, in all 9,999 weeks.
 - Which moves the diary lists, under generated orders.
 - A replay gives the week that was played, under generated orders, and one saved week still ends
-  with the figures that it always had.
+  with the figures that it has had since there were streams.
+- How a save from before the streams is read.
 - In 20 unattended weeks, the ranking accuses both customers who bought lists, and nobody else.
 - All that the page shows and does, including which entries it passes to the rules, and which order
   each control gives. Page tests read back its figures, tables and drawings, and try reloads, two
@@ -176,6 +188,9 @@ Also proved:
 site/src/rules has the simulation, with no vars or views: start at lane.stet. desk.stet has the
 page's state, and site/src/views draws it. A week is saved as its number, the time and your orders,
 and is replayed from those, so a change to the simulation changes saved weeks too.
+
+In a window under 768 pixels wide, the map and the timeline are drawn for that width, with narrower
+boxes and fewer hour marks (views/pictures.stet).
 
 The page uses Stet's look, data tables, dialogs, tabs, toasts, shortcuts and icons. It leaves out:
 
