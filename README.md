@@ -15,8 +15,8 @@ It's a web page with no server, written in Stet. Stet's pages are experimental.
 
 Press **Run**. The ranking charges each complaint to the mail that earned it, and the timeline draws
 a thread between the two. **Isolate** a customer's bulk mail on a spare address, or choose their
-name to **pause** a campaign or move either stream. The tabs show each route's pace, the allowances
-and the suppressed recipients, and `?` opens the help.
+name to **pause** a campaign, **resend** its expired mail or move either stream. The tabs show each
+route's pace, the allowances and the suppressed recipients, and `?` opens the help.
 
 **Two streams.** A customer's *receipts* are their one campaign that trickles out all day, and their
 newsletters and promotions are *bulk mail*. Each stream has its own address, and a move takes just
@@ -28,9 +28,21 @@ under the same paces and allowances.
 other customer uses the bulk mail's address. Its Undo works until that customer's next move of
 either stream.
 
-**Late receipts** are those in the queue that aren't paused and have waited more than an hour. The
-figure's note names the address that the most are now to leave from, and a tie goes to the higher on
-the map.
+**Resend**, in a customer's file, puts a campaign's expired mail back in its providers' queues at
+once, behind the mail that's waiting and in the order in which it expired. It takes what expired in
+the same 24 hours as "Dropped, 24 h" and hasn't been resent since, so the button goes when it's
+pressed, until more expires. It's disabled on Friday evening, and the book never resends.
+
+Resent mail leaves from its stream's present address, and waits while its campaign is paused. It
+gets another day, and can be resent again if it expires again. It never counts as on time. It isn't
+new mail, so it adds nothing to the totals that Friday's percentages are out of, but it has arrived
+if it's accepted. "Dropped, 24 h" doesn't fall. Mail for a recipient who has been suppressed since
+it expired is counted and put back with the rest, but is never sent: the next quarter hour drops it
+as suppressed.
+
+**Late receipts** are those in the queue that aren't paused, and have been resent or have waited
+more than an hour. The figure's note names the address that the most are now to leave from, and a
+tie goes to the higher on the map.
 
 **A campaign is caught** at the quarter hour when its own verdict becomes Spoiling, whatever its
 customer's is, and even if it's paused. It stays caught until its own verdict is Clean. A move, a
