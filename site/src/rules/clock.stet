@@ -16,6 +16,9 @@ pub fn day_of(tick: Tick) -> Int { tick / ticks_per_day }
 // Hours are counted from the start of Sunday too, and don't start again at midnight.
 pub fn hour_of(tick: Tick) -> Int { tick / ticks_per_hour }
 
+// The desk's figures cover this hour and the 23 before it.
+pub fn first_recent_hour(now: Tick) -> Int { max(hour_of(now) - 23, 0) }
+
 pub fn day_name(day: Int) -> Text { day_names[day] }
 
 pub fn time_of_day(tick: Tick) -> Text {

@@ -8,15 +8,19 @@ import ./mail { Answer, Attempt, Complaint, Message, Reply, Tally }
 import ./pace { Pace }
 import ./plan { Plan }
 import ./receiver { Receiver }
-import ./clock
+import ./clock { Tick }
 
 // How a route did in one tick.
 pub data Reading { pace: Pace, replies: Tally }
+
+pub data Expiry { message: Message, at: Tick }
 
 pub type Lane {
   pub readonly provider: Provider,
   pub readonly gate: Gate,
   pub readonly queue: List<Message> = [],
+  // The mail that can be resent, in the order in which it expired.
+  pub readonly expired: List<Expiry> = [],
   pub readonly books: Books,
   pub readonly complaints: List<Complaint> = [],
   receiver: Receiver,
@@ -226,6 +230,7 @@ pub fn Lane.advance(edit self, plan: Plan, new_mail: [Message]) {
   @hear_complaints()
   @enqueue(plan, new_mail)
   @adjust_paces(@send_queue(plan))
+  @forget_old_expiries()
   @sweep_queue(plan)
   @receiver.end_tick()
 }
@@ -431,6 +436,12 @@ fn Lane.adjust_paces(edit self, replies: [Tally]) {
   }
 }
 
+// Expired mail is kept for as long as the desk's figures count it.
+fn Lane.forget_old_expiries(edit self) {
+  first_hour = clock.first_recent_hour(@gate.now)
+  @expired.retain(expiry => clock.hour_of(expiry.at) >= first_hour)
+}
+
 // Drops mail for suppressed recipients, and mail that has waited for a day.
 fn Lane.sweep_queue(edit self, plan: Plan) {
   claim every message in @queue { not @gate.suppressed.has(message.contact()) }
@@ -453,6 +464,7 @@ fn Lane.sweep_queue(edit self, plan: Plan) {
       @count(message, plan, Tally { withheld: 1 })
     } else if @gate.now - message.queued_at >= clock.ticks_per_day {
       @count(message, plan, Tally { expired: 1 })
+      @expired.push(Expiry { message, at: @gate.now })
     } else {
       @queue.push(message)
     }

@@ -144,3 +144,16 @@ test "paused mail goes when it's resumed, unless it has waited for a day" {
   lane.advance(Plan(), [])
   expect total_of(lane) == Tally { queued: 8, expired: 3, accepted: 5 }
 }
+
+test "expired mail is kept until its hour is no longer one of the last 24" {
+  var lane = Lane(:heronmail, 1), orders = Plan()
+  _ = orders.apply(:pause(:tickets))
+  for _ in 0..2 { lane.advance(orders, []) }
+  for count in [2, 3] { lane.advance(orders, mail_to(lane, :tickets, first(count))) }
+
+  // They expire on Monday at 00:45 and 01:00, and the first two are forgotten at midnight.
+  for (until, kept) in [(98, 0), (99, 2), (100, 5), (191, 5), (192, 3), (195, 3), (196, 0)] {
+    while lane.gate.now < until { lane.advance(orders, []) }
+    expect lane.expired.size == kept
+  }
+}

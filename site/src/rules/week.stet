@@ -304,8 +304,7 @@ pub fn Week.allowance_used(self, address: Address) -> Int {
   @lanes.sum(lane => Int(lane.gate.warmup(address).used))
 }
 
-// The desk's figures cover this hour and the 23 before it.
-pub fn Week.first_recent_hour(self) -> Int { max(clock.hour_of(@now) - 23, 0) }
+pub fn Week.first_recent_hour(self) -> Int { clock.first_recent_hour(@now) }
 
 // How many complaints the providers have reported about this mail.
 pub spec fn reported_by(lanes: [Lane], scope: Scope) -> Int {
@@ -339,4 +338,9 @@ pub fn Week.complaints_since(self, hour: Int) -> List<Complaint> {
 
 pub fn Week.count_queued(self, counts: fn(Campaign) -> Bool) -> Int {
   @lanes.sum(lane => Int(lane.queue.count(message => counts(message.campaign))))
+}
+
+// How many of the campaign's messages a resend would put back.
+pub fn Week.count_expired(self, campaign: Campaign) -> Int {
+  @lanes.sum(lane => Int(lane.expired.count(expiry => expiry.message.campaign == campaign)))
 }

@@ -144,3 +144,18 @@ test "no orders are taken once the week is over" {
   var week = Week.replay(1, [], clock.shift_end)
   expect week.is_over() and not week.decide(:pause(:tickets))
 }
+
+test "the expired mail that's kept is just what the last 24 hours of the books count" {
+  var week = Week(7), most = 0
+  for now in 1..=clock.shift_end by 7 {
+    week.advance_to(now)
+    recent = week.entries_since(week.first_recent_hour())
+    for campaign in Campaign.all {
+      expired = books.total(recent, entry => entry.campaign == campaign).expired
+      expect week.count_expired(campaign) == expired
+      most = max(most, expired)
+    }
+  }
+
+  expect most > 2000
+}
