@@ -51,13 +51,14 @@ pub spec fn Books.handed_in(self, campaign: Campaign) -> Int {
   @figure(whole_week(campaign), :queued)
 }
 
-// The mail that has left the queue for good.
+// The mail that has left the queue, and hasn't been put back.
 pub spec fn Books.finished(self, campaign: Campaign) -> Int {
   scope = whole_week(campaign)
   @figure(scope, :accepted)
     + @figure(scope, :bounced)
     + @figure(scope, :withheld)
     + @figure(scope, :expired)
+    - @figure(scope, :resent)
 }
 
 pub fn Books.new(provider: Provider) -> Books {
@@ -95,10 +96,9 @@ pub fn Books.add_reply(edit self, attempt: Attempt, reply: Reply) {
     }
   }
 
-  waited = attempt.sent_at - attempt.message.queued_at
   var tally = Tally {}
   tally.count(reply)
-  if reply == :accepted and waited <= clock.ticks_per_hour { tally.on_time = 1 }
+  if reply == :accepted and not attempt.message.is_late(attempt.sent_at) { tally.on_time = 1 }
   @add(attempt.sent_at, attempt.message.campaign, attempt.address, tally)
 }
 

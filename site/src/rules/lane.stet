@@ -471,14 +471,26 @@ fn Lane.sweep_queue(edit self, plan: Plan) {
   }
 }
 
+// Puts the campaign's expired mail back, behind the mail that's waiting.
+pub fn Lane.resend(edit self, plan: Plan, campaign: Campaign) {
+  for expiry in replace(edit @expired, []) {
+    if expiry.message.campaign == campaign {
+      @queue.push(expiry.message.resent(@gate.now))
+      @count(expiry.message, plan, Tally { resent: 1 })
+    } else {
+      @expired.push(expiry)
+    }
+  }
+}
+
 fn Lane.count(edit self, message: Message, plan: Plan, tally: Tally) {
   proved require tally
-    == Tally { queued: tally.queued, withheld: tally.withheld, expired: tally.expired }
+    == Tally { ..tally, accepted: 0, on_time: 0, refused: 0, bounced: 0, complaints: 0 }
   claim every campaign: Campaign {
     added = if campaign == message.campaign { tally } else { Tally {} }
     @books.handed_in(campaign) == old @books.handed_in(campaign) + added.queued
       and @books.finished(campaign)
-        == old @books.finished(campaign) + added.withheld + added.expired
+        == old @books.finished(campaign) + added.withheld + added.expired - added.resent
   }
 
   @books.add(@gate.now, message.campaign, plan.address_for(message.campaign), tally)

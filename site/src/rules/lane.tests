@@ -1,5 +1,6 @@
 import ./audience { Audience }
 import ./campaigns { Campaign }
+import ./plan { Order }
 
 // Subscribers 1 to 330 are all alive, and 331 is dead.
 fn mail_to(
@@ -156,4 +157,57 @@ test "expired mail is kept until its hour is no longer one of the last 24" {
     while lane.gate.now < until { lane.advance(orders, []) }
     expect lane.expired.size == kept
   }
+}
+
+// Three tickets expire, and then two more along with four of another campaign. Both stay paused.
+fn with_expired_mail() -> (Lane, Plan) {
+  var lane = Lane(:heronmail, 1), orders = Plan()
+  for campaign in [Campaign.tickets, :on_tonight] { _ = orders.apply(:pause(campaign)) }
+  lane.advance(orders, mail_to(lane, :tickets, [9, 331, 7]))
+  lane.advance(orders, mail_to(lane, :on_tonight, first(4)) + mail_to(lane, :tickets, [2, 1]))
+  for _ in 0..96 { lane.advance(orders, []) }
+  (lane, orders)
+}
+
+fn contacts(messages: [Message]) -> List<mail.Contact> { messages.map(each => each.contact()) }
+
+test "a resend puts back one campaign's mail, once, at the back and in the order that it expired" {
+  var (lane, orders) = with_expired_mail()
+  lane.advance(orders, mail_to(lane, :tickets, [50]))
+  for _ in 0..2 {
+    lane.resend(orders, :tickets)
+    expect contacts(lane.queue) == contacts(mail_to(lane, :tickets, [50, 9, 331, 7, 2, 1]))
+    expect lane.queue.all(message => message.campaign == :tickets) and lane.expired.size == 4
+    expect total_of(lane) == Tally { queued: 10, expired: 9, resent: 5 }
+  }
+}
+
+test "resent mail leaves from its stream's present address, and isn't on time" {
+  var (lane, orders) = with_expired_mail()
+  lane.resend(orders, :on_tonight)
+  for order in [Order.move(:marlow, :bulk, :elm), :resume(:on_tonight)] { _ = orders.apply(order) }
+  lane.advance(orders, mail_to(lane, :on_tonight, [50]))
+  expect books.total(lane.books.since(0), entry => entry.address == :elm)
+    == Tally { queued: 1, accepted: 5, on_time: 1 }
+}
+
+test "resent mail waits another day while it's paused, and can then be resent again" {
+  var (lane, orders) = with_expired_mail()
+  lane.resend(orders, :tickets)
+  for _ in 0..95 { lane.advance(orders, []) }
+  expect lane.queue.size == 5
+  lane.advance(orders, [])
+  expect lane.queue.is_empty()
+  lane.resend(orders, :tickets)
+  expect lane.queue.size == 5 and total_of(lane) == Tally { queued: 9, expired: 14, resent: 10 }
+}
+
+test "resent mail doesn't go to a recipient who has bounced since it expired" {
+  var (lane, orders) = with_expired_mail()
+  lane.advance(orders, mail_to(lane, :season_pass, [331]))
+  lane.resend(orders, :tickets)
+  lane.advance(Plan(), [])
+  expect lane.queue.is_empty()
+  expect total_of(lane)
+    == Tally { queued: 10, accepted: 4, bounced: 1, withheld: 1, expired: 9, resent: 5 }
 }

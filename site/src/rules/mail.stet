@@ -12,10 +12,25 @@ pub type Mailbox = Int where 0 <= it < mailbox_count
 pub type Contact { sender: Sender, mailbox: Mailbox }
 
 // The mailbox is private, since its number says whether the list was bought (audience.stet).
-pub type Message { pub campaign: Campaign, mailbox: Mailbox, pub queued_at: Tick }
+pub type Message {
+  pub campaign: Campaign,
+  mailbox: Mailbox,
+  pub queued_at: Tick,
+  pub is_resent: Bool = false,
+}
 
 pub fn Message.new(campaign: Campaign, mailbox: Mailbox, queued_at: Tick) -> Message {
   Message { campaign, mailbox, queued_at }
+}
+
+// The same message, back in the queue after it has expired. Its day starts again.
+pub fn Message.resent(self, now: Tick) -> Message {
+  Message { ..self, queued_at: now, is_resent: true }
+}
+
+// Resent mail is late from the start.
+pub fn Message.is_late(self, now: Tick) -> Bool {
+  @is_resent or now - @queued_at > clock.ticks_per_hour
 }
 
 // Only the provider may ask, as app.stet claims.
@@ -51,16 +66,26 @@ pub const last_complaint_hour = 10
 pub data Tally {
   queued: Int = 0,
   accepted: Int = 0,
-  on_time: Int = 0,  // The part of `accepted` that had waited an hour at most.
+  on_time: Int = 0,  // The part of `accepted` that wasn't late.
   refused: Int = 0,
   bounced: Int = 0,
   complaints: Size = 0,
   withheld: Int = 0,  // Taken out of the queue because its recipient was suppressed.
   expired: Int = 0,
+  resent: Int = 0,  // Put back after it had expired. This isn't new mail, so it isn't in `queued`.
 }
 
 // Names a tally's counts, so that one claim can speak of them all.
-pub type Column = queued | accepted | on_time | refused | bounced | complaints | withheld | expired
+pub type Column =
+  | queued
+  | accepted
+  | on_time
+  | refused
+  | bounced
+  | complaints
+  | withheld
+  | expired
+  | resent
 
 pub spec fn Tally.figure(self, column: Column) -> Int {
   match column {
@@ -72,6 +97,7 @@ pub spec fn Tally.figure(self, column: Column) -> Int {
     :complaints => @complaints
     :withheld => @withheld
     :expired => @expired
+    :resent => @resent
   }
 }
 
@@ -102,6 +128,7 @@ pub fn Tally.add(edit self, other: Tally) {
   @complaints += other.complaints
   @withheld += other.withheld
   @expired += other.expired
+  @resent += other.resent
 }
 
 test "no two mailboxes share an alias" {
