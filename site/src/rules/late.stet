@@ -1,6 +1,5 @@
 // The receipts that are still queued, and can no longer arrive on time.
 import ./cast { Address }
-import ./clock
 import ./mail { Message }
 import ./week { Week }
 
@@ -44,7 +43,7 @@ pub fn receipts(played: Week) -> LateReceipts {
 
 fn is_late_receipt(message: Message, played: Week) -> Bool {
   message.campaign.stream() == :receipts
-    and played.now - message.queued_at > clock.ticks_per_hour
+    and message.is_late(played.now)
     and not played.plan.is_paused(message.campaign)
 }
 
@@ -56,7 +55,7 @@ spec fn late_in(queue: [Message], address: Address, played: Week) -> Int {
   queue.count(
     message => message.campaign.kind == :receipts
       and not played.plan.is_paused(message.campaign)
-      and (played.now - message.queued_at) * 15 > 60
+      and (message.is_resent or (played.now - message.queued_at) * 15 > 60)
       and played.plan.address_of(message.campaign.sender, :receipts) == address
   )
 }

@@ -36,3 +36,14 @@ test "a tie goes to the address that's higher on the map, whoever is on it" {
   _ = played.decide(:pause(:delivery_slots))
   expect receipts(played) == LateReceipts { count: both.count / 2, worst: :fir }
 }
+
+test "a resent receipt is late at once, unless it's paused" {
+  var played = held_back([:tickets], 97)
+  before = receipts(played).count
+
+  // These are the nine from the first tick.
+  expect played.decide(:resend(:tickets)) and receipts(played).count == before + 9
+  _ = played.decide(:pause(:tickets))
+  _ = played.decide(:pause(:vet_reminders))
+  expect receipts(played).count == 0
+}

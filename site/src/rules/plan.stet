@@ -7,6 +7,7 @@ pub type Order =
   | move(sender: Sender, stream: Stream, to: Address)
   | pause(Campaign)
   | resume(Campaign)
+  | resend(Campaign)
 
 // Each stream has a list, with an address for each customer.
 pub type Plan { receipts: List<Address>, bulk: List<Address>, paused: List<Bool> }
@@ -76,7 +77,7 @@ pub fn Plan.spare_address(self) -> Address? {
   Address.all.first_where(address => address.is_new and @senders_on(address).is_empty())
 }
 
-// Returns false if the order changes nothing.
+// Returns false if the order leaves the plan as it is, which a resend always does.
 pub fn Plan.apply(edit self, order: Order) -> Bool {
   // An order does what it says, and nothing to any other customer, stream or campaign.
   claim every sender: Sender {
@@ -100,6 +101,7 @@ pub fn Plan.apply(edit self, order: Order) -> Bool {
     :move(sender, :bulk, to) => replace(edit @bulk[Int(sender)], to) != to
     :pause(campaign) => not replace(edit @paused[Int(campaign)], true)
     :resume(campaign) => replace(edit @paused[Int(campaign)], false)
+    :resend(_) => false
   }
 }
 
@@ -126,11 +128,14 @@ test "an order that's given twice changes nothing the second time" (
   order: Order,
 ) {
   var plan = Plan()
-  for each in earlier + [order] { _ = plan.apply(each) }
+  for each in earlier { _ = plan.apply(each) }
+  before = copy plan
+  _ = plan.apply(order)
   expect not plan.apply(order)
   expect match order {
     :move(sender, stream, to) => plan.address_of(sender, stream) == to
     :pause(campaign) => plan.is_paused(campaign)
     :resume(campaign) => not plan.is_paused(campaign)
+    :resend(_) => plan == before
   }
 }

@@ -28,7 +28,11 @@ pub fn started(provider: Provider, seed: Int) -> Solo? {
 
 pub fn ordered(before: Solo?, order: Order) -> Solo? {
   var solo = try before
-  if solo.lane.gate.now < clock.shift_end { _ = solo.plan.apply(order) }
+  if solo.lane.gate.now < clock.shift_end {
+    _ = solo.plan.apply(order)
+    if order is :resend(campaign) { solo.lane.resend(solo.plan, campaign) }
+  }
+
   solo
 }
 

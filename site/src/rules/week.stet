@@ -13,7 +13,8 @@ import ./plan { Order, Plan }
 import ./schedule { Schedule }
 import ./solo { Solo }
 
-// An order that was given when the clock showed `at`. It takes effect in the tick after.
+// An order that was given when the clock showed `at`. The first mail that it affects goes in the
+// tick after.
 pub data Decision { at: Tick, order: Order }
 pub Decision is Json
 
@@ -100,19 +101,28 @@ pub fn Week.is_over(self) -> Bool { @now == clock.shift_end }
 
 // Returns false if the order changes nothing.
 pub fn Week.decide(edit self, order: Order) -> Bool {
-  claim identical(@lanes, old @lanes)
+  claim order is :resend(_) or identical(@lanes, old @lanes)
   claim every provider: Provider {
     identical(@solo(provider), solo.ordered(old @solo(provider), order))
   }
 
-  // Just the orders that changed the plan are kept for a replay.
-  claim result == (@plan != old @plan)
+  // Just the orders that changed the plan or put mail back are kept for a replay.
+  claim result
+    == (@plan != old @plan or any i in 0..@lanes.size { @lanes[i].queue != old @lanes[i].queue })
   claim @decisions
     == if result { old @decisions + [Decision { at: @now, order }] } else { old @decisions }
 
-  if @is_over() or not @plan.apply(order) { return false }
-  @decisions.push(Decision { at: @now, order })
-  true
+  if @is_over() { return false }
+  has_changed = if order is :resend(campaign) { @resend(campaign) } else { @plan.apply(order) }
+  if has_changed { @decisions.push(Decision { at: @now, order }) }
+  has_changed
+}
+
+// Returns false if there's nothing to put back.
+fn Week.resend(edit self, campaign: Campaign) -> Bool {
+  has_expired = @count_expired(campaign) > 0
+  for edit lane in @lanes { lane.resend(@plan, campaign) }
+  has_expired
 }
 
 // The moves of either of the customer's streams.
@@ -135,7 +145,7 @@ pub fn Week.decisions_less_idle_moves(self) -> List<Decision> {
       continue
     }
 
-    if so_far.apply(decision.order) { kept.push(decision) }
+    if decision.order is :resend(_) or so_far.apply(decision.order) { kept.push(decision) }
   }
 
   kept

@@ -14,7 +14,8 @@ fn check_books(week: Week) {
 
   all = books.total(week.entries_since(0), _ => true)
   waiting = week.lanes.sum(lane => Int(lane.queue.size))
-  expect all.queued == all.accepted + all.bounced + all.withheld + all.expired + waiting
+  expect all.queued + all.resent
+    == all.accepted + all.bounced + all.withheld + all.expired + waiting
   expect all.complaints == week.complaints_since(0).size
 
   // A dead mailbox that was tried again would have bounced twice.
@@ -143,6 +144,8 @@ test "a replay gives the same week, even with idle orders and several in one qua
 test "no orders are taken once the week is over" {
   var week = Week.replay(1, [], clock.shift_end)
   expect week.is_over() and not week.decide(:pause(:tickets))
+  expect Campaign.all.any(campaign => week.count_expired(campaign) > 0)
+  for campaign in Campaign.all { expect not week.decide(:resend(campaign)) }
 }
 
 test "the expired mail that's kept is just what the last 24 hours of the books count" {
@@ -158,4 +161,68 @@ test "the expired mail that's kept is just what the last 24 hours of the books c
   }
 
   expect most > 2000
+}
+
+test "a resend with nothing to put back isn't kept" {
+  var week = Week.replay(7, [], 252)
+  expect not week.decide(:resend(:boarding_passes))
+  expect week.decide(:resend(:fare_watch)) and not week.decide(:resend(:fare_watch))
+  expect week.decisions == [Decision { at: 252, order: :resend(:fare_watch) }]
+}
+
+// Few orders that are drawn at random would find any expired mail. These are about campaigns that
+// have been paused since Sunday, two of them the same customer's.
+const long_paused: List<Campaign> = [:tickets, :on_tonight, :daily_wag]
+
+type Pick = Int where 0 <= it <= 2
+type Step = resend(Pick) | pause(Pick) | resume(Pick) | move(Pick, Address)
+
+fn order_for(step: Step) -> Order {
+  match step {
+    :resend(i) => :resend(long_paused[i])
+    :pause(i) => :pause(long_paused[i])
+    :resume(i) => :resume(long_paused[i])
+    :move(i, to) => :move(long_paused[i].sender, long_paused[i].stream(), to)
+  }
+}
+
+test "a resend takes what has expired in 24 hours and since the last one, and replays alike" (
+  steps: [(Step, Quarters); 6],
+) {
+  set_time_limit(120s)
+  var week = Week(7)
+  for campaign in long_paused { _ = week.decide(:pause(campaign)) }
+
+  // How much of each campaign has expired in each tick since its last resend, going by the books.
+  var unsent = List<(Campaign, Tick, Int)>(), counted = List.filled(long_paused.size, 0)
+  week.advance_to(96)
+  for (step, quarters) in steps {
+    for _ in 0..quarters * 5 {
+      week.advance_to(week.now + 1)
+      entries = week.entries_since(24)
+      for i, campaign in long_paused {
+        so_far = books.total(entries, entry => entry.campaign == campaign).expired
+        unsent.push((campaign, week.now, so_far - replace(edit counted[i], so_far)))
+      }
+    }
+
+    var expected = Campaign.all.map(campaign => week.count_queued(each => each == campaign))
+    order = order_for(step)
+    if order is :resend(campaign) {
+      due = unsent.filter(((whose, at, _)) => whose == campaign and week.now / 4 - at / 4 < 24)
+      expect week.count_expired(campaign) == due.sum(each => each.2)
+      expected[Int(campaign)] += due.sum(each => each.2)
+      unsent.retain(each => each.0 != campaign)
+    }
+
+    _ = week.decide(order)
+    expect Campaign.all.map(campaign => week.count_queued(each => each == campaign)) == expected
+    check_books(week)
+  }
+
+  again = Week.replay(7, week.decisions, week.now)
+  for i, lane in week.lanes {
+    expect again.lanes[i].books == lane.books and again.lanes[i].queue == lane.queue
+    expect again.lanes[i].expired == lane.expired
+  }
 }

@@ -10,6 +10,7 @@ pub fn describe(order: Order) -> Text {
     :move(sender, stream, to) => "Moved {stream.label} for {sender.label} to {to.label}."
     :pause(campaign) => "Paused “{campaign.title}” by {campaign.sender.label}."
     :resume(campaign) => "Resumed “{campaign.title}” by {campaign.sender.label}."
+    :resend(campaign) => "Resent “{campaign.title}” by {campaign.sender.label}."
   }
 }
 
