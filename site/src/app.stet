@@ -24,7 +24,13 @@ import ./views/trail { TrailPanel }
 // The page gives no orders of its own, which could carry one provider's trouble to the others. They
 // come from her controls, from a saved week, or from the debrief's own copy of the week.
 claim never uses Week.decide except [desk.decide, Week.replay, outcome.by_the_book]
-claim never uses desk.decide except [orders.IsolateButton, orders.PauseButton, orders.AddressPicker]
+
+claim never uses desk.decide except [
+  orders.IsolateButton,
+  orders.PauseButton,
+  orders.ResendButton,
+  orders.AddressPicker,
+]
 
 // Nor can the running clock slip an order into a save, and load that.
 claim never uses desk.load except [desk.start_week, desk.follow_other_tab]

@@ -1,11 +1,12 @@
-// Campaigns with their last 24 hours, and a button to pause each.
+// Campaigns with their last 24 hours, and a button to pause each. In a customer's file, each can
+// also be resent.
 import fields
 import extra/data_table
 import ../desk
 import ../rules/campaigns { Campaign }
 import ../rules/evidence { Evidence }
 import ./badges { VerdictBadge }
-import ./orders { PauseButton }
+import ./orders { PauseButton, ResendButton }
 import ./wording
 import ../rules/clock
 
@@ -22,10 +23,10 @@ data Row {
 
 Row is fields.Fields
 
-pub view CampaignTable(listed: List<Campaign>, shows_customer: Bool) {
+pub view CampaignTable(listed: List<Campaign>, is_in_file: Bool) {
   live columns = [
     data_table.column("title", "Campaign"),
-    data_table.column("customer", "Customer", hidden: not shows_customer),
+    data_table.column("customer", "Customer", hidden: is_in_file),
     data_table.column("since", "Started", has_data: false),
     data_table.column("accepted", "Accepted"),
     data_table.column("queued", "In queue"),
@@ -33,7 +34,11 @@ pub view CampaignTable(listed: List<Campaign>, shows_customer: Bool) {
     data_table.column("complaints", "Complaints"),
     data_table.column("rate", "Rate"),
     data_table.column("verdict", "Verdict", has_data: false),
-    data_table.actions_column("Pause or resume", width: 110),
+    if is_in_file {
+      data_table.actions_column("Resend, pause or resume", width: 200)
+    } else {
+      data_table.actions_column("Pause or resume", width: 110)
+    },
   ]
   live table = data_table.table(
     listed.map(campaign => row_for(campaign)),
@@ -61,6 +66,11 @@ pub view CampaignTable(listed: List<Campaign>, shows_customer: Bool) {
           if desk.week.catches.since(row.campaign) is not none {
             " " <span class="badge danger">"Caught"</span>
           }
+        </span>
+        // This takes the focus when Resend goes, so that a second press can't land on Pause.
+        "actions" if is_in_file => <span class="orders" tabindex="-1">
+          <ResendButton campaign={row.campaign}/>
+          <PauseButton campaign={row.campaign}/>
         </span>
         "actions" => <PauseButton campaign={row.campaign}/>
         else => "{@table.cell_text(row, field)}"

@@ -29,7 +29,7 @@ pub view CustomerFile(sender: Sender) {
       </div>
       <CampaignTable
         listed={@launched.filter(campaign => campaign.sender == sender)}
-        shows_customer={false}
+        is_in_file={true}
       />
       <Trail
         entries={desk.recent.filter(entry => entry.campaign.sender == sender)}

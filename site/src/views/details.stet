@@ -41,7 +41,7 @@ pub view Details() {
         :suppressions => <SuppressionTable/>
         :campaigns => <CampaignTable
           listed={desk.week.schedule.launched_by(desk.week.now)}
-          shows_customer={true}
+          is_in_file={false}
         />
       }
     </tabs.Panel>

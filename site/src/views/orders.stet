@@ -71,6 +71,22 @@ pub view PauseButton(campaign: Campaign) {
   </button>
 }
 
+// There's no button unless some expired mail is yet to be resent.
+pub view ResendButton(campaign: Campaign) {
+  live count = desk.week.count_expired(campaign)
+
+  if @count > 0 {
+    <button
+      class="small"
+      aria-label="Resend {@count.with_commas()} of {campaign.title}"
+      disabled={desk.week.is_over()}
+      on.click={give(:resend(campaign))}
+    >
+      "Resend {@count.with_commas()}"
+    </button>
+  }
+}
+
 pub view AddressPicker(sender: Sender, stream: Stream) {
   <label>
     match stream {
