@@ -17,6 +17,12 @@ test "each shortcut does what the help says" {
   expect tab.is_visible("How the desk works")
 }
 
+test "the help mentions Resend" {
+  tab = open_tab("/")
+  tab.click("Help")
+  expect tab.has_text(css("dialog"), "In a customer's file, Resend puts")
+}
+
 test "typing in the search doesn't move the clock" {
   tab = open_tab("/")
   tab.click("Suppressions")

@@ -31,6 +31,10 @@ pub view Help() {
         "A pause won't stop their next bad campaign. Isolating their bulk mail contains it, but slows their good newsletters too. Their receipts stay where they are. "
         "Your score is the part of the wanted mail that arrives within an hour."
       </Topic>
+      <Topic title="Expired mail">
+        "Mail that waits for a day expires. In a customer's file, Resend puts a campaign's expired mail from the last 24 hours at the back of the queue, for another day. "
+        "It never counts as on time, but it can still arrive, so clear the jam first."
+      </Topic>
       <Topic title="The desk does the rest">
         "It paces each route, and keeps new addresses within their allowance. "
         "It never sends a customer's mail to someone who bounced it or complained about them. "
