@@ -88,12 +88,24 @@ pub fn Books.add(edit self, at: Tick, campaign: Campaign, address: Address, tall
   }
 }
 
+// Mail is on time if it's accepted within an hour of being handed in, and resent mail never is.
+pub spec fn is_on_time(attempt: Attempt, reply: Reply) -> Bool {
+  reply == :accepted
+    and not attempt.message.is_resent
+    and (attempt.sent_at - attempt.message.queued_at) * 15 <= 60
+}
+
 pub fn Books.add_reply(edit self, attempt: Attempt, reply: Reply) {
   claim every scope: Scope {
     every column: Column {
       added = if scope.has(attempt) and column == mail.column_of(reply) { 1 } else { 0 }
       column == :on_time or @figure(scope, column) == old @figure(scope, column) + added
     }
+  }
+
+  claim every scope: Scope {
+    added = if scope.has(attempt) and is_on_time(attempt, reply) { 1 } else { 0 }
+    @figure(scope, :on_time) == old @figure(scope, :on_time) + added
   }
 
   var tally = Tally {}

@@ -4,7 +4,7 @@ import ./books { Books, Scope }
 import ./campaigns { Campaign, Stream }
 import ./cast { Address, Provider }
 import ./gate { Gate, Suppression }
-import ./mail { Answer, Attempt, Complaint, Message, Reply, Tally }
+import ./mail { Answer, Attempt, Column, Complaint, Message, Reply, Tally }
 import ./pace { Pace }
 import ./plan { Plan }
 import ./receiver { Receiver }
@@ -44,6 +44,11 @@ pub type Lane {
       @books.figure(scope, mail.column_of(reply))
         == @receiver.answers.count(answer => answer.reply == reply and scope.has(answer.attempt))
     }
+  }
+  claim every scope: Scope {
+    @books.figure(scope, :on_time) == @receiver.answers.count(
+      answer => books.is_on_time(answer.attempt, answer.reply) and scope.has(answer.attempt)
+    )
   }
   // The books and the queue change together. `send` and `count` each do half of such a change.
   claim every method except [send, count] {
@@ -113,6 +118,11 @@ spec fn Lane.may_drop(self, message: Message) -> Bool {
   @gate.suppressed.has(message.contact()) or @gate.now - message.queued_at >= clock.ticks_per_day
 }
 
+spec fn Lane.expires(self, message: Message) -> Bool {
+  not @gate.suppressed.has(message.contact())
+    and @gate.now - message.queued_at >= clock.ticks_per_day
+}
+
 // Whether a message that's still queued at the end of a tick had a reason not to go.
 spec fn Lane.must_wait(self, message: Message, plan: Plan, replies: Tally, limit: Pace) -> Bool {
   address = plan.address_for(message.campaign)
@@ -165,6 +175,8 @@ spec fn copies(messages: [Message], message: Message) -> Int {
   messages.count(each => each == message)
 }
 
+spec fn times_in(expired: [Expiry], expiry: Expiry) -> Int { expired.count(each => each == expiry) }
+
 spec fn count_of(messages: [Message], campaign: Campaign) -> Int {
   messages.count(message => message.campaign == campaign)
 }
@@ -187,6 +199,17 @@ pub fn Lane.advance(edit self, plan: Plan, new_mail: [Message]) {
     had = copies(old @queue, message) + copies(new_mail, message)
     left = had - (@settled(message) - old @settled(message))
     left >= 0 and copies(@queue, message) == if @may_drop(message) { 0 } else { left }
+  }
+
+  // Just the mail that expires is kept to be resent, until its hour isn't one of the last 24.
+  claim every expiry: Expiry {
+    message = expiry.message
+    had = copies(old @queue, message) + copies(new_mail, message)
+    left = had - (@settled(message) - old @settled(message))
+    is_recent = clock.hour_of(@gate.now) - clock.hour_of(expiry.at) < 24
+    times_in(@expired, expiry)
+      == (if is_recent { times_in(old @expired, expiry) } else { 0 })
+        + if expiry.at == @gate.now and @expires(message) { left } else { 0 }
   }
 
   // The books count all that's handed in.
@@ -438,6 +461,11 @@ fn Lane.adjust_paces(edit self, replies: [Tally]) {
 
 // Expired mail is kept for as long as the desk's figures count it.
 fn Lane.forget_old_expiries(edit self) {
+  claim every expiry: Expiry {
+    is_recent = clock.hour_of(@gate.now) - clock.hour_of(expiry.at) < 24
+    times_in(@expired, expiry) == if is_recent { times_in(old @expired, expiry) } else { 0 }
+  }
+
   first_hour = clock.first_recent_hour(@gate.now)
   @expired.retain(expiry => clock.hour_of(expiry.at) >= first_hour)
 }
@@ -449,7 +477,21 @@ fn Lane.sweep_queue(edit self, plan: Plan) {
     copies(@queue, message) == if @may_drop(message) { 0 } else { copies(old @queue, message) }
   }
 
+  claim every expiry: Expiry {
+    is_new = expiry.at == @gate.now and @expires(expiry.message)
+    times_in(@expired, expiry)
+      == times_in(old @expired, expiry)
+        + if is_new { copies(old @queue, expiry.message) } else { 0 }
+  }
+
   for done, message in replace(edit @queue, []) {
+    invariant every expiry: Expiry {
+      is_new = expiry.at == @gate.now and @expires(expiry.message)
+      times_in(@expired, expiry)
+        == times_in(old @expired, expiry)
+          + if is_new { copies((old @queue)[..done], expiry.message) } else { 0 }
+    }
+
     invariant every each: Campaign {
       @books.finished(each) + count_of(@queue, each)
         == old @books.finished(each) + count_of((old @queue)[..done], each)
@@ -473,7 +515,35 @@ fn Lane.sweep_queue(edit self, plan: Plan) {
 
 // Puts the campaign's expired mail back, behind the mail that's waiting.
 pub fn Lane.resend(edit self, plan: Plan, campaign: Campaign) {
-  for expiry in replace(edit @expired, []) {
+  claim @queue == old @queue + put_back(old @expired, campaign, @gate.now)
+
+  // It can't be put back twice, and the other campaigns' expired mail can still be resent.
+  claim @expired == (old @expired).filter(expiry => expiry.message.campaign != campaign)
+
+  // No other campaign's mail joins the queue, and none joins it as if it were new.
+  claim every message in @queue[(old @queue).size..] {
+    message.campaign == campaign and message.is_resent
+  }
+
+  // No other figure moves, such as the mail that was handed in or dropped.
+  claim every scope: Scope {
+    every column: Column {
+      column == :resent or @books.figure(scope, column) == old @books.figure(scope, column)
+    }
+  }
+
+  claim identical(self, Lane { ..old self, queue: @queue, expired: @expired, books: @books })
+
+  for done, expiry in replace(edit @expired, []) {
+    invariant @queue == old @queue + put_back((old @expired)[..done], campaign, @gate.now)
+    invariant @expired == (old @expired)[..done].filter(each => each.message.campaign != campaign)
+    invariant every each: Campaign { @unexplained(each) == old @unexplained(each) }
+    invariant every scope: Scope {
+      every column: Column {
+        column == :resent or @books.figure(scope, column) == old @books.figure(scope, column)
+      }
+    }
+
     if expiry.message.campaign == campaign {
       @queue.push(expiry.message.resent(@gate.now))
       @count(expiry.message, plan, Tally { resent: 1 })
@@ -481,6 +551,12 @@ pub fn Lane.resend(edit self, plan: Plan, campaign: Campaign) {
       @expired.push(expiry)
     }
   }
+}
+
+pub spec fn put_back(expired: [Expiry], campaign: Campaign, now: Tick) -> [Message] {
+  expired
+    .filter(expiry => expiry.message.campaign == campaign)
+    .map(expiry => expiry.message.resent(now))
 }
 
 fn Lane.count(edit self, message: Message, plan: Plan, tally: Tally) {

@@ -25,6 +25,9 @@ pub fn Message.new(campaign: Campaign, mailbox: Mailbox, queued_at: Tick) -> Mes
 
 // The same message, back in the queue after it has expired. Its day starts again.
 pub fn Message.resent(self, now: Tick) -> Message {
+  claim result.campaign == @campaign and result.contact() == @contact()
+  claim result.is_resent and result.queued_at == now
+
   Message { ..self, queued_at: now, is_resent: true }
 }
 

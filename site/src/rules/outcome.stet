@@ -71,6 +71,8 @@ pub fn unattended(seed: Int) -> Outcome { judge(Week.replay(seed, [], clock.shif
 
 // The same week, worked by someone who looks once an hour, and pauses and isolates each offender.
 pub fn by_the_book(seed: Int) -> Outcome {
+  claim before Week.decide(_, order) { order is not :resend(_) }
+
   var played = Week(seed)
   for now in clock.shift_start..=clock.shift_end by clock.ticks_per_hour {
     played.advance_to(now)

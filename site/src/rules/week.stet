@@ -106,6 +106,11 @@ pub fn Week.decide(edit self, order: Order) -> Bool {
     identical(@solo(provider), solo.ordered(old @solo(provider), order))
   }
 
+  // A resend puts that campaign's expired mail behind each provider's queue, and leaves the plan.
+  claim if order is :resend(campaign) and not @is_over() {
+    @plan == old @plan and @has_put_back(campaign, old @lanes)
+  }
+
   // Just the orders that changed the plan or put mail back are kept for a replay.
   claim result
     == (@plan != old @plan or any i in 0..@lanes.size { @lanes[i].queue != old @lanes[i].queue })
@@ -120,9 +125,37 @@ pub fn Week.decide(edit self, order: Order) -> Bool {
 
 // Returns false if there's nothing to put back.
 fn Week.resend(edit self, campaign: Campaign) -> Bool {
+  proved require not @is_over()
+  claim @has_put_back(campaign, old @lanes)
+  claim result == any i in 0..@lanes.size { @lanes[i].queue != old @lanes[i].queue }
+  claim identical(self, Week { ..old self, lanes: @lanes })
+  claim every provider: Provider {
+    identical(@solo(provider), solo.ordered(old @solo(provider), :resend(campaign)))
+  }
+
   has_expired = @count_expired(campaign) > 0
-  for edit lane in @lanes { lane.resend(@plan, campaign) }
+  for i, edit lane in @lanes {
+    invariant every j in i..@lanes.size { identical(@lanes[j], old @lanes[j]) }
+    invariant every j in 0..i {
+      identical(
+        some(Solo { lane: @lanes[j], plan: @plan, schedule: @schedule }),
+        solo.ordered(
+          Solo { lane: old @lanes[j], plan: @plan, schedule: @schedule },
+          :resend(campaign),
+        ),
+      )
+    }
+
+    lane.resend(@plan, campaign)
+  }
+
   has_expired
+}
+
+spec fn Week.has_put_back(self, campaign: Campaign, before: [Lane]) -> Bool {
+  every i, was in before {
+    @lanes[i].queue == was.queue + lane.put_back(was.expired, campaign, @now)
+  }
 }
 
 // The moves of either of the customer's streams.
@@ -352,5 +385,7 @@ pub fn Week.count_queued(self, counts: fn(Campaign) -> Bool) -> Int {
 
 // How many of the campaign's messages a resend would put back.
 pub fn Week.count_expired(self, campaign: Campaign) -> Int {
+  claim result == @lanes.sum(each => lane.put_back(each.expired, campaign, @now).size)
+
   @lanes.sum(lane => Int(lane.expired.count(expiry => expiry.message.campaign == campaign)))
 }
