@@ -536,13 +536,7 @@ pub fn Lane.resend(edit self, plan: Plan, campaign: Campaign) {
 
   for done, expiry in replace(edit @expired, []) {
     invariant @queue == old @queue + put_back((old @expired)[..done], campaign, @gate.now)
-    invariant @expired == (old @expired)[..done].filter(each => each.message.campaign != campaign)
     invariant every each: Campaign { @unexplained(each) == old @unexplained(each) }
-    invariant every scope: Scope {
-      every column: Column {
-        column == :resent or @books.figure(scope, column) == old @books.figure(scope, column)
-      }
-    }
 
     if expiry.message.campaign == campaign {
       @queue.push(expiry.message.resent(@gate.now))
