@@ -103,7 +103,8 @@ tested.
 Every bounce and complaint that a provider reports suppresses its recipient for good, and nothing
 else does. No later message from that sender to them passes the gate, and a provider is offered just
 what its gate has passed. Their queued mail is gone by the end of the same quarter hour. All of
-that covers both streams, whichever one they objected to. (gate.stet, lane.stet)
+that covers both streams, whichever one they objected to. It covers resent mail too, which is gone
+by the end of the next quarter hour. (gate.stet, lane.stet)
 
 **A new address never exceeds its daily allowance.** The attempts that it has made today, at all the
 providers and in both streams together, are within the allowance, which starts at 600. Whatever a
@@ -114,8 +115,8 @@ was used. Which of those days earn a larger share, and which a smaller, is only 
 **One provider's refusals never slow the mail going to another.** Running the clock, giving an order
 and replaying a saved week each leave a provider's queue, paces and shares exactly as they'd be in a
 week that had no other provider. The compiler checks that the page's orders only come from the
-controls for isolating, pausing and moving, or from a saved week. That desk.stet saves and restores
-just the orders that you gave is only tested. (week.stet, solo.stet, app.stet)
+controls for isolating, pausing, resending and moving, or from a saved week. That desk.stet saves
+and restores just the orders that you gave is only tested. (week.stet, solo.stet, app.stet)
 
 **Bulk mail is never tried on a route ahead of a waiting receipt that isn't paused.** In a quarter
 hour, a provider is offered no receipt after any bulk mail. If bulk mail was tried on a route, each
@@ -131,8 +132,19 @@ the bulk mail is only tested. (lane.stet, plan.stet)
 its recipient is suppressed, or it has waited a day, and it's never delivered twice. It's only left
 waiting if it's paused, it has just been refused, or its route's pace or share is used up. Each
 campaign's books balance with its queue. Whether a dropped message is counted as suppressed or as
-expired, what counts as on time, and that each stream's oldest mail goes first are only tested.
-(lane.stet, week.stet)
+expired, and that each stream's oldest mail goes first, are only tested. (lane.stet, week.stet)
+
+**Resending one campaign puts no other campaign's mail in the queue.** Just the mail that expires is
+kept, until its hour isn't one of the last 24. A resend puts all that's kept of that campaign behind
+each provider's queue, and no longer keeps it, so it can't be put back twice. The count for the
+button is of just that mail. A resend changes no pause or address, nor the counts of what was handed
+in or dropped, and the book never orders one. That it goes back in the order in which it expired,
+and that the count agrees with "Dropped, 24 h", are only tested. (lane.stet, week.stet,
+outcome.stet)
+
+**Resent mail never counts as on time.** All that's put back is marked as resent, and the books
+count as on time just the mail that's accepted within an hour and has no such mark. How Friday's
+percentages are worked out from the books is only tested. (mail.stet, books.stet, lane.stet)
 
 **Routes keep to their pace.** A route makes no more attempts in a quarter hour than its pace, and
 its next pace goes by that pace and its own replies alone. It falls after a refusal, down to a
@@ -188,7 +200,8 @@ Also proved:
 - When each promotion starts, in all 9,999 weeks.
 - Which moves the diary lists, under generated orders.
 - A replay gives the week that was played, under generated orders, and one saved week still ends
-  with the figures that it has had since there were streams.
+  with the figures that it has had since there were streams. That week has no resend, so it also
+  checks that such a week plays out as it did before there were any.
 - How a save from before the streams is read.
 - In 20 unattended weeks, the ranking accuses both customers who bought lists, and nobody else.
 - All that the page shows and does, including which entries it passes to the rules, and which order
