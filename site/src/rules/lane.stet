@@ -359,6 +359,12 @@ fn Lane.send_stream(edit self, plan: Plan, stream: Stream, edit replies: List<Ta
       if may_go and @send(message, address) is some(reply) {
         route.count(reply)
         if reply != :refused { continue }
+
+        // This is its reason to wait, which the prover is slow to find by itself.
+        prove @receiver.answers.has(Answer {
+          attempt: Attempt { message, address, sent_at: @gate.now },
+          reply: :refused,
+        })
       }
     }
 
