@@ -103,8 +103,8 @@ tested.
 Every bounce and complaint that a provider reports suppresses its recipient for good, and nothing
 else does. No later message from that sender to them passes the gate, and a provider is offered just
 what its gate has passed. Their queued mail is gone by the end of the same quarter hour. All of
-that covers both streams, whichever one they objected to. It covers resent mail too, which is gone
-by the end of the next quarter hour. (gate.stet, lane.stet)
+that covers both streams, whichever one they objected to. Mail that's resent to them doesn't pass
+either, and is gone by the end of the next quarter hour. (gate.stet, lane.stet)
 
 **A new address never exceeds its daily allowance.** The attempts that it has made today, at all the
 providers and in both streams together, are within the allowance, which starts at 600. Whatever a
