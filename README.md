@@ -94,105 +94,106 @@ doesn't count.
 
 ## The rules, and what's proved
 
-The claims are in site/src/rules, and those about the whole page are in app.stet. They hold in every
-week and whatever you order, for every call that returns. Apart from one about saves, no rule here
-is left to a check at run time. Some indexes and sums are, so that the page never panics is only
-tested.
+Each rule below is proved for every week and whatever you order, except where it says otherwise. The
+files in brackets have its claims, and most of them are in site/src/rules.
+
+The proofs are about the simulated week, and they all stop at the same places. These are only
+tested:
+
+- That the page shows what the rules work out, and that each control gives the right order. So it's
+  only tested that Isolate, its Undo and the book move just the bulk mail, that the warning is
+  drawn, and that the clock really stops.
+- That a reload or another tab has the same week, with all of your orders. REVIEWS.md has a case in
+  which a second tab loses one.
+- That the ranking, the catches and the warning look back a full 24 hours.
+- That the page never panics. The proofs say nothing about a step that does.
 
 **A recipient who bounced or complained gets no more mail from that sender, even if it's queued.**
-Every bounce and complaint that a provider reports suppresses its recipient for good, and nothing
-else does. No later message from that sender to them passes the gate, and a provider is offered just
-what its gate has passed. Their queued mail is gone by the end of the same quarter hour. All of
-that covers both streams, whichever one they objected to. Mail that's resent to them doesn't pass
-either, and is gone by the end of the next quarter hour. (gate.stet, lane.stet)
+Every bounce and complaint suppresses its recipient for good, in both of that sender's streams, and
+nothing else suppresses anyone. Their queued mail is dropped within the same quarter hour. Mail
+that's resent to them is never sent, and is dropped in the next one. (gate.stet, lane.stet)
 
-**A new address never exceeds its daily allowance.** The attempts that it has made today, at all the
-providers and in both streams together, are within the allowance, which starts at 600. Whatever a
-gate or a lane does, a share only changes at midnight, at most doubles, and only grows if half of it
-was used. Which of those days earn a larger share, and which a smaller, is only tested.
-(warmup.stet, gate.stet, lane.stet, week.stet)
+**A new address never exceeds its daily allowance.** That counts all of the day's attempts, at every
+provider and in both streams. The allowance starts at 600. A provider's share of it changes only at
+midnight, at most doubles, and grows only if half of it was used. Which days earn a larger share,
+and which a smaller, is only tested. (warmup.stet, gate.stet, lane.stet, week.stet)
 
-**One provider's refusals never slow the mail going to another.** Running the clock, giving an order
-and replaying a saved week each leave a provider's queue, paces and shares exactly as they'd be in a
-week that had no other provider. The compiler checks that the page's orders only come from the
-controls for isolating, pausing, resending and moving, or from a saved week. That desk.stet saves
-and restores just the orders that you gave is only tested. (week.stet, solo.stet, app.stet)
+**One provider's refusals never slow the mail going to another.** Given the same orders, a
+provider's queue, paces and shares are exactly what they'd be if there were no other provider. The
+compiler checks that orders come only from your controls, or from a saved week. (week.stet,
+solo.stet, app.stet)
 
-**Bulk mail is never tried on a route ahead of a waiting receipt that isn't paused.** In a quarter
-hour, a provider is offered no receipt after any bulk mail. If bulk mail was tried on a route, each
-receipt that's left waiting for that route is paused, or was offered first and refused. That the
-bulk mail behind a refused receipt is refused too is only tested. (lane.stet)
+**Bulk mail is never tried on a route ahead of a waiting receipt that isn't paused.** In each
+quarter hour, a provider is offered its receipts before any bulk mail. Bulk mail may still be tried
+behind a receipt that has just been refused. That it's then refused too is only tested. (lane.stet)
 
-**Mail leaves only from its own stream's address, and moving one stream never moves the other.** All
-that a provider is offered comes from the address that the plan gives its stream, and isn't paused.
-An order changes the plan just as it says. That Isolate, its Undo and the book order a move of just
-the bulk mail is only tested. (lane.stet, plan.stet)
+**Mail leaves only from its own stream's address, and moving one stream never moves the other.**
+Paused mail never leaves. A move, a pause or a resume changes just the stream or the campaign that
+it names. (lane.stet, plan.stet)
 
-**No message goes missing.** Once it's handed in, it stays queued until it's accepted or bounced,
-its recipient is suppressed, or it has waited a day, and it's never delivered twice. It's only left
-waiting if it's paused, it has just been refused, or its route's pace or share is used up. Each
-campaign's books balance with its queue. Whether a dropped message is counted as suppressed or as
-expired, and that each stream's oldest mail goes first, are only tested. (lane.stet, week.stet)
+**No message goes missing, and none is delivered twice.** A message stays queued until it's accepted
+or bounced, its recipient is suppressed, or it has waited a day. After each quarter hour, it's only
+still waiting if it's paused, it has just been refused, or its route's pace or share is used up.
+Each campaign's counts agree with what's in its queue. Whether a dropped message is counted as
+suppressed or as expired, and that each stream's oldest mail goes first, are only tested.
+(lane.stet, week.stet)
 
-**Resending one campaign puts no other campaign's mail in the queue.** Just the mail that expires is
-kept, until its hour isn't one of the last 24. A resend puts all that's kept of that campaign behind
-each provider's queue, and no longer keeps it, so it can't be put back twice. The count for the
-button is of just that mail. A resend changes no pause or address, nor the counts of what was handed
-in or dropped, and the book never orders one. That it goes back in the order in which it expired,
-and that the count agrees with "Dropped, 24 h", are only tested. (lane.stet, week.stet,
-outcome.stet)
+**Resending one campaign puts no other campaign's mail in the queue.** It puts back all of that
+campaign's mail that expired in the last 24 hours and hasn't been resent since, behind the mail
+that's waiting. The button's number counts just that mail. A resend changes no pause or address, nor
+the counts of what was handed in or dropped, and the book never orders one. That the mail goes back
+in the order in which it expired, and that the number agrees with "Dropped, 24 h", are only tested.
+(lane.stet, week.stet, outcome.stet)
 
-**Resent mail never counts as on time.** All that's put back is marked as resent, and the books
-count as on time just the mail that's accepted within an hour and has no such mark. How Friday's
-percentages are worked out from the books is only tested. (mail.stet, books.stet, lane.stet)
+**Resent mail never counts as on time.** Mail is counted as on time just when it's accepted within
+an hour and hasn't been resent. Working out Friday's percentages from those counts is only tested.
+(mail.stet, books.stet, lane.stet)
 
 **Routes keep to their pace.** A route makes no more attempts in a quarter hour than its pace, and
-its next pace goes by that pace and its own replies alone. It falls after a refusal, down to a
-floor, and rises only after it was used in full with no refusal. How far it moves is only tested.
-(lane.stet, pace.stet)
+only its own replies change that pace. It falls after a refusal, down to a floor, and rises only
+after it was used in full with no refusal. How far it moves is only tested. (lane.stet, pace.stet)
 
-**A complaint is booked under the mail that earned it.** Each one that a provider reports quotes
-mail that the provider accepted. It's counted once, under that mail's hour, campaign and address,
-and the books count no others. Replies are booked in the same way. The entries that are read out for
-the ranking and the warning have all the complaints about their hours' mail.
-(receiver.stet, books.stet, lane.stet, week.stet)
+**A complaint is charged to the mail that earned it.** Every complaint is about mail that the
+provider accepted. It's counted once, under that mail's hour, campaign and address, and none is made
+up. Acceptances, refusals and bounces are counted in the same way. (receiver.stet, books.stet,
+lane.stet, week.stet)
 
-**What's caught depends only on the week and your orders.** At each quarter hour, each campaign is
-caught or cleared as described above, by the evidence in its own recent mail, which is what the
-Campaigns tab weighs too. No order changes a catch. Running the clock by any amount is the same as
-going a quarter hour at a time. Which figures count as Spoiling or Clean is only tested, and so is
-that a reload or another tab rebuilds the same week. (catches.stet, evidence.stet, week.stet)
+**What's caught depends only on the week and your orders.** Each quarter hour, a campaign is caught
+or cleared as "Using it" says, by the verdict on its own recent mail. Giving an order never catches
+or clears one by itself, and skipping ahead gives the same catches as going a quarter hour at a
+time. Which figures count as Spoiling or Clean is only tested. (catches.stet, evidence.stet,
+week.stet)
 
 **A campaign that's caught and isn't paused is always named in the warning.** The warning names just
-those, in the order described above, however long ago they were caught, and a move never changes
-which. The rule for stopping the clock says yes just when one of them is new. That the page draws
-the warning, and stops the clock when it's told to, is only tested. (advice.stet, plan.stet)
+those, the latest catch first, however long ago they were caught. A move never changes which. The
+rule that stops the clock for a catch applies just when one of them is new. The opening and Friday
+screens show no warning. (advice.stet, plan.stet)
 
 **The warning never blames an address unless the named campaign's mail from it earned a complaint.**
-That's one that a provider reported that week, and if the campaign has any about the last 24 hours
-of mail, it's one of those. It picks just the address described above. That it looks back over all
-of those hours, and its wording, are only tested. (advice.stet, week.stet)
+Of the addresses whose mail did, it picks the one that "Using it" describes. (advice.stet,
+week.stet)
 
-**The providers' opinions, and which lists were bought, stay hidden until Friday evening.** They're
-in private fields. The compiler checks that the pacing, the advice and the views can only ask for
-them through the week's report, and it's proved that there's no report until the week is over. Nor
-can a view or the advice run a copy of the week ahead. (app.stet, outcome.stet, package.stet)
+**The providers' opinions, and which lists were bought, stay hidden until Friday evening.** The
+compiler checks that the pacing, the advice and the views can only ask for them through Friday's
+report, and can't run a copy of the week ahead. It's proved that there's no report until the week is
+over. (app.stet, outcome.stet, package.stet)
 
-That doesn't cover what you can infer, or a new way out that's added to receiver.stet, schedule.stet
-or mail.stet. Nor does it stop desk.stet, saved.stet, outcome.stet or week.stet from replaying a
-week to its end. It's only tested that a recipient's number and the amount of mail don't give a
-bought list away. The day that it starts is still a clue, and in week 7 so is the hour.
+You may still be able to guess. The day that a bought list starts is a clue, and in week 7 so is the
+hour. That a recipient's name and the amount of mail give nothing away is only tested. Nor would the
+checks stop a programmer from adding a new way to read the secrets to receiver.stet, schedule.stet
+or mail.stet, or from replaying a week to its end in desk.stet, saved.stet, outcome.stet or
+week.stet.
 
 Also proved:
 
-- The save's reader refuses misdated orders. What it accepts opens at its own time, and no order
-  moves to another time. That no misdated save is restored some other way is checked on every call.
-  That every sound save is accepted is only tested.
-- A stream is alone just when no other customer has either stream on its address, and the spare
-  address is the first new one with neither stream of anyone's.
-- The count of late receipts, and the address that has the most, are as described above.
-- The ranking lists every customer, each with just the complaints that its entries have under their
-  campaigns, in order of verdict and then of rate. The rates and the verdicts are only tested.
+- A save with a misdated order is refused as it's read. One that's accepted opens at its own time,
+  with no order moved to another time. That no misdated save is opened some other way is checked on
+  every call. That every sound save is accepted is only tested.
+- A stream is alone just when no other customer has either stream on its address. The spare address
+  for Isolate is the first new one that no customer uses.
+- The count of late receipts, and the address that has the most, are as "Using it" says.
+- The ranking lists every customer, in order of verdict and then of rate, and charges each with just
+  their own campaigns' complaints. The rates and the verdicts are only tested.
 
 ## What's only tested
 
@@ -204,9 +205,8 @@ Also proved:
   checks that such a week plays out as it did before there were any.
 - How a save from before the streams is read.
 - In 20 unattended weeks, the ranking accuses both customers who bought lists, and nobody else.
-- All that the page shows and does, including which entries it passes to the rules, and which order
-  each control gives. Page tests read back its figures, tables and drawings, and try reloads, two
-  tabs whose saves cross, late Undos, damaged saves, a phone's width and random use.
+- All that the page shows and does. Page tests read back its figures, tables and drawings, and try
+  reloads, two tabs whose saves cross, late Undos, damaged saves, a phone's width and random use.
 
 ## The code
 
