@@ -6,7 +6,7 @@ import ../saved { Saved }
 
 with test_tabs
 
-fn tick_at(time: Str) -> Int {
+pub fn tick_at(time: Str) -> Int {
   List.filled_by(clock.shift_end + 1, tick => clock.label(tick)).find(time)
     else panic("no such time")
 }
@@ -20,25 +20,25 @@ fn open_at(time: Str, given: [(Str, Order)] = []) -> BrowserTab {
 }
 
 // Another tab runs the clock.
-fn run_to(tab: BrowserTab, time: Str) {
+pub fn run_to(tab: BrowserTab, time: Str) {
   so_far = json.decode<Saved>(tab.stored(:local, "week") else panic("the week has been saved"))
   tab.store(:local, "week", json.encode(Saved { ..so_far, now: tick_at(time) }))
   wait(100ms)
   expect tab.texts(css("#clock")) == [time]
 }
 
-fn open_file(tab: BrowserTab, customer: Str) {
+pub fn open_file(tab: BrowserTab, customer: Str) {
   if tab.count(css("dialog")) > 0 { tab.click("Close") }
   tab.click("Open the file on {customer}")
 }
 
 fn row(title: Str) -> Text { "dialog tr:has([aria-label$=' {title}'])" }
 
-fn buttons(tab: BrowserTab, title: Str) -> List<Text> { tab.texts(css("{row(title)} button")) }
+pub fn buttons(tab: BrowserTab, title: Str) -> List<Text> { tab.texts(css("{row(title)} button")) }
 
 fn accepted(tab: BrowserTab, title: Str) -> Text { tab.texts(css("{row(title)} > *"))[2] }
 
-fn in_queue(tab: BrowserTab, title: Str) -> Text { tab.texts(css("{row(title)} > *"))[3] }
+pub fn in_queue(tab: BrowserTab, title: Str) -> Text { tab.texts(css("{row(title)} > *"))[3] }
 
 // Its count, and then its note.
 fn figure(tab: BrowserTab, label: Str) -> List<Text> {
