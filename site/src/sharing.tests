@@ -1,7 +1,11 @@
 import json
+import random
 import test_tabs { BrowserTab, css, open_blank_tab, role, wait }
+import ./rules/cast { Address }
+import ./rules/plan { Order }
+import ./rules/week { Decision }
 import ./saved { Saved }
-import ./views/orders { buttons, in_queue, open_file, run_to, tick_at }
+import ./views/orders { buttons, describe, in_queue, open_file, run_to, tick_at }
 
 with test_tabs
 
@@ -41,7 +45,9 @@ fn settle(overwritten: BrowserTab, last_to_save: BrowserTab) {
 const lost = "Another tab changed the week, so this order was lost: "
 
 fn lost_orders(tab: BrowserTab) -> List<Text> {
-  tab.texts(css(".toast")).filter_map(words => words.strip_prefix(lost).map(rest => Text(rest)))
+  tab.texts(css(".toast"))
+    .filter(words => words.starts_with(lost))
+    .map(words => words.replace(lost, "").replace(" ×", ""))
 }
 
 fn pause_and_resend(first: BrowserTab, second: BrowserTab, hears_of_pause: Bool) {
@@ -127,4 +133,72 @@ test "an order that's given after a damaged save is reported lost when the real 
   for tab in [first, second] { expect tab.texts(css(".time, main")) == real_week }
   expect lost_orders(second) == ["Moved bulk mail for Okapi Travel to Elm."]
   expect lost_orders(first).is_empty()
+}
+
+type Act = pause_or_resume | move | skip_hour | open_help | hear | replay_week
+
+// Gives the order that the tab confirmed, if it did.
+fn perform(act: Act, tab: BrowserTab, other: BrowserTab, to: Address) -> Order? {
+  if tab.count(css("dialog")) > 0 { tab.click("Close") }
+  match act {
+    :pause_or_resume => {
+      open_file(tab, "Marlow Playhouse")
+      is_paused = buttons(tab, "Your tickets") == ["Resume"]
+      tab.click(if is_paused { "Resume Your tickets" } else { "Pause Your tickets" })
+      return if is_paused { Order.resume(:tickets) } else { Order.pause(:tickets) }
+    }
+    :move => {
+      open_file(tab, "Okapi Travel")
+      if tab.value("Bulk mail from") == to.name { return none }
+      tab.type("Bulk mail from", to.name)
+      return Order.move(:okapi, :bulk, to)
+    }
+    :skip_hour => tab.click("+1 hour")
+    :open_help => tab.click("Help")
+    :hear => pass_on(other, tab)
+    :replay_week => {
+      tab.click("New week")
+      tab.click("Replay week 7")
+    }
+  }
+
+  none
+}
+
+fn is_move(decision: Decision) -> Bool { decision.order is :move(_, _, _) }
+
+test "whatever she does in two tabs, and however late they hear, each order stands or is reported" {
+  set_time_limit(120s)
+  var chance = random.new(each(1..=24))
+  (first, second) = two_tabs_at("Mon 09:00")
+  tabs = [first, second]
+
+  // These are each tab's orders since she last started a week on purpose.
+  var confirmed = List.filled(2, List<Decision>()), has_started = false
+  for _ in 0..8 {
+    (i, to) = (chance.below(2), Address.all[chance.below(3)])
+    act = if chance.below(2) == 0 { Act.all[chance.below(2)] } else { Act.all[chance.below(6)] }
+    if perform(act, tabs[i], tabs[1 - i], to) is some(order) {
+      confirmed[i].push(Decision { at: tick_at(tabs[i].texts(css("#clock"))[0]), order })
+    }
+
+    if act == :replay_week { (confirmed, has_started) = (List.filled(2, []), true) }
+    wait(500ms)
+  }
+
+  settle(first, second)
+  expect first.texts(css(".time, main")) == second.texts(css(".time, main"))
+  kept = json.decode<Saved>(first.stored(:local, "week") else "").decisions
+  expect kept.all(decision => confirmed.any(own => own.has(decision)))
+  for i, own in confirmed {
+    for decision in own {
+      is_told = lost_orders(tabs[i]).has(describe(decision.order))
+      expect is_told or kept.count(it => it == decision) >= own.count(it => it == decision)
+
+      // Only a new week, or the other tab's order about the same mail, is a reason to lose one.
+      expect not is_told
+        or has_started
+        or confirmed[1 - i].any(it => is_move(it) == is_move(decision))
+    }
+  }
 }
