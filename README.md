@@ -75,6 +75,26 @@ dialog in one tab stops the clock in the others, which then follow it. A save fr
 streams still opens, though it plays out differently. Each of its moves counts as a move of the
 receipts and then one of the bulk mail.
 
+**If tabs give orders before hearing from each other,** they all stand, each at its own quarter hour
+and in the order that you gave them, even if a tab has since been closed. Opening a dialog takes
+none away. An order stands as it was worded, so two tabs' Isolates can share an address, and one
+that's left with nothing to do, such as a second resend of the same mail, has no line in the diary.
+
+An order can't be kept in these cases. The tab that confirmed it then says "Another tab changed the
+week, so this order was lost:" and the order's words, until you dismiss that.
+
+- Two tabs send one stream to different addresses, or one pauses what the other resumes. In the same
+  quarter hour, the order that you gave later stands. Otherwise both do, unless the one that you
+  gave first is later in the week and would undo the other, which is then lost.
+- You gave it in a week that you had already replaced in another tab. The orders that you gave
+  before starting a week go with no notice.
+- You gave it after a damaged save, and another tab brought the real week back.
+
+These limits remain. A tab can report a lost order after a reload, but not once it's closed. A tab
+that's still running an earlier version of the page reports nothing, and if its save crosses
+another's, its orders may be lost or listed twice. If the browser's storage is full or blocked, the
+page says that it couldn't save, and other tabs hear nothing.
+
 **A save is damaged** if it can't be read, or if an order is dated before Mon 09:00, after the
 save's own time, or earlier than the order before it. The page then opens week 7 afresh, and says so
 until you work the clock, give an order or start a week. Opening a dialog or choosing a speed
@@ -103,8 +123,8 @@ tested:
 - That the page shows what the rules work out, and that each control gives the right order. So it's
   only tested that Isolate, its Undo and the book move just the bulk mail, that the warning is
   drawn, and that the clock really stops.
-- That a reload or another tab has the same week, with all of your orders. REVIEWS.md has a case in
-  which a second tab loses one.
+- That a reload or another tab hears of all your orders, that tabs end up with the same week, and
+  that the notice of a lost order is shown.
 - That the ranking, the catches and the warning look back a full 24 hours.
 - That the page never panics. The proofs say nothing about a step that does.
 
@@ -186,6 +206,10 @@ week.stet.
 
 Also proved:
 
+- When a tab hears from another in the same week, it keeps every order of both, but for one that a
+  rival order overrules. No order is made up, or moved into another week. Each confirmed order
+  that's missing is picked out for a notice, unless you started a week after giving it. Which orders
+  are rivals, and which of two different weeks is kept, are only tested. (sharing.stet)
 - A save with a misdated order is refused as it's read. One that's accepted opens at its own time,
   with no order moved to another time. That no misdated save is opened some other way is checked on
   every call. That every sound save is accepted is only tested.
@@ -212,7 +236,8 @@ Also proved:
 
 site/src/rules has the simulation, with no vars or views: start at lane.stet. desk.stet has the
 page's state, and site/src/views draws it. A week is saved as its number, the time and your orders,
-and is replayed from those, so a change to the simulation changes saved weeks too.
+and is replayed from those, so a change to the simulation changes saved weeks too. sharing.stet joins
+two tabs' saves, and copies.stet keeps one tab from saving over what another has done.
 
 In a window under 768 pixels wide, the map and the timeline are drawn for that width, with narrower
 boxes and fewer hour marks (views/pictures.stet).

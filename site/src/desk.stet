@@ -1,5 +1,6 @@
 // The page's state: the week that's being played, and its clock.
 import storage
+import ./copies
 import ./rules/advice
 import ./rules/cast { Address, Sender }
 import ./rules/clock
@@ -7,7 +8,9 @@ import ./rules/outcome
 import ./rules/plan { Order }
 import ./rules/ranking
 import ./rules/routes
+import ./rules/week { Decision }
 import ./saved { Saved }
+import ./sharing { Given, Journal }
 
 pub table Speed | label: Str | tick: Duration {
   normal        | "1×"       | 1s
@@ -18,10 +21,25 @@ pub table Speed | label: Str | tick: Duration {
 pub type Dialog = file(Sender) | new_week | help
 
 live store =
-  storage.slot("week", Saved {}, from_text: saved.from_text, on.outside_change: follow_other_tab())
+  storage.slot("week", Saved {}, from_text: saved.from_text, on.outside_change: follow_save())
 
-pub var week = @store.value.restore()
-var revision = @store.value.revision
+live other_tabs = storage.watch(
+  copies.prefix,
+  on.outside_change: for theirs in copies.read_new() { follow_other_tab(Journal(theirs)) },
+)
+
+var journal =
+  sharing.opening(if @store.is_unreadable { none } else { @store.value }, copies.all())
+
+pub var week = @journal.to_saved().restore()
+
+// The stamp of the last thing that she did in this tab.
+var last_used = 0
+
+// The orders that this tab has confirmed, which it remembers through a reload.
+live confirmed = storage.slot("confirmed", List<Given>(), area: :session, shows_notice: false)
+live still_standing = @journal.standing_of(@confirmed.value)
+pub live is_missing_orders = @still_standing != @confirmed.value
 
 // Whether this week stands in for a damaged save, and she has yet to do anything in it.
 pub var has_lost_week = @store.is_unreadable
@@ -64,6 +82,7 @@ pub fn skip_hour() {
 fn advance(ticks: Int) {
   before = @week.now
   @week.advance_to(min(@week.now + ticks, clock.shift_end))
+  @journal.now = @week.now
   if @week.is_over() or advice.has_new_offender(@week.catches, @week.plan, before) {
     @is_running = false
   }
@@ -72,45 +91,77 @@ fn advance(ticks: Int) {
 // Returns false if the order changes nothing.
 pub fn decide(order: Order) -> Bool {
   has_changed = @week.decide(order)
+  if has_changed {
+    given = Given { decision: Decision { at: @week.now, order }, stamp: next_stamp() }
+    @journal.orders.push(given)
+    @confirmed.set(@confirmed.value + [given])
+  }
+
   take_lead()
   has_changed
 }
 
+// The orders that she has yet to be told were lost. A damaged save has a notice of its own.
+pub fn take_lost_orders() -> List<Order> {
+  lost = if @has_lost_week { [] } else { @journal.lost_of(@confirmed.value) }
+  @confirmed.set(@still_standing)
+  lost.map(given => given.decision.order)
+}
+
 pub fn start_week(seed: saved.WeekNumber) {
-  load(Saved { seed })
+  began = next_stamp()
+
+  // The leap puts this week ahead of the old one, however much she does in a tab that's behind. But
+  // she hasn't chosen to replace a week that was hidden from her by a damaged save.
+  revision = if @has_lost_week { @journal.revision } else { began }
+  (@journal, @is_running, @dialog) = (Journal(Saved { seed, began, revision }), false, none)
+  load()
   take_lead()
 }
 
-fn save() { @store.set(saved.snapshot(@week, @revision)) }
+fn next_stamp() -> Int { @journal.next_stamp(Clock.now()) }
+
+fn save() {
+  // What another tab has saved may be here already, though word of it is still on its way.
+  @store.read_again()
+  @store.set(@journal.to_saved())
+}
 
 // Tabs share one week, so the one that was used last leads, and the others stop and follow it.
 fn take_lead() {
-  @has_lost_week = false
-  @revision += 1
+  (@has_lost_week, @last_used) = (false, next_stamp())
+  @journal.revision += 1
   save()
+  copies.leave(@journal.to_saved())
 }
 
-fn follow_other_tab() {
-  theirs = @store.value
+fn follow_save() {
+  theirs = @journal.read(@store.value)
+  follow_other_tab(theirs)
 
-  // A tab that hadn't yet heard what she did here has saved a tick on top of it. A save with no
-  // revision is from an earlier version of the page, and may be the newer of the two.
-  if 0 < theirs.revision < @revision {
-    save()
+  // A tab that hadn't yet heard what she did here has saved on top of it.
+  if @journal != theirs { save() }
+}
+
+fn follow_other_tab(theirs: Journal) {
+  ours = replace(edit @journal, sharing.join(@journal, theirs))
+  if theirs.revision >= ours.revision or @journal != ours {
+    (@is_running, @has_lost_week) = (false, false)
+  }
+
+  if @journal.seed == ours.seed and @journal.orders == ours.orders and @journal.now >= ours.now {
+    @week.advance_to(@journal.now)
     return
   }
 
-  (@revision, @is_running, @has_lost_week) = (theirs.revision, false, false)
-  if theirs.seed == @week.seed and theirs.decisions == @week.decisions and theirs.now >= @week.now {
-    @week.advance_to(theirs.now)
-  } else {
-    load(theirs)
-  }
+  // A dialog stays open for orders that she gave before she opened it.
+  is_catching_up =
+    @journal.is_same_week(ours) and @journal.orders.all(given => given.stamp <= @last_used)
+  if not is_catching_up { @dialog = none }
+  load()
 }
 
-fn load(from: Saved) {
-  (@week, @is_running, @dialog) = (from.restore(), false, none)
-}
+fn load() { @week = @journal.to_saved().restore() }
 
 pub fn open(chosen: Dialog) {
   @dialog = chosen

@@ -16,6 +16,11 @@ pub data Saved {
   decisions: List<Decision> = [],
   // This goes up with each thing that she does, and not with the ticks of a running clock.
   revision: Int = 0,
+  // This tells one playing of a week from another. It's the stamp of her starting it, or 0 for a
+  // first visit's week, or less for one that stands in for a damaged save.
+  began: Int = 0,
+  // When she gave each of the decisions, in milliseconds by the browser's clock.
+  stamps: List<Int> = [],
 } where now >= clock.shift_start
 
 pub Saved is Json {
@@ -56,10 +61,6 @@ fn with_streams(decision: DecisionV1) -> List<Decision> {
     :pause(campaign) => [Decision { at, order: :pause(campaign) }]
     :resume(campaign) => [Decision { at, order: :resume(campaign) }]
   }
-}
-
-pub fn snapshot(played: Week, revision: Int) -> Saved {
-  Saved { seed: played.seed, now: played.now, decisions: played.decisions, revision }
 }
 
 // Returns none if the save is damaged.

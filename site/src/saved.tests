@@ -9,7 +9,7 @@ test "a week that was saved earlier still plays out as it did" {
   ) else panic("the save is sound")
 
   played = stored.restore()
-  expect snapshot(played, 0) == stored
+  expect Saved { seed: played.seed, now: played.now, decisions: played.decisions } == stored
   expect books.total(played.entries_since(0), _ => true) == Tally {
     queued: 175_339,
     accepted: 147_666,

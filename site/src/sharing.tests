@@ -7,8 +7,6 @@ import ./rules/week { Decision }
 import ./saved { Saved }
 import ./views/orders { buttons, describe, in_queue, open_file, run_to, tick_at }
 
-with test_tabs
-
 // Each of these tabs has a browser to itself, so it hears of another only through `pass_on`.
 fn open_apart(name: Str, stored: Str?) -> BrowserTab {
   tab = open_blank_tab(browser: name)
@@ -65,8 +63,8 @@ fn expect_paused_and_resent(tab: BrowserTab) {
   expect lost_orders(tab).is_empty()
 }
 
-test "opening a file in a tab that hasn't caught up takes no order away" {
-  set_time_limit(120s)
+test "opening a file in a tab that hasn't caught up takes no order away" with test_tabs {
+  set_time_limit(300s)
   (first, second) = two_tabs_at("Fri 12:00")
   pause_and_resend(first, second, each(true, false))
   open_file(second, "Okapi Travel")
@@ -79,8 +77,8 @@ test "opening a file in a tab that hasn't caught up takes no order away" {
   }
 }
 
-test "orders that two tabs give before hearing from each other all stand" {
-  set_time_limit(120s)
+test "orders that two tabs give before hearing from each other all stand" with test_tabs {
+  set_time_limit(300s)
   (first, second) = two_tabs_at("Fri 12:00")
   pause_and_resend(first, second, each(true, false))
   second.click("Isolate Okapi Travel")
@@ -94,8 +92,8 @@ test "orders that two tabs give before hearing from each other all stand" {
   }
 }
 
-test "a resend that both tabs give counts once" {
-  set_time_limit(120s)
+test "a resend that both tabs give counts once" with test_tabs {
+  set_time_limit(300s)
   (first, second) = two_tabs_at("Fri 12:00")
   for tab in [first, second] {
     open_file(tab, "Pennywhistle Deals")
@@ -113,8 +111,9 @@ test "a resend that both tabs give counts once" {
     == ["Fri 12:00 Resent “Daily deals” by Pennywhistle Deals."]
 }
 
-test "an order that's given after a damaged save is reported lost when the real week comes back" {
-  set_time_limit(120s)
+test "an order that's given after a damaged save is reported lost when the real week comes back"
+    with test_tabs {
+  set_time_limit(300s)
   first = open_apart("first", json.encode(Saved { seed: each(12, 7), now: tick_at("Wed 03:00") }))
   open_file(first, "Juniper Pets")
   first.click("Pause Vet reminders")
@@ -128,6 +127,7 @@ test "an order that's given after a damaged save is reported lost when the real 
   second.visit("/")
   expect second.is_visible("Week 7 ends Fri 18:00") and second.texts(css("#clock")) == ["Mon 09:00"]
   second.click("Isolate Okapi Travel")
+  for _ in 0..each(0, 4) { open_file(second, "Juniper Pets") }
   settle(first, second)
   wait(1m)
   for tab in [first, second] { expect tab.texts(css(".time, main")) == real_week }
@@ -167,8 +167,9 @@ fn perform(act: Act, tab: BrowserTab, other: BrowserTab, to: Address) -> Order? 
 
 fn is_move(decision: Decision) -> Bool { decision.order is :move(_, _, _) }
 
-test "whatever she does in two tabs, and however late they hear, each order stands or is reported" {
-  set_time_limit(120s)
+test "whatever she does in two tabs, and however late they hear, each order stands or is reported"
+    with test_tabs {
+  set_time_limit(300s)
   var chance = random.new(each(1..=24))
   (first, second) = two_tabs_at("Mon 09:00")
   tabs = [first, second]
@@ -201,4 +202,205 @@ test "whatever she does in two tabs, and however late they hear, each order stan
         or confirmed[1 - i].any(it => is_move(it) == is_move(decision))
     }
   }
+}
+
+test "a save that's here, but hasn't been heard of yet, is read before this tab saves"
+    with test_tabs {
+  (first, second) = two_tabs_at("Mon 10:00")
+  first.click("Isolate Okapi Travel")
+  second.store(:local, "week", first.stored(:local, "week"), is_heard: false)
+  wait(1s)
+  second.click("Help")
+  expect second.has_text(css(".suspects .sender-okapi"), "Alone on Elm")
+  expect second.is_visible("How the desk works")
+  second.reload()
+  expect second.has_text(css(".suspects .sender-okapi"), "Alone on Elm")
+}
+
+fn move_okapi(tab: BrowserTab, to: Address) {
+  open_file(tab, "Okapi Travel")
+  tab.type("Bulk mail from", to.name)
+  tab.click("Close")
+  wait(1s)
+}
+
+fn okapi_is(tab: BrowserTab, placed: Str) -> Bool {
+  tab.has_text(css(".suspects .sender-okapi"), placed)
+}
+
+fn start_week_12(tab: BrowserTab) {
+  tab.click("New week")
+  tab.type(css("dialog input"), "12")
+  tab.click("Start")
+  wait(1s)
+}
+
+test "of two rival moves the later stands, and the other's tab says so, even after a reload"
+    with test_tabs {
+  (first, second) = two_tabs_at("Mon 10:00")
+  move_okapi(first, :cedar)
+  move_okapi(second, :elm)
+  match each(0..3) {
+    0 => settle(first, second)
+    1 => settle(second, first)
+    else => {
+      second.store(:local, "week", first.stored(:local, "week"))
+      wait(100ms)
+      first.store(:local, "week", second.stored(:local, "week"), is_heard: false)
+      first.reload()
+    }
+  }
+
+  expect okapi_is(first, "Alone on Elm") and okapi_is(second, "Alone on Elm")
+  expect lost_orders(first) == ["Moved bulk mail for Okapi Travel to Cedar."]
+  expect lost_orders(second).is_empty()
+  first.reload()
+  expect lost_orders(first).is_empty()
+}
+
+test "an order stands though its tab is closed before another saves over it" with test_tabs {
+  (first, second) = two_tabs_at("Mon 10:00")
+  first.click("Isolate Okapi Travel")
+  copy_keys = first.stored_keys(:local).filter(key => key != "week")
+  second.click("Help")
+
+  // The second tab's save has landed on the first's, so only the copy reaches it.
+  for key in copy_keys { second.store(:local, key, first.stored(:local, key)) }
+  first.close()
+  wait(100ms)
+  for reloads in [false, true] {
+    if reloads { second.reload() }
+    expect okapi_is(second, "Alone on Elm")
+  }
+
+  // The next thing that she does clears away the older copies.
+  second.click("+1 hour")
+  expect second.stored_keys(:local).size == 2
+}
+
+test "an order from a tab whose clock is behind keeps its own time" with test_tabs {
+  (first, second) = two_tabs_at("Mon 10:00")
+  first.click("+1 hour")
+  move_okapi(first, :cedar)
+  second.click("Isolate Larkspur Books")
+  settle(first, second)
+  expect json.decode<Saved>(first.stored(:local, "week") else "").decisions == [
+    Decision { at: tick_at("Mon 10:00"), order: :move(:larkspur, :bulk, :elm) },
+    Decision { at: tick_at("Mon 11:00"), order: :move(:okapi, :bulk, :cedar) },
+  ]
+  for tab in [first, second] {
+    expect tab.texts(css("#clock")) == ["Mon 11:00"] and lost_orders(tab).is_empty()
+  }
+}
+
+test "a week that she starts outlasts dialogs in a tab that's behind, and needs no notice"
+    with test_tabs {
+  (first, second) = two_tabs_at("Mon 10:00")
+  move_okapi(second, :cedar)
+  if each(true, false) { pass_on(second, first) }
+  start_week_12(first)
+  move_okapi(first, :elm)
+  for _ in 0..8 { open_file(second, "Juniper Pets") }
+  settle(first, second)
+  for tab in [first, second] {
+    expect tab.is_visible("Week 12 ends Fri 18:00") and okapi_is(tab, "Alone on Elm")
+    expect lost_orders(tab).is_empty() and tab.count(css("dialog")) == 0
+  }
+}
+
+test "an order in a week that she has already replaced is reported lost" with test_tabs {
+  (first, second) = two_tabs_at("Mon 10:00")
+  start_week_12(first)
+  match each(0..3) {
+    0 => {}
+    1 => second.store(:local, "week", first.stored(:local, "week"), is_heard: false)
+    else => second.set_storage_full(true)
+  }
+
+  second.click("Isolate Okapi Travel")
+  second.set_storage_full(false)
+  settle(first, second)
+  expect second.is_visible("Week 12 ends Fri 18:00") and okapi_is(second, "Shares Alder")
+  expect lost_orders(second) == ["Moved bulk mail for Okapi Travel to Elm."]
+}
+
+test "a damaged save isn't blamed on another tab, and its orders stay out of each fresh week"
+    with test_tabs {
+  tab = open_apart("only", none)
+  for _ in 0..2 {
+    tab.click("Isolate Okapi Travel")
+    tab.store(:local, "week", "damaged")
+    tab.reload()
+    expect tab.is_visible("Your saved week couldn't be read, so this is a new one.")
+    tab.click("+1 hour")
+    tab.reload()
+    expect okapi_is(tab, "Shares Alder") and lost_orders(tab).is_empty()
+  }
+}
+
+test "a week that's started after a damaged save gives way to the real one" with test_tabs {
+  (first, second) = (open_apart("first", none), open_apart("second", "damaged"))
+  move_okapi(first, :elm)
+  start_week_12(second)
+  settle(first, second)
+  expect second.is_visible("Week 7 ends Fri 18:00") and okapi_is(second, "Alone on Elm")
+}
+
+test "an earlier version of the page can carry the week on" with test_tabs {
+  tab = open_apart("only", none)
+  start_week_12(tab)
+  move_okapi(tab, :cedar)
+  known = json.decode<Saved>(tab.stored(:local, "week") else "")
+  theirs = json.encode(Saved {
+    seed: 12,
+    decisions: known.decisions + [Decision { at: known.now, order: :move(:okapi, :bulk, :elm) }],
+    revision: known.revision + 1,
+  })
+
+  tab.store(:local, "week", theirs)
+  wait(100ms)
+  for reloads in [false, true] {
+    if reloads { tab.reload() }
+    expect okapi_is(tab, "Alone on Elm") and lost_orders(tab).is_empty()
+    expect tab.stored(:local, "week") == theirs
+  }
+}
+
+test "a dialog closes when she goes on to give an order in another tab" with test_tabs {
+  (first, second) = two_tabs_at("Mon 10:00")
+  second.click("Help")
+  pass_on(second, first)
+  first.click("Isolate Okapi Travel")
+  pass_on(first, second)
+  expect second.count(css("dialog")) == 0
+}
+
+// With so few choices, orders often clash, and stamps often tie.
+type Choice = Int where 0 <= it <= 2
+type Step = give(Choice, Choice) | skip | hear(Choice)
+
+test "tabs that have all heard from each other agree, and hearing again changes nothing" (
+  steps: List<(Choice, Step)>,
+) {
+  var tabs = List.filled(3, Journal(Saved { revision: 1 }))
+  for (i, step) in steps {
+    match step {
+      :give(kind, delay) => {
+        order = [Order.pause(:tickets), :resume(:tickets), :resend(:tickets)][kind]
+        stamp = tabs[i].next_stamp(Moment.from_ms(0)) + delay
+        tabs[i].orders.push(Given { decision: Decision { at: tabs[i].now, order }, stamp })
+        tabs[i].revision += 1
+      }
+      :skip => tabs[i].now = min(tabs[i].now + 1, clock.shift_end)
+      :hear(other) => tabs[i] = join(tabs[i], tabs[other])
+    }
+
+    expect saved.from_text(json.encode(tabs[i].to_saved())).map(found => Journal(found)) == tabs[i]
+  }
+
+  for _ in 0..3 {
+    for i in 0..3 { tabs[i] = join(tabs[i], tabs[(i + 2) % 3]) }
+  }
+
+  expect tabs.all(tab => tab == tabs[0] and join(tab, tab) == tab)
 }

@@ -18,6 +18,16 @@ fn give(order: Order) {
   if desk.decide(order) { toasts.show(describe(order), duration: 3s) }
 }
 
+// The notice stays until it's dismissed, since she may be looking at another tab.
+task tell_of_lost_orders {
+  run while desk.is_missing_orders
+
+  for order in desk.take_lost_orders() {
+    words = describe(order)
+    toasts.show("Another tab changed the week, so this order was lost: {words}", kind: :warning, duration: 0s)
+  }
+}
+
 // Bulk mail that's alone keeps a disabled button, so that a double click doesn't move it twice.
 pub view IsolateButton(sender: Sender) {
   live is_alone = desk.week.plan.is_alone(sender, :bulk)
