@@ -4,6 +4,7 @@ import test_tabs { BrowserTab, css, open_blank_tab, open_tab, role, wait }
 import ../rules/campaigns { Campaign, Stream }
 import ../rules/week { Decision, Week }
 import ../saved { Saved }
+import ./orders { open_file, run_to, tick_at }
 
 with test_tabs
 
@@ -385,4 +386,37 @@ test "wherever an offender has been, and wherever they go, the warning follows t
     _ = week.decide(:move(named[0].sender, :bulk, address))
     expect_warning(tab, clock.label(week.now), right_warning(named, week))
   }
+}
+
+// The accepted mail, the complaints, the rate and the verdict, as the customer's file has them.
+fn judged(tab: BrowserTab, campaign: Campaign) -> List<Text> {
+  open_file(tab, campaign.sender.label)
+  cells = tab.texts(css("dialog tr:has([aria-label='Pause {campaign.title}']) > *"))
+  tab.click("Close")
+  [cells[2], cells[5], cells[6], cells[7]]
+}
+
+test "six complaints catch a bought list that a jam keeps too small for a rate" {
+  set_time_limit(120s)
+  tab = open_saved(Saved { seed: 7802, now: tick_at("Wed 11:15") })
+  expect judged(tab, :signed_editions) == ["193", "5", "–", "Too little to say"]
+  run_until_it_stops(tab)
+  expect judged(tab, :signed_editions) == ["193", "6", "–", "Spoiling Caught"]
+  expect_warning(
+    tab,
+    "Wed 11:30",
+    "Larkspur Books is spoiling Alder. The complaints lead back to “Signed editions”, and everyone on that address pays for it. Also caught and not paused: “Join the book club” by Larkspur Books.",
+  )
+
+  run_to(tab, "Thu 14:00")
+  expect judged(tab, :signed_editions) == ["209", "13", "–", "Spoiling Caught"]
+}
+
+test "in week 7, the sixth complaint catches “Gala night”" {
+  set_time_limit(120s)
+  tab = open_saved(Saved { now: tick_at("Thu 09:45") })
+  before = judged(tab, :gala_night)
+  expect before[1] == "5" and not before[3].contains("Caught")
+  run_one_tick(tab)
+  expect judged(tab, :gala_night) == ["494", "6", "–", "Spoiling Caught"]
 }
