@@ -132,6 +132,12 @@ pub fn Evidence.has_many_bounces(self) -> Bool {
 }
 
 pub fn Evidence.verdict(self) -> Verdict {
+  // However little mail got through, six complaints are never too little to say.
+  claim if @tally.complaints >= 6 { result != :too_early }
+
+  // Without a rate, it takes just that many to convict.
+  claim if @rate() is none { (result == :spoiling) == (@tally.complaints >= 6) }
+
   if @cautious_rate() > tolerated_rate { return :spoiling }
   if @has_many_bounces() { return :watch }
   rate = @rate() else return :too_early

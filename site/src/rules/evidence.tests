@@ -37,3 +37,15 @@ test "nothing is said of no mail, or of very little" {
   expect weigh([], hour_20).verdict() == :too_early
   expect weigh([sent(0, 199, 50)], hour_20).verdict() == :too_early
 }
+
+test "complaints that convict some mail would convict less of it" (
+  complaints: u8,
+  samples: [u16; 2],
+  bounced: u8,
+) {
+  tally = Tally { accepted: 1000, complaints, bounced }
+  (less, more) = (min(samples[0], samples[1]), max(samples[0], samples[1]))
+  if (Evidence { tally, sample: more }).verdict() == :spoiling {
+    expect (Evidence { tally, sample: less }).verdict() == :spoiling
+  }
+}
