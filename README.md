@@ -109,8 +109,9 @@ doesn't count.
 - A suppression covers all of one customer's campaigns and addresses, receipts included, and can't
   be lifted. Other customers can still write to that recipient.
 - Mail expires after a day in the queue, even if it's paused.
-- No campaign or customer is judged on fewer than 200 messages that are old enough to have earned
-  complaints.
+- No campaign or customer has a rate on fewer than 200 messages that are old enough to have earned
+  complaints. With so little mail, it's Spoiling if that mail has six complaints or more. A bought
+  list that never has six in the ranking's 24 hours may still go uncaught.
 
 ## The rules, and what's proved
 
@@ -181,8 +182,10 @@ lane.stet, week.stet)
 **What's caught depends only on the week and your orders.** Each quarter hour, a campaign is caught
 or cleared as "Using it" says, by the verdict on its own recent mail. Giving an order never catches
 or clears one by itself, and skipping ahead gives the same catches as going a quarter hour at a
-time. Which figures count as Spoiling or Clean is only tested. (catches.stet, evidence.stet,
-week.stet)
+time. (catches.stet, evidence.stet, week.stet)
+
+**Six complaints are never "Too little to say".** Mail that has no rate is Spoiling just when it has
+six or more. Which other figures count as Spoiling or Clean is only tested. (evidence.stet)
 
 **A campaign that's caught and isn't paused is always named in the warning.** The warning names just
 those, the latest catch first, however long ago they were caught. A move never changes which. The
@@ -217,7 +220,7 @@ Also proved:
   for Isolate is the first new one that no customer uses.
 - The count of late receipts, and the address that has the most, are as "Using it" says.
 - The ranking lists every customer, in order of verdict and then of rate, and charges each with just
-  their own campaigns' complaints. The rates and the verdicts are only tested.
+  their own campaigns' complaints. The rates are only tested.
 
 ## What's only tested
 

@@ -9,7 +9,7 @@ fn figures(sample: Int, complaints: Int, bounced: Int = 0) -> Evidence {
 }
 
 test "only a Spoiling verdict catches a campaign, and only a Clean one clears it" {
-  (too_early, clean) = (figures(199, 50), figures(1000, 3))
+  (too_early, clean) = (figures(199, 5), figures(1000, 3))
   (watch, bouncing, spoiling) = (figures(1000, 4), figures(1000, 0, bounced: 99), figures(1000, 40))
   var catches = Catches(), seen = List<Int?>()
   for now, found in [
@@ -38,7 +38,7 @@ test "a campaign is caught on its own figures, even if it's paused or her shift 
   played.advance_to(140)
   expect played.catches.since(:book_club).map(at => clock.label(at)) == "Mon 10:00"
   expect Week.replay(24, [], 140).catches.since(:book_club).map(at => clock.label(at))
-    == "Mon 08:30"
+    == "Mon 07:30"
 }
 
 type Act = pause | resume | move(Stream, Address)

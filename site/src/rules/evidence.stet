@@ -12,6 +12,9 @@ pub const tolerated_rate = 30
 const tolerated_bounce_percent = 2
 const least_sample = 200
 
+// This many complaints convict the least sample, so they convict any less mail too.
+const damning_complaints = 6
+
 const first_complaint_tick = mail.first_complaint_hour * ticks_per_hour
 const complaint_ticks = mail.last_complaint_hour * ticks_per_hour - first_complaint_tick
 
@@ -138,6 +141,7 @@ pub fn Evidence.verdict(self) -> Verdict {
   // Without a rate, it takes just that many to convict.
   claim if @rate() is none { (result == :spoiling) == (@tally.complaints >= 6) }
 
+  if @sample < least_sample and @tally.complaints >= damning_complaints { return :spoiling }
   if @cautious_rate() > tolerated_rate { return :spoiling }
   if @has_many_bounces() { return :watch }
   rate = @rate() else return :too_early

@@ -33,9 +33,14 @@ test "bounces come at once, and are worth watching but never convict" {
   expect weigh([sent(0, 500, bounced: 500)], hour_20).verdict() == :watch
 }
 
-test "nothing is said of no mail, or of very little" {
+test "nothing is said of no mail, or of very little with under six complaints" {
   expect weigh([], hour_20).verdict() == :too_early
-  expect weigh([sent(0, 199, 50)], hour_20).verdict() == :too_early
+  expect weigh([sent(0, 199, 5)], hour_20).verdict() == :too_early
+}
+
+test "six complaints convict very little mail, even if it's bouncing, and it still has no rate" {
+  found = weigh([sent(0, each(6, 199), each(6, 50), bounced: each(0, 300))], hour_20)
+  expect found.verdict() == :spoiling and found.rate() is none
 }
 
 test "complaints that convict some mail would convict less of it" (

@@ -194,12 +194,12 @@ test "left alone, week 7 stops once for each campaign, and names that one first"
   tab.click("Open their file")
   expect tab.texts(css("dialog h2")) == ["Marlow Playhouse"]
   tab.click("Close")
-  expect_stop(tab, "Thu 10:30", "Marlow Playhouse is spoiling Birch.")
+  expect_stop(tab, "Thu 10:00", "Marlow Playhouse is spoiling Birch.")
   expect tab.has_text(css(".banner"), "lead back to “Gala night”")
   run_until_it_stops(tab)
   expect tab.texts(css("#clock")) == ["Fri 18:00"] and tab.count(css(".banner")) == 0
   expect tab.texts(css(".debrief tbody tr > *"))[6..] == [
-    "By the book", "90%", "97%", "96%", "3,548", "276", "Nobody", "66%", "89%", "76%", "9,112",
+    "By the book", "91%", "97%", "96%", "3,555", "277", "Nobody", "66%", "89%", "76%", "9,112",
     "470",
   ]
 }
@@ -256,7 +256,7 @@ test "a campaign that's caught while it's paused stops nothing, and is named onc
 }
 
 test "week 4 first stops in the evening" {
-  expect_stop(open_saved(Saved { seed: 4 }), "Mon 21:00", "Brightloom Home is spoiling Cedar.")
+  expect_stop(open_saved(Saved { seed: 4 }), "Mon 20:15", "Brightloom Home is spoiling Cedar.")
 }
 
 test "a campaign that was caught before her shift stops the clock at 09:15, and only then" {
@@ -279,15 +279,15 @@ test "a catch in an hour that she skips stops a running clock too" {
 
 test "two campaigns that are caught together go by title, though one's customer is alone" {
   set_time_limit(120s)
-  tab = open_saved(Saved { seed: 3945 })
-  expect_stop(tab, "Mon 19:00", "Fernway Fitness is spoiling Birch.")
-  tab.click("Isolate Fernway Fitness")
+  tab = open_saved(Saved { seed: 602 })
+  expect_stop(tab, "Mon 15:45", "Saffron Kitchen is spoiling Cedar.")
+  tab.click("Isolate Saffron Kitchen")
   move_offender(tab, :elm, picker: "Receipts from")
   run_until_it_stops(tab)
   expect_warning(
     tab,
-    "Wed 08:30",
-    "Fernway Fitness is spoiling Elm. The complaints lead back to “Bring a friend”, and their own wanted mail queues with it. Also caught and not paused: “Join the book club” by Larkspur Books, “First month free” by Fernway Fitness.",
+    "Wed 08:45",
+    "Saffron Kitchen is spoiling Elm. The complaints lead back to “Gift cards”, and their own wanted mail queues with it. Also caught and not paused: “Join the book club” by Larkspur Books, “Meal kit trial” by Saffron Kitchen.",
   )
 }
 
@@ -295,8 +295,7 @@ test "a false alarm lasts until the campaign is Clean" {
   tab = open_saved(Saved { seed: 1573, now: tuesday(20, 45) })
   expect_stop(tab, "Tue 21:00", "Brightloom Home is spoiling Cedar.")
   expect tab.has_text(css(".banner"), "lead back to “Sofa clearance”")
-  skip_hours(tab, 13)
-  for _ in 0..3 { run_one_tick(tab) }
+  run_to(tab, "Wed 10:45")
   expect tab.has_text(css(".banner"), "“Sofa clearance”")
   run_one_tick(tab)
   expect tab.texts(css("#clock")) == ["Wed 11:00"]

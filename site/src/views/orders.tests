@@ -148,7 +148,7 @@ test "on Friday, resent mail has arrived but wasn't on time, and the diary has t
   tab.click("Close")
   run_to(tab, "Fri 18:00")
   expect tab.texts(css(".debrief tbody tr > *"))[..12] == [
-    "You", "65%", "84%", "77%", "9,271", "466", "By the book", "90%", "97%", "96%", "3,548", "276",
+    "You", "65%", "84%", "77%", "9,271", "466", "By the book", "91%", "97%", "96%", "3,555", "277",
   ]
   expect tab.texts(css(".diary li:not(.launch)")) == [
     "Mon 09:00 Paused “Class reminders” by Fernway Fitness.",
