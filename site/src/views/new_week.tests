@@ -1,4 +1,5 @@
 import test_tabs { css, open_tab, wait }
+import ./orders { open_at }
 
 with test_tabs
 
@@ -36,4 +37,40 @@ test "in a replay, the same campaign stops the clock again" {
   tab.click("Run")
   wait(10s)
   expect tab.texts(css("#clock")) == ["Mon 10:00"]
+}
+
+test "presses of Enter alone leave the week as it is" {
+  set_time_limit(120s)
+  (button, time) = each(("New week", "Thu 13:00"), ("Play again", "Fri 18:00"))
+  tab = open_at(time, [("Mon 10:00", :pause(:book_club))])
+  for presses in 2..=4 {
+    tab.focus(button)
+    for _ in 0..presses {
+      tab.press("enter")
+      wait(150ms)
+    }
+
+    tab.reload()
+    expect tab.is_visible("Week 7 ends Fri 18:00") and tab.texts(css("#clock")) == [time]
+    expect tab.has_text(css(".suspects .sender-larkspur"), "1 paused")
+  }
+}
+
+test "Enter starts a week whose number she has typed, even the one that was offered" {
+  tab = open_tab("/")
+  tab.click("+1 hour")
+  tab.click("New week")
+  number = each(Text("12"), tab.value(css("dialog input")))
+  tab.type(css("dialog input"), number)
+  tab.press("enter")
+  expect tab.is_visible("Week {number} ends Fri 18:00")
+    and tab.texts(css("#clock")) == ["Mon 09:00"]
+}
+
+test "Start can be chosen by keyboard, with the number that was offered" {
+  tab = open_tab("/")
+  tab.click("New week")
+  number = tab.value(css("dialog input"))
+  tab.press_in("Start", "enter")
+  expect tab.is_visible("Week {number} ends Fri 18:00") and tab.count(css("dialog")) == 0
 }

@@ -11,7 +11,7 @@ pub fn tick_at(time: Str) -> Int {
     else panic("no such time")
 }
 
-fn open_at(time: Str, given: [(Str, Order)] = []) -> BrowserTab {
+pub fn open_at(time: Str, given: [(Str, Order)] = []) -> BrowserTab {
   decisions = given.map(((at, order)) => Decision { at: tick_at(at), order })
   tab = open_blank_tab()
   tab.store(:local, "week", json.encode(Saved { now: tick_at(time), decisions }))
