@@ -35,6 +35,9 @@ claim never uses desk.decide except [
 // Nor can the running clock slip an order into a save, and load that.
 claim never uses desk.load except [desk.start_week, desk.follow_other_tab]
 
+// Only the dialog that asks her can replace her week.
+claim never uses desk.start_week except [NewWeekDialog]
+
 // The providers' opinions, and which lists were bought, only come out in the report, and there's no
 // report before Friday evening. Until then they show in nothing but replies and complaints.
 claim never uses Receiver.opinion except [Receiver.answer, Receiver.end_tick]

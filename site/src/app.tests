@@ -1,4 +1,6 @@
+import json
 import test_tabs { css, open_tab, role, wait }
+import ./saved { Saved }
 
 with test_tabs
 
@@ -42,4 +44,31 @@ test "every tab fits a phone" {
     tab.click(role(:tab, topic))
     expect not tab.overflows_horizontally(css("html"))
   }
+}
+
+test "wherever the focus is, no run of Enters takes her week or an order away" {
+  set_time_limit(120s)
+  key = each("enter", "shift+enter")
+  tab = open_tab("/")
+  tab.click("+1 hour")
+  tab.click("Isolate Okapi Travel")
+  tab.reload()
+  var before = Saved {}, has_tried_new_week = false, has_tried_last = false
+  for _ in 0..60 {
+    tab.press("tab")
+    has_tried_new_week = has_tried_new_week or tab.is_focused("New week")
+    has_tried_last = tab.is_focused(role(:tab, "Routes"))
+    for _ in 0..4 {
+      tab.press(key)
+      after = json.decode<Saved>(tab.stored(:local, "week") else "")
+      expect after.seed == 7 and after.now >= before.now
+      expect after.decisions.starts_with(before.decisions)
+      before = after
+    }
+
+    if tab.count(css("dialog")) > 0 { tab.press("escape") }
+    if has_tried_last { break }
+  }
+
+  expect has_tried_new_week and has_tried_last
 }
