@@ -70,6 +70,9 @@ got through, beside the same week played by the book and left unattended. The bo
 catches, once an hour, and isolates as you do. Of one stream's moves within a quarter hour, the
 diary lists only the last, and none if they end where they began.
 
+**New week** and **Play again** offer a random number. Enter starts a week only once you've typed in
+that field, so to take the number that's offered, choose Start.
+
 The browser keeps your week, and its tabs share it. Giving an order, working the clock or opening a
 dialog in one tab stops the clock in the others, which then follow it. A save from before there were
 streams still opens, though it plays out differently. Each of its moves counts as a move of the

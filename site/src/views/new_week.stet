@@ -5,6 +5,7 @@ import ../saved { WeekNumber }
 
 pub view NewWeekDialog() {
   var number: WeekNumber? = 1 + Random.below(saved.last_week)
+  var has_typed = false
 
   fn start(chosen: WeekNumber?) { desk.start_week(chosen else return) }
 
@@ -14,7 +15,13 @@ pub view NewWeekDialog() {
       <p>"This replaces week {desk.week.seed} and all that you've done in it."</p>
       <label>
         "Week number"
-        <input inputmode="numeric" value={edit @number}/>
+        // The focus starts here, so a second press of the Enter that opened this mustn't send it.
+        <input
+          inputmode="numeric"
+          value={edit @number}
+          on.input={@has_typed = true}
+          on.keydown={if event.key == "Enter" and not @has_typed { event.prevent_default() }}
+        />
         <small>
           "From 1 to {saved.last_week}. A number always has the same culprits, so a friend can try yours."
         </small>
