@@ -24,7 +24,11 @@ task tell_of_lost_orders {
 
   for order in desk.take_lost_orders() {
     words = describe(order)
-    toasts.show("Another tab changed the week, so this order was lost: {words}", kind: :warning, duration: 0s)
+    toasts.show(
+      "Another tab changed the week, so this order was lost: {words}",
+      kind: :warning,
+      duration: 0s,
+    )
   }
 }
 

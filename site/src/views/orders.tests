@@ -195,6 +195,18 @@ test "a Resend of five digits fits beside Resume" {
   }
 }
 
+test "Resend and Pause are whole on a tablet, and on a phone on its side" {
+  set_time_limit(120s)
+  tab = open_at("Fri 12:00")
+  open_file(tab, "Pennywhistle Deals")
+  upright = [320, 390, 768, 800, 900, 1024, 1280].map(width => (width, 900))
+  for (width, height) in upright + [(844, 390)] {
+    tab.resize(width, height)
+    expect_whole(tab, "Daily deals", ["Resend 2,984 of Daily deals", "Pause Daily deals"])
+    expect_whole(tab, "Flash sale", ["Resend 1,516 of Flash sale", "Pause Flash sale"])
+  }
+}
+
 test "a second press doesn't resend again or pause the campaign" {
   set_time_limit(120s)
   (width, uses_keys) = (each(390, 1280), each(false, true))
