@@ -1,4 +1,6 @@
 import test_tabs { BrowserTab, css, open_blank_tab, open_tab, role }
+import ../rules/plan { Order }
+import ./orders { open_at, open_file }
 
 with test_tabs
 
@@ -62,6 +64,41 @@ test "the marks leave room for Resume in the file" {
     for target in [Text("Resume Join the book club"), css("dialog .badge", text: "Caught")] {
       part = tab.bounding_box(target)
       expect part.x + part.width <= frame.x + frame.width
+    }
+  }
+}
+
+// Each row's figures and buttons show, and all lie within the table's box, which doesn't scroll.
+fn expect_all_in_sight(tab: BrowserTab, within: Str, columns: Int, width: Int) {
+  scroller = "{within} div:has(> table)"
+  expect not tab.overflows_horizontally(css(scroller))
+  (box, rows) = (tab.bounding_box(css(scroller)), tab.count(css("{scroller} tbody tr")))
+  expect 0.0 <= box.x and box.x + box.width <= F64(width)
+  cells = tab.bounding_boxes(css("{scroller} tbody tr > *"))
+  expect cells.size == rows * columns
+  for part in cells + tab.bounding_boxes(css("{scroller} tbody :is(button, .badge)")) {
+    expect box.x - 0.5 <= part.x and part.x + part.width <= box.x + box.width + 0.5
+  }
+}
+
+test "at every width, each campaign's buttons and figures are in sight without scrolling sideways" {
+  set_time_limit(300s)
+
+  // These make the widest rows, with Resume, a Resend of five digits and "Too little to say".
+  pauses =
+    [Campaign.daily_deals, :daily_workout, :book_club].map(each => ("Mon 10:00", Order.pause(each)))
+  resends = ["Tue 21:00", "Wed 21:00"].map(at => (at, Order.resend(:daily_deals)))
+  tab = open_at("Thu 21:00", pauses + resends)
+  customer = each(none, some("Pennywhistle Deals"), some("Fernway Fitness"), some("Larkspur Books"))
+  if customer is some(name) { open_file(tab, name) } else { tab.click(role(:tab, "Campaigns")) }
+  (within, columns) = if customer is none { ("main", 10) } else { ("dialog", 9) }
+
+  // A style sheet's breakpoints are whole rems, so this tries one every two, and the pixel after
+  // it.
+  for step in 320..=1344 by 32 {
+    for width in [step, step + 1] {
+      tab.resize(width, 900)
+      expect_all_in_sight(tab, within, columns, width)
     }
   }
 }
