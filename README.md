@@ -236,7 +236,7 @@ Also proved:
 - How a save from before the streams is read.
 - In 20 unattended weeks, the ranking accuses both customers who bought lists, and nobody else.
 - All that the page shows and does. Page tests read back its figures, tables and drawings, and try
-  reloads, two tabs whose saves cross, late Undos, damaged saves, a phone's width and random use.
+  reloads, two tabs whose saves cross, late Undos, damaged saves, widths from 320 pixels up and random use.
 
 ## The code
 
@@ -246,7 +246,8 @@ and is replayed from those, so a change to the simulation changes saved weeks to
 two tabs' saves, and copies.stet keeps one tab from saving over what another has done.
 
 In a window under 768 pixels wide, the map and the timeline are drawn for that width, with narrower
-boxes and fewer hour marks (views/pictures.stet).
+boxes and fewer hour marks (views/pictures.stet). A table of campaigns is cards up to 768 pixels,
+and has two lines to a row below 1,280, so that it never scrolls sideways.
 
 The page uses Stet's look, data tables, dialogs, tabs, toasts, shortcuts and icons. It leaves out:
 

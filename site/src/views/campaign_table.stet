@@ -47,7 +47,7 @@ pub view CampaignTable(listed: List<Campaign>, is_in_file: Bool) {
     default_sort: "-rate",
   )
 
-  <data_table.Table table={@table} label="Campaigns">
+  <data_table.Table table={@table} label="Campaigns" class="campaigns">
     view cell(row, field) {
       match field {
         "title" => <span class="marked">

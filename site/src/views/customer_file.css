@@ -5,8 +5,3 @@ h2 { font-size: 1.35rem }
 .placement .hint { flex-basis: 100% }
 .heading { display: grid; grid-template-columns: 1fr auto; gap: 0.2rem }
 .close { grid-area: 1 / 2 / 3 }
-
-/* The table's columns are closer than usual, to leave room for two buttons on a small laptop. */
-@media (width >= 48rem) {
-  .stack :global(:is(th, td):not(:first-child, :last-child)) { padding-inline: 0.5rem }
-}
