@@ -232,3 +232,18 @@ test "each quarter hour, the diary has her pauses, and a move for just those who
 
   expect diary(played, []).map(line => (line.at, line.words)) == expected
 }
+
+test "the diary has a launch before the orders that answered it" with test_tabs {
+  set_time_limit(120s)
+  tab = orders.open_at("Tue 13:00", [("Tue 12:45", :pause(:book_club))])
+  orders.open_file(tab, "Larkspur Books")
+  tab.click("Pause Signed editions")
+  tab.click(css("dialog [aria-label='Isolate Larkspur Books']"))
+  orders.run_to(tab, "Fri 18:00")
+  expect tab.texts(css(".diary li")).filter(line => line.starts_with("Tue")) == [
+    "Tue 12:45 Paused “Join the book club” by Larkspur Books.",
+    "Tue 13:00 Larkspur Books launched “Signed editions” to a bought list.",
+    "Tue 13:00 Paused “Signed editions” by Larkspur Books.",
+    "Tue 13:00 Moved bulk mail for Larkspur Books to Elm.",
+  ]
+}
