@@ -1,4 +1,5 @@
 import json
+import random
 import test_tabs { BrowserTab, css, open_blank_tab, open_tab, role, wait }
 import ../rules/books
 import ../rules/campaigns { Stream }
@@ -246,4 +247,29 @@ test "the diary has a launch before the orders that answered it" with test_tabs 
     "Tue 13:00 Paused “Signed editions” by Larkspur Books.",
     "Tue 13:00 Moved bulk mail for Larkspur Books to Elm.",
   ]
+}
+
+test "the diary tells the week in the order in which she saw it happen" {
+  set_time_limit(120s)
+  seed = each(1..=8)
+  var played = Week(seed), chance = random.new(seed), seen = List<Text>()
+  bought = Campaign.all.filter(campaign => played.schedule.is_bought(campaign))
+  while not played.is_over() {
+    running = played.schedule.launched_by(played.now)
+    played.advance_to(played.now + 1)
+    for campaign in played.schedule.launched_by(played.now) {
+      if running.has(campaign) or not bought.has(campaign) { continue }
+      seen.push("{campaign.sender.label} launched “{campaign.title}” to a bought list.")
+    }
+
+    // Launches are on the hour, and she gives orders in most hours.
+    if played.now % 4 != 0 { continue }
+    for _ in 0..chance.below(4) {
+      campaign = bought[chance.below(bought.size)]
+      order = [Order.pause(campaign), :resume(campaign), :resend(campaign)][chance.below(3)]
+      if played.decide(order) { seen.push(orders.describe(order)) }
+    }
+  }
+
+  expect diary(played, bought).map(line => line.words) == seen
 }
