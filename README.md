@@ -68,7 +68,8 @@ too.
 On Friday evening you see the hidden opinions, and how much wanted mail and how many receipts you
 got through, beside the same week played by the book and left unattended. The book acts on the same
 catches, once an hour, and isolates as you do. Of one stream's moves within a quarter hour, the
-diary lists only the last, and none if they end where they began.
+diary lists only the last, and none if they end where they began. A quarter hour's launches come
+first, and then your orders as you gave them.
 
 **New week** and **Play again** offer a random number. Enter starts a week only once you've typed in
 that field, so to take the number that's offered, choose Start.
@@ -229,7 +230,7 @@ Also proved:
 
 - How the providers behave, and what the customers hand in.
 - When each promotion starts, in all 9,999 weeks.
-- Which moves the diary lists, under generated orders.
+- Which moves the diary lists, and the order of its lines, under generated orders.
 - A replay gives the week that was played, under generated orders, and one saved week still ends
   with the figures that it has had since there were streams. That week has no resend, so it also
   checks that such a week plays out as it did before there were any.

@@ -93,7 +93,8 @@ fn diary(played: Week, bought: [Campaign]) -> List<DiaryLine> {
     lines.push(DiaryLine { at: played.schedule.start_of(campaign), words, is_launch: true })
   }
 
-  lines.sorted_by(line => line.at)
+  // A quarter hour's launches have happened by the time that she sees it.
+  lines.sorted_by(line => (line.at, not line.is_launch))
 }
 
 view Diary(bought: List<Campaign>) {
