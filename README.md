@@ -95,9 +95,9 @@ week, so this order was lost:" and the order's words, until you dismiss that.
 - You gave it after a damaged save, and another tab brought the real week back.
 
 These limits remain. A tab can report a lost order after a reload, but not once it's closed. A tab
-that's still running an earlier version of the page reports nothing, and if its save crosses
-another's, its orders may be lost or listed twice. If the browser's storage is full or blocked, the
-page says that it couldn't save, and other tabs hear nothing.
+that's still running an earlier version of the page reports nothing, its orders may be lost or
+listed twice, and its Replay may be undone, so reload it. If the browser's storage is full or
+blocked, the page says that it couldn't save, and other tabs hear nothing.
 
 **A save is damaged** if it can't be read, or if an order is dated before Mon 09:00, after the
 save's own time, or earlier than the order before it. The page then opens week 7 afresh, and says so
@@ -216,7 +216,8 @@ Also proved:
 - When a tab hears from another in the same week, it keeps every order of both, but for one that a
   rival order overrules. No order is made up, or moved into another week. Each confirmed order
   that's missing is picked out for a notice, unless you started a week after giving it. Which orders
-  are rivals, and which of two different weeks is kept, are only tested. (sharing.stet)
+  are rivals, which of two different weeks is kept, and how an earlier version's save is taken in,
+  are only tested. (sharing.stet)
 - A save with a misdated order is refused as it's read. One that's accepted opens at its own time,
   with no order moved to another time. That no misdated save is opened some other way is checked on
   every call. That every sound save is accepted is only tested.
