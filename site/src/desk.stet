@@ -28,8 +28,7 @@ live other_tabs = storage.watch(
   on.outside_change: for theirs in copies.read_new() { follow_other_tab(Journal(theirs)) },
 )
 
-var journal =
-  sharing.opening(if @store.is_unreadable { none } else { @store.value }, copies.all())
+var journal = sharing.opening(if @store.is_unreadable { none } else { @store.value }, copies.all())
 
 pub var week = @journal.to_saved().restore()
 
