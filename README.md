@@ -214,10 +214,10 @@ week.stet.
 Also proved:
 
 - When a tab hears from another in the same week, it keeps every order of both, but for one that a
-  rival order overrules. No order is made up, or moved into another week. Each confirmed order
-  that's missing is picked out for a notice, unless you started a week after giving it. Which orders
-  are rivals, which of two different weeks is kept, and how an earlier version's save is taken in,
-  are only tested. (sharing.stet)
+  rival order has overruled, which never comes back. No order is made up, or moved into another
+  week. Each confirmed order that's missing is picked out for a notice, unless you started a week
+  after giving it. Which orders are rivals, which of two different weeks is kept, and how an earlier
+  version's save is taken in, are only tested. (sharing.stet)
 - A save with a misdated order is refused as it's read. One that's accepted opens at its own time,
   with no order moved to another time. That no misdated save is opened some other way is checked on
   every call. That every sound save is accepted is only tested.

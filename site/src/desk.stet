@@ -9,8 +9,8 @@ import ./rules/plan { Order }
 import ./rules/ranking
 import ./rules/routes
 import ./rules/week { Decision }
-import ./saved { Saved }
-import ./sharing { Given, Journal }
+import ./saved { Given, Saved }
+import ./sharing { Journal }
 
 pub table Speed | label: Str | tick: Duration {
   normal        | "1×"       | 1s

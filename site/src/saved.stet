@@ -9,6 +9,10 @@ pub const last_week = 9999
 
 pub type WeekNumber = Int where 1 <= it <= last_week, "Choose a week from 1 to 9999."
 
+// An order that the page has confirmed. Its stamp says when, by the browser's clock.
+pub data Given { decision: Decision, stamp: Int }
+pub Given is Json
+
 // The defaults are what a first visit shows.
 pub data Saved {
   seed: WeekNumber = 7,
@@ -21,6 +25,8 @@ pub data Saved {
   began: Int = 0,
   // When she gave each of the decisions, in milliseconds by the browser's clock.
   stamps: List<Int> = [],
+  // Orders that gave way to another tab's. They're kept so that a third tab can't bring them back.
+  overruled: List<Given> = [],
 } where now >= clock.shift_start
 
 pub Saved is Json {

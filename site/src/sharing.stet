@@ -1,15 +1,17 @@
 // How tabs that have each gone their own way come to agree on one week.
-import json { Json }
+import json
 import ./rules/clock { Tick }
-import ./rules/week { Decision }
-import ./saved { Saved, WeekNumber }
-
-// An order that the page has confirmed. Its stamp says when, by the browser's clock.
-pub data Given { decision: Decision, stamp: Int }
-pub Given is Json
+import ./saved { Given, Saved, WeekNumber }
 
 // What one tab knows of the week. It's a Saved, with each order beside its stamp.
-pub data Journal { seed: WeekNumber, began: Int, revision: Int, now: Tick, orders: List<Given> }
+pub data Journal {
+  seed: WeekNumber,
+  began: Int,
+  revision: Int,
+  now: Tick,
+  orders: List<Given>,
+  overruled: List<Given>,
+}
 
 // An earlier version of the page saves no stamps, so its orders get the next ones in turn.
 pub fn Journal.new(from: Saved) -> Journal {
@@ -19,7 +21,14 @@ pub fn Journal.new(from: Saved) -> Journal {
     orders.push(Given { decision, stamp })
   }
 
-  Journal { seed: from.seed, began: from.began, revision: from.revision, now: from.now, orders }
+  Journal {
+    seed: from.seed,
+    began: from.began,
+    revision: from.revision,
+    now: from.now,
+    orders,
+    overruled: from.overruled,
+  }
 }
 
 pub fn Journal.to_saved(self) -> Saved {
@@ -30,6 +39,7 @@ pub fn Journal.to_saved(self) -> Saved {
     revision: @revision,
     began: @began,
     stamps: @orders.map(given => given.stamp),
+    overruled: @overruled,
   }
 }
 
@@ -39,7 +49,12 @@ pub fn Journal.read(self, theirs: Saved) -> Journal {
   ours = @to_saved()
   is_stripped = theirs.stamps.is_empty() and not theirs.decisions.is_empty()
   if is_stripped and theirs.seed == ours.seed and theirs.decisions.starts_with(ours.decisions) {
-    return Journal(Saved { ..theirs, began: ours.began, stamps: ours.stamps })
+    return Journal(Saved {
+      ..theirs,
+      began: ours.began,
+      stamps: ours.stamps,
+      overruled: ours.overruled,
+    })
   }
 
   Journal(theirs)
@@ -61,9 +76,9 @@ pub fn opening(stored: Saved?, copies: [Saved]) -> Journal {
 // It's later than all that this tab knows of, even if the browser's clock has been put back.
 pub fn Journal.next_stamp(self, now: Moment) -> Int {
   claim result > @began and result > @revision
-  claim every given in @orders { result > given.stamp }
+  claim every given in @orders + @overruled { result > given.stamp }
 
-  latest = @orders.map(given => given.stamp).max() else 0
+  latest = (@orders + @overruled).map(given => given.stamp).max() else 0
   max(now.ms(), max(latest, max(@began, @revision)) + 1)
 }
 
@@ -79,10 +94,16 @@ fn Journal.rank(self) -> (Bool, Int, Int, Int, Int, Int) {
 
 // What a tab goes on with, once it has heard from another.
 pub fn join(ours: Journal, theirs: Journal) -> Journal {
-  // In one week, each tab's orders all stand, but for those that the other's overrule.
-  claim if theirs.revision != 0 and ours.seed == theirs.seed and ours.began == theirs.began {
-    keeps(result.orders, ours.orders, theirs.orders)
-      and keeps(result.orders, theirs.orders, ours.orders)
+  spec is_joined = theirs.revision != 0 and ours.seed == theirs.seed and ours.began == theirs.began
+
+  // In one week, each tab's orders all stand, but for those that a rival order has overruled.
+  claim if is_joined { keeps(result, ours, theirs) and keeps(result, theirs, ours) }
+
+  // An order that was overruled never comes back, so a notice of its loss stays true.
+  claim if is_joined {
+    every given in ours.overruled + theirs.overruled {
+      result.overruled.has(given) and not result.orders.has(given)
+    }
   }
 
   // No order is made up, and none strays into another week.
@@ -96,36 +117,48 @@ pub fn join(ours: Journal, theirs: Journal) -> Journal {
   leader = if ours.rank() > theirs.rank() { ours } else { theirs }
   if not ours.is_same_week(theirs) { return leader }
 
-  orders = merge(ours.orders, theirs.orders)
+  overruled = in_order(
+    (copy ours.overruled) + theirs.overruled + ours.overruled_by(theirs) + theirs.overruled_by(ours)
+  )
+  orders = in_order((copy ours.orders) + theirs.orders).filter(given => not overruled.has(given))
   now = max(leader.now, orders.last()?.decision.at else leader.now)
-  Journal { ..leader, now, orders }
+  Journal { ..leader, now, orders, overruled }
 }
 
-spec fn keeps(merged: [Given], own: [Given], others: [Given]) -> Bool {
-  every given in own {
-    merged.has(given) or (not others.has(given) and any other in others { other.overrules(given) })
+spec fn keeps(joined: Journal, own: Journal, other: Journal) -> Bool {
+  every given in own.orders {
+    joined.orders.has(given)
+      or own.overruled.has(given)
+      or other.overruled.has(given)
+      or (not other.orders.has(given) and any rival in other.orders { overrules(rival, given) })
   }
 }
 
-fn merge(ours: [Given], theirs: [Given]) -> List<Given> {
-  known = Set.of(theirs)
-  shared = ours.filter(given => known.has(given))
-  (shared + unheard(ours, theirs) + unheard(theirs, ours)).sorted_by(given => given.place())
+// This tab's orders that the other hadn't heard of when it gave a rival one, which still stands.
+fn Journal.overruled_by(self, other: Journal) -> List<Given> {
+  heard = Set.of(other.orders)
+  rivals = other.orders.filter(rival => not @overruled.has(rival))
+  @orders.filter(given => not heard.has(given) and rivals.any(rival => overrules(rival, given)))
 }
 
-// One tab's orders that the other hasn't heard of, less any that it overrules.
-fn unheard(own: [Given], others: [Given]) -> List<Given> {
-  known = Set.of(others)
-  own.filter(given => not known.has(given) and not others.any(other => other.overrules(given)))
+// Each order once, in the order in which they're replayed.
+fn in_order(orders: [Given]) -> List<Given> {
+  claim every given: Given { result.has(given) == orders.has(given) }
+
+  var distinct = List<Given>()
+  for given in Set.of(orders) { distinct.push(given) }
+  distinct.sorted_by(given => place(given))
 }
 
 // The text breaks a tie in the same way in every tab.
-fn Given.place(self) -> (Int, Int, Text) { (Int(@decision.at), @stamp, json.encode(@decision)) }
+fn place(given: Given) -> (Int, Int, Text) {
+  (Int(given.decision.at), given.stamp, json.encode(given.decision))
+}
 
-// Whether this order would undo the other one, without her having changed her mind as the week went
-// on. So it's either in the same quarter hour, or she gave it first.
-fn Given.overrules(self, other: Given) -> Bool {
-  are_opposed = match (@decision.order, other.decision.order) {
+// Whether the rival would undo the order, without her having changed her mind as the week went on.
+// So it's either in the same quarter hour, or she gave it first.
+fn overrules(rival: Given, given: Given) -> Bool {
+  are_opposed = match (rival.decision.order, given.decision.order) {
     (:move(sender, stream, to), :move(whose, moved, elsewhere)) =>
       sender == whose and stream == moved and to != elsewhere
     (:pause(one), :resume(another)) | (:resume(one), :pause(another)) => one == another
@@ -133,8 +166,8 @@ fn Given.overrules(self, other: Given) -> Bool {
   }
 
   are_opposed
-    and @place() > other.place()
-    and (@decision.at == other.decision.at or @stamp < other.stamp)
+    and place(rival) > place(given)
+    and (rival.decision.at == given.decision.at or rival.stamp < given.stamp)
 }
 
 pub fn Journal.standing_of(self, confirmed: [Given]) -> List<Given> {

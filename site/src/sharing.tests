@@ -404,3 +404,17 @@ test "tabs that have all heard from each other agree, and hearing again changes 
 
   expect tabs.all(tab => tab == tabs[0] and join(tab, tab) == tab)
 }
+
+fn tab_that_gave(order: Order, stamp: Int) -> Journal {
+  decisions: List<Decision> = [Decision { at: clock.shift_start, order }]
+  Journal(Saved { decisions, stamps: [stamp], revision: 1 })
+}
+
+test "an order that was overruled doesn't come back once its rival is overruled too" {
+  first = tab_that_gave(:move(:okapi, :bulk, :elm), 1)
+  second = tab_that_gave(:move(:okapi, :bulk, :fir), 2)
+  third = tab_that_gave(:move(:okapi, :bulk, :elm), 3)
+  told = join(first, second)
+  expect told.lost_of(first.orders) == first.orders
+  expect join(join(told, third), first).orders == third.orders
+}
