@@ -1,5 +1,5 @@
-import json
 import test_tabs { css, open_tab, role, wait }
+import ./helpers { saved_by }
 import ./saved { Saved }
 
 with test_tabs
@@ -60,7 +60,7 @@ test "wherever the focus is, no run of Enters takes her week or an order away" {
     has_tried_last = tab.is_focused(role(:tab, "Routes"))
     for _ in 0..4 {
       tab.press(key)
-      after = json.decode<Saved>(tab.stored(:local, "week") else "")
+      after = saved_by(tab)
       expect after.seed == 7 and after.now >= before.now
       expect after.decisions.starts_with(before.decisions)
       before = after

@@ -1,5 +1,6 @@
 import json
-import test_tabs { BrowserTab, css, open_blank_tab, open_tab, role, wait }
+import test_tabs { BrowserTab, css, open_tab, role, wait }
+import ./helpers { open_stored, saved_by }
 
 with test_tabs
 
@@ -30,10 +31,6 @@ test "two tabs share one week, and the one that's used last leads" {
   wait(5s)
   expect first.texts(css("main")) == second.texts(css("main"))
   expect second.texts(css("#clock")) == ["Mon 09:15"] and second.is_disabled("Isolate Okapi Travel")
-}
-
-fn saved_by(tab: BrowserTab) -> Saved {
-  json.decode<Saved>(tab.stored(:local, "week") else panic("the week has been saved"))
 }
 
 // What another tab would save at its next tick. A browser takes a moment to tell it of this tab's
@@ -140,15 +137,8 @@ test "a tab doesn't fight with another version of the page over the save" {
 
 const notice = "Your saved week couldn't be read, so this is a new one."
 
-fn open_on(stored: Str) -> BrowserTab {
-  tab = open_blank_tab()
-  tab.store(:local, "week", stored)
-  tab.visit("/")
-  tab
-}
-
 test "a damaged save gives a fresh week 7, and says so until she goes on" {
-  tab = open_on(
+  tab = open_stored(
     each(
       `{"seed":4,"now":140,"decisions":[{"at":400,"order":{"pause":"book_club"}}]}`,
       `{"seed":4,"now":`,
@@ -171,7 +161,7 @@ test "a damaged save gives a fresh week 7, and says so until she goes on" {
 
 test "neither a first visit nor a sound save says that anything was lost" {
   expect not open_tab("/", browser: "another").is_visible(notice)
-  tab = open_on(
+  tab = open_stored(
     `{"seed":4,"now":140,"decisions":[{"at":140,"order":{"pause":"daily_deals"}},{"at":140,"order":{"pause":"tickets"}}]}`
   )
 
@@ -184,7 +174,7 @@ test "neither a first visit nor a sound save says that anything was lost" {
 test "word of a lost week stays, in every tab and after a reload, until she has done something" {
   set_time_limit(120s)
   act = each(Act.all)
-  (tab, other) = (open_on(`{"seed":4,"now":`), open_tab("/"))
+  (tab, other) = (open_stored(`{"seed":4,"now":`), open_tab("/"))
   tab.click("3×")
   tab.click("Help")
   tab.click("Close")

@@ -1,23 +1,16 @@
 import json
 import random
-import test_tabs { BrowserTab, css, open_blank_tab, role, wait }
+import test_tabs { BrowserTab, css, open_blank_tab, open_tab, wait }
+import ./helpers { decisions_of, diary_orders, open_at, open_stored, run_to, saved_by, tick_at }
 import ./rules/cast { Address }
 import ./rules/plan { Order }
 import ./rules/week { Decision }
 import ./saved { Saved }
-import ./views/orders { buttons, describe, in_queue, open_file, run_to, tick_at }
+import ./views/orders { buttons, describe, in_queue, open_file }
 
-// Each of these tabs has a browser to itself, so it hears of another only through `pass_on`.
-fn open_apart(name: Str, stored: Str?) -> BrowserTab {
-  tab = open_blank_tab(browser: name)
-  tab.store(:local, "week", stored)
-  tab.visit("/")
-  tab
-}
-
+// Each of these tabs has a browser to itself, so it hears of the other only through `pass_on`.
 fn two_tabs_at(time: Str) -> (BrowserTab, BrowserTab) {
-  stored = json.encode(Saved { now: tick_at(time) })
-  (open_apart("first", stored), open_apart("second", stored))
+  (open_at(time, browser: "first"), open_at(time, browser: "second"))
 }
 
 // What one tab has stored lands on top of what the other has.
@@ -107,14 +100,13 @@ test "a resend that both tabs give counts once" with test_tabs {
   }
 
   run_to(first, "Fri 18:00")
-  expect first.texts(css(".diary li:not(.launch)"))
-    == ["Fri 12:00 Resent “Daily deals” by Pennywhistle Deals."]
+  expect diary_orders(first) == ["Fri 12:00 Resent “Daily deals” by Pennywhistle Deals."]
 }
 
 test "an order that's given after a damaged save is reported lost when the real week comes back"
     with test_tabs {
   set_time_limit(300s)
-  first = open_apart("first", json.encode(Saved { seed: each(12, 7), now: tick_at("Wed 03:00") }))
+  first = open_at("Wed 03:00", seed: each(12, 7), browser: "first")
   open_file(first, "Juniper Pets")
   first.click("Pause Vet reminders")
   first.type("Bulk mail from", "fir")
@@ -189,7 +181,7 @@ test "whatever she does in two tabs, and however late they hear, each order stan
 
   settle(first, second)
   expect first.texts(css(".time, main")) == second.texts(css(".time, main"))
-  kept = json.decode<Saved>(first.stored(:local, "week") else "").decisions
+  kept = saved_by(first).decisions
   expect kept.all(decision => confirmed.any(own => own.has(decision)))
   for i, own in confirmed {
     for decision in own {
@@ -284,10 +276,10 @@ test "an order from a tab whose clock is behind keeps its own time" with test_ta
   move_okapi(first, :cedar)
   second.click("Isolate Larkspur Books")
   settle(first, second)
-  expect json.decode<Saved>(first.stored(:local, "week") else "").decisions == [
-    Decision { at: tick_at("Mon 10:00"), order: :move(:larkspur, :bulk, :elm) },
-    Decision { at: tick_at("Mon 11:00"), order: :move(:okapi, :bulk, :cedar) },
-  ]
+  expect saved_by(first).decisions == decisions_of([
+    ("Mon 10:00", :move(:larkspur, :bulk, :elm)),
+    ("Mon 11:00", :move(:okapi, :bulk, :cedar)),
+  ])
   for tab in [first, second] {
     expect tab.texts(css("#clock")) == ["Mon 11:00"] and lost_orders(tab).is_empty()
   }
@@ -326,7 +318,7 @@ test "an order in a week that she has already replaced is reported lost" with te
 
 test "a damaged save isn't blamed on another tab, and its orders stay out of each fresh week"
     with test_tabs {
-  tab = open_apart("only", none)
+  tab = open_tab("/")
   for _ in 0..2 {
     tab.click("Isolate Okapi Travel")
     tab.store(:local, "week", "damaged")
@@ -339,7 +331,7 @@ test "a damaged save isn't blamed on another tab, and its orders stay out of eac
 }
 
 test "a week that's started after a damaged save gives way to the real one" with test_tabs {
-  (first, second) = (open_apart("first", none), open_apart("second", "damaged"))
+  (first, second) = (open_tab("/", browser: "first"), open_stored("damaged", browser: "second"))
   move_okapi(first, :elm)
   start_week_12(second)
   settle(first, second)
@@ -347,10 +339,10 @@ test "a week that's started after a damaged save gives way to the real one" with
 }
 
 test "an earlier version of the page can carry the week on" with test_tabs {
-  tab = open_apart("only", none)
+  tab = open_tab("/")
   start_week_12(tab)
   move_okapi(tab, :cedar)
-  known = json.decode<Saved>(tab.stored(:local, "week") else "")
+  known = saved_by(tab)
   theirs = json.encode(Saved {
     seed: 12,
     decisions: known.decisions + [Decision { at: known.now, order: :move(:okapi, :bulk, :elm) }],

@@ -1,10 +1,12 @@
 import json
 import random
-import test_tabs { BrowserTab, css, open_blank_tab, open_tab, role, wait }
+import test_tabs { BrowserTab, css, open_tab, role, wait }
+import ../helpers { open_at, open_stored, run_to, week_at }
 import ../rules/campaigns { Campaign, Stream }
-import ../rules/week { Decision, Week }
+import ../rules/plan { Order }
+import ../rules/week { Week }
 import ../saved { Saved }
-import ./orders { open_file, run_to, tick_at }
+import ./orders { open_file }
 
 with test_tabs
 
@@ -33,17 +35,6 @@ test "the clock stops once for a campaign that's caught, and the banner follows 
 
 const spoiled_alder = "Larkspur Books spoiled Alder. The complaints lead back to “Join the book club”, which isn't paused and now sends from Elm."
 
-fn monday(hour: Int, minute: Int = 0) -> Int { 96 + hour * 4 + minute / 15 }
-
-fn tuesday(hour: Int, minute: Int = 0) -> Int { 96 + monday(hour, minute) }
-
-fn open_saved(saved: Saved) -> BrowserTab {
-  tab = open_blank_tab()
-  tab.store(:local, "week", json.encode(saved))
-  tab.visit("/")
-  tab
-}
-
 fn move_offender(tab: BrowserTab, to: Address, picker: Str = "Bulk mail from") {
   tab.click("Open their file")
   tab.type(picker, to.name)
@@ -71,7 +62,7 @@ test "isolating a customer leaves the blame on the address that they spoiled" {
 }
 
 test "once an isolation is undone, they're spoiling their old address again" {
-  tab = open_saved(Saved { now: monday(10, 15) })
+  tab = open_at("Mon 10:15")
   tab.click("Isolate Larkspur Books")
   tab.click("Undo")
   expect_warning(
@@ -82,8 +73,7 @@ test "once an isolation is undone, they're spoiling their old address again" {
 }
 
 test "the new address is only blamed once the campaign's mail from it earns a complaint" {
-  decisions: List<Decision> = [Decision { at: monday(12), order: :move(:larkspur, :bulk, :elm) }]
-  tab = open_saved(Saved { now: monday(22), decisions })
+  tab = open_at("Mon 22:00", [("Mon 12:00", :move(:larkspur, :bulk, :elm))])
   expect tab.texts(css("#address-elm .usage")) == ["New: 600/600"]
   expect_warning(tab, "Mon 22:00", spoiled_alder)
   for _ in 0..8 { tab.click("+1 hour") }
@@ -98,7 +88,7 @@ test "the new address is only blamed once the campaign's mail from it earns a co
 }
 
 test "a move to a shared address doesn't blame that one either" {
-  tab = open_saved(Saved { now: monday(12) })
+  tab = open_at("Mon 12:00")
   move_offender(tab, :birch)
   expect_warning(
     tab,
@@ -108,7 +98,7 @@ test "a move to a shared address doesn't blame that one either" {
 }
 
 test "the warning goes by the named campaign's stream, and counts a neighbor's receipts" {
-  tab = open_saved(Saved { now: monday(10) })
+  tab = open_at("Mon 10:00")
   move_offender(tab, :elm, picker: "Receipts from")
   shared = "Larkspur Books is spoiling Alder. The complaints lead back to “Join the book club”, and everyone on that address pays for it."
   expect_warning(tab, "Mon 10:00", shared)
@@ -133,8 +123,7 @@ test "the warning goes by the named campaign's stream, and counts a neighbor's r
 }
 
 test "of two earlier addresses, the one with more complaints in the last 24 hours is named" {
-  decisions: List<Decision> = [Decision { at: monday(12), order: :move(:larkspur, :bulk, :birch) }]
-  tab = open_saved(Saved { now: tuesday(9), decisions })
+  tab = open_at("Tue 09:00", [("Mon 12:00", :move(:larkspur, :bulk, :birch))])
   move_offender(tab, :elm)
   expect_warning(tab, "Tue 09:00", spoiled_alder)
   for _ in 0..8 { run_one_tick(tab) }
@@ -146,13 +135,11 @@ test "of two earlier addresses, the one with more complaints in the last 24 hour
 }
 
 test "a tie goes to the address that's higher on the map" {
-  decisions: List<Decision> = [
-    Decision { at: monday(18), order: :move(:brightloom, :bulk, :birch) },
-  ]
-  sources = sources_of(:sofa_clearance, Week.replay(4, decisions, tuesday(7, 15)), 0)
+  given = [("Mon 18:00", Order.move(:brightloom, :bulk, :birch))]
+  sources = sources_of(:sofa_clearance, week_at("Tue 07:15", given, seed: 4), 0)
   expect sources.sorted_by(each => Int(each))
     == List.filled(30, Address.birch) + List.filled(30, Address.cedar)
-  tab = open_saved(Saved { seed: 4, now: tuesday(7, 15), decisions })
+  tab = open_at("Tue 07:15", given, seed: 4)
   move_offender(tab, :elm)
   expect_warning(
     tab,
@@ -206,7 +193,7 @@ test "left alone, week 7 stops once for each campaign, and names that one first"
 
 test "an isolated offender stays in the warning, after a reload and in another tab too" {
   set_time_limit(120s)
-  tab = open_saved(Saved { now: monday(10, 15) })
+  tab = open_at("Mon 10:15")
   tab.click("Isolate Larkspur Books")
   other = open_tab("/")
   for _ in 0..3 { run_one_tick(tab) }
@@ -256,11 +243,11 @@ test "a campaign that's caught while it's paused stops nothing, and is named onc
 }
 
 test "week 4 first stops in the evening" {
-  expect_stop(open_saved(Saved { seed: 4 }), "Mon 20:15", "Brightloom Home is spoiling Cedar.")
+  expect_stop(open_at("Mon 09:00", seed: 4), "Mon 20:15", "Brightloom Home is spoiling Cedar.")
 }
 
 test "a campaign that was caught before her shift stops the clock at 09:15, and only then" {
-  tab = open_saved(Saved { seed: 24 })
+  tab = open_at("Mon 09:00", seed: 24)
   expect tab.has_text(css(".banner"), "Good morning.") and tab.count(css(".banner.urgent")) == 0
   expect_stop(tab, "Mon 09:15", "Larkspur Books is spoiling Alder.")
   tab.reload()
@@ -279,7 +266,7 @@ test "a catch in an hour that she skips stops a running clock too" {
 
 test "two campaigns that are caught together go by title, though one's customer is alone" {
   set_time_limit(120s)
-  tab = open_saved(Saved { seed: 602 })
+  tab = open_at("Mon 09:00", seed: 602)
   expect_stop(tab, "Mon 15:45", "Saffron Kitchen is spoiling Cedar.")
   tab.click("Isolate Saffron Kitchen")
   move_offender(tab, :elm, picker: "Receipts from")
@@ -292,7 +279,7 @@ test "two campaigns that are caught together go by title, though one's customer 
 }
 
 test "a false alarm lasts until the campaign is Clean" {
-  tab = open_saved(Saved { seed: 1573, now: tuesday(20, 45) })
+  tab = open_at("Tue 20:45", seed: 1573)
   expect_stop(tab, "Tue 21:00", "Brightloom Home is spoiling Cedar.")
   expect tab.has_text(css(".banner"), "lead back to “Sofa clearance”")
   run_to(tab, "Wed 10:45")
@@ -306,8 +293,7 @@ test "a warning about receipts goes by the receipts' address, and isolating does
   set_time_limit(120s)
 
   // With this pause, "Boarding passes" raises a false alarm on Thursday at 18:00.
-  decisions: List<Decision> = [Decision { at: monday(9), order: :pause(:daily_deals) }]
-  tab = open_saved(Saved { seed: 1197, now: 456, decisions })
+  tab = open_at("Thu 18:00", [("Mon 09:00", :pause(:daily_deals))], seed: 1197)
   tab.click("Isolate Okapi Travel")
   expect tab.texts(css(".banner p"))[0].starts_with(
     "Okapi Travel is spoiling Alder. The complaints lead back to “Boarding passes”, and everyone on that address pays for it."
@@ -367,7 +353,7 @@ fn right_warning(named: [Campaign], week: Week) -> Text {
 test "wherever an offender has been, and wherever they go, the warning follows the complaints" {
   set_time_limit(120s)
   seed = each(1..=12)
-  var chance = random.new(seed), week = Week.replay(seed, [], tuesday(0))
+  var chance = random.new(seed), week = week_at("Tue 00:00", seed: seed)
   for _ in 0..3 {
     to = Address.all[chance.below(Address.all.size)]
     stream = Stream.all[chance.below(2)]
@@ -378,7 +364,7 @@ test "wherever an offender has been, and wherever they go, the warning follows t
     week.advance_to(week.now + chance.below(60))
   }
 
-  tab = open_saved(Saved { seed, now: week.now, decisions: week.decisions })
+  tab = open_stored(json.encode(Saved { seed, now: week.now, decisions: week.decisions }))
   named = warned_of(week)
   for address in Address.all {
     move_offender(tab, address)
@@ -397,7 +383,7 @@ fn judged(tab: BrowserTab, campaign: Campaign) -> List<Text> {
 
 test "six complaints catch a bought list that a jam keeps too small for a rate" {
   set_time_limit(120s)
-  tab = open_saved(Saved { seed: 7802, now: tick_at("Wed 11:15") })
+  tab = open_at("Wed 11:15", seed: 7802)
   expect judged(tab, :signed_editions) == ["193", "5", "–", "Too little to say"]
   run_until_it_stops(tab)
   expect judged(tab, :signed_editions) == ["193", "6", "–", "Spoiling Caught"]
@@ -413,7 +399,7 @@ test "six complaints catch a bought list that a jam keeps too small for a rate" 
 
 test "in week 7, the sixth complaint catches “Gala night”" {
   set_time_limit(120s)
-  tab = open_saved(Saved { now: tick_at("Thu 09:45") })
+  tab = open_at("Thu 09:45")
   before = judged(tab, :gala_night)
   expect before[1] == "5" and not before[3].contains("Caught")
   run_one_tick(tab)

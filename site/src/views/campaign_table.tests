@@ -1,6 +1,7 @@
-import test_tabs { BrowserTab, css, open_blank_tab, open_tab, role }
+import test_tabs { BrowserTab, css, open_tab, role }
+import ../helpers { open_at }
 import ../rules/plan { Order }
-import ./orders { open_at, open_file }
+import ./orders { open_file }
 
 with test_tabs
 
@@ -40,9 +41,7 @@ test "a caught campaign is still marked after a day's pause leaves too little to
 }
 
 test "the mark goes when a false alarm is cleared" {
-  tab = open_blank_tab()
-  tab.store(:local, "week", `{"seed":1573,"now":328}`)
-  tab.visit("/")
+  tab = open_at("Wed 10:00", seed: 1573)
   tab.click(role(:tab, "Campaigns"))
   expect marked(tab, "Caught", "main").has("Sofa clearance")
   tab.click("+1 hour")
@@ -50,13 +49,7 @@ test "the mark goes when a false alarm is cleared" {
 }
 
 test "the marks leave room for Resume in the file" {
-  tab = open_blank_tab()
-  tab.store(
-    :local,
-    "week",
-    `{"seed":7,"now":248,"decisions":[{"at":136,"order":{"pause":"book_club"}}]}`,
-  )
-  tab.visit("/")
+  tab = open_at("Tue 14:00", [("Mon 10:00", :pause(:book_club))])
   tab.click(role(:button, "Larkspur Books"))
   for width in [390, 1024, 1440] {
     tab.resize(width, 900)

@@ -1,6 +1,6 @@
 import test_tabs { css, open_tab, role, wait }
+import ../helpers { week_at }
 import ../rules/books
-import ../rules/week { Week }
 
 with test_tabs
 
@@ -10,7 +10,7 @@ test "a customer's file lists the campaigns launched so far, worst first" {
   tab.click(role(:button, "Larkspur Books"))
   expect tab.count(css("dialog tbody tr")) == 3
 
-  week = Week.replay(7, [], 144)
+  week = week_at("Mon 12:00")
   own = week.entries_since(0).filter(entry => entry.campaign == :book_club)
   sent = books.total(own, _ => true)
   sample = own.sum(entry => entry.tally.accepted * max(34 - entry.hour, 0)) / 8

@@ -1,12 +1,10 @@
-import json
 import random
-import test_tabs { BrowserTab, css, open_blank_tab, open_tab, role, wait }
+import test_tabs { css, open_tab, role, wait }
+import ../helpers { diary_orders, open_at, open_stored, run_to, saved_by, week_at }
 import ../rules/books
 import ../rules/campaigns { Stream }
 import ../rules/cast { Address, Sender }
 import ../rules/plan { Order }
-import ../rules/week { Decision }
-import ../saved { Saved }
 
 expect verdict(81, 80, 60) == "You beat the book."
   and verdict(80, 80, 60).starts_with("You matched")
@@ -15,17 +13,15 @@ expect verdict(61, 80, 60).starts_with("You helped") and verdict(60, 80, 60).sta
 
 test "the week ends on Friday evening, with her score and what was hidden" with test_tabs {
   set_time_limit(120s)
-  decisions: List<Decision> = [Decision { at: 140, order: :move(:larkspur, :bulk, :elm) }]
-  tab = open_blank_tab()
-  tab.store(:local, "week", json.encode(Saved { now: 550, decisions }))
-  tab.visit("/")
+  given = [("Mon 11:00", Order.move(:larkspur, :bulk, :elm))]
+  tab = open_at("Fri 17:30", given)
   expect tab.count(css(".opinions")) == 0
   tab.click("Run")
   wait(5s)
   expect tab.texts(css("#clock")) == ["Fri 18:00"]
   expect ["Run", "+1 hour", "Isolate Okapi Travel"].all(label => tab.is_disabled(label))
 
-  played = Week.replay(7, decisions, 552)
+  played = week_at("Fri 18:00", given)
   bought = [Campaign.book_club, :signed_editions, :season_pass, :gala_night]
   good = books.total(played.entries_since(0), entry => not bought.has(entry.campaign))
   bad = books.total(played.entries_since(0), entry => bought.has(entry.campaign))
@@ -77,9 +73,7 @@ test "the week ends on Friday evening, with her score and what was hidden" with 
 
 test "Friday's table fits beside the diary" with test_tabs {
   set_time_limit(120s)
-  tab = open_blank_tab()
-  tab.store(:local, "week", json.encode(Saved { now: 552 }))
-  tab.visit("/")
+  tab = open_at("Fri 18:00")
   tab.resize(1220, 800)
   comparison = tab.bounding_box(css(".debrief table"))
   expect comparison.x + comparison.width < tab.bounding_box(css(".diary")).x
@@ -87,9 +81,7 @@ test "Friday's table fits beside the diary" with test_tabs {
 
 test "in week 4, the poor lists start at that week's own hours" with test_tabs {
   set_time_limit(120s)
-  tab = open_blank_tab()
-  tab.store(:local, "week", json.encode(Saved { seed: 4, now: 552 }))
-  tab.visit("/")
+  tab = open_at("Fri 18:00", seed: 4)
   expect tab.texts(css(".diary li")) == [
     "Mon 15:00 Brightloom Home launched “Sofa clearance” to a bought list.",
     "Tue 03:00 Brightloom Home launched “Spring catalog” to a bought list.",
@@ -111,22 +103,9 @@ test "the diary leaves out moves that never carried mail" with test_tabs {
   tab.click("+1 hour")
   tab.click("Isolate Okapi Travel")
   tab.click("Undo")
-
-  // Another tab runs the clock to the end.
-  so_far = json.decode<Saved>(tab.stored(:local, "week") else panic("the week has been saved"))
-  expect so_far.decisions.size == 6
-  tab.store(:local, "week", json.encode(Saved { ..so_far, now: 552 }))
-  wait(100ms)
-  expect tab.texts(css(".diary li:not(.launch)"))
-    == ["Mon 09:00 Moved bulk mail for Larkspur Books to Elm."]
-}
-
-// Another tab runs the clock to the end.
-fn moves_on_friday(tab: BrowserTab) -> List<Text> {
-  so_far = json.decode<Saved>(tab.stored(:local, "week") else panic("the week has been saved"))
-  tab.store(:local, "week", json.encode(Saved { ..so_far, now: 552 }))
-  wait(100ms)
-  tab.texts(css(".diary li:not(.launch)"))
+  expect saved_by(tab).decisions.size == 6
+  run_to(tab, "Fri 18:00")
+  expect diary_orders(tab) == ["Mon 09:00 Moved bulk mail for Larkspur Books to Elm."]
 }
 
 test "the diary keeps each stream's last move in a quarter hour" with test_tabs {
@@ -147,7 +126,8 @@ test "the diary keeps each stream's last move in a quarter hour" with test_tabs 
   tab.click("Close")
   tab.click("Undo")
   expect tab.is_visible("It's too late to undo that move.")
-  expect moves_on_friday(tab) == [
+  run_to(tab, "Fri 18:00")
+  expect diary_orders(tab) == [
     "Mon 09:00 Moved receipts for Larkspur Books to Cedar.",
     "Mon 09:00 Moved bulk mail for Larkspur Books to Elm.",
     "Mon 11:00 Moved bulk mail for Marlow Playhouse to Fir.",
@@ -158,13 +138,9 @@ test "the diary keeps each stream's last move in a quarter hour" with test_tabs 
 test "an older save opens with both streams moved, and the diary has a move for each"
     with test_tabs {
   set_time_limit(120s)
-  tab = open_blank_tab()
-  tab.store(
-    :local,
-    "week",
-    `{"seed":7,"now":180,"decisions":[{"at":136,"order":{"move":["larkspur","elm"]}}]}`,
+  tab = open_stored(
+    `{"seed":7,"now":180,"decisions":[{"at":136,"order":{"move":["larkspur","elm"]}}]}`
   )
-  tab.visit("/")
   late = css(".figures div:last-child dd")
   expect tab.texts(css("#clock")) == ["Mon 21:00"]
     and not tab.has_text(css("main"), "couldn't be read")
@@ -180,7 +156,8 @@ test "an older save opens with both streams moved, and the diary has a move for 
   tab.click(role(:tab, "Campaigns"))
   expect tab.texts(late) == ["0", "none over an hour"]
   expect tab.texts(css("tr:has([aria-label='Pause Staff picks']) > *"))[4] == "728"
-  expect moves_on_friday(tab) == [
+  run_to(tab, "Fri 18:00")
+  expect diary_orders(tab) == [
     "Mon 10:00 Moved receipts for Larkspur Books to Elm.",
     "Mon 10:00 Moved bulk mail for Larkspur Books to Elm.",
     "Mon 21:00 Moved receipts for Larkspur Books to Cedar.",
@@ -236,11 +213,11 @@ test "each quarter hour, the diary has her pauses, and a move for just those who
 
 test "the diary has a launch before the orders that answered it" with test_tabs {
   set_time_limit(120s)
-  tab = orders.open_at("Tue 13:00", [("Tue 12:45", :pause(:book_club))])
+  tab = open_at("Tue 13:00", [("Tue 12:45", :pause(:book_club))])
   orders.open_file(tab, "Larkspur Books")
   tab.click("Pause Signed editions")
   tab.click(css("dialog [aria-label='Isolate Larkspur Books']"))
-  orders.run_to(tab, "Fri 18:00")
+  run_to(tab, "Fri 18:00")
   expect tab.texts(css(".diary li")).filter(line => line.starts_with("Tue")) == [
     "Tue 12:45 Paused “Join the book club” by Larkspur Books.",
     "Tue 13:00 Larkspur Books launched “Signed editions” to a bought list.",

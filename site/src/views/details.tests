@@ -1,5 +1,5 @@
 import test_tabs { css, open_tab, role }
-import ../rules/week { Week }
+import ../helpers { week_at }
 import ../rules/clock
 
 with test_tabs
@@ -7,7 +7,7 @@ with test_tabs
 test "a spoiled route shows its pace, its queue and each of its refusals" {
   tab = open_tab("/")
   for _ in 0..7 { tab.click("+1 hour") }
-  week = Week.replay(7, [], 160)
+  week = week_at("Mon 16:00")
   lane = week.lanes[1]
   waiting = lane.queue.count(message => message.campaign.sender.home == :alder)
   expect tab.texts(css("#pace-alder-quillbox p"))
@@ -64,7 +64,7 @@ test "a complainer is listed with when the mail went and when they complained" {
   tab = open_tab("/")
   tab.click(role(:tab, "Suppressions"))
   tab.type(css("input[type=search]"), "complained")
-  newest = Week.replay(7, [], 132).complaints_since(0).sorted_by(each => -each.arrived_at)[0]
+  newest = week_at("Mon 09:00").complaints_since(0).sorted_by(each => -each.arrived_at)[0]
   expect tab.texts(css("tbody tr:first-child > *"))[5..]
     == [clock.label(newest.about.sent_at), clock.label(newest.arrived_at)]
 }

@@ -1,17 +1,18 @@
 import test_tabs { BrowserTab, css, open_tab, role }
+import ../helpers { tick_at, week_at }
 import ../rules/cast { Address }
 import ../rules/mail { Tally }
-import ../rules/week { Week }
 
 with test_tabs
 
 // The page goes by the hourly books, and this adds up each route's readings instead.
 test "the figures cover Sunday 10:00 to Monday 09:00" {
-  week = Week.replay(7, [], 132)
+  week = week_at("Mon 09:00")
+  first_tick = tick_at("Sun 10:00")
   var replies = Tally {}, waiting = 0
   for lane in week.lanes {
     waiting += lane.queue.size
-    replies.complaints += lane.complaints.count(complaint => complaint.about.sent_at >= 40)
+    replies.complaints += lane.complaints.count(complaint => complaint.about.sent_at >= first_tick)
     for address in Address.all {
       for reading in lane.readings_of(address)[39..] { replies.add(reading.replies) }
     }

@@ -1,12 +1,12 @@
 import test_tabs { css, open_tab }
+import ../helpers { week_at }
 import ../rules/mail { Tally }
-import ../rules/week { Decision, Week }
 
 with test_tabs
 
 test "each provider shows its replies of the last four ticks" {
   var expected = List<Text>()
-  for lane in Week.replay(7, [], 132).lanes {
+  for lane in week_at("Mon 09:00").lanes {
     var sum = Tally {}
     for address in Address.all {
       for reading in lane.readings_of(address)[128..] { sum.add(reading.replies) }
@@ -55,7 +55,7 @@ test "an address shows its use of the allowance, and the mail that's waiting for
   tab = open_tab("/")
   tab.click("Isolate Pennywhistle Deals")
   for _ in 0..14 { tab.click("+1 hour") }
-  played = Week.replay(7, [Decision { at: 132, order: :move(:pennywhistle, :bulk, :elm) }], 188)
+  played = week_at("Mon 23:00", [("Mon 09:00", :move(:pennywhistle, :bulk, :elm))])
   waiting =
     played.count_queued(campaign => campaign.sender == :pennywhistle and campaign.kind != :receipts)
   expect tab.texts(css("#address-elm text.small"))

@@ -1,5 +1,5 @@
 import test_tabs { css, open_tab, wait }
-import ./orders { open_at }
+import ../helpers { open_at }
 
 with test_tabs
 

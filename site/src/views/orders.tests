@@ -1,31 +1,7 @@
-import json
-import test_tabs { BrowserTab, css, open_blank_tab, open_tab, role, wait }
-import ../rules/clock
-import ../rules/week { Decision }
-import ../saved { Saved }
+import test_tabs { BrowserTab, css, open_tab, role, wait }
+import ../helpers { diary_orders, open_at, run_to }
 
 with test_tabs
-
-pub fn tick_at(time: Str) -> Int {
-  List.filled_by(clock.shift_end + 1, tick => clock.label(tick)).find(time)
-    else panic("no such time")
-}
-
-pub fn open_at(time: Str, given: [(Str, Order)] = []) -> BrowserTab {
-  decisions = given.map(((at, order)) => Decision { at: tick_at(at), order })
-  tab = open_blank_tab()
-  tab.store(:local, "week", json.encode(Saved { now: tick_at(time), decisions }))
-  tab.visit("/")
-  tab
-}
-
-// Another tab runs the clock.
-pub fn run_to(tab: BrowserTab, time: Str) {
-  so_far = json.decode<Saved>(tab.stored(:local, "week") else panic("the week has been saved"))
-  tab.store(:local, "week", json.encode(Saved { ..so_far, now: tick_at(time) }))
-  wait(100ms)
-  expect tab.texts(css("#clock")) == [time]
-}
 
 pub fn open_file(tab: BrowserTab, customer: Str) {
   if tab.count(css("dialog")) > 0 { tab.click("Close") }
@@ -150,7 +126,7 @@ test "on Friday, resent mail has arrived but wasn't on time, and the diary has t
   expect tab.texts(css(".debrief tbody tr > *"))[..12] == [
     "You", "65%", "84%", "77%", "9,271", "466", "By the book", "91%", "97%", "96%", "3,555", "277",
   ]
-  expect tab.texts(css(".diary li:not(.launch)")) == [
+  expect diary_orders(tab) == [
     "Mon 09:00 Paused “Class reminders” by Fernway Fitness.",
     "Wed 00:00 Resumed “Class reminders” by Fernway Fitness.",
     "Wed 04:00 Resent “Class reminders” by Fernway Fitness.",

@@ -1,5 +1,5 @@
-import test_tabs { BrowserTab, css, open_blank_tab, open_tab, role, wait }
-import ../rules/week { Week }
+import test_tabs { BrowserTab, css, open_tab, role, wait }
+import ../helpers { open_at, week_at }
 
 with test_tabs
 
@@ -11,7 +11,7 @@ test "by noon, the complaints about its morning's mail put Larkspur at the top" 
   expect tab.count(css(".suspects .spoiling")) == 1 and tab.count(css(".suspects li")) == 8
 
   // It's now hour 36. Mail from hour 26 or before counts in full, and none from hour 34 on.
-  week = Week.replay(7, [], 144)
+  week = week_at("Mon 12:00")
   own = week.entries_since(13).filter(entry => entry.campaign.sender == :larkspur)
   sample = own.sum(entry => entry.tally.accepted * (34 - entry.hour).clamp(0, 8)) / 8
   complaints =
@@ -125,9 +125,7 @@ test "Undo takes back its own move or does nothing, whatever has happened since"
 
 test "Undo says so if the week has ended" {
   set_time_limit(120s)
-  tab = open_blank_tab()
-  tab.store(:local, "week", `{"seed":7,"now":551}`)
-  tab.visit("/")
+  tab = open_at("Fri 17:45")
   for label in ["Isolate Okapi Travel", "+1 hour", "Undo"] { tab.click(label) }
   expect tab.is_visible("It's too late to undo that move.")
 }

@@ -1,7 +1,7 @@
-import json
-import test_tabs { css, open_blank_tab, open_tab }
-import ../rules/week { Decision, Week }
-import ../saved { Saved }
+import test_tabs { css, open_tab }
+import ../helpers { open_at, tick_at, week_at }
+import ../rules/plan { Order }
+import ../rules/week { Week }
 
 test "an hour's counts are added up by customer, and stacked in a fixed order" {
   blocks =
@@ -14,11 +14,13 @@ test "an hour's counts are added up by customer, and stacked in a fixed order" {
 test "each thread runs from when its mail was sent to when its complaint came" with test_tabs {
   tab = open_tab("/")
   for _ in 0..3 { tab.click("+1 hour") }
-  complaints = Week.replay(7, [], 144).complaints_since(13)
+  complaints = week_at("Mon 12:00").complaints_since(13)
   expect tab.count(css(".thread")) == complaints.size and complaints.size > 20
+  start = tick_at("Sun 13:00")
   for i, complaint in complaints {
-    // The picture starts at tick 52, whose middle is 40 from the left.
-    (from, to) = (40 + (complaint.about.sent_at - 52) * 9, 40 + (complaint.arrived_at - 52) * 9)
+    // The middle of the picture's first tick is 40 from the left.
+    (from, to) =
+      (40 + (complaint.about.sent_at - start) * 9, 40 + (complaint.arrived_at - start) * 9)
     thread =
       css(".thread.sender-{complaint.about.message.campaign.sender.name}:nth-of-type({i + 1})")
     expect tab.attribute(thread, "d") == "M{from} 84 C{from} 127 {to} 127 {to} 170"
@@ -46,7 +48,7 @@ test "the upper bars are of mail that was accepted, and not of what's still wait
   tab = open_tab("/")
   for _ in 0..9 { tab.click("+1 hour") }
   var by_hour = List.filled(43, 0)
-  for lane in Week.replay(7, [], 168).lanes {
+  for lane in week_at("Mon 18:00").lanes {
     for address in Address.all {
       for i, reading in lane.readings_of(address) {
         by_hour[(i + 1) / 4] += reading.replies.accepted
@@ -58,22 +60,17 @@ test "the upper bars are of mail that was accepted, and not of what's still wait
   expect tab.texts(css(".caption"))[0] == "Mail accepted, up to {busiest.with_commas()} an hour"
 }
 
-// The book club was paused on Monday at 10:15, and it's now noon on Tuesday.
-const day_after_a_pause = Saved {
-  now: 240,
-  decisions: [Decision { at: 137, order: :pause(:book_club) }],
-}
+const early_pause = [("Mon 10:15", Order.pause(:book_club))]
 
 test "the timeline doesn't pass off its complaints as all that arrived" with test_tabs {
-  // The picture starts at tick 148, and all but one of these are about mail from before then.
-  arrived = Week.replay(7, day_after_a_pause.decisions, 240)
+  // All but one of these are about mail from before the picture starts.
+  start = tick_at("Mon 13:00")
+  arrived = week_at("Tue 12:00", early_pause)
     .complaints_since(0)
-    .count(complaint => complaint.sender() == :larkspur and complaint.arrived_at >= 148)
+    .count(complaint => complaint.sender() == :larkspur and complaint.arrived_at >= start)
   expect arrived == 24
 
-  tab = open_blank_tab()
-  tab.store(:local, "week", json.encode(day_after_a_pause))
-  tab.visit("/")
+  tab = open_at("Tue 12:00", early_pause)
   tab.click("Open the file on Larkspur Books")
   expect tab.texts(css("dialog .caption"))[1] == "Complaints about that mail, up to 1 an hour"
 }
@@ -91,11 +88,9 @@ fn right_caption(week: Week, is_shown: fn(Complaint) -> Bool) -> Text {
 
 test "every timeline's caption is true of the complaints that it names" with test_tabs {
   set_time_limit(120s)
-  saved = Saved { ..day_after_a_pause, now: each(160, 240, 335) }
-  week = Week.replay(saved.seed, saved.decisions, saved.now)
-  tab = open_blank_tab()
-  tab.store(:local, "week", json.encode(saved))
-  tab.visit("/")
+  time = each("Mon 16:00", "Tue 12:00", "Wed 11:45")
+  week = week_at(time, early_pause)
+  tab = open_at(time, early_pause)
   for address in Address.all {
     tab.type("Address to trace", address.label)
     expect tab.texts(css(".caption"))[1]
@@ -115,9 +110,7 @@ test "at any width, the timeline and its words fit, and no thread or bar meets a
   set_time_limit(120s)
 
   // At these times, "Tue 00:00" is the last label and then the first.
-  tab = open_blank_tab()
-  tab.store(:local, "week", json.encode(Saved { now: each(192, 284) }))
-  tab.visit("/")
+  tab = open_at(each("Tue 00:00", "Tue 23:00"))
   for within in ["main", "dialog"] {
     if within == "dialog" { tab.click("Open the file on Larkspur Books") }
     for width in [320, 390, 600, 1280] {
