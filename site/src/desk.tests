@@ -1,6 +1,6 @@
 import json
 import test_tabs { BrowserTab, css, open_tab, role, wait }
-import ./helpers { open_stored, saved_by }
+import ./helpers { open_stored, placement_of, saved_by }
 
 with test_tabs
 
@@ -48,7 +48,7 @@ test "an order isn't lost when it crosses with a tick of another tab's clock" {
   tab.store(:local, "week", crossing)
   wait(100ms)
   tab.reload()
-  expect tab.has_text(css(".suspects .sender-okapi"), "Alone on Elm")
+  expect placement_of(tab, :okapi) == "Alone on Elm, receipts from Alder"
 }
 
 test "the clock waits while a file is open, even if another tab was running it" {

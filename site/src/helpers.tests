@@ -1,6 +1,8 @@
 // What the page tests share. A time is written as the page shows it, such as "Tue 15:00".
 import json
 import test_tabs { BrowserTab, css, open_blank_tab, wait }
+import ./rules/campaigns { Stream }
+import ./rules/cast { Address, Sender }
 import ./rules/clock { Tick }
 import ./rules/plan { Order }
 import ./rules/week { Decision, Week }
@@ -48,6 +50,55 @@ pub fn run_to(tab: BrowserTab, time: Str) {
   tab.store(:local, "week", json.encode(Saved { ..saved_by(tab), now: tick_at(time) }))
   wait(100ms)
   expect tab.texts(css("#clock")) == [time]
+}
+
+pub fn skip_hours(tab: BrowserTab, hours: Int) {
+  for _ in 0..hours { tab.click("+1 hour") }
+}
+
+pub fn close_any_dialog(tab: BrowserTab) {
+  if tab.count(css("dialog")) > 0 { tab.click("Close") }
+}
+
+// It's opened from the map, unless another button is named.
+pub fn open_file(tab: BrowserTab, customer: Str, button: Str? = none) {
+  close_any_dialog(tab)
+  if button is some(label) { tab.click(label) } else { tab.click("Open the file on {customer}") }
+  expect tab.texts(css("dialog h2")) == [customer]
+}
+
+// Opens the customer's file, moves the stream, and closes the file again.
+pub fn move(tab: BrowserTab, customer: Str, stream: Stream, to: Address, button: Str? = none) {
+  open_file(tab, customer, button: button)
+  tab.type(if stream == :bulk { "Bulk mail from" } else { "Receipts from" }, to.name)
+  tab.click("Close")
+}
+
+// Where the ranking says that a customer sends from, such as "Shares Alder".
+pub fn placement_of(tab: BrowserTab, sender: Sender) -> Text {
+  tab.texts(css(".suspects .sender-{sender.name} .hint"))[0].cut_text(" · ").0
+}
+
+// The count of one of the figures above the map, and then its note.
+pub fn figure(tab: BrowserTab, label: Str) -> List<Text> {
+  i = tab.texts(css(".figures dt")).find(label) else panic("no such figure")
+  tab.texts(css(".figures div:nth-child({i + 1}) dd"))
+}
+
+// This selects the campaign's row in the file if one is open, and otherwise in the Campaigns tab.
+pub fn campaign_row(tab: BrowserTab, title: Str) -> Text {
+  within = if tab.count(css("dialog")) > 0 { "dialog" } else { "main" }
+  "{within} tr:has([aria-label$=' {title}'])"
+}
+
+pub fn campaign_cell(tab: BrowserTab, title: Str, heading: Str) -> Text {
+  tab.texts(css("{campaign_row(tab, title)} > [data-label='{heading}']"))[0]
+}
+
+pub fn in_queue(tab: BrowserTab, title: Str) -> Text { campaign_cell(tab, title, "In queue") }
+
+pub fn buttons(tab: BrowserTab, title: Str) -> List<Text> {
+  tab.texts(css("{campaign_row(tab, title)} button"))
 }
 
 // Her orders, as Friday's diary lists them.

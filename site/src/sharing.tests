@@ -1,12 +1,15 @@
 import json
 import random
 import test_tabs { BrowserTab, css, open_blank_tab, open_tab, wait }
-import ./helpers { decisions_of, diary_orders, open_at, open_stored, run_to, saved_by, tick_at }
+import ./helpers {
+  buttons, close_any_dialog, decisions_of, diary_orders, in_queue, move, open_at, open_file,
+  open_stored, placement_of, run_to, saved_by, tick_at,
+}
 import ./rules/cast { Address }
 import ./rules/plan { Order }
 import ./rules/week { Decision }
 import ./saved { Saved }
-import ./views/orders { buttons, describe, in_queue, open_file }
+import ./views/orders { describe }
 
 // Each of these tabs has a browser to itself, so it hears of the other only through `pass_on`.
 fn two_tabs_at(time: Str) -> (BrowserTab, BrowserTab) {
@@ -32,6 +35,8 @@ fn settle(overwritten: BrowserTab, last_to_save: BrowserTab) {
 
   expect overwritten.stored(:local, "week") == last_to_save.stored(:local, "week")
 }
+
+const isolated = "Alone on Elm, receipts from Alder"
 
 const lost = "Another tab changed the week, so this order was lost: "
 
@@ -80,7 +85,7 @@ test "orders that two tabs give before hearing from each other all stand" with t
     for reloads in [false, true] {
       if reloads { tab.reload() }
       expect_paused_and_resent(tab)
-      expect tab.has_text(css(".suspects .sender-okapi"), "Alone on Elm, receipts from Alder")
+      expect placement_of(tab, :okapi) == isolated
     }
   }
 }
@@ -131,7 +136,7 @@ type Act = pause_or_resume | move | skip_hour | open_help | hear | replay_week
 
 // Gives the order that the tab confirmed, if it did.
 fn perform(act: Act, tab: BrowserTab, other: BrowserTab, to: Address) -> Order? {
-  if tab.count(css("dialog")) > 0 { tab.click("Close") }
+  close_any_dialog(tab)
   match act {
     :pause_or_resume => {
       open_file(tab, "Marlow Playhouse")
@@ -203,21 +208,10 @@ test "a save that's here, but hasn't been heard of yet, is read before this tab 
   second.store(:local, "week", first.stored(:local, "week"), is_heard: false)
   wait(1s)
   second.click("Help")
-  expect second.has_text(css(".suspects .sender-okapi"), "Alone on Elm")
+  expect placement_of(second, :okapi) == isolated
   expect second.is_visible("How the desk works")
   second.reload()
-  expect second.has_text(css(".suspects .sender-okapi"), "Alone on Elm")
-}
-
-fn move_okapi(tab: BrowserTab, to: Address) {
-  open_file(tab, "Okapi Travel")
-  tab.type("Bulk mail from", to.name)
-  tab.click("Close")
-  wait(1s)
-}
-
-fn okapi_is(tab: BrowserTab, placed: Str) -> Bool {
-  tab.has_text(css(".suspects .sender-okapi"), placed)
+  expect placement_of(second, :okapi) == isolated
 }
 
 fn start_week_12(tab: BrowserTab) {
@@ -230,8 +224,10 @@ fn start_week_12(tab: BrowserTab) {
 test "of two rival moves the later stands, and the other's tab says so, even after a reload"
     with test_tabs {
   (first, second) = two_tabs_at("Mon 10:00")
-  move_okapi(first, :cedar)
-  move_okapi(second, :elm)
+  move(first, "Okapi Travel", :bulk, :cedar)
+  wait(1s)
+  move(second, "Okapi Travel", :bulk, :elm)
+  wait(1s)
   match each(0..3) {
     0 => settle(first, second)
     1 => settle(second, first)
@@ -243,7 +239,7 @@ test "of two rival moves the later stands, and the other's tab says so, even aft
     }
   }
 
-  expect okapi_is(first, "Alone on Elm") and okapi_is(second, "Alone on Elm")
+  expect placement_of(first, :okapi) == isolated and placement_of(second, :okapi) == isolated
   expect lost_orders(first) == ["Moved bulk mail for Okapi Travel to Cedar."]
   expect lost_orders(second).is_empty()
   first.reload()
@@ -262,7 +258,7 @@ test "an order stands though its tab is closed before another saves over it" wit
   wait(100ms)
   for reloads in [false, true] {
     if reloads { second.reload() }
-    expect okapi_is(second, "Alone on Elm")
+    expect placement_of(second, :okapi) == isolated
   }
 
   // The next thing that she does clears away the older copies.
@@ -273,7 +269,8 @@ test "an order stands though its tab is closed before another saves over it" wit
 test "an order from a tab whose clock is behind keeps its own time" with test_tabs {
   (first, second) = two_tabs_at("Mon 10:00")
   first.click("+1 hour")
-  move_okapi(first, :cedar)
+  move(first, "Okapi Travel", :bulk, :cedar)
+  wait(1s)
   second.click("Isolate Larkspur Books")
   settle(first, second)
   expect saved_by(first).decisions == decisions_of([
@@ -288,14 +285,16 @@ test "an order from a tab whose clock is behind keeps its own time" with test_ta
 test "a week that she starts outlasts dialogs in a tab that's behind, and needs no notice"
     with test_tabs {
   (first, second) = two_tabs_at("Mon 10:00")
-  move_okapi(second, :cedar)
+  move(second, "Okapi Travel", :bulk, :cedar)
+  wait(1s)
   if each(true, false) { pass_on(second, first) }
   start_week_12(first)
-  move_okapi(first, :elm)
+  move(first, "Okapi Travel", :bulk, :elm)
+  wait(1s)
   for _ in 0..8 { open_file(second, "Juniper Pets") }
   settle(first, second)
   for tab in [first, second] {
-    expect tab.is_visible("Week 12 ends Fri 18:00") and okapi_is(tab, "Alone on Elm")
+    expect tab.is_visible("Week 12 ends Fri 18:00") and placement_of(tab, :okapi) == isolated
     expect lost_orders(tab).is_empty() and tab.count(css("dialog")) == 0
   }
 }
@@ -312,7 +311,8 @@ test "an order in a week that she has already replaced is reported lost" with te
   second.click("Isolate Okapi Travel")
   second.set_storage_full(false)
   settle(first, second)
-  expect second.is_visible("Week 12 ends Fri 18:00") and okapi_is(second, "Shares Alder")
+  expect second.is_visible("Week 12 ends Fri 18:00")
+    and placement_of(second, :okapi) == "Shares Alder"
   expect lost_orders(second) == ["Moved bulk mail for Okapi Travel to Elm."]
 }
 
@@ -326,22 +326,24 @@ test "a damaged save isn't blamed on another tab, and its orders stay out of eac
     expect tab.is_visible("Your saved week couldn't be read, so this is a new one.")
     tab.click("+1 hour")
     tab.reload()
-    expect okapi_is(tab, "Shares Alder") and lost_orders(tab).is_empty()
+    expect placement_of(tab, :okapi) == "Shares Alder" and lost_orders(tab).is_empty()
   }
 }
 
 test "a week that's started after a damaged save gives way to the real one" with test_tabs {
   (first, second) = (open_tab("/", browser: "first"), open_stored("damaged", browser: "second"))
-  move_okapi(first, :elm)
+  move(first, "Okapi Travel", :bulk, :elm)
+  wait(1s)
   start_week_12(second)
   settle(first, second)
-  expect second.is_visible("Week 7 ends Fri 18:00") and okapi_is(second, "Alone on Elm")
+  expect second.is_visible("Week 7 ends Fri 18:00") and placement_of(second, :okapi) == isolated
 }
 
 test "an earlier version of the page can carry the week on" with test_tabs {
   tab = open_tab("/")
   start_week_12(tab)
-  move_okapi(tab, :cedar)
+  move(tab, "Okapi Travel", :bulk, :cedar)
+  wait(1s)
   known = saved_by(tab)
   theirs = json.encode(Saved {
     seed: 12,
@@ -353,7 +355,7 @@ test "an earlier version of the page can carry the week on" with test_tabs {
   wait(100ms)
   for reloads in [false, true] {
     if reloads { tab.reload() }
-    expect okapi_is(tab, "Alone on Elm") and lost_orders(tab).is_empty()
+    expect placement_of(tab, :okapi) == isolated and lost_orders(tab).is_empty()
     expect tab.stored(:local, "week") == theirs
   }
 }

@@ -1,12 +1,13 @@
 import json
 import random
 import test_tabs { BrowserTab, css, open_tab, role, wait }
-import ../helpers { open_at, open_stored, run_to, week_at }
+import ../helpers {
+  campaign_cell, move, open_at, open_file, open_stored, run_to, skip_hours, week_at,
+}
 import ../rules/campaigns { Campaign, Stream }
 import ../rules/plan { Order }
 import ../rules/week { Week }
 import ../saved { Saved }
-import ./orders { open_file }
 
 with test_tabs
 
@@ -34,12 +35,6 @@ test "the clock stops once for a campaign that's caught, and the banner follows 
 }
 
 const spoiled_alder = "Larkspur Books spoiled Alder. The complaints lead back to “Join the book club”, which isn't paused and now sends from Elm."
-
-fn move_offender(tab: BrowserTab, to: Address, picker: Str = "Bulk mail from") {
-  tab.click("Open their file")
-  tab.type(picker, to.name)
-  tab.click("Close")
-}
 
 fn run_one_tick(tab: BrowserTab) {
   tab.press("r")
@@ -76,7 +71,7 @@ test "the new address is only blamed once the campaign's mail from it earns a co
   tab = open_at("Mon 22:00", [("Mon 12:00", :move(:larkspur, :bulk, :elm))])
   expect tab.texts(css("#address-elm .usage")) == ["New: 600/600"]
   expect_warning(tab, "Mon 22:00", spoiled_alder)
-  for _ in 0..8 { tab.click("+1 hour") }
+  skip_hours(tab, 8)
   for _ in 0..2 { run_one_tick(tab) }
   expect_warning(tab, "Tue 06:30", spoiled_alder)
   run_one_tick(tab)
@@ -89,7 +84,7 @@ test "the new address is only blamed once the campaign's mail from it earns a co
 
 test "a move to a shared address doesn't blame that one either" {
   tab = open_at("Mon 12:00")
-  move_offender(tab, :birch)
+  move(tab, "Larkspur Books", :bulk, :birch, button: "Open their file")
   expect_warning(
     tab,
     "Mon 12:00",
@@ -99,24 +94,13 @@ test "a move to a shared address doesn't blame that one either" {
 
 test "the warning goes by the named campaign's stream, and counts a neighbor's receipts" {
   tab = open_at("Mon 10:00")
-  move_offender(tab, :elm, picker: "Receipts from")
+  move(tab, "Larkspur Books", :receipts, :elm, button: "Open their file")
   shared = "Larkspur Books is spoiling Alder. The complaints lead back to “Join the book club”, and everyone on that address pays for it."
   expect_warning(tab, "Mon 10:00", shared)
-  for (picker, words) in [
-    ("Bulk mail from", shared),
-    (
-      "Receipts from",
-      shared.replace(
-        "everyone on that address pays for it",
-        "their own wanted mail queues with it",
-      ),
-    ),
-  ] {
-    for name in ["Okapi Travel", "Pennywhistle Deals"] {
-      tab.click("Open the file on {name}")
-      tab.type(picker, "birch")
-      tab.click("Close")
-    }
+  alone =
+    shared.replace("everyone on that address pays for it", "their own wanted mail queues with it")
+  for (stream, words) in [(Stream.bulk, shared), (Stream.receipts, alone)] {
+    for name in ["Okapi Travel", "Pennywhistle Deals"] { move(tab, name, stream, :birch) }
 
     expect_warning(tab, "Mon 10:00", words)
   }
@@ -124,7 +108,7 @@ test "the warning goes by the named campaign's stream, and counts a neighbor's r
 
 test "of two earlier addresses, the one with more complaints in the last 24 hours is named" {
   tab = open_at("Tue 09:00", [("Mon 12:00", :move(:larkspur, :bulk, :birch))])
-  move_offender(tab, :elm)
+  move(tab, "Larkspur Books", :bulk, :elm, button: "Open their file")
   expect_warning(tab, "Tue 09:00", spoiled_alder)
   for _ in 0..8 { run_one_tick(tab) }
   expect_warning(
@@ -140,7 +124,7 @@ test "a tie goes to the address that's higher on the map" {
   expect sources.sorted_by(each => Int(each))
     == List.filled(30, Address.birch) + List.filled(30, Address.cedar)
   tab = open_at("Tue 07:15", given, seed: 4)
-  move_offender(tab, :elm)
+  move(tab, "Brightloom Home", :bulk, :elm, button: "Open their file")
   expect_warning(
     tab,
     "Tue 07:15",
@@ -159,10 +143,6 @@ fn expect_stop(tab: BrowserTab, time: Str, first_words: Str) {
   run_until_it_stops(tab)
   expect tab.texts(css("#clock")) == [time]
   expect tab.texts(css(".banner.urgent strong")) == [first_words]
-}
-
-fn skip_hours(tab: BrowserTab, hours: Int) {
-  for _ in 0..hours { tab.click("+1 hour") }
 }
 
 test "left alone, week 7 stops once for each campaign, and names that one first" {
@@ -269,7 +249,7 @@ test "two campaigns that are caught together go by title, though one's customer 
   tab = open_at("Mon 09:00", seed: 602)
   expect_stop(tab, "Mon 15:45", "Saffron Kitchen is spoiling Cedar.")
   tab.click("Isolate Saffron Kitchen")
-  move_offender(tab, :elm, picker: "Receipts from")
+  move(tab, "Saffron Kitchen", :receipts, :elm, button: "Open their file")
   run_until_it_stops(tab)
   expect_warning(
     tab,
@@ -298,7 +278,7 @@ test "a warning about receipts goes by the receipts' address, and isolating does
   expect tab.texts(css(".banner p"))[0].starts_with(
     "Okapi Travel is spoiling Alder. The complaints lead back to “Boarding passes”, and everyone on that address pays for it."
   )
-  move_offender(tab, :cedar, picker: "Receipts from")
+  move(tab, "Okapi Travel", :receipts, :cedar, button: "Open their file")
   expect tab.texts(css(".banner p"))[0].starts_with(
     "Okapi Travel spoiled Alder. The complaints lead back to “Boarding passes”, which isn't paused and now sends from Cedar."
   )
@@ -367,18 +347,20 @@ test "wherever an offender has been, and wherever they go, the warning follows t
   tab = open_stored(json.encode(Saved { seed, now: week.now, decisions: week.decisions }))
   named = warned_of(week)
   for address in Address.all {
-    move_offender(tab, address)
+    move(tab, named[0].sender.label, :bulk, address, button: "Open their file")
     _ = week.decide(:move(named[0].sender, :bulk, address))
     expect_warning(tab, clock.label(week.now), right_warning(named, week))
   }
 }
 
-// The accepted mail, the complaints, the rate and the verdict, as the customer's file has them.
+// The campaign's verdict and the figures behind it, as the customer's file has them.
 fn judged(tab: BrowserTab, campaign: Campaign) -> List<Text> {
   open_file(tab, campaign.sender.label)
-  cells = tab.texts(css("dialog tr:has([aria-label='Pause {campaign.title}']) > *"))
+  cells = ["Accepted", "Complaints", "Rate", "Verdict"].map(
+    heading => campaign_cell(tab, campaign.title, heading)
+  )
   tab.click("Close")
-  [cells[2], cells[5], cells[6], cells[7]]
+  cells
 }
 
 test "six complaints catch a bought list that a jam keeps too small for a rate" {

@@ -1,51 +1,50 @@
 import test_tabs { BrowserTab, css, open_tab, role }
-import ../helpers { open_at }
+import ../helpers { campaign_cell, campaign_row, open_at, open_file, skip_hours }
 import ../rules/plan { Order }
-import ./orders { open_file }
 
 with test_tabs
 
 // The titles of the campaigns that have this mark, in the tab or in the file.
-fn marked(tab: BrowserTab, mark: Str, within: Str) -> List<Text> {
+fn marked(tab: BrowserTab, mark: Str) -> List<Text> {
   Campaign.all
     .map(campaign => Text(campaign.title))
-    .filter(title => tab.texts(css("{within} tr:has([aria-label$=' {title}']) .badge")).has(mark))
+    .filter(title => tab.texts(css("{campaign_row(tab, title)} .badge")).has(mark))
 }
 
 test "both tables mark each customer's receipts" {
   tab = open_tab("/")
   tab.click(role(:tab, "Campaigns"))
-  expect marked(tab, "Receipts", "main") == [
+  expect marked(tab, "Receipts") == [
     "Order receipts", "Shipping notices", "Boarding passes", "Class reminders", "Your tickets",
     "Delivery slots", "Table bookings", "Vet reminders",
   ]
   tab.click(role(:button, "Larkspur Books"))
-  expect marked(tab, "Receipts", "dialog") == ["Shipping notices"]
+  expect marked(tab, "Receipts") == ["Shipping notices"]
 }
 
 test "a caught campaign is still marked after a day's pause leaves too little to say" {
   set_time_limit(120s)
   tab = open_tab("/")
   tab.click(role(:tab, "Campaigns"))
-  expect marked(tab, "Caught", "main").is_empty()
+  expect marked(tab, "Caught").is_empty()
   tab.click("+1 hour")
   tab.click("Pause Join the book club")
-  for _ in 0..28 { tab.click("+1 hour") }
+  skip_hours(tab, 28)
   expect tab.texts(css("#clock")) == ["Tue 14:00"]
   for within in ["main", "dialog"] {
     if within == "dialog" { tab.click(role(:button, "Larkspur Books")) }
     expect tab.texts(css("{within} tr:has([aria-label='Resume Join the book club']) .badge"))
       == ["Too little to say", "Caught"]
-    expect marked(tab, "Caught", within) == ["Join the book club"]
+    expect marked(tab, "Caught") == ["Join the book club"]
   }
 }
 
 test "the mark goes when a false alarm is cleared" {
   tab = open_at("Wed 10:00", seed: 1573)
   tab.click(role(:tab, "Campaigns"))
-  expect marked(tab, "Caught", "main").has("Sofa clearance")
+  expect marked(tab, "Caught").has("Sofa clearance")
   tab.click("+1 hour")
-  expect tab.texts(css("tr:has([aria-label='Pause Sofa clearance']) .badge")) == ["Clean"]
+  expect campaign_cell(tab, "Sofa clearance", "Verdict") == "Clean"
 }
 
 test "the marks leave room for Resume in the file" {

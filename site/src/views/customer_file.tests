@@ -1,12 +1,12 @@
 import test_tabs { css, open_tab, role, wait }
-import ../helpers { week_at }
+import ../helpers { in_queue, placement_of, skip_hours, week_at }
 import ../rules/books
 
 with test_tabs
 
 test "a customer's file lists the campaigns launched so far, worst first" {
   tab = open_tab("/")
-  for _ in 0..3 { tab.click("+1 hour") }
+  skip_hours(tab, 3)
   tab.click(role(:button, "Larkspur Books"))
   expect tab.count(css("dialog tbody tr")) == 3
 
@@ -33,13 +33,13 @@ test "a paused campaign's mail waits, and goes once it's resumed" {
   tab.click(role(:button, "Juniper Pets"))
   tab.click("Pause Vet reminders")
   tab.click("Close")
-  for _ in 0..3 { tab.click("+1 hour") }
+  skip_hours(tab, 3)
 
   // Three hours are an eighth of its 400 a day.
   expect tab.is_visible("and 50 paused")
   expect tab.has_text(css(".suspects .sender-juniper"), "1 paused")
   tab.click(role(:button, "Juniper Pets"))
-  expect tab.texts(css("dialog tr:has([aria-label='Resume Vet reminders']) > *"))[3] == "50"
+  expect in_queue(tab, "Vet reminders") == "50"
   waiting = tab.texts(css(".figures .count"))[1].to_int() else panic("it's a small number")
   tab.click("Resume Vet reminders")
   expect tab.texts(css(".figures .count"))[1] == "{waiting + 50}"
@@ -54,7 +54,7 @@ test "a customer can be moved to any address, which frees the one that they were
   expect tab.value("Bulk mail from") == "elm"
   tab.type("Bulk mail from", "Birch (with 2 others)")
   tab.click("Close")
-  expect tab.has_text(css(".suspects .sender-okapi"), "Shares Birch")
+  expect placement_of(tab, :okapi) == "Shares Birch, receipts from Alder"
   expect tab.count(css("#flow .unused")) == 2
 }
 

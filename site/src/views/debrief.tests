@@ -1,6 +1,9 @@
 import random
 import test_tabs { css, open_tab, role, wait }
-import ../helpers { diary_orders, open_at, open_stored, run_to, saved_by, week_at }
+import ../helpers {
+  campaign_cell, diary_orders, figure, in_queue, move, open_at, open_file, open_stored, run_to,
+  saved_by, week_at,
+}
 import ../rules/books
 import ../rules/campaigns { Stream }
 import ../rules/cast { Address, Sender }
@@ -60,7 +63,7 @@ test "the week ends on Friday evening, with her score and what was hidden" with 
   expect line.starts_with("1,20 ") and line.ends_with(" 552,{200 - 2 * last}")
 
   all = books.total(played.entries_since(115), _ => true)
-  expect tab.texts(css(".figures div:nth-child(6) dd")) == [
+  expect figure(tab, "Dropped, 24 h") == [
     (all.withheld + all.expired).with_commas(),
     "{all.withheld.with_commas()} suppressed, {all.expired.with_commas()} expired",
   ]
@@ -90,8 +93,8 @@ test "in week 4, the poor lists start at that week's own hours" with test_tabs {
   ]
 
   tab.click(role(:tab, "Campaigns"))
-  expect tab.texts(css("tr:has([aria-label='Pause Season pass']) > *"))[2] == "Mon 09:00"
-  expect tab.texts(css("tr:has([aria-label='Pause Gala night']) > *"))[2] == "Wed 12:00"
+  expect campaign_cell(tab, "Season pass", "Started") == "Mon 09:00"
+  expect campaign_cell(tab, "Gala night", "Started") == "Wed 12:00"
 }
 
 test "the diary leaves out moves that never carried mail" with test_tabs {
@@ -121,9 +124,7 @@ test "the diary keeps each stream's last move in a quarter hour" with test_tabs 
   tab.click("Undo")
   tab.click("+1 hour")
   tab.click("Isolate Marlow Playhouse")
-  tab.click(role(:button, "Marlow Playhouse"))
-  tab.type("Receipts from", "cedar")
-  tab.click("Close")
+  move(tab, "Marlow Playhouse", :receipts, :cedar)
   tab.click("Undo")
   expect tab.is_visible("It's too late to undo that move.")
   run_to(tab, "Fri 18:00")
@@ -141,21 +142,18 @@ test "an older save opens with both streams moved, and the diary has a move for 
   tab = open_stored(
     `{"seed":7,"now":180,"decisions":[{"at":136,"order":{"move":["larkspur","elm"]}}]}`
   )
-  late = css(".figures div:last-child dd")
   expect tab.texts(css("#clock")) == ["Mon 21:00"]
     and not tab.has_text(css("main"), "couldn't be read")
   expect tab.texts(css(".suspects .sender-larkspur .hint"))
     == ["Alone on Elm · 65 complaints · 139 bounced"]
-  expect tab.texts(late) == ["152", "most on Elm"]
-  tab.click(role(:button, "Larkspur Books"))
-  tab.type("Receipts from", "cedar")
-  tab.click("Close")
-  expect tab.texts(late) == ["152", "most on Cedar"]
+  expect figure(tab, "Late receipts") == ["152", "most on Elm"]
+  move(tab, "Larkspur Books", :receipts, :cedar)
+  expect figure(tab, "Late receipts") == ["152", "most on Cedar"]
   tab.click("+1 hour")
   tab.reload()
   tab.click(role(:tab, "Campaigns"))
-  expect tab.texts(late) == ["0", "none over an hour"]
-  expect tab.texts(css("tr:has([aria-label='Pause Staff picks']) > *"))[4] == "728"
+  expect figure(tab, "Late receipts") == ["0", "none over an hour"]
+  expect in_queue(tab, "Staff picks") == "728"
   run_to(tab, "Fri 18:00")
   expect diary_orders(tab) == [
     "Mon 10:00 Moved receipts for Larkspur Books to Elm.",
@@ -214,7 +212,7 @@ test "each quarter hour, the diary has her pauses, and a move for just those who
 test "the diary has a launch before the orders that answered it" with test_tabs {
   set_time_limit(120s)
   tab = open_at("Tue 13:00", [("Tue 12:45", :pause(:book_club))])
-  orders.open_file(tab, "Larkspur Books")
+  open_file(tab, "Larkspur Books")
   tab.click("Pause Signed editions")
   tab.click(css("dialog [aria-label='Isolate Larkspur Books']"))
   run_to(tab, "Fri 18:00")

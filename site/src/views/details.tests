@@ -1,12 +1,12 @@
 import test_tabs { css, open_tab, role }
-import ../helpers { week_at }
+import ../helpers { skip_hours, week_at }
 import ../rules/clock
 
 with test_tabs
 
 test "a spoiled route shows its pace, its queue and each of its refusals" {
   tab = open_tab("/")
-  for _ in 0..7 { tab.click("+1 hour") }
+  skip_hours(tab, 7)
   week = week_at("Mon 16:00")
   lane = week.lanes[1]
   waiting = lane.queue.count(message => message.campaign.sender.home == :alder)
@@ -37,7 +37,7 @@ test "a large customer on a new address stops at its allowance, which doubles ov
   tab = open_tab("/")
   tab.click("Isolate Pennywhistle Deals")
   tab.click(role(:tab, "New addresses"))
-  for _ in 0..14 { tab.click("+1 hour") }
+  skip_hours(tab, 14)
   elm = css("tbody tr:nth-child(2) .usage p:first-child")
   expect tab.texts(elm) == ["600 of 600", "240 of 240", "180 of 180", "120 of 120", "60 of 60"]
   expect tab.texts(css("tbody tr:nth-child(2) .hint"))[..2]

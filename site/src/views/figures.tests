@@ -1,5 +1,5 @@
-import test_tabs { BrowserTab, css, open_tab, role }
-import ../helpers { tick_at, week_at }
+import test_tabs { css, open_tab, role }
+import ../helpers { figure, in_queue, placement_of, skip_hours, tick_at, week_at }
 import ../rules/cast { Address }
 import ../rules/mail { Tally }
 
@@ -23,39 +23,33 @@ test "the figures cover Sunday 10:00 to Monday 09:00" {
     == expected.map(count => count.with_commas())
 }
 
-fn late_receipts(tab: BrowserTab) -> List<Text> { tab.texts(css(".figures div:nth-child(7) > *")) }
-
-fn in_queue(tab: BrowserTab, title: Str) -> Text {
-  tab.texts(css("tr:has([aria-label='Pause {title}']) > *"))[4]
-}
-
 test "bulk mail backs up on Alder by Monday afternoon, and no receipt waits behind it" {
   tab = open_tab("/")
-  for _ in 0..6 { tab.click("+1 hour") }
+  skip_hours(tab, 6)
   tab.click(role(:tab, "Campaigns"))
   expect tab.texts(css("#address-alder .waiting")) == ["1,408 waiting"]
   for title in ["Order receipts", "Shipping notices", "Boarding passes"] {
     expect in_queue(tab, title) == "0"
   }
 
-  expect late_receipts(tab) == ["Late receipts", "0", "none over an hour"]
+  expect tab.texts(css(".figures dt"))[6] == "Late receipts"
+  expect figure(tab, "Late receipts") == ["0", "none over an hour"]
 }
 
 test "late receipts leave out those that are paused, and go once they're moved" {
   set_time_limit(120s)
   tab = open_tab("/")
-  for _ in 0..24 { tab.click("+1 hour") }
-  expect late_receipts(tab) == ["Late receipts", "472", "most on Alder"]
+  skip_hours(tab, 24)
+  expect figure(tab, "Late receipts") == ["472", "most on Alder"]
   tab.click(role(:button, "Pennywhistle Deals"))
   tab.click("Pause Order receipts")
-  expect late_receipts(tab)[1] == "253"
+  expect figure(tab, "Late receipts")[0] == "253"
   tab.click("Resume Order receipts")
-  expect late_receipts(tab)[1] == "472"
+  expect figure(tab, "Late receipts")[0] == "472"
   tab.type("Receipts from", "cedar")
   tab.click("Close")
-  expect tab.texts(css(".suspects .sender-pennywhistle .hint"))[0]
-    .starts_with("Shares Alder, receipts from Cedar · ")
+  expect placement_of(tab, :pennywhistle) == "Shares Alder, receipts from Cedar"
   tab.click("+1 hour")
   tab.click(role(:tab, "Campaigns"))
-  expect in_queue(tab, "Order receipts") == "0" and late_receipts(tab)[1] == "255"
+  expect in_queue(tab, "Order receipts") == "0" and figure(tab, "Late receipts")[0] == "255"
 }

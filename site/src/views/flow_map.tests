@@ -1,5 +1,5 @@
 import test_tabs { css, open_tab }
-import ../helpers { week_at }
+import ../helpers { move, skip_hours, week_at }
 import ../rules/mail { Tally }
 
 with test_tabs
@@ -54,7 +54,7 @@ test "a customer is joined to each address that they use, with a line of its own
 test "an address shows its use of the allowance, and the mail that's waiting for it" {
   tab = open_tab("/")
   tab.click("Isolate Pennywhistle Deals")
-  for _ in 0..14 { tab.click("+1 hour") }
+  skip_hours(tab, 14)
   played = week_at("Mon 23:00", [("Mon 09:00", :move(:pennywhistle, :bulk, :elm))])
   waiting =
     played.count_queued(campaign => campaign.sender == :pennywhistle and campaign.kind != :receipts)
@@ -66,7 +66,7 @@ test "the map fits a phone or a tablet, and its words stay in their boxes, large
   set_time_limit(120s)
   tab = open_tab("/")
   tab.click("Isolate Pennywhistle Deals")
-  for _ in 0..9 { tab.click("+1 hour") }
+  skip_hours(tab, 9)
   for (width, least_height) in [(390, 11.5), (320, 8.5), (600, 11.5), (800, 9.5)] {
     tab.resize(width, 800)
     expect not tab.overflows_horizontally(css("html"))

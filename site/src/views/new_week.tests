@@ -1,5 +1,5 @@
 import test_tabs { css, open_tab, wait }
-import ../helpers { open_at }
+import ../helpers { open_at, skip_hours }
 
 with test_tabs
 
@@ -31,7 +31,7 @@ test "a bad number can't be started, and canceling leaves the week alone" {
 
 test "in a replay, the same campaign stops the clock again" {
   tab = open_tab("/")
-  for _ in 0..3 { tab.click("+1 hour") }
+  skip_hours(tab, 3)
   tab.click("New week")
   tab.click("Replay week 7")
   tab.click("Run")

@@ -1,26 +1,10 @@
 import test_tabs { BrowserTab, css, open_tab, role, wait }
-import ../helpers { diary_orders, open_at, run_to }
+import ../helpers {
+  buttons, campaign_cell, campaign_row, diary_orders, figure, in_queue, move, open_at, open_file,
+  run_to,
+}
 
 with test_tabs
-
-pub fn open_file(tab: BrowserTab, customer: Str) {
-  if tab.count(css("dialog")) > 0 { tab.click("Close") }
-  tab.click("Open the file on {customer}")
-}
-
-fn row(title: Str) -> Text { "dialog tr:has([aria-label$=' {title}'])" }
-
-pub fn buttons(tab: BrowserTab, title: Str) -> List<Text> { tab.texts(css("{row(title)} button")) }
-
-fn accepted(tab: BrowserTab, title: Str) -> Text { tab.texts(css("{row(title)} > *"))[2] }
-
-pub fn in_queue(tab: BrowserTab, title: Str) -> Text { tab.texts(css("{row(title)} > *"))[3] }
-
-// Its count, and then its note.
-fn figure(tab: BrowserTab, label: Str) -> List<Text> {
-  i = tab.texts(css(".figures dt")).find(label) else panic("no such figure")
-  tab.texts(css(".figures div:nth-child({i + 1}) dd"))
-}
 
 test "there's nothing to resend on Monday morning" {
   tab = open_tab("/")
@@ -51,7 +35,7 @@ test "Resend puts one campaign's expired mail back, and the dropped mail is stil
   // The button is only in the file.
   tab.click("Close")
   tab.click(role(:tab, "Campaigns"))
-  expect tab.texts(css("tr:has([aria-label='Pause Daily deals']) button")) == ["Pause"]
+  expect buttons(tab, "Daily deals") == ["Pause"]
 }
 
 test "resent mail follows a move, and is kept across a reload and in another tab" {
@@ -73,14 +57,15 @@ test "resent mail follows a move, and is kept across a reload and in another tab
 
   other.click("+1 hour")
   open_file(other, "Okapi Travel")
-  expect (in_queue(other, "Fare watch"), accepted(other, "Fare watch")) == ("0", "1,006")
+  expect (in_queue(other, "Fare watch"), campaign_cell(other, "Fare watch", "Accepted"))
+    == ("0", "1,006")
 }
 
 test "expired mail that isn't resent stays undelivered, and leaves the button after 24 hours" {
   set_time_limit(120s)
   tab = open_at("Tue 17:00", [("Tue 15:00", :move(:okapi, :bulk, :cedar))])
   open_file(tab, "Okapi Travel")
-  expect accepted(tab, "Fare watch") == "902"
+  expect campaign_cell(tab, "Fare watch", "Accepted") == "902"
   run_to(tab, "Wed 11:00")
   expect buttons(tab, "Fare watch") == ["Resend 104", "Pause"]
   run_to(tab, "Wed 12:00")
@@ -135,8 +120,10 @@ test "on Friday, resent mail has arrived but wasn't on time, and the diary has t
 
 // A cell cuts off what doesn't fit it, and the table scrolls what doesn't fit the file.
 fn expect_whole(tab: BrowserTab, title: Str, labels: [Str]) {
-  (frame, cell) =
-    (tab.bounding_box(css("dialog")), tab.bounding_box(css("{row(title)} > :last-child")))
+  (frame, cell) = (
+    tab.bounding_box(css("dialog")),
+    tab.bounding_box(css("{campaign_row(tab, title)} > :last-child")),
+  )
   expect not tab.overflows_horizontally(css("dialog div:has(> table)"))
   for label in labels {
     part = tab.bounding_box(label)
@@ -191,7 +178,7 @@ test "a second press doesn't resend again or pause the campaign" {
   open_file(tab, "Okapi Travel")
   if uses_keys {
     tab.press_in("Resend 104 of Fare watch", "enter")
-    expect tab.is_focused(css("{row("Fare watch")} .orders"))
+    expect tab.is_focused(css("{campaign_row(tab, "Fare watch")} .orders"))
     tab.press("enter")
   } else {
     tab.double_click("Resend 104 of Fare watch")

@@ -1,12 +1,13 @@
-import test_tabs { BrowserTab, css, open_tab, role, wait }
-import ../helpers { open_at, week_at }
+import test_tabs { css, open_tab, role, wait }
+import ../helpers { in_queue, move, open_at, placement_of, skip_hours, week_at }
+import ../rules/cast { Address }
 
 with test_tabs
 
 test "by noon, the complaints about its morning's mail put Larkspur at the top" {
   tab = open_tab("/")
   expect tab.count(css(".suspects .spoiling")) == 0
-  for _ in 0..3 { tab.click("+1 hour") }
+  skip_hours(tab, 3)
   expect tab.texts(css(".suspects li:first-child .who > *")) == ["Larkspur Books", "Spoiling"]
   expect tab.count(css(".suspects .spoiling")) == 1 and tab.count(css(".suspects li")) == 8
 
@@ -28,41 +29,37 @@ test "isolating takes one spare address for each customer, even on a double clic
   tab.double_click("Isolate Okapi Travel")
   expect tab.is_visible("Moved bulk mail for Okapi Travel to Elm.")
     and tab.is_disabled("Isolate Okapi Travel")
-  expect tab.has_text(css(".suspects .sender-okapi"), "Alone on Elm")
+  expect placement_of(tab, :okapi) == "Alone on Elm, receipts from Alder"
   tab.click("Isolate Marlow Playhouse")
   tab.click("Isolate Saffron Kitchen")
   expect tab.is_visible("No new address is free. Move a customer off one first.")
-  expect tab.has_text(css(".suspects .sender-marlow"), "Alone on Fir")
-  expect tab.has_text(css(".suspects .sender-saffron"), "Shares Cedar")
+  expect placement_of(tab, :marlow) == "Alone on Fir, receipts from Birch"
+  expect placement_of(tab, :saffron) == "Shares Cedar"
 }
 
 test "Undo sends an isolated customer back, unless they've been moved again" {
   tab = open_tab("/")
   tab.click("Isolate Okapi Travel")
   tab.click("Undo")
-  expect tab.has_text(css(".suspects .sender-okapi"), "Shares Alder")
+  expect placement_of(tab, :okapi) == "Shares Alder"
 
   tab.click("Isolate Okapi Travel")
   tab.click("Open the file on Okapi Travel")
   tab.type("Bulk mail from", "Cedar (with 2 others)")
   tab.click("Close")
   tab.click("Undo")
-  expect tab.has_text(css(".suspects .sender-okapi"), "Shares Cedar")
+  expect placement_of(tab, :okapi) == "Shares Cedar, receipts from Alder"
 }
 
 test "an Undo that's left over from another week does nothing to this one" {
   tab = open_tab("/")
-  tab.click("Open the file on Okapi Travel")
-  tab.type("Bulk mail from", "cedar")
-  tab.click("Close")
+  move(tab, "Okapi Travel", :bulk, :cedar)
   tab.click("Isolate Okapi Travel")
   tab.click("New week")
   tab.click("Start")
-  tab.click("Open the file on Okapi Travel")
-  tab.type("Bulk mail from", "elm")
-  tab.click("Close")
+  move(tab, "Okapi Travel", :bulk, :elm)
   tab.click("Undo")
-  expect tab.has_text(css(".suspects .sender-okapi"), "Alone on Elm")
+  expect placement_of(tab, :okapi) == "Alone on Elm, receipts from Alder"
 }
 
 test "Undo doesn't take back a later move to the same address" {
@@ -72,7 +69,7 @@ test "Undo doesn't take back a later move to the same address" {
   for address in ["cedar", "elm"] { tab.type("Bulk mail from", address) }
   tab.click("Close")
   tab.click("Undo")
-  expect tab.has_text(css(".suspects .sender-okapi"), "Alone on Elm")
+  expect placement_of(tab, :okapi) == "Alone on Elm, receipts from Alder"
 }
 
 // What can happen between isolating Okapi Travel on Elm and pressing Undo. Each leaves their bulk
@@ -87,12 +84,6 @@ table Meanwhile     | can_undo: Bool {
   week_is_different | false
 }
 
-fn move(tab: BrowserTab, sender: Str, addresses: [Text], picker: Str = "Bulk mail from") {
-  tab.click("Open the file on {sender}")
-  for address in addresses { tab.type(picker, address) }
-  tab.click("Close")
-}
-
 test "Undo takes back its own move or does nothing, whatever has happened since" {
   set_time_limit(120s)
   meanwhile = each(Meanwhile.all)
@@ -100,26 +91,31 @@ test "Undo takes back its own move or does nothing, whatever has happened since"
   tab.click("Isolate Okapi Travel")
   match meanwhile {
     :an_hour_passes => tab.click("+1 hour")
-    :another_is_moved => move(tab, "Marlow Playhouse", ["fir"])
-    :moved_and_back => move(tab, "Okapi Travel", ["alder", "elm"])
-    :moved_in_a_tab => move(open_tab("/"), "Okapi Travel", ["birch", "elm"])
-    :receipts_moved => move(tab, "Okapi Travel", ["cedar", "alder"], picker: "Receipts from")
+    :another_is_moved => move(tab, "Marlow Playhouse", :bulk, :fir)
+    :moved_and_back => for to in [Address.alder, :elm] { move(tab, "Okapi Travel", :bulk, to) }
+    :moved_in_a_tab => {
+      other = open_tab("/")
+      for to in [Address.birch, :elm] { move(other, "Okapi Travel", :bulk, to) }
+    }
+    :receipts_moved => for to in [Address.cedar, :alder] {
+      move(tab, "Okapi Travel", :receipts, to)
+    }
     :week_is_replayed => {
       tab.click("New week")
       tab.click("Replay week 7")
-      move(tab, "Okapi Travel", ["birch", "elm"])
+      for to in [Address.birch, :elm] { move(tab, "Okapi Travel", :bulk, to) }
     }
     :week_is_different => {
       tab.click("New week")
       tab.click("Start")
-      move(tab, "Okapi Travel", ["elm"])
+      move(tab, "Okapi Travel", :bulk, :elm)
     }
   }
 
   wait(100ms)
   tab.click("Undo")
-  place = if meanwhile.can_undo { "Shares Alder" } else { "Alone on Elm" }
-  expect tab.has_text(css(".suspects .sender-okapi"), place)
+  place = if meanwhile.can_undo { "Shares Alder" } else { "Alone on Elm, receipts from Alder" }
+  expect placement_of(tab, :okapi) == place
   expect tab.is_visible("It's too late to undo that move.") == not meanwhile.can_undo
 }
 
@@ -130,28 +126,23 @@ test "Undo says so if the week has ended" {
   expect tab.is_visible("It's too late to undo that move.")
 }
 
-fn row_of(tab: BrowserTab, sender: Sender) -> Text {
-  tab.texts(css(".suspects .sender-{sender.name} .hint"))[0]
-}
-
 test "isolating moves just the bulk mail, so the receipts aren't held to the allowance" {
   tab = open_tab("/")
   tab.click("+1 hour")
   tab.click("Isolate Larkspur Books")
   expect tab.is_visible("Moved bulk mail for Larkspur Books to Elm.")
-  expect row_of(tab, :larkspur) == "Alone on Elm, receipts from Alder · 7 complaints · 110 bounced"
+  expect tab.texts(css(".suspects .sender-larkspur .hint"))
+    == ["Alone on Elm, receipts from Alder · 7 complaints · 110 bounced"]
   expect tab.is_disabled("Isolate Larkspur Books")
   expect tab.texts(css(".banner p")) == [
     "Larkspur Books spoiled Alder. The complaints lead back to “Join the book club”, which isn't paused and now sends from Elm.",
   ]
 
-  for _ in 0..8 { tab.click("+1 hour") }
+  skip_hours(tab, 8)
   for _ in 0..2 {
     tab.click(role(:tab, "Campaigns"))
     expect tab.texts(css("#address-elm .usage")) == ["New: 600/600"]
-    expect ["Staff picks", "Shipping notices"].map(
-      title => tab.texts(css("tr:has([aria-label='Pause {title}']) > *"))[4]
-    ) == ["220", "8"]
+    expect ["Staff picks", "Shipping notices"].map(title => in_queue(tab, title)) == ["220", "8"]
     tab.reload()
   }
 }
@@ -159,17 +150,17 @@ test "isolating moves just the bulk mail, so the receipts aren't held to the all
 test "an address with only receipts on it isn't spare, and nobody else is alone there" {
   (tab, other) = (open_tab("/"), open_tab("/"))
   tab.click("+1 hour")
-  move(tab, "Larkspur Books", ["elm"], picker: "Receipts from")
+  move(tab, "Larkspur Books", :receipts, :elm)
   expect tab.is_visible("Moved receipts for Larkspur Books to Elm.")
   expect tab.texts(css(".banner strong")) == ["Larkspur Books is spoiling Alder."]
   tab.click("Isolate Larkspur Books")
-  expect row_of(tab, :larkspur).starts_with("Alone on Fir, receipts from Elm · ")
+  expect placement_of(tab, :larkspur) == "Alone on Fir, receipts from Elm"
   tab.click("Isolate Okapi Travel")
   expect tab.is_visible("No new address is free. Move a customer off one first.")
   expect tab.is_disabled("Isolate Juniper Pets")
-  move(tab, "Okapi Travel", ["dogwood"], picker: "Receipts from")
+  move(tab, "Okapi Travel", :receipts, :dogwood)
   expect not tab.is_disabled("Isolate Juniper Pets")
-  expect row_of(tab, :juniper).starts_with("Shares Dogwood · ")
+  expect placement_of(tab, :juniper) == "Shares Dogwood"
   wait(100ms)
   expect other.texts(css("main")) == tab.texts(css("main"))
 
@@ -188,8 +179,8 @@ test "an address with only receipts on it isn't spare, and nobody else is alone 
 
 test "Undo brings the bulk mail back to its own address, and not to the receipts'" {
   tab = open_tab("/")
-  move(tab, "Okapi Travel", ["cedar"], picker: "Receipts from")
+  move(tab, "Okapi Travel", :receipts, :cedar)
   tab.click("Isolate Okapi Travel")
   tab.click("Undo")
-  expect row_of(tab, :okapi).starts_with("Shares Alder, receipts from Cedar · ")
+  expect placement_of(tab, :okapi) == "Shares Alder, receipts from Cedar"
 }

@@ -1,5 +1,5 @@
 import test_tabs { css, open_tab }
-import ../helpers { open_at, tick_at, week_at }
+import ../helpers { open_at, skip_hours, tick_at, week_at }
 import ../rules/plan { Order }
 import ../rules/week { Week }
 
@@ -13,7 +13,7 @@ test "an hour's counts are added up by customer, and stacked in a fixed order" {
 
 test "each thread runs from when its mail was sent to when its complaint came" with test_tabs {
   tab = open_tab("/")
-  for _ in 0..3 { tab.click("+1 hour") }
+  skip_hours(tab, 3)
   complaints = week_at("Mon 12:00").complaints_since(13)
   expect tab.count(css(".thread")) == complaints.size and complaints.size > 20
   start = tick_at("Sun 13:00")
@@ -46,7 +46,7 @@ test "the trail can be narrowed to one address" with test_tabs {
 test "the upper bars are of mail that was accepted, and not of what's still waiting"
     with test_tabs {
   tab = open_tab("/")
-  for _ in 0..9 { tab.click("+1 hour") }
+  skip_hours(tab, 9)
   var by_hour = List.filled(43, 0)
   for lane in week_at("Mon 18:00").lanes {
     for address in Address.all {
