@@ -8,6 +8,8 @@ import ./rules/plan { Order }
 import ./rules/week { Decision, Week }
 import ./saved { Saved }
 
+pub const damaged_notice = "Your saved week couldn't be read, so this is a new one."
+
 pub fn tick_at(time: Str) -> Tick {
   List.filled_by(clock.shift_end + 1, tick => clock.label(tick)).find(time)
     else panic("no such time")

@@ -1,9 +1,7 @@
 import json
 import random
 import test_tabs { BrowserTab, css, open_tab, role, wait }
-import ../helpers {
-  campaign_cell, move, open_at, open_file, open_stored, run_to, skip_hours, week_at,
-}
+import ../helpers { campaign_cell, move, open_at, open_file, open_stored, run_to, skip_hours, week_at }
 import ../rules/campaigns { Campaign, Stream }
 import ../rules/plan { Order }
 import ../rules/week { Week }

@@ -1,9 +1,6 @@
 import random
 import test_tabs { css, open_tab, role, wait }
-import ../helpers {
-  campaign_cell, diary_orders, figure, in_queue, move, open_at, open_file, open_stored, run_to,
-  saved_by, week_at,
-}
+import ../helpers { campaign_cell, diary_orders, figure, in_queue, move, open_at, open_file, open_stored, run_to, saved_by, week_at }
 import ../rules/books
 import ../rules/campaigns { Stream }
 import ../rules/cast { Address, Sender }

@@ -1,8 +1,5 @@
 import test_tabs { BrowserTab, css, open_tab, role, wait }
-import ../helpers {
-  buttons, campaign_cell, campaign_row, diary_orders, figure, in_queue, move, open_at, open_file,
-  run_to,
-}
+import ../helpers { buttons, campaign_cell, campaign_row, diary_orders, figure, in_queue, move, open_at, open_file, run_to }
 
 with test_tabs
 
