@@ -2,10 +2,7 @@
 import json
 import random
 import test_tabs { BrowserTab, css, open_blank_tab, open_tab, role, wait }
-import ./helpers {
-  buttons, close_any_dialog, damaged_notice, decisions_of, diary_orders, in_queue, move, open_at,
-  open_file, open_stored, placement_of, run_to, saved_by, tick_at,
-}
+import ./helpers { buttons, close_any_dialog, damaged_notice, decisions_of, diary_orders, in_queue, move, open_at, open_file, open_stored, placement_of, run_to, saved_by, tick_at }
 import ./rules/cast { Address }
 import ./rules/plan { Order }
 import ./rules/week { Decision }

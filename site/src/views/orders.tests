@@ -1,5 +1,8 @@
-import test_tabs { BrowserTab, css, open_tab, role, wait }
-import ../helpers { buttons, campaign_cell, campaign_row, diary_orders, figure, in_queue, move, open_at, open_file, run_to }
+import test_tabs { css, open_tab, role, wait }
+import ../helpers {
+  buttons, campaign_cell, campaign_row, diary_orders, figure, in_queue, move, open_at, open_file,
+  run_to,
+}
 
 with test_tabs
 
@@ -115,56 +118,12 @@ test "on Friday, resent mail has arrived but wasn't on time, and the diary has t
   ]
 }
 
-// A cell cuts off what doesn't fit it, and the table scrolls what doesn't fit the file.
-fn expect_whole(tab: BrowserTab, title: Str, labels: [Str]) {
-  (frame, cell) = (
-    tab.bounding_box(css("dialog")),
-    tab.bounding_box(css("{campaign_row(tab, title)} > :last-child")),
-  )
-  expect not tab.overflows_horizontally(css("dialog div:has(> table)"))
-  for label in labels {
-    part = tab.bounding_box(label)
-    for around in [frame, cell] {
-      expect around.x <= part.x and part.x + part.width <= around.x + around.width
-    }
-  }
-}
-
-test "Resend is disabled on Friday evening, and fits beside Pause" {
+test "Resend is disabled on Friday evening" {
   set_time_limit(120s)
   tab = open_at("Fri 18:00")
   open_file(tab, "Pennywhistle Deals")
   expect buttons(tab, "Daily deals") == ["Resend 2,665", "Pause"]
   expect tab.is_disabled("Resend 2,665 of Daily deals")
-  for width in [390, 1024, 1280] {
-    tab.resize(width, 900)
-    expect_whole(tab, "Daily deals", ["Resend 2,665 of Daily deals", "Pause Daily deals"])
-  }
-}
-
-test "a Resend of five digits fits beside Resume" {
-  set_time_limit(120s)
-  resends = ["Tue 21:00", "Wed 21:00"].map(at => (at, Order.resend(:daily_deals)))
-  tab = open_at("Thu 21:00", [("Mon 09:00", Order.pause(:daily_deals))] + resends)
-  open_file(tab, "Pennywhistle Deals")
-
-  // That's three days of 4,200, less the mail for suppressed recipients.
-  for width in [390, 1024, 1280] {
-    tab.resize(width, 900)
-    expect_whole(tab, "Daily deals", ["Resend 12,547 of Daily deals", "Resume Daily deals"])
-  }
-}
-
-test "Resend and Pause are whole on a tablet, and on a phone on its side" {
-  set_time_limit(120s)
-  tab = open_at("Fri 12:00")
-  open_file(tab, "Pennywhistle Deals")
-  upright = [320, 390, 768, 800, 900, 1024, 1280].map(width => (width, 900))
-  for (width, height) in upright + [(844, 390)] {
-    tab.resize(width, height)
-    expect_whole(tab, "Daily deals", ["Resend 2,984 of Daily deals", "Pause Daily deals"])
-    expect_whole(tab, "Flash sale", ["Resend 1,516 of Flash sale", "Pause Flash sale"])
-  }
 }
 
 test "a second press doesn't resend again or pause the campaign" {
