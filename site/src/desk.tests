@@ -1,5 +1,5 @@
 import test_tabs { css, open_tab, wait }
-import ./helpers { damaged_notice, open_stored }
+import ./helpers { damaged_notice, open_at, open_stored, placement_of }
 
 with test_tabs
 
@@ -51,4 +51,20 @@ test "neither a first visit nor a sound save says that anything was lost" {
   expect ["pennywhistle", "marlow"].all(
     name => tab.has_text(css(".suspects .sender-{name}"), "1 paused")
   )
+}
+
+test "an order that's given while the storage is full is saved once there's room" {
+  notice = "Your changes couldn't be saved on this device."
+  tab = open_at("Mon 10:00")
+  tab.set_storage_full(true)
+  tab.click("Isolate Okapi Travel")
+  expect placement_of(tab, :okapi) == "Alone on Elm, receipts from Alder"
+  expect tab.is_visible(notice)
+  tab.click("+1 hour")
+  tab.set_storage_full(false)
+  tab.click("+1 hour")
+  expect not tab.is_visible(notice)
+  tab.reload()
+  expect tab.texts(css("#clock")) == ["Mon 12:00"]
+  expect placement_of(tab, :okapi) == "Alone on Elm, receipts from Alder"
 }

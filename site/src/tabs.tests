@@ -2,7 +2,10 @@
 import json
 import random
 import test_tabs { BrowserTab, css, open_blank_tab, open_tab, role, wait }
-import ./helpers { buttons, close_any_dialog, damaged_notice, decisions_of, diary_orders, in_queue, move, open_at, open_file, open_stored, placement_of, run_to, saved_by, tick_at }
+import ./helpers {
+  buttons, close_any_dialog, damaged_notice, decisions_of, diary_orders, in_queue, move, open_at,
+  open_file, open_stored, placement_of, run_to, saved_by, tick_at,
+}
 import ./rules/cast { Address }
 import ./rules/plan { Order }
 import ./rules/week { Decision }
@@ -404,6 +407,48 @@ test "an order from a tab whose clock is behind keeps its own time" {
   ])
   for tab in [first, second] {
     expect tab.texts(css("#clock")) == ["Mon 11:00"] and lost_orders(tab).is_empty()
+  }
+}
+
+test "a move from a tab whose clock is behind is lost only if she gave it after its rival" {
+  (ahead, behind) = two_tabs_at("Mon 10:00")
+  ahead.click("+1 hour")
+  is_birch_last = each(true, false)
+  var moves = [(behind, Address.birch), (ahead, Address.cedar)]
+  if is_birch_last { moves.reverse() }
+  for (tab, to) in moves {
+    move(tab, "Okapi Travel", :bulk, to)
+    wait(1s)
+  }
+
+  if each(true, false) { settle(ahead, behind) } else { settle(behind, ahead) }
+  both = decisions_of([
+    ("Mon 10:00", :move(:okapi, :bulk, :birch)),
+    ("Mon 11:00", :move(:okapi, :bulk, :cedar)),
+  ])
+  for tab in [ahead, behind] {
+    expect tab.texts(css("#clock")) == ["Mon 11:00"]
+    expect placement_of(tab, :okapi) == "Shares Cedar, receipts from Alder"
+  }
+
+  expect lost_orders(ahead).is_empty()
+  if is_birch_last {
+    expect saved_by(ahead).decisions == both[1..]
+    expect lost_orders(behind) == ["Moved bulk mail for Okapi Travel to Birch."]
+  } else {
+    expect saved_by(ahead).decisions == both and lost_orders(behind).is_empty()
+  }
+}
+
+test "two tabs' Isolates can share an address" {
+  (first, second) = two_tabs_at("Mon 10:00")
+  first.click("Isolate Okapi Travel")
+  second.click("Isolate Marlow Playhouse")
+  settle(first, second)
+  for tab in [first, second] {
+    expect placement_of(tab, :okapi) == "Shares Elm, receipts from Alder"
+    expect placement_of(tab, :marlow) == "Shares Elm, receipts from Birch"
+    expect not tab.is_disabled("Isolate Okapi Travel") and lost_orders(tab).is_empty()
   }
 }
 

@@ -1,7 +1,9 @@
 import json
 import random
 import test_tabs { BrowserTab, css, open_tab, role, wait }
-import ../helpers { campaign_cell, move, open_at, open_file, open_stored, run_to, skip_hours, week_at }
+import ../helpers {
+  campaign_cell, move, open_at, open_file, open_stored, run_to, skip_hours, week_at,
+}
 import ../rules/campaigns { Campaign, Stream }
 import ../rules/plan { Order }
 import ../rules/week { Week }
@@ -30,6 +32,26 @@ test "the clock stops once for a campaign that's caught, and the banner follows 
   expect tab.has_text(css(".banner"), "Mail is flowing.")
   wait(20s)
   expect tab.has_text(css(".banner"), "Mail is backing up on Alder.")
+}
+
+test "a queue on a new address waits first for trust, and then for tomorrow's allowance" {
+  tab = open_tab("/")
+  open_file(tab, "Larkspur Books")
+  for label in ["Pause Join the book club", "Close", "Isolate Pennywhistle Deals"] {
+    tab.click(label)
+  }
+
+  run_to(tab, "Mon 13:00")
+  expect tab.texts(css("#address-elm .waiting")) == ["341 waiting"]
+  expect tab.texts(css(".banner p")) == [
+    "Mail is backing up on Elm. Providers take more as clean mail wins their trust, or you can move a customer elsewhere.",
+  ]
+
+  run_to(tab, "Mon 14:00")
+  expect tab.texts(css("#address-elm text.small")) == ["New: 592/600", "605 waiting"]
+  expect tab.texts(css(".banner p")) == [
+    "Mail is backing up on Elm. It's waiting for tomorrow's allowance. An established address has no such limit.",
+  ]
 }
 
 const spoiled_alder = "Larkspur Books spoiled Alder. The complaints lead back to “Join the book club”, which isn't paused and now sends from Elm."

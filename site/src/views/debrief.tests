@@ -1,6 +1,9 @@
 import random
 import test_tabs { css, open_tab, role, wait }
-import ../helpers { campaign_cell, diary_orders, figure, in_queue, move, open_at, open_file, open_stored, run_to, saved_by, week_at }
+import ../helpers {
+  campaign_cell, diary_orders, figure, in_queue, move, open_at, open_file, open_stored, run_to,
+  saved_by, week_at,
+}
 import ../rules/books
 import ../rules/campaigns { Stream }
 import ../rules/cast { Address, Sender }
@@ -69,6 +72,30 @@ test "the week ends on Friday evening, with her score and what was hidden" with 
   tab.click("Play again")
   tab.click("Start")
   expect tab.texts(css("#clock")) == ["Mon 09:00"] and tab.count(css(".debrief")) == 0
+}
+
+test "week 31 is scored after every kind of order" with test_tabs {
+  set_time_limit(120s)
+  tab = open_at("Mon 14:00", seed: 31)
+  open_file(tab, "Pennywhistle Deals")
+  tab.type("Bulk mail from", "elm")
+  tab.click("Pause Flash sale")
+  run_to(tab, "Wed 09:00")
+  tab.click("Pause Mystery box")
+  tab.type("Bulk mail from", "alder")
+  tab.click("Resend 1,503 of Daily deals")
+  run_to(tab, "Wed 10:00")
+  move(tab, "Saffron Kitchen", :receipts, :birch)
+  run_to(tab, "Thu 09:00")
+  open_file(tab, "Pennywhistle Deals")
+  tab.click("Resume Flash sale")
+  tab.click("Close")
+  run_to(tab, "Fri 18:00")
+  expect tab.texts(css(".debrief tbody tr")) == [
+    "You 68% 97% 86% 7,974 385",
+    "By the book 88% 99% 97% 2,818 207",
+    "Nobody 65% 99% 80% 9,910 454",
+  ]
 }
 
 test "Friday's table fits beside the diary" with test_tabs {

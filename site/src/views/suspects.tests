@@ -1,8 +1,27 @@
-import test_tabs { css, open_tab, role, wait }
-import ../helpers { in_queue, move, open_at, placement_of, skip_hours, week_at }
+import test_tabs { BrowserTab, css, open_tab, role, wait }
+import ../helpers {
+  campaign_cell, in_queue, move, open_at, placement_of, run_to, skip_hours, week_at,
+}
+import ../rules/campaigns { Campaign }
 import ../rules/cast { Address }
+import ../rules/plan { Order }
 
 with test_tabs
+
+// Each customer's whole row, from the top.
+fn ranking_rows(tab: BrowserTab) -> List<Text> { tab.texts(css(".suspects li")) }
+
+test "on Monday morning there are bounces and a high rate, but nothing is caught" {
+  tab = open_tab("/")
+  expect ranking_rows(tab)[0]
+    == "1 Larkspur Books Bouncing 0.41% Shares Alder · 6 complaints · 92 bounced Isolate"
+  tab.click(role(:tab, "Campaigns"))
+  expect ["Verdict", "Accepted", "Bounced", "Rate"].map(
+    heading => campaign_cell(tab, "Meal kit trial", heading)
+  ) == ["Bouncing", "759", "36", "–"]
+  expect ["Verdict", "Rate"].map(heading => campaign_cell(tab, "Room ideas", heading))
+    == ["Watch", "0.36%"]
+}
 
 test "by noon, the complaints about its morning's mail put Larkspur at the top" {
   tab = open_tab("/")
@@ -22,6 +41,21 @@ test "by noon, the complaints about its morning's mail put Larkspur at the top" 
   expect tab.attribute(css(".spoiling .fill"), "style") == "width: {rate / 2}%;"
   expect tab.texts(css(".spoiling .hint"))
     == ["Shares Alder · {complaints} complaints · {own.sum(entry => entry.tally.bounced)} bounced"]
+}
+
+test "six complaints put a customer with no rate above one who has a rate" {
+  pauses = [Campaign.shipping_notices, :staff_picks, :book_club].map(
+    each => ("Mon 09:00", Order.pause(each))
+  )
+  tab = open_at("Tue 12:15", pauses + [("Tue 09:00", Order.resume(:book_club))])
+  expect tab.texts(css(".suspects .sender-larkspur :is(.badge, .rate)"))
+    == ["Bouncing", "2 paused", "–"]
+  expect tab.has_text(css(".suspects .sender-larkspur"), " · 4 complaints · ")
+
+  run_to(tab, "Tue 12:30")
+  expect ranking_rows(tab)[0]
+    .starts_with("1 Larkspur Books Spoiling 2 paused – Shares Alder · 6 complaints · ")
+  expect ranking_rows(tab)[1].starts_with("2 Saffron Kitchen Clean 0.13% ")
 }
 
 test "isolating takes one spare address for each customer, even on a double click, until none is left" {
