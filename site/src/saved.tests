@@ -17,7 +17,7 @@ test "a week that was saved earlier still plays out as it did" {
     refused: 2174,
     bounced: 388,
     complaints: 440,
-    withheld: 3964,
+    suppressed: 3964,
     expired: 11_602,
   }
 }

@@ -2,13 +2,7 @@ import ./evidence
 import ./mail { Tally }
 
 fn sent(campaign: Campaign, complaints: Int, from: Address = :alder) -> Entry {
-  Entry {
-    hour: 0,
-    campaign,
-    address: from,
-    provider: :yonder,
-    tally: Tally { accepted: 1000, complaints },
-  }
+  Entry { hour: 0, campaign, address: from, tally: Tally { accepted: 1000, complaints } }
 }
 
 fn route(address: Address, state: routes.State, waiting: Int) -> Route {
@@ -28,11 +22,11 @@ fn caught(times: [(Campaign, Tick)]) -> Catches {
 
 test "the latest catch comes first, even if its customer is alone, and a paused one is left out" {
   catches = caught([(:gala_night, 140), (:book_club, 150), (:winter_sun, 160)])
-  var orders = Plan()
-  _ = orders.apply(:move(:okapi, :bulk, :elm))
-  expect offenders(catches, orders) == [:winter_sun, :book_club, :gala_night]
-  _ = orders.apply(:pause(:book_club))
-  expect offenders(catches, orders) == [:winter_sun, :gala_night]
+  var plan = Plan()
+  _ = plan.apply(:move(:okapi, :bulk, :elm))
+  expect offenders(catches, plan) == [:winter_sun, :book_club, :gala_night]
+  _ = plan.apply(:pause(:book_club))
+  expect offenders(catches, plan) == [:winter_sun, :gala_night]
 }
 
 test "campaigns that are caught together go by title, from A to Z" {
@@ -42,12 +36,12 @@ test "campaigns that are caught together go by title, from A to Z" {
 }
 
 test "a catch is new once, or as her shift begins, and never while it's paused" {
-  var orders = Plan()
+  var plan = Plan()
   (early, late) = (caught([(:book_club, 120)]), caught([(:book_club, 140)]))
-  expect has_new_offender(late, orders, 139) and not has_new_offender(late, orders, 140)
-  expect has_new_offender(early, orders, 132) and not has_new_offender(early, orders, 133)
-  _ = orders.apply(:pause(:book_club))
-  expect not has_new_offender(late, orders, 139) and not has_new_offender(early, orders, 132)
+  expect has_new_offender(late, plan, 139) and not has_new_offender(late, plan, 140)
+  expect has_new_offender(early, plan, 132) and not has_new_offender(early, plan, 133)
+  _ = plan.apply(:pause(:book_club))
+  expect not has_new_offender(late, plan, 139) and not has_new_offender(early, plan, 132)
 }
 
 test "the blame goes by all of the campaign's complaints, and none about the customer's other mail" {
@@ -55,16 +49,16 @@ test "the blame goes by all of the campaign's complaints, and none about the cus
     sent(:book_club, 30), sent(:book_club, 20, from: :cedar), sent(:book_club, 20, from: :cedar),
     sent(:book_club, 0, from: :elm), sent(:staff_picks, 3, from: :elm),
   ]
-  var orders = Plan()
-  _ = orders.apply(:move(:larkspur, :bulk, :elm))
-  expect address_to_blame(:book_club, recent, orders) == :cedar
+  var plan = Plan()
+  _ = plan.apply(:move(:larkspur, :bulk, :elm))
+  expect address_to_blame(:book_club, recent, plan) == :cedar
 }
 
 test "a receipts campaign's present address is that of the receipts" {
   recent = [sent(:tickets, 30), sent(:tickets, 1, from: :birch), sent(:tickets, 1, from: :elm)]
-  var orders = Plan()
-  _ = orders.apply(:move(:marlow, :receipts, :elm))
-  expect address_to_blame(:tickets, recent, orders) == :elm
+  var plan = Plan()
+  _ = plan.apply(:move(:marlow, :receipts, :elm))
+  expect address_to_blame(:tickets, recent, plan) == :elm
 }
 
 test "without an offender, the advice is about the longest queue, if it's long" {

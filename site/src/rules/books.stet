@@ -1,11 +1,11 @@
 // The desk's counts of one provider's mail, by the hour.
 import ./campaigns { Campaign }
-import ./cast { Address, Provider }
+import ./cast { Address }
 import ./clock { Tick, hour_of }
 import ./mail { Attempt, Column, Reply, Tally }
 
 // What happened in one hour to one campaign's mail on one route.
-pub data Entry { hour: Int, campaign: Campaign, address: Address, provider: Provider, tally: Tally }
+pub data Entry { hour: Int, campaign: Campaign, address: Address, tally: Tally }
 
 // Some of the mail. A claim about every scope covers each single entry, and the totals too.
 pub data Scope { first_hour: Int, last_hour: Int, campaign: Campaign?, address: Address? }
@@ -36,7 +36,7 @@ pub spec fn figure_in(entries: [Entry], scope: Scope, column: Column) -> Int {
   })
 }
 
-pub type Books { provider: Provider, hours: List<List<Entry>> }
+pub type Books { hours: List<List<Entry>> }
   claim every hour, entries in @hours {
     every entry in entries { entry.hour == hour }
   }
@@ -56,17 +56,17 @@ pub spec fn Books.finished(self, campaign: Campaign) -> Int {
   scope = whole_week(campaign)
   @figure(scope, :accepted)
     + @figure(scope, :bounced)
-    + @figure(scope, :withheld)
+    + @figure(scope, :suppressed)
     + @figure(scope, :expired)
     - @figure(scope, :resent)
 }
 
-pub fn Books.new(provider: Provider) -> Books {
+pub fn Books.new() -> Books {
   claim every scope: Scope {
     every column: Column { result.figure(scope, column) == 0 }
   }
 
-  Books { provider, hours: List.filled_by(hour_of(clock.shift_end) + 1, _ => List<Entry>()) }
+  Books { hours: List.filled_by(hour_of(clock.shift_end) + 1, _ => List<Entry>()) }
 }
 
 pub fn Books.add(edit self, at: Tick, campaign: Campaign, address: Address, tally: Tally) {
@@ -84,7 +84,7 @@ pub fn Books.add(edit self, at: Tick, campaign: Campaign, address: Address, tall
       is some(i) {
     entries[i].tally.add(tally)
   } else {
-    entries.push(Entry { hour, campaign, address, provider: @provider, tally })
+    entries.push(Entry { hour, campaign, address, tally })
   }
 }
 

@@ -5,7 +5,7 @@ fn attempt_at(sent_at: Tick, address: Address = :alder) -> Attempt {
 }
 
 test "mail is on time if it's accepted within an hour" {
-  var books = Books(:yonder)
+  var books = Books()
   books.add_reply(attempt_at(1), :bounced)
   books.add_reply(attempt_at(4), :accepted)
   books.add_reply(attempt_at(5), :accepted)
@@ -14,7 +14,7 @@ test "mail is on time if it's accepted within an hour" {
 }
 
 test "a complaint joins the entry of the mail that earned it" {
-  var books = Books(:yonder)
+  var books = Books()
   for attempt in [attempt_at(8), attempt_at(9, :elm), attempt_at(30, :elm)] {
     books.add_reply(attempt, :accepted)
   }

@@ -3,7 +3,6 @@ fn sent(hour: Int, accepted: Int, complaints: Int = 0, bounced: Int = 0) -> Entr
     hour,
     campaign: :tickets,
     address: :birch,
-    provider: :yonder,
     tally: Tally { accepted, complaints, bounced },
   }
 }

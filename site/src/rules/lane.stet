@@ -79,7 +79,7 @@ pub fn Lane.new(provider: Provider, seed: Int) -> Lane {
   Lane {
     provider,
     gate: Gate(provider),
-    books: Books(provider),
+    books: Books(),
     receiver: Receiver(provider, seed),
     paces: List.filled(Address.all.size, pace.starting_pace),
     readings: Address.all.map(_ => List<Reading>()),
@@ -509,7 +509,7 @@ fn Lane.sweep_queue(edit self, plan: Plan) {
     }
 
     if @gate.suppressed.has(message.contact()) {
-      @count(message, plan, Tally { withheld: 1 })
+      @count(message, plan, Tally { suppressed: 1 })
     } else if @gate.now - message.queued_at >= clock.ticks_per_day {
       @count(message, plan, Tally { expired: 1 })
       @expired.push(Expiry { message, at: @gate.now })
@@ -566,7 +566,7 @@ fn Lane.count(edit self, message: Message, plan: Plan, tally: Tally) {
     added = if campaign == message.campaign { tally } else { Tally {} }
     @books.handed_in(campaign) == old @books.handed_in(campaign) + added.queued
       and @books.finished(campaign)
-        == old @books.finished(campaign) + added.withheld + added.expired - added.resent
+        == old @books.finished(campaign) + added.suppressed + added.expired - added.resent
   }
 
   @books.add(@gate.now, message.campaign, plan.address_for(message.campaign), tally)

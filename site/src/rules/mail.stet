@@ -73,7 +73,7 @@ pub data Tally {
   refused: Int = 0,
   bounced: Int = 0,
   complaints: Size = 0,
-  withheld: Int = 0,  // Taken out of the queue because its recipient was suppressed.
+  suppressed: Int = 0,  // Dropped because its recipient had bounced or complained.
   expired: Int = 0,
   resent: Int = 0,  // Put back after it had expired. This isn't new mail, so it isn't in `queued`.
 }
@@ -86,7 +86,7 @@ pub type Column =
   | refused
   | bounced
   | complaints
-  | withheld
+  | suppressed
   | expired
   | resent
 
@@ -98,7 +98,7 @@ pub spec fn Tally.figure(self, column: Column) -> Int {
     :refused => @refused
     :bounced => @bounced
     :complaints => @complaints
-    :withheld => @withheld
+    :suppressed => @suppressed
     :expired => @expired
     :resent => @resent
   }
@@ -129,7 +129,7 @@ pub fn Tally.add(edit self, other: Tally) {
   @refused += other.refused
   @bounced += other.bounced
   @complaints += other.complaints
-  @withheld += other.withheld
+  @suppressed += other.suppressed
   @expired += other.expired
   @resent += other.resent
 }

@@ -25,8 +25,8 @@ pub data OpinionLine { address: Address, provider: Provider, opinions: List<Int>
 // All that was hidden while the week ran, and the scores that go by it.
 pub data Report {
   hers: Outcome,
-  careful: Outcome,
-  idle: Outcome,
+  by_the_book: Outcome,
+  nobody: Outcome,
   bought: List<Campaign>,
   opinions: List<OpinionLine>,
 }
@@ -38,8 +38,8 @@ pub fn report(played: Week) -> Report? {
   if not played.is_over() { return none }
   Report {
     hers: judge(played),
-    careful: by_the_book(played.seed),
-    idle: unattended(played.seed),
+    by_the_book: by_the_book(played.seed),
+    nobody: unattended(played.seed),
     bought: bought_campaigns(played),
     opinions: Address.all.flat_map(address => played.lanes.map(lane => OpinionLine {
       address,
@@ -65,8 +65,9 @@ fn judge(played: Week) -> Outcome {
   }
 }
 
-fn deliverable(tally: Tally) -> Int { tally.queued - tally.bounced - tally.withheld }
+fn deliverable(tally: Tally) -> Int { tally.queued - tally.bounced - tally.suppressed }
 
+// The same week with nobody at the desk.
 pub fn unattended(seed: Int) -> Outcome { judge(Week.replay(seed, [], clock.shift_end)) }
 
 // The same week, worked by someone who looks once an hour, and pauses and isolates each offender.

@@ -1,9 +1,8 @@
 test "following the ranking gets more wanted mail through, and less of the rest" {
   seed = each(1..=6)
-  (idle, careful) = (unattended(seed), by_the_book(seed))
-  expect careful.on_time > idle.on_time and careful.delivered > idle.delivered
-  expect careful.unwanted_delivered < idle.unwanted_delivered
-    and careful.complaints < idle.complaints
+  (nobody, book) = (unattended(seed), by_the_book(seed))
+  expect book.on_time > nobody.on_time and book.delivered > nobody.delivered
+  expect book.unwanted_delivered < nobody.unwanted_delivered and book.complaints < nobody.complaints
 }
 
 test "pausing everything earns no complaints, and no credit" {
@@ -29,7 +28,7 @@ test "the report comes with the last tick, and not before" {
   played.advance_to(clock.shift_end)
   told = report(played) else panic("the week is over")
   expect told.bought == [:book_club, :signed_editions, :season_pass, :gala_night]
-  expect told.hers == told.idle and told.opinions.size == 24
+  expect told.hers == told.nobody and told.opinions.size == 24
 
   // Nobody has sent from Fir, so each provider still has its first opinion of it.
   expect told.opinions.filter(line => line.address == :fir).map(line => line.opinions)

@@ -3,13 +3,7 @@ import ./mail { Tally }
 import ./week { Week }
 
 fn sent(campaign: Campaign, hour: Int, accepted: Int, complaints: Int) -> Entry {
-  Entry {
-    hour,
-    campaign,
-    address: :alder,
-    provider: :yonder,
-    tally: Tally { accepted, complaints },
-  }
+  Entry { hour, campaign, address: :alder, tally: Tally { accepted, complaints } }
 }
 
 test "the top isn't whoever has the most complaints, or whoever is sending as they arrive" {

@@ -30,7 +30,7 @@ pub type Week {
   claim every lane in @lanes { lane.gate.now == @now }
   claim @lanes.size == Provider.all.size
   claim every i, lane in @lanes { Int(lane.provider) == i }
-  // All that was handed in has been accepted, bounced, withheld or expired, or is still queued.
+  // All that was handed in has been accepted, bounced, suppressed or expired, or is still queued.
   claim every lane in @lanes {
     every campaign: Campaign { lane.unexplained(campaign) == 0 }
   }

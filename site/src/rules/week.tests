@@ -15,7 +15,7 @@ fn check_books(week: Week) {
   all = books.total(week.entries_since(0), _ => true)
   waiting = week.lanes.sum(lane => Int(lane.queue.size))
   expect all.queued + all.resent
-    == all.accepted + all.bounced + all.withheld + all.expired + waiting
+    == all.accepted + all.bounced + all.suppressed + all.expired + waiting
   expect all.complaints == week.complaints_since(0).size
 
   // A dead mailbox that was tried again would have bounced twice.

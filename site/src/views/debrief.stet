@@ -24,19 +24,19 @@ Row is fields.Fields
 type DiaryLine { at: Int, words: Text, is_launch: Bool }
 
 pub view Debrief(report: Report) {
-  (hers, careful, idle) = (report.hers, report.careful, report.idle)
+  (hers, book, nobody) = (report.hers, report.by_the_book, report.nobody)
 
   <section class="panel debrief">
     <header>
       <div>
         <h2 tabindex="-1" autofocus>"{score(hers)}% of the wanted mail arrived within an hour"</h2>
-        <p class="verdict">{verdict(score(hers), score(careful), score(idle))}</p>
+        <p class="verdict">{verdict(score(hers), score(book), score(nobody))}</p>
       </div>
       <button class="primary" on.click={desk.open(:new_week)}>"Play again"</button>
     </header>
     <div>
       <Comparison
-        rows={[row_for("You", hers), row_for("By the book", careful), row_for("Nobody", idle)]}
+        rows={[row_for("You", hers), row_for("By the book", book), row_for("Nobody", nobody)]}
       />
       <p class="hint">
         "The book looks once an hour, pauses each campaign that's caught, and isolates its sender's bulk mail."
@@ -49,10 +49,10 @@ pub view Debrief(report: Report) {
 
 fn score(judged: Outcome) -> Int { judged.on_time * 100 / judged.wanted }
 
-fn verdict(hers: Int, careful: Int, idle: Int) -> Text {
-  if hers > careful { return "You beat the book." }
-  if hers == careful { return "You matched the book. Can you beat it?" }
-  if hers > idle {
+fn verdict(hers: Int, book: Int, nobody: Int) -> Text {
+  if hers > book { return "You beat the book." }
+  if hers == book { return "You matched the book. Can you beat it?" }
+  if hers > nobody {
     "You helped, though the book did better."
   } else {
     "An empty desk would have done at least as well."

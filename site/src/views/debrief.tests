@@ -64,8 +64,8 @@ test "the week ends on Friday evening, with her score and what was hidden" with 
 
   all = books.total(played.entries_since(115), _ => true)
   expect figure(tab, "Dropped, 24 h") == [
-    (all.withheld + all.expired).with_commas(),
-    "{all.withheld.with_commas()} suppressed, {all.expired.with_commas()} expired",
+    (all.suppressed + all.expired).with_commas(),
+    "{all.suppressed.with_commas()} suppressed, {all.expired.with_commas()} expired",
   ]
   expect tab.is_visible("{all.on_time * 100 / all.accepted}% within an hour")
 

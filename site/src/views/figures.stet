@@ -26,8 +26,8 @@ pub view Figures() {
     <Figure label="Complaints" count={@all.complaints} note="so far, about this mail"/>
     <Figure
       label="Dropped, 24 h"
-      count={@all.withheld + @all.expired}
-      note="{@all.withheld.with_commas()} suppressed, {@all.expired.with_commas()} expired"
+      count={@all.suppressed + @all.expired}
+      note="{@all.suppressed.with_commas()} suppressed, {@all.expired.with_commas()} expired"
     />
     <Figure
       label="Late receipts"

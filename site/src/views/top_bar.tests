@@ -7,7 +7,7 @@ test "the clock only moves while it runs, at the chosen speed" {
   wait(5s)
   expect tab.texts(css("#clock")) == ["Mon 09:00"]
 
-  // This gets past the catch at 09:30, which would stop the clock.
+  // This gets past the catch at 10:00, which would stop the clock.
   tab.click("+1 hour")
   tab.click("Run")
   wait(2100ms)
