@@ -65,9 +65,6 @@ pub fn has_new_offender(catches: Catches, plan: Plan, before: Tick) -> Bool {
 pub fn advise(played: Week, all_routes: [Route]) -> Advice {
   // There's a warning just when there's an offender. It names them all in order, and nothing else.
   claim named_by(result) == offenders(played.catches, played.plan)
-  claim every campaign: Campaign {
-    named_by(result).has(campaign) == is_offender(campaign, played.catches, played.plan)
-  }
 
   // No address is blamed unless a provider has reported a complaint about the campaign's mail from
   // it. That's mail from the last 24 hours, if the warning says that it's recent.

@@ -35,7 +35,7 @@ pub fn Catches.review(edit self, found: [Evidence], now: Tick) {
     match own.verdict() {
       :spoiling => @times[i] = @times[i] else now
       :clean => @times[i] = none
-      :watch | :too_early => {}
+      :watch | :too_little_mail => {}
     }
   }
 }

@@ -9,14 +9,14 @@ fn figures(sample: Int, complaints: Int, bounced: Int = 0) -> Evidence {
 }
 
 test "only a Spoiling verdict catches a campaign, and only a Clean one clears it" {
-  (too_early, clean) = (figures(199, 5), figures(1000, 3))
+  (too_little_mail, clean) = (figures(199, 5), figures(1000, 3))
   (watch, bouncing, spoiling) = (figures(1000, 4), figures(1000, 0, bounced: 99), figures(1000, 40))
   var catches = Catches(), seen = List<Int?>()
   for now, found in [
     watch,
     spoiling,
     spoiling,
-    too_early,
+    too_little_mail,
     watch,
     bouncing,
     spoiling,

@@ -19,17 +19,19 @@ const first_complaint_tick = mail.first_complaint_hour * ticks_per_hour
 const complaint_ticks = mail.last_complaint_hour * ticks_per_hour - first_complaint_tick
 
 // These are in order, from the mildest.
-pub type Verdict = too_early | clean | watch | spoiling
+pub type Verdict = too_little_mail | clean | watch | spoiling
 
 // `sample` is the accepted mail, with each message weighed by the chance that a complaint about it
 // would be here by now.
 pub data Evidence { tally: Tally, sample: Int }
 
 pub fn weigh(entries: [Entry], now: Tick) -> Evidence {
-  claim result.tally.complaints == entries.sum(entry => entry.tally.complaints)
   claim every column: Column {
     result.tally.figure(column) == entries.sum(entry => entry.tally.figure(column))
   }
+
+  // This follows from the claim above, but the prover needs it spelled out for ranking.stet.
+  claim result.tally.complaints == entries.sum(entry => entry.tally.complaints)
 
   claim result.sample == entries.sum(entry => weight(entry, now)) / complaint_ticks
 
@@ -121,9 +123,9 @@ pub fn Evidence.rate(self) -> Int? {
 
 // The rate less two standard deviations, so that a few unlucky complaints convict nobody.
 fn Evidence.cautious_rate(self) -> Int {
+  proved require @rate() is not none
   claim if @tally.complaints == 0 { result == 0 }
 
-  if @sample < least_sample { return 0 }
   complaints = F64(@tally.complaints)
   rate = (complaints - 2.0 * complaints.sqrt()) * 10_000.0 / F64(@sample)
   rate.to_int_clamped(0, 10_000)
@@ -136,14 +138,17 @@ pub fn Evidence.has_many_bounces(self) -> Bool {
 
 pub fn Evidence.verdict(self) -> Verdict {
   // However little mail got through, six complaints are never too little to say.
-  claim if @tally.complaints >= 6 { result != :too_early }
+  claim if @tally.complaints >= 6 { result != :too_little_mail }
 
   // Without a rate, it takes just that many to convict.
   claim if @rate() is none { (result == :spoiling) == (@tally.complaints >= 6) }
 
-  if @sample < least_sample and @tally.complaints >= damning_complaints { return :spoiling }
+  rate = @rate() else return @verdict_without_rate()
   if @cautious_rate() > tolerated_rate { return :spoiling }
-  if @has_many_bounces() { return :watch }
-  rate = @rate() else return :too_early
-  if rate > tolerated_rate { :watch } else { :clean }
+  if rate > tolerated_rate or @has_many_bounces() { :watch } else { :clean }
+}
+
+fn Evidence.verdict_without_rate(self) -> Verdict {
+  if @tally.complaints >= damning_complaints { return :spoiling }
+  if @has_many_bounces() { :watch } else { :too_little_mail }
 }

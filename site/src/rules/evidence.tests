@@ -27,14 +27,14 @@ test "a rate at the limit is clean" {
 }
 
 test "bounces come at once, and are worth watching but never convict" {
-  expect weigh([sent(20, 980, bounced: 20)], hour_20).verdict() == :too_early
+  expect weigh([sent(20, 980, bounced: 20)], hour_20).verdict() == :too_little_mail
   expect weigh([sent(20, 979, bounced: 21)], hour_20).verdict() == :watch
   expect weigh([sent(0, 500, bounced: 500)], hour_20).verdict() == :watch
 }
 
 test "nothing is said of no mail, or of very little with under six complaints" {
-  expect weigh([], hour_20).verdict() == :too_early
-  expect weigh([sent(0, 199, 5)], hour_20).verdict() == :too_early
+  expect weigh([], hour_20).verdict() == :too_little_mail
+  expect weigh([sent(0, 199, 5)], hour_20).verdict() == :too_little_mail
 }
 
 test "six complaints convict very little mail, even if it's bouncing, and it still has no rate" {

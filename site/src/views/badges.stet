@@ -8,6 +8,6 @@ pub view VerdictBadge(found: Evidence) {
       if found.has_many_bounces() { "Bouncing" } else { "Watch" }
     </span>
     :clean => <span class="badge success">"Clean"</span>
-    :too_early => <span class="badge">"Too little to say"</span>
+    :too_little_mail => <span class="badge">"Too little to say"</span>
   }
 }
