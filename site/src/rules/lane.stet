@@ -1,5 +1,7 @@
 // All that has to do with one provider: its queue, its gate, the pace of each route to it, and the
 // provider itself. Lanes share nothing, which is why one provider can't slow another's mail.
+//
+// `advance` runs a quarter hour, and its steps follow it in order.
 import ./books { Books, Scope }
 import ./campaigns { Campaign, Stream }
 import ./cast { Address, Provider }
@@ -9,6 +11,8 @@ import ./pace { Pace }
 import ./plan { Plan }
 import ./receiver { Receiver }
 import ./clock { Tick }
+
+part lane_specs
 
 // How a route did in one tick.
 pub data Reading { pace: Pace, replies: Tally }
@@ -50,11 +54,11 @@ pub type Lane {
       answer => books.is_on_time(answer.attempt, answer.reply) and scope.has(answer.attempt)
     )
   }
-  // The books and the queue change together. `send` and `count` each do half of such a change.
-  claim every method except [send, count] {
+  // The books and the queue change together. `send` and `enter_in_books` each do half of that.
+  claim every method except [send, enter_in_books] {
     every campaign: Campaign { @unexplained(campaign) == old @unexplained(campaign) }
   }
-  claim every method except [advance, enqueue, count] {
+  claim every method except [advance, enqueue, enter_in_books] {
     every campaign: Campaign { @books.handed_in(campaign) == old @books.handed_in(campaign) }
   }
   // No complaint is forgotten.
@@ -62,13 +66,6 @@ pub type Lane {
   // A lane never swaps its gate for one that has forgotten something, or has larger shares.
   claim every method { (old @gate.history).is_prefix_of(@gate.history) }
   claim every method { gate.builds_up_gradually(old @gate, @gate) }
-
-spec fn is_founded(why: Suppression, source: Receiver) -> Bool {
-  match why.reason {
-    :bounce => source.answers.has(Answer { attempt: why.cause, reply: :bounced })
-    :complaint => any complaint in source.reported { complaint.about == why.cause }
-  }
-}
 
 pub fn Lane.new(provider: Provider, seed: Int) -> Lane {
   claim every campaign: Campaign { result.unexplained(campaign) == 0 }
@@ -86,106 +83,6 @@ pub fn Lane.new(provider: Provider, seed: Int) -> Lane {
   }
 }
 
-pub fn Lane.pace_of(self, address: Address) -> Pace { @paces[Int(address)] }
-
-// There's a reading for each tick so far, from tick 1 on.
-pub fn Lane.readings_of(self, address: Address) -> [Reading] { @readings[Int(address)] }
-
-// The provider's hidden opinion after each tick. This is only for Friday's report.
-pub fn Lane.opinions_of(self, address: Address) -> [Int] { @receiver.opinions_of(address) }
-
-// How often the provider has given this reply to mail from this address.
-spec fn Lane.heard(self, address: Address, reply: Reply) -> Int {
-  @receiver.answers.count(answer => answer.attempt.address == address and answer.reply == reply)
-}
-
-// Whether `replies` is just what a route has heard since the lane was `before`.
-spec fn Lane.has_heard(self, replies: Tally, address: Address, before: Lane) -> Bool {
-  replies.accepted == @heard(address, :accepted) - before.heard(address, :accepted)
-    and replies.refused == @heard(address, :refused) - before.heard(address, :refused)
-    and replies.bounced == @heard(address, :bounced) - before.heard(address, :bounced)
-}
-
-// The claims don't use Tally.attempts, since they'd then share any mistake in it.
-spec fn attempts_in(replies: Tally) -> Int { replies.accepted + replies.refused + replies.bounced }
-
-// How many copies of this message the provider has accepted or bounced.
-spec fn Lane.settled(self, message: Message) -> Int {
-  @receiver.answers.count(answer => answer.attempt.message == message and answer.reply != :refused)
-}
-
-spec fn Lane.may_drop(self, message: Message) -> Bool {
-  @gate.suppressed.has(message.contact()) or @gate.now - message.queued_at >= clock.ticks_per_day
-}
-
-spec fn Lane.expires(self, message: Message) -> Bool {
-  not @gate.suppressed.has(message.contact())
-    and @gate.now - message.queued_at >= clock.ticks_per_day
-}
-
-// Whether a message that's still queued at the end of a tick had a reason not to go.
-spec fn Lane.must_wait(self, message: Message, plan: Plan, replies: Tally, limit: Pace) -> Bool {
-  address = plan.address_for(message.campaign)
-  attempt = Attempt { message, address, sent_at: @gate.now }
-  plan.is_paused(message.campaign)
-    or attempts_in(replies) >= limit
-    or not @gate.has_allowance(address)
-    or @receiver.answers.has(Answer { attempt, reply: :refused })
-}
-
-// These three speak of the answers from `first` on, which are those of one tick.
-
-// No receipt is offered after any bulk mail.
-spec fn Lane.offered_receipts_first(self, first: Int) -> Bool {
-  every later in first..@receiver.answers.size {
-    every earlier in first..later {
-      is_receipt(@receiver.answers[earlier].attempt.message)
-        or not is_receipt(@receiver.answers[later].attempt.message)
-    }
-  }
-}
-
-// If bulk mail was tried on a route, no receipt that's still waiting for it was passed over.
-spec fn Lane.passed_over_no_receipt(self, first: Int, plan: Plan) -> Bool {
-  every i in first..@receiver.answers.size {
-    tried = @receiver.answers[i].attempt
-    is_receipt(tried.message) or every message in @queue {
-      attempt = Attempt { message, address: tried.address, sent_at: @gate.now }
-      if is_receipt(message) and plan.address_for(message.campaign) == tried.address {
-        plan.is_paused(message.campaign)
-          or @gate.suppressed.has(message.contact())
-          or @receiver.answers.has(Answer { attempt, reply: :refused })
-      }
-    }
-  }
-}
-
-// All that was offered came from its own stream's address, and wasn't paused.
-spec fn Lane.kept_to(self, plan: Plan, first: Int) -> Bool {
-  every i in first..@receiver.answers.size {
-    tried = @receiver.answers[i].attempt
-    campaign = tried.message.campaign
-    tried.address == plan.address_for(campaign) and not plan.is_paused(campaign)
-  }
-}
-
-spec fn is_receipt(message: Message) -> Bool { message.campaign.kind == :receipts }
-
-spec fn copies(messages: [Message], message: Message) -> Int {
-  messages.count(each => each == message)
-}
-
-spec fn times_in(expired: [Expiry], expiry: Expiry) -> Int { expired.count(each => each == expiry) }
-
-spec fn count_of(messages: [Message], campaign: Campaign) -> Int {
-  messages.count(message => message.campaign == campaign)
-}
-
-// A campaign's mail that should be waiting, going by the books, and isn't in the queue.
-pub spec fn Lane.unexplained(self, campaign: Campaign) -> Int {
-  @books.handed_in(campaign) - @books.finished(campaign) - count_of(@queue, campaign)
-}
-
 // Runs the next tick, in which customers hand in `new_mail`.
 pub fn Lane.advance(edit self, plan: Plan, new_mail: [Message]) {
   claim @gate.now == old @gate.now + 1
@@ -196,15 +93,15 @@ pub fn Lane.advance(edit self, plan: Plan, new_mail: [Message]) {
   // No message goes missing, and none is delivered twice. It stays in the queue until it's accepted
   // or bounced, its recipient is suppressed, or it has waited for a day.
   claim every message: Message {
-    had = copies(old @queue, message) + copies(new_mail, message)
+    had = times_in(old @queue, message) + times_in(new_mail, message)
     left = had - (@settled(message) - old @settled(message))
-    left >= 0 and copies(@queue, message) == if @may_drop(message) { 0 } else { left }
+    left >= 0 and times_in(@queue, message) == if @may_drop(message) { 0 } else { left }
   }
 
   // Just the mail that expires is kept to be resent, until its hour isn't one of the last 24.
   claim every expiry: Expiry {
     message = expiry.message
-    had = copies(old @queue, message) + copies(new_mail, message)
+    had = times_in(old @queue, message) + times_in(new_mail, message)
     left = had - (@settled(message) - old @settled(message))
     is_recent = clock.hour_of(@gate.now) - clock.hour_of(expiry.at) < 24
     times_in(@expired, expiry)
@@ -214,7 +111,7 @@ pub fn Lane.advance(edit self, plan: Plan, new_mail: [Message]) {
 
   // The books count all that's handed in.
   claim every campaign: Campaign {
-    @books.handed_in(campaign) == old @books.handed_in(campaign) + count_of(new_mail, campaign)
+    @books.handed_in(campaign) == old @books.handed_in(campaign) + campaign_size(new_mail, campaign)
   }
 
   // Each route makes no more attempts than its pace, and its next pace goes by its replies alone.
@@ -275,12 +172,12 @@ fn Lane.hear_complaints(edit self) {
 fn Lane.enqueue(edit self, plan: Plan, new_mail: [Message]) {
   claim @queue == old @queue + new_mail
   claim every campaign: Campaign {
-    @books.handed_in(campaign) == old @books.handed_in(campaign) + count_of(new_mail, campaign)
+    @books.handed_in(campaign) == old @books.handed_in(campaign) + campaign_size(new_mail, campaign)
   }
 
   for message in new_mail {
     @queue.push(message)
-    @count(message, plan, Tally { queued: 1 })
+    @enter_in_books(message, plan, Tally { queued: 1 })
   }
 }
 
@@ -288,8 +185,8 @@ fn Lane.enqueue(edit self, plan: Plan, new_mail: [Message]) {
 fn Lane.send_queue(edit self, plan: Plan) -> List<Tally> {
   claim before Lane.send_stream(_, followed, _, _) { followed == plan }
   claim every message: Message {
-    copies(@queue, message) + @settled(message)
-      == copies(old @queue, message) + old @settled(message)
+    times_in(@queue, message) + @settled(message)
+      == times_in(old @queue, message) + old @settled(message)
   }
 
   claim result.size == Address.all.size
@@ -323,8 +220,8 @@ fn Lane.send_stream(edit self, plan: Plan, stream: Stream, edit replies: List<Ta
   }
 
   claim every message: Message {
-    copies(@queue, message) + @settled(message)
-      == copies(old @queue, message) + old @settled(message)
+    times_in(@queue, message) + @settled(message)
+      == times_in(old @queue, message) + old @settled(message)
   }
 
   claim every message in @queue { (old @queue).has(message) }
@@ -336,20 +233,20 @@ fn Lane.send_stream(edit self, plan: Plan, stream: Stream, edit replies: List<Ta
     invariant @has_waiting_reasons(stream, plan, replies)
     invariant @has_only_sent(stream, plan, replies, old self, old replies)
     invariant every each: Message {
-      copies(@queue, each) + @settled(each)
-        == copies((old @queue)[..done], each) + old @settled(each)
+      times_in(@queue, each) + @settled(each)
+        == times_in((old @queue)[..done], each) + old @settled(each)
     }
 
     invariant every each: Campaign {
-      @books.finished(each) + count_of(@queue, each)
-        == old @books.finished(each) + count_of((old @queue)[..done], each)
+      @books.finished(each) + campaign_size(@queue, each)
+        == old @books.finished(each) + campaign_size((old @queue)[..done], each)
     }
 
     invariant every each: Campaign { @books.handed_in(each) == old @books.handed_in(each) }
 
     prove every each: Campaign {
-      count_of((old @queue)[..done + 1], each)
-        == count_of((old @queue)[..done], each) + if each == message.campaign { 1 } else { 0 }
+      campaign_size((old @queue)[..done + 1], each)
+        == campaign_size((old @queue)[..done], each) + if each == message.campaign { 1 } else { 0 }
     }
 
     if message.campaign.stream() == stream {
@@ -370,48 +267,6 @@ fn Lane.send_stream(edit self, plan: Plan, stream: Stream, edit replies: List<Ta
 
     @queue.push(message)
   }
-}
-
-// Whether all of the stream that's left in the queue had a reason not to go.
-spec fn Lane.has_waiting_reasons(self, stream: Stream, plan: Plan, replies: [Tally]) -> Bool {
-  replies.size == Address.all.size and every message in @queue {
-    i = Int(plan.address_for(message.campaign))
-    message.campaign.stream() != stream
-      or @gate.suppressed.has(message.contact())
-      or @must_wait(message, plan, replies[i], @paces[i])
-  }
-}
-
-// Whether all that has happened since `before`, when the replies were `had`, is that some of the
-// stream has gone by the plan, on routes that had room for it.
-spec fn Lane.has_only_sent(
-  self,
-  stream: Stream,
-  plan: Plan,
-  replies: [Tally],
-  before: Lane,
-  had: [Tally],
-) -> Bool {
-  first = before.receiver.answers.size
-  before.receiver.answers.is_prefix_of(@receiver.answers)
-    and @kept_to(plan, first)
-    and (every i in first..@receiver.answers.size {
-      tried = @receiver.answers[i].attempt
-      tried.message.campaign.stream() == stream
-        and before.gate.has_allowance(tried.address)
-        and attempts_in(had[Int(tried.address)]) < @pace_of(tried.address)
-    })
-    and (every contact, _ in before.gate.suppressed { @gate.suppressed.has(contact) })
-    and every address: Address {
-      (route, was) = (replies[Int(address)], had[Int(address)])
-      route.accepted - was.accepted == @heard(address, :accepted) - before.heard(address, :accepted)
-        and route.refused - was.refused
-          == @heard(address, :refused) - before.heard(address, :refused)
-        and route.bounced - was.bounced
-          == @heard(address, :bounced) - before.heard(address, :bounced)
-        and attempts_in(was) <= attempts_in(route) <= @pace_of(address)
-        and (before.gate.has_allowance(address) or not @gate.has_allowance(address))
-    }
 }
 
 // Returns none if the gate holds the message back.
@@ -480,14 +335,14 @@ fn Lane.forget_old_expiries(edit self) {
 fn Lane.sweep_queue(edit self, plan: Plan) {
   claim every message in @queue { not @gate.suppressed.has(message.contact()) }
   claim every message: Message {
-    copies(@queue, message) == if @may_drop(message) { 0 } else { copies(old @queue, message) }
+    times_in(@queue, message) == if @may_drop(message) { 0 } else { times_in(old @queue, message) }
   }
 
   claim every expiry: Expiry {
     is_new = expiry.at == @gate.now and @expires(expiry.message)
     times_in(@expired, expiry)
       == times_in(old @expired, expiry)
-        + if is_new { copies(old @queue, expiry.message) } else { 0 }
+        + if is_new { times_in(old @queue, expiry.message) } else { 0 }
   }
 
   for done, message in replace(edit @queue, []) {
@@ -495,28 +350,43 @@ fn Lane.sweep_queue(edit self, plan: Plan) {
       is_new = expiry.at == @gate.now and @expires(expiry.message)
       times_in(@expired, expiry)
         == times_in(old @expired, expiry)
-          + if is_new { copies((old @queue)[..done], expiry.message) } else { 0 }
+          + if is_new { times_in((old @queue)[..done], expiry.message) } else { 0 }
     }
 
     invariant every each: Campaign {
-      @books.finished(each) + count_of(@queue, each)
-        == old @books.finished(each) + count_of((old @queue)[..done], each)
+      @books.finished(each) + campaign_size(@queue, each)
+        == old @books.finished(each) + campaign_size((old @queue)[..done], each)
     }
 
     invariant every each: Campaign { @books.handed_in(each) == old @books.handed_in(each) }
     invariant every each: Message {
-      copies(@queue, each) == if @may_drop(each) { 0 } else { copies((old @queue)[..done], each) }
+      times_in(@queue, each)
+        == if @may_drop(each) { 0 } else { times_in((old @queue)[..done], each) }
     }
 
     if @gate.suppressed.has(message.contact()) {
-      @count(message, plan, Tally { suppressed: 1 })
+      @enter_in_books(message, plan, Tally { suppressed: 1 })
     } else if @gate.now - message.queued_at >= clock.ticks_per_day {
-      @count(message, plan, Tally { expired: 1 })
+      @enter_in_books(message, plan, Tally { expired: 1 })
       @expired.push(Expiry { message, at: @gate.now })
     } else {
       @queue.push(message)
     }
   }
+}
+
+// Counts what has happened to a message in the queue, under this hour and its present address.
+fn Lane.enter_in_books(edit self, message: Message, plan: Plan, tally: Tally) {
+  proved require tally
+    == Tally { ..tally, accepted: 0, on_time: 0, refused: 0, bounced: 0, complaints: 0 }
+  claim every campaign: Campaign {
+    added = if campaign == message.campaign { tally } else { Tally {} }
+    @books.handed_in(campaign) == old @books.handed_in(campaign) + added.queued
+      and @books.finished(campaign)
+        == old @books.finished(campaign) + added.suppressed + added.expired - added.resent
+  }
+
+  @books.add(@gate.now, message.campaign, plan.address_for(message.campaign), tally)
 }
 
 // Puts the campaign's expired mail back, behind the mail that's waiting.
@@ -546,28 +416,17 @@ pub fn Lane.resend(edit self, plan: Plan, campaign: Campaign) {
 
     if expiry.message.campaign == campaign {
       @queue.push(expiry.message.resent(@gate.now))
-      @count(expiry.message, plan, Tally { resent: 1 })
+      @enter_in_books(expiry.message, plan, Tally { resent: 1 })
     } else {
       @expired.push(expiry)
     }
   }
 }
 
-pub spec fn put_back(expired: [Expiry], campaign: Campaign, now: Tick) -> [Message] {
-  expired
-    .filter(expiry => expiry.message.campaign == campaign)
-    .map(expiry => expiry.message.resent(now))
-}
+pub fn Lane.pace_of(self, address: Address) -> Pace { @paces[Int(address)] }
 
-fn Lane.count(edit self, message: Message, plan: Plan, tally: Tally) {
-  proved require tally
-    == Tally { ..tally, accepted: 0, on_time: 0, refused: 0, bounced: 0, complaints: 0 }
-  claim every campaign: Campaign {
-    added = if campaign == message.campaign { tally } else { Tally {} }
-    @books.handed_in(campaign) == old @books.handed_in(campaign) + added.queued
-      and @books.finished(campaign)
-        == old @books.finished(campaign) + added.suppressed + added.expired - added.resent
-  }
+// There's a reading for each tick so far, from tick 1 on.
+pub fn Lane.readings_of(self, address: Address) -> [Reading] { @readings[Int(address)] }
 
-  @books.add(@gate.now, message.campaign, plan.address_for(message.campaign), tally)
-}
+// The provider's hidden opinion after each tick. This is only for Friday's report.
+pub fn Lane.opinions_of(self, address: Address) -> [Int] { @receiver.opinions_of(address) }
