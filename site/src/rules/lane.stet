@@ -90,40 +90,11 @@ pub fn Lane.advance(edit self, plan: Plan, new_mail: [Message]) {
   // Mail for a suppressed recipient doesn't even stay in the queue.
   claim every message in @queue { not @gate.suppressed.has(message.contact()) }
 
-  // No message goes missing, and none is delivered twice. It stays in the queue until it's accepted
-  // or bounced, its recipient is suppressed, or it has waited for a day.
-  claim every message: Message {
-    had = times_in(old @queue, message) + times_in(new_mail, message)
-    left = had - (@settled(message) - old @settled(message))
-    left >= 0 and times_in(@queue, message) == if @may_drop(message) { 0 } else { left }
-  }
-
-  // Just the mail that expires is kept to be resent, until its hour isn't one of the last 24.
-  claim every expiry: Expiry {
-    message = expiry.message
-    had = times_in(old @queue, message) + times_in(new_mail, message)
-    left = had - (@settled(message) - old @settled(message))
-    is_recent = clock.hour_of(@gate.now) - clock.hour_of(expiry.at) < 24
-    times_in(@expired, expiry)
-      == (if is_recent { times_in(old @expired, expiry) } else { 0 })
-        + if expiry.at == @gate.now and @expires(message) { left } else { 0 }
-  }
-
-  // The books count all that's handed in.
-  claim every campaign: Campaign {
-    @books.handed_in(campaign) == old @books.handed_in(campaign) + campaign_size(new_mail, campaign)
-  }
-
-  // Each route makes no more attempts than its pace, and its next pace goes by its replies alone.
-  // Its new reading records both truly.
-  claim every address: Address {
-    @readings_of(address).last() is some(reading)
-      and @readings_of(address) == old @readings_of(address) + [reading]
-      and reading.pace == old @pace_of(address)
-      and @has_heard(reading.replies, address, old self)
-      and attempts_in(reading.replies) <= reading.pace
-      and @pace_of(address) == pace.next_pace(reading.pace, reading.replies)
-  }
+  // All mail is accounted for, and no route goes faster than its pace.
+  claim @booked_new_mail(old self, new_mail)
+  claim @lost_no_mail(old self, new_mail)
+  claim @kept_what_expired(old self, new_mail)
+  claim @kept_to_paces(old self)
 
   // Mail is only left waiting if it's paused, its route's pace or allowance is used up, or it has
   // just been refused.
@@ -149,7 +120,8 @@ pub fn Lane.advance(edit self, plan: Plan, new_mail: [Message]) {
   @gate.tick()
   @hear_complaints()
   @enqueue(plan, new_mail)
-  @adjust_paces(@send_queue(plan))
+  replies = @send_queue(plan)
+  @adjust_paces(replies)
   @forget_old_expiries()
   @sweep_queue(plan)
   @receiver.end_tick()
@@ -171,9 +143,7 @@ fn Lane.hear_complaints(edit self) {
 
 fn Lane.enqueue(edit self, plan: Plan, new_mail: [Message]) {
   claim @queue == old @queue + new_mail
-  claim every campaign: Campaign {
-    @books.handed_in(campaign) == old @books.handed_in(campaign) + campaign_size(new_mail, campaign)
-  }
+  claim @booked_new_mail(old self, new_mail)
 
   for message in new_mail {
     @queue.push(message)
@@ -184,11 +154,7 @@ fn Lane.enqueue(edit self, plan: Plan, new_mail: [Message]) {
 // Offers the receipts and then the bulk mail, and returns each route's replies.
 fn Lane.send_queue(edit self, plan: Plan) -> List<Tally> {
   claim before Lane.send_stream(_, followed, _, _) { followed == plan }
-  claim every message: Message {
-    times_in(@queue, message) + @settled(message)
-      == times_in(old @queue, message) + old @settled(message)
-  }
-
+  claim @has_kept_or_settled(old @queue, old self)
   claim result.size == Address.all.size
   claim every message in @queue {
     i = Int(plan.address_for(message.campaign))
@@ -219,11 +185,7 @@ fn Lane.send_stream(edit self, plan: Plan, stream: Stream, edit replies: List<Ta
     not plan.is_paused(message.campaign) and address == plan.address_for(message.campaign)
   }
 
-  claim every message: Message {
-    times_in(@queue, message) + @settled(message)
-      == times_in(old @queue, message) + old @settled(message)
-  }
-
+  claim @has_kept_or_settled(old @queue, old self)
   claim every message in @queue { (old @queue).has(message) }
   claim @has_waiting_reasons(stream, plan, replies)
   claim @has_only_sent(stream, plan, replies, old self, old replies)
@@ -232,17 +194,8 @@ fn Lane.send_stream(edit self, plan: Plan, stream: Stream, edit replies: List<Ta
     invariant every each in @queue { (old @queue).has(each) }
     invariant @has_waiting_reasons(stream, plan, replies)
     invariant @has_only_sent(stream, plan, replies, old self, old replies)
-    invariant every each: Message {
-      times_in(@queue, each) + @settled(each)
-        == times_in((old @queue)[..done], each) + old @settled(each)
-    }
-
-    invariant every each: Campaign {
-      @books.finished(each) + campaign_size(@queue, each)
-        == old @books.finished(each) + campaign_size((old @queue)[..done], each)
-    }
-
-    invariant every each: Campaign { @books.handed_in(each) == old @books.handed_in(each) }
+    invariant @has_kept_or_settled((old @queue)[..done], old self)
+    invariant @books_account_for((old @queue)[..done], old self)
 
     prove every each: Campaign {
       campaign_size((old @queue)[..done + 1], each)
@@ -334,35 +287,12 @@ fn Lane.forget_old_expiries(edit self) {
 // Drops mail for suppressed recipients, and mail that has waited for a day.
 fn Lane.sweep_queue(edit self, plan: Plan) {
   claim every message in @queue { not @gate.suppressed.has(message.contact()) }
-  claim every message: Message {
-    times_in(@queue, message) == if @may_drop(message) { 0 } else { times_in(old @queue, message) }
-  }
-
-  claim every expiry: Expiry {
-    is_new = expiry.at == @gate.now and @expires(expiry.message)
-    times_in(@expired, expiry)
-      == times_in(old @expired, expiry)
-        + if is_new { times_in(old @queue, expiry.message) } else { 0 }
-  }
+  claim every message in @queue { (old @queue).has(message) }
+  claim @has_swept(old @queue, old self)
 
   for done, message in replace(edit @queue, []) {
-    invariant every expiry: Expiry {
-      is_new = expiry.at == @gate.now and @expires(expiry.message)
-      times_in(@expired, expiry)
-        == times_in(old @expired, expiry)
-          + if is_new { times_in((old @queue)[..done], expiry.message) } else { 0 }
-    }
-
-    invariant every each: Campaign {
-      @books.finished(each) + campaign_size(@queue, each)
-        == old @books.finished(each) + campaign_size((old @queue)[..done], each)
-    }
-
-    invariant every each: Campaign { @books.handed_in(each) == old @books.handed_in(each) }
-    invariant every each: Message {
-      times_in(@queue, each)
-        == if @may_drop(each) { 0 } else { times_in((old @queue)[..done], each) }
-    }
+    invariant @has_swept((old @queue)[..done], old self)
+    invariant @books_account_for((old @queue)[..done], old self)
 
     if @gate.suppressed.has(message.contact()) {
       @enter_in_books(message, plan, Tally { suppressed: 1 })

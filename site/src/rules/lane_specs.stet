@@ -47,6 +47,53 @@ spec fn Lane.must_wait(self, message: Message, plan: Plan, replies: Tally, limit
     or @receiver.answers.has(Answer { attempt, reply: :refused })
 }
 
+// The books count all that was handed in.
+spec fn Lane.booked_new_mail(self, before: Lane, new_mail: [Message]) -> Bool {
+  every campaign: Campaign {
+    @books.handed_in(campaign)
+      == before.books.handed_in(campaign) + campaign_size(new_mail, campaign)
+  }
+}
+
+// How many copies of this message a tick has left unsent, before any are dropped.
+spec fn Lane.unsent(self, message: Message, before: Lane, new_mail: [Message]) -> Int {
+  had = times_in(before.queue, message) + times_in(new_mail, message)
+  had - (@settled(message) - before.settled(message))
+}
+
+// No message goes missing, and none is delivered twice. It stays in the queue until it's accepted
+// or bounced, its recipient is suppressed, or it has waited for a day.
+spec fn Lane.lost_no_mail(self, before: Lane, new_mail: [Message]) -> Bool {
+  every message: Message {
+    left = @unsent(message, before, new_mail)
+    left >= 0 and times_in(@queue, message) == if @may_drop(message) { 0 } else { left }
+  }
+}
+
+// Just the mail that expires is kept to be resent, until its hour isn't one of the last 24.
+spec fn Lane.kept_what_expired(self, before: Lane, new_mail: [Message]) -> Bool {
+  every expiry: Expiry {
+    is_recent = clock.hour_of(@gate.now) - clock.hour_of(expiry.at) < 24
+    is_new = expiry.at == @gate.now and @expires(expiry.message)
+    times_in(@expired, expiry)
+      == (if is_recent { times_in(before.expired, expiry) } else { 0 })
+        + if is_new { @unsent(expiry.message, before, new_mail) } else { 0 }
+  }
+}
+
+// Each route makes no more attempts than its pace, and its next pace goes by its replies alone.
+// Its new reading records both truly.
+spec fn Lane.kept_to_paces(self, before: Lane) -> Bool {
+  every address: Address {
+    @readings_of(address).last() is some(reading)
+      and @readings_of(address) == before.readings_of(address) + [reading]
+      and reading.pace == before.pace_of(address)
+      and @has_heard(reading.replies, address, before)
+      and attempts_in(reading.replies) <= reading.pace
+      and @pace_of(address) == pace.next_pace(reading.pace, reading.replies)
+  }
+}
+
 // These three speak of the answers from `first` on, which are those of one tick.
 
 // No receipt is offered after any bulk mail.
@@ -136,6 +183,38 @@ spec fn Lane.has_only_sent(
           == @heard(address, :bounced) - before.heard(address, :bounced)
         and attempts_in(was) <= attempts_in(route) <= @pace_of(address)
         and (before.gate.has_allowance(address) or not @gate.has_allowance(address))
+    }
+}
+
+// These three speak of `taken`, the mail that a step has taken from the queue that it had `before`.
+
+// Each message is back in the queue, unless the provider has accepted or bounced it.
+spec fn Lane.has_kept_or_settled(self, taken: [Message], before: Lane) -> Bool {
+  every message: Message {
+    times_in(@queue, message) + @settled(message)
+      == times_in(taken, message) + before.settled(message)
+  }
+}
+
+// The books count as finished just the mail that isn't back in the queue, and none as handed in.
+spec fn Lane.books_account_for(self, taken: [Message], before: Lane) -> Bool {
+  every campaign: Campaign {
+    @books.finished(campaign) + campaign_size(@queue, campaign)
+        == before.books.finished(campaign) + campaign_size(taken, campaign)
+      and @books.handed_in(campaign) == before.books.handed_in(campaign)
+  }
+}
+
+// Each message is back in the queue unless it may be dropped, and is kept apart if it has expired.
+spec fn Lane.has_swept(self, taken: [Message], before: Lane) -> Bool {
+  (every message: Message {
+    times_in(@queue, message) == if @may_drop(message) { 0 } else { times_in(taken, message) }
+  })
+    and every expiry: Expiry {
+      is_new = expiry.at == @gate.now and @expires(expiry.message)
+      times_in(@expired, expiry)
+        == times_in(before.expired, expiry)
+          + if is_new { times_in(taken, expiry.message) } else { 0 }
     }
 }
 
