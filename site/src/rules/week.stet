@@ -1,8 +1,8 @@
 // A week at the desk: four lanes that run side by side, under one plan.
 import json { Json }
 import ./books { Entry, Scope }
-import ./campaigns { Campaign, Stream }
-import ./cast { Address, Provider, Sender }
+import ./campaigns { Campaign }
+import ./cast { Address, Provider }
 import ./catches { Catches }
 import ./clock { Tick }
 import ./evidence { Evidence }
@@ -12,6 +12,8 @@ import ./mail { Complaint }
 import ./plan { Order, Plan }
 import ./schedule { Schedule }
 import ./solo { Solo }
+
+part week_specs
 
 // An order that was given when the clock showed `at`. The first mail that it affects goes in the
 // tick after.
@@ -41,12 +43,6 @@ pub type Week {
   // Only the clock changes what's caught, so no move or pause can.
   claim every method except [advance_to, advance] { @catches == old @catches }
 
-spec fn has_complaint(lanes: [Lane], campaign: Campaign) -> Bool {
-  any lane in lanes {
-    any complaint in lane.complaints { complaint.about.message.campaign == campaign }
-  }
-}
-
 pub fn Week.new(seed: Int) -> Week {
   claim every address: Address { result.allowance(address) == 600 } by {
     sum_of_four(result.lanes, lane => lane.gate.warmup(address).share())
@@ -59,45 +55,84 @@ pub fn Week.new(seed: Int) -> Week {
   Week { seed, schedule: Schedule(seed), lanes: Provider.all.map(provider => Lane(provider, seed)) }
 }
 
-proof fn sum_of_four(lanes: [Lane], part: fn(Lane) -> Int) {
-  require lanes.size == 4
-  claim lanes.sum(part) == part(lanes[0]) + part(lanes[1]) + part(lanes[2]) + part(lanes[3])
-}
-
-// A week depends only on its seed and its decisions, so those are all that it takes to rebuild one.
-pub fn Week.replay(seed: Int, decisions: [Decision], until: Tick) -> Week {
-  // Each provider's mail goes just as it would in a week that had no other provider.
+pub fn Week.advance_to(edit self, until: Tick) {
+  // However long the clock runs, no lane is affected by another, and the plan stays as it is.
   claim every provider: Provider {
-    identical(result.solo(provider), solo.run_to(solo.replayed(provider, seed, decisions), until))
+    identical(@solo(provider), solo.run_to(old @solo(provider), until))
   }
 
-  // It stops on time, and each order keeps its own time, unless they're dated wrongly.
-  claim if decisions.all(decision => decision.at <= until) { result.now == until }
-  claim if decisions.is_sorted_by(decision => decision.at) {
-    every kept in result.decisions { decisions.has(kept) }
-  }
+  claim identical(self, Week {
+    ..old self,
+    lanes: @lanes,
+    catches: @catches,
+    now: max(old @now, until),
+  })
 
-  var week = Week(seed)
-  for done, decision in decisions {
-    invariant if decisions.all(each => each.at <= until) { week.now <= until }
-    invariant if decisions.is_sorted_by(each => each.at) {
-      week.now == (if done == 0 { 0 } else { decisions[done - 1].at })
-        and every kept in week.decisions { decisions.has(kept) }
-    }
+  // It's the same as going a tick at a time, so no catch depends on how the clock is worked.
+  claim identical(some(self), ticked_to(old self, until))
 
+  while @now < until {
+    invariant identical(some(self), ticked_to(old self, @now))
     invariant every provider: Provider {
-      identical(week.solo(provider), solo.replayed(provider, seed, decisions[..done]))
+      identical(@solo(provider), solo.run_to(old @solo(provider), @now))
     }
 
-    week.advance_to(decision.at)
-    _ = week.decide(decision.order)
+    @advance()
   }
-
-  week.advance_to(until)
-  week
 }
 
-pub fn Week.is_over(self) -> Bool { @now == clock.shift_end }
+// Runs the next tick in each lane, and then judges the campaigns.
+fn Week.advance(edit self) {
+  require @now < clock.shift_end
+
+  // Each lane does just what it would have done if it were the only one.
+  claim every provider: Provider { identical(@solo(provider), solo.ticked(old @solo(provider))) }
+
+  // No reply changes anything that the lanes have in common. They never see the catches.
+  claim identical(self, Week { ..old self, lanes: @lanes, catches: @catches, now: old @now + 1 })
+
+  // The catches follow each campaign's own verdict.
+  claim @has_reviewed(old @catches)
+
+  @now += 1
+  for i, edit lane in @lanes {
+    invariant every j in i..@lanes.size { identical(@lanes[j], old @lanes[j]) }
+    invariant every j in 0..i {
+      identical(
+        some(Solo { lane: @lanes[j], plan: @plan, schedule: @schedule }),
+        solo.ticked(Solo { lane: old @lanes[j], plan: @plan, schedule: @schedule }),
+      )
+    }
+
+    lane.advance(@plan, @schedule.new_mail(lane.provider, @now))
+  }
+
+  @catches.review(evidence_since(@lanes, @first_recent_hour(), @now), @now)
+}
+
+// The evidence on each campaign, in the mail since this hour.
+fn evidence_since(lanes: [Lane], hour: Int, now: Tick) -> List<Evidence> {
+  proved require 0 <= hour <= clock.shift_end
+  claim result.size == Campaign.all.size
+  claim every campaign: Campaign {
+    evidence.is_about(result[Int(campaign)], campaign, listed_since(lanes, hour), now)
+  }
+
+  claim every campaign: Campaign {
+    if result[Int(campaign)].tally.complaints > 0 { has_complaint(lanes, campaign) }
+  } by {
+    booked_complaints_are_real(lanes, hour, campaign)
+  }
+
+  var pieces = List<[Entry]>()
+  for done, lane in lanes {
+    invariant pieces.flat_map(entries => entries) == listed_since(lanes[..done], hour)
+
+    pieces.append(lane.books.hours_since(hour))
+  }
+
+  evidence.on_each_campaign(pieces, now)
+}
 
 // Returns false if the order changes nothing.
 pub fn Week.decide(edit self, order: Order) -> Bool {
@@ -152,185 +187,42 @@ fn Week.resend(edit self, campaign: Campaign) -> Bool {
   has_expired
 }
 
-spec fn Week.has_put_back(self, campaign: Campaign, before: [Lane]) -> Bool {
-  every i, was in before {
-    @lanes[i].queue == was.queue + lane.put_back(was.expired, campaign, @now)
-  }
-}
-
-// The moves of either of the customer's streams.
-pub fn Week.moves_of(self, sender: Sender) -> List<Decision> {
-  @decisions.filter(decision => decision.order is :move(moved, _, _) and moved == sender)
-}
-
-// Her orders, less the moves that never carried mail. Of a stream's moves in one quarter hour,
-// that leaves the last, unless it's back to where they began.
-pub fn Week.decisions_less_idle_moves(self) -> List<Decision> {
-  var last_move = Map<(Tick, Sender, Stream), Int>()
-  for i, decision in @decisions {
-    if decision.order is :move(sender, stream, _) { last_move[(decision.at, sender, stream)] = i }
-  }
-
-  var kept = List<Decision>(), so_far = Plan()
-  for i, decision in @decisions {
-    if decision.order is :move(sender, stream, _)
-        and last_move.get((decision.at, sender, stream)) != i {
-      continue
-    }
-
-    if decision.order is :resend(_) or so_far.apply(decision.order) { kept.push(decision) }
-  }
-
-  kept
-}
-
-pub fn Week.advance_to(edit self, until: Tick) {
-  // However long the clock runs, no lane is affected by another, and the plan stays as it is.
+// A week depends only on its seed and its decisions, so those are all that it takes to rebuild one.
+pub fn Week.replay(seed: Int, decisions: [Decision], until: Tick) -> Week {
+  // Each provider's mail goes just as it would in a week that had no other provider.
   claim every provider: Provider {
-    identical(@solo(provider), solo.run_to(old @solo(provider), until))
+    identical(result.solo(provider), solo.run_to(solo.replayed(provider, seed, decisions), until))
   }
 
-  claim identical(self, Week {
-    ..old self,
-    lanes: @lanes,
-    catches: @catches,
-    now: max(old @now, until),
-  })
+  // It stops on time, and each order keeps its own time, unless they're dated wrongly.
+  claim if decisions.all(decision => decision.at <= until) { result.now == until }
+  claim if decisions.is_sorted_by(decision => decision.at) {
+    every kept in result.decisions { decisions.has(kept) }
+  }
 
-  // It's the same as going a tick at a time, so no catch depends on how the clock is worked.
-  claim identical(some(self), ticked_to(old self, until))
-
-  while @now < until {
-    invariant identical(some(self), ticked_to(old self, @now))
-    invariant every provider: Provider {
-      identical(@solo(provider), solo.run_to(old @solo(provider), @now))
+  var week = Week(seed)
+  for done, decision in decisions {
+    invariant if decisions.all(each => each.at <= until) { week.now <= until }
+    invariant if decisions.is_sorted_by(each => each.at) {
+      week.now == (if done == 0 { 0 } else { decisions[done - 1].at })
+        and every kept in week.decisions { decisions.has(kept) }
     }
 
-    @advance()
+    invariant every provider: Provider {
+      identical(week.solo(provider), solo.replayed(provider, seed, decisions[..done]))
+    }
+
+    week.advance_to(decision.at)
+    _ = week.decide(decision.order)
   }
-}
 
-// These give none only if the code that they call would panic.
-spec fn ticked_to(start: Week, until: Tick) -> Week? {
-  decreases until
-
-  if until <= start.now { some(start) } else { ticked(ticked_to(start, until - 1)) }
-}
-
-fn ticked(before: Week?) -> Week? {
-  var week = try before
-  week.advance()
+  week.advance_to(until)
   week
 }
 
-spec fn Week.solo(self, provider: Provider) -> Solo? {
-  Solo { lane: @lanes[Int(provider)], plan: @plan, schedule: @schedule }
-}
-
-fn Week.advance(edit self) {
-  require @now < clock.shift_end
-
-  // Each lane does just what it would have done if it were the only one.
-  claim every provider: Provider { identical(@solo(provider), solo.ticked(old @solo(provider))) }
-
-  // No reply changes anything that the lanes have in common. They never see the catches.
-  claim identical(self, Week { ..old self, lanes: @lanes, catches: @catches, now: old @now + 1 })
-
-  // Each campaign is caught or cleared by the verdict that the Campaigns tab now shows for it.
-  claim every campaign: Campaign {
-    every found: Evidence {
-      if evidence.is_about(found, campaign, listed_since(@lanes, @first_recent_hour()), @now) {
-        catches.follows(
-          old @catches.since(campaign),
-          found.verdict(),
-          @now,
-          @catches.since(campaign),
-        )
-      }
-    }
-  }
-
-  @now += 1
-  for i, edit lane in @lanes {
-    invariant every j in i..@lanes.size { identical(@lanes[j], old @lanes[j]) }
-    invariant every j in 0..i {
-      identical(
-        some(Solo { lane: @lanes[j], plan: @plan, schedule: @schedule }),
-        solo.ticked(Solo { lane: old @lanes[j], plan: @plan, schedule: @schedule }),
-      )
-    }
-
-    lane.advance(@plan, @schedule.new_mail(lane.provider, @now))
-  }
-
-  @catches.review(evidence_since(@lanes, @first_recent_hour(), @now), @now)
-}
-
-// The evidence on each campaign, in the mail since this hour.
-fn evidence_since(lanes: [Lane], hour: Int, now: Tick) -> List<Evidence> {
-  proved require 0 <= hour <= clock.shift_end
-  claim result.size == Campaign.all.size
-  claim every campaign: Campaign {
-    evidence.is_about(result[Int(campaign)], campaign, listed_since(lanes, hour), now)
-  }
-
-  claim every campaign: Campaign {
-    if result[Int(campaign)].tally.complaints > 0 { has_complaint(lanes, campaign) }
-  } by {
-    booked_complaints_are_real(lanes, hour, campaign)
-  }
-
-  var pieces = List<[Entry]>()
-  for done, lane in lanes {
-    invariant pieces.flat_map(entries => entries) == listed_since(lanes[..done], hour)
-
-    pieces.append(lane.books.hours_since(hour))
-  }
-
-  evidence.on_each_campaign(pieces, now)
-}
-
-spec fn listed_since(lanes: [Lane], hour: Int) -> [Entry] {
-  lanes.flat_map(lane => lane.books.listed_since(hour))
-}
-
-proof fn booked_complaints_are_real(lanes: [Lane], hour: Int, campaign: Campaign) {
-  require 0 <= hour <= clock.shift_end
-  claim if evidence.figure_of(campaign, :complaints, listed_since(lanes, hour)) > 0 {
-    has_complaint(lanes, campaign)
-  }
-
-  scope = books.from_hour(hour, campaign, none)
-  prove every lane in lanes {
-    books.figure_in(lane.books.listed_since(hour), scope, :complaints)
-      <= lane.complaints.count(complaint => scope.has(complaint.about))
-  } by {
-    lane.books.lists_truly(hour, scope)
-  }
-}
-
-// Take two weeks that agree about one provider, and differ in any way about the rest, which may be
-// refusing everything. However long they run, they still agree about that provider's mail.
-pub fn other_providers_make_no_difference(
-  take calm: Week,
-  take stormy: Week,
-  provider: Provider,
-  until: Tick,
-) -> ProofOnly<Bool> {
-  proved require identical(calm.lane(provider), stormy.lane(provider))
-  proved require calm.plan == stormy.plan and calm.schedule == stormy.schedule
-  claim result
-
-  calm.advance_to(until)
-  stormy.advance_to(until)
-  proof_only(identical(calm.lane(provider), stormy.lane(provider)))
-}
+pub fn Week.is_over(self) -> Bool { @now == clock.shift_end }
 
 pub fn Week.lane(self, provider: Provider) -> read Lane { @lanes[Int(provider)] }
-
-spec fn Week.passed_today(self, address: Address) -> Int {
-  @lanes.sum(lane => gate.passed_on(lane.gate.history, address, clock.day_of(@now)))
-}
 
 // A new address's allowance for today, at all the providers together.
 pub fn Week.allowance(self, address: Address) -> Int {
@@ -348,15 +240,6 @@ pub fn Week.allowance_used(self, address: Address) -> Int {
 }
 
 pub fn Week.first_recent_hour(self) -> Int { clock.first_recent_hour(@now) }
-
-// How many complaints the providers have reported about this mail.
-pub spec fn reported_by(lanes: [Lane], scope: Scope) -> Int {
-  claim (result > 0) == any lane in lanes {
-    any complaint in lane.complaints { scope.has(complaint.about) }
-  }
-
-  lanes.sum(lane => lane.complaints.count(complaint => scope.has(complaint.about)))
-}
 
 pub fn Week.entries_since(self, hour: Int) -> List<Entry> {
   claim result == listed_since(@lanes, hour)

@@ -1,3 +1,4 @@
+import ./campaigns { Stream }
 import ./cast
 import ./audience { Audience }
 import ./mail { Message }

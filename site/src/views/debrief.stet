@@ -2,10 +2,12 @@
 import fields
 import extra/data_table
 import ../desk
-import ../rules/campaigns { Campaign }
-import ../rules/clock
+import ../rules/campaigns { Campaign, Stream }
+import ../rules/cast { Sender }
+import ../rules/clock { Tick }
 import ../rules/outcome { Outcome, Report }
-import ../rules/week { Week }
+import ../rules/plan { Plan }
+import ../rules/week { Decision, Week }
 import ./opinions { Opinions }
 import ./orders
 import ./wording { percent }
@@ -85,7 +87,7 @@ view Comparison(rows: List<Row>) {
 }
 
 fn diary(played: Week, bought: [Campaign]) -> List<DiaryLine> {
-  var lines = played.decisions_less_idle_moves()
+  var lines = without_idle_moves(played.decisions)
     .map(each => DiaryLine { at: each.at, words: orders.describe(each.order), is_launch: false })
 
   for campaign in bought {
@@ -95,6 +97,27 @@ fn diary(played: Week, bought: [Campaign]) -> List<DiaryLine> {
 
   // A quarter hour's launches have happened by the time that she sees it.
   lines.sorted_by(line => (line.at, not line.is_launch))
+}
+
+// Her orders, less the moves that never carried mail. Of a stream's moves in one quarter hour,
+// that leaves the last, unless it's back to where they began.
+fn without_idle_moves(decisions: [Decision]) -> List<Decision> {
+  var last_move = Map<(Tick, Sender, Stream), Int>()
+  for i, decision in decisions {
+    if decision.order is :move(sender, stream, _) { last_move[(decision.at, sender, stream)] = i }
+  }
+
+  var kept = List<Decision>(), so_far = Plan()
+  for i, decision in decisions {
+    if decision.order is :move(sender, stream, _)
+        and last_move.get((decision.at, sender, stream)) != i {
+      continue
+    }
+
+    if decision.order is :resend(_) or so_far.apply(decision.order) { kept.push(decision) }
+  }
+
+  kept
 }
 
 view Diary(bought: List<Campaign>) {

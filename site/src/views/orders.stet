@@ -4,6 +4,7 @@ import ../desk
 import ../rules/campaigns { Campaign, Stream }
 import ../rules/cast { Address, Sender }
 import ../rules/plan { Order }
+import ../rules/week { Decision }
 
 pub fn describe(order: Order) -> Text {
   match order {
@@ -58,16 +59,21 @@ action isolate(sender: Sender) {
   before = desk.week.plan.address_of(sender, :bulk)
   order: Order = :move(sender, :bulk, spare)
   if not desk.decide(order) { return }
-  (seed, moves) = (desk.week.seed, desk.week.moves_of(sender))
+  (seed, moves) = (desk.week.seed, moves_of(sender))
   wants_undo = await toasts.show_with_button(describe(order), "Undo", duration: 6s)
   if not wants_undo { return }
 
   // The toast outlasts later moves, and even its week.
-  if desk.week.seed == seed and desk.week.moves_of(sender) == moves and not desk.week.is_over() {
+  if desk.week.seed == seed and moves_of(sender) == moves and not desk.week.is_over() {
     give(:move(sender, :bulk, before))
   } else {
     toasts.show("It's too late to undo that move.", kind: :warning)
   }
+}
+
+// The moves of either of the customer's streams.
+fn moves_of(sender: Sender) -> List<Decision> {
+  desk.week.decisions.filter(decision => decision.order is :move(moved, _, _) and moved == sender)
 }
 
 pub view PauseButton(campaign: Campaign) {
