@@ -1,6 +1,7 @@
 // The page's state: the week that's being played, and its clock.
 import storage
 import ./copies
+import ./journal { Given, Journal, WeekNumber }
 import ./rules/advice
 import ./rules/cast { Address, Sender }
 import ./rules/clock
@@ -9,8 +10,7 @@ import ./rules/plan { Order }
 import ./rules/ranking
 import ./rules/routes
 import ./rules/week { Decision }
-import ./saved { Given, Saved }
-import ./sharing { Journal }
+import ./saved { Saved }
 
 pub table Speed | label: Str | tick: Duration {
   normal        | "1×"       | 1s
@@ -25,12 +25,12 @@ live store =
 
 live other_tabs = storage.watch(
   copies.prefix,
-  on.outside_change: for theirs in copies.read_new() { follow_other_tab(Journal(theirs)) },
+  on.outside_change: for theirs in copies.read_new() { follow_other_tab(theirs) },
 )
 
-var journal = sharing.opening(if @store.is_unreadable { none } else { @store.value }, copies.all())
+var journal = saved.opening(if @store.is_unreadable { none } else { @store.value }, copies.all())
 
-pub var week = @journal.to_saved().restore()
+pub var week = @journal.replay()
 
 // The stamp of the last thing that she did in this tab.
 var last_used = 0
@@ -107,13 +107,13 @@ pub fn take_lost_orders() -> List<Order> {
   lost.map(given => given.decision.order)
 }
 
-pub fn start_week(seed: saved.WeekNumber) {
+pub fn start_week(seed: WeekNumber) {
   began = next_stamp()
 
   // The leap puts this week ahead of the old one, however much she does in a tab that's behind. But
   // she hasn't chosen to replace a week that was hidden from her by a damaged save.
   revision = if @has_lost_week { @journal.revision } else { began }
-  (@journal, @is_running, @dialog) = (Journal(Saved { seed, began, revision }), false, none)
+  (@journal, @is_running, @dialog) = (Journal { seed, began, revision }, false, none)
   load()
   take_lead()
 }
@@ -123,7 +123,7 @@ fn next_stamp() -> Int { @journal.next_stamp(Clock.now()) }
 fn save() {
   // What another tab has saved may be here already, though word of it is still on its way.
   @store.read_again()
-  @store.set(@journal.to_saved())
+  @store.set(Saved(@journal))
 }
 
 // Tabs share one week, so the one that was used last leads, and the others stop and follow it.
@@ -131,11 +131,11 @@ fn take_lead() {
   (@has_lost_week, @last_used) = (false, next_stamp())
   @journal.revision += 1
   save()
-  copies.leave(@journal.to_saved())
+  copies.leave(@journal)
 }
 
 fn follow_save() {
-  theirs = @journal.read(@store.value)
+  theirs = @store.value.read_beside(@journal)
   follow_other_tab(theirs)
 
   // A tab that hadn't yet heard what she did here has saved on top of it.
@@ -143,7 +143,7 @@ fn follow_save() {
 }
 
 fn follow_other_tab(theirs: Journal) {
-  ours = replace(edit @journal, sharing.join(@journal, theirs))
+  ours = replace(edit @journal, saved.take_in(@journal, theirs))
   if theirs.revision >= ours.revision or @journal != ours {
     (@is_running, @has_lost_week) = (false, false)
   }
@@ -160,7 +160,7 @@ fn follow_other_tab(theirs: Journal) {
   load()
 }
 
-fn load() { @week = @journal.to_saved().restore() }
+fn load() { @week = @journal.replay() }
 
 pub fn open(chosen: Dialog) {
   @dialog = chosen

@@ -1,17 +1,11 @@
-// What the browser keeps of a week. The rest is worked out again when the page opens.
+// A journal as the browser stores it, and all that's owed to earlier versions of the page.
 import json { Json }
+import ./journal { Given, Journal, WeekNumber }
 import ./rules/campaigns { Campaign }
 import ./rules/cast { Address, Sender }
 import ./rules/clock { Tick }
-import ./rules/week { Decision, Week }
-
-pub const last_week = 9999
-
-pub type WeekNumber = Int where 1 <= it <= last_week, "Choose a week from 1 to 9999."
-
-// An order that the page has confirmed. Its stamp says when, by the browser's clock.
-pub data Given { decision: Decision, stamp: Int }
-pub Given is Json
+import ./rules/week { Decision }
+import ./sharing
 
 // The defaults are what a first visit shows.
 pub data Saved {
@@ -42,6 +36,85 @@ pub Saved is Json {
   }
 }
 
+pub fn Saved.new(from: Journal) -> Saved {
+  Saved {
+    seed: from.seed,
+    now: from.now,
+    decisions: from.decisions(),
+    revision: from.revision,
+    began: from.began,
+    stamps: from.orders.map(given => given.stamp),
+    overruled: from.overruled,
+  }
+}
+
+pub fn Saved.to_journal(self) -> Journal {
+  claim result.seed == @seed and result.now == @now and result.decisions() == @decisions
+
+  var orders = List<Given>()
+  for i, decision in @decisions {
+    orders.push(Given { decision, stamp: @stamps.get(i) else missing_stamp(orders) })
+  }
+
+  Journal {
+    seed: @seed,
+    began: @began,
+    revision: @revision,
+    now: @now,
+    orders,
+    overruled: @overruled,
+  }
+}
+
+// Returns none if the save is damaged.
+pub fn from_text(text: Str) -> Saved? {
+  claim if result is some(found) { journal.are_in_order(found.decisions, found.now) }
+
+  found = try json.try_decode<Saved>(text)
+  if journal.are_in_order(found.decisions, found.now) { found } else { none }
+}
+
+// What the page opens on, given the save, or none if that's damaged, and the copies beside it.
+pub fn opening(stored: Saved?, copies: [Journal]) -> Journal {
+  some(sound) = stored else {
+    // The damaged week may have been a stand-in too, and this isn't the same one.
+    earliest = copies.map(each => each.began).min() else 0
+    return Journal { began: min(earliest, 0) - 1 }
+  }
+
+  var known = copies.first() else sound.to_journal()
+  for theirs in copies { known = take_in(known, theirs) }
+  take_in(known, sound.read_beside(known))
+}
+
+// The rest of this file is for saves from earlier versions, which another tab may still be running.
+
+// What a tab goes on with, once it has heard from another of any version.
+pub fn take_in(ours: Journal, theirs: Journal) -> Journal {
+  claim if theirs.revision != 0 { result == sharing.join(ours, theirs) }
+  claim sharing.makes_up_nothing(result, ours, theirs)
+
+  // This version never saves a week that she hasn't touched. So such a save is from before there
+  // were revisions, and may be the newer one.
+  is_from_before_revisions = theirs.revision == 0
+  if is_from_before_revisions { theirs } else { sharing.join(ours, theirs) }
+}
+
+// If a version from before the stamps has carried our week on, the fields that it dropped are put
+// back.
+pub fn Saved.read_beside(self, ours: Journal) -> Journal {
+  is_from_before_stamps = @stamps.is_empty() and not @decisions.is_empty()
+  if is_from_before_stamps and @seed == ours.seed and @decisions.starts_with(ours.decisions()) {
+    mended = Saved { ..Saved(ours), now: @now, decisions: @decisions, revision: @revision }
+    return mended.to_journal()
+  }
+
+  @to_journal()
+}
+
+// An order that was saved with no stamp gets the next one in turn.
+fn missing_stamp(earlier: [Given]) -> Int { (earlier.last()?.stamp else 0) + 1 }
+
 // A save from when each customer had one address.
 data SavedV1 {
   seed: WeekNumber = 7,
@@ -67,32 +140,4 @@ fn with_streams(decision: DecisionV1) -> List<Decision> {
     :pause(campaign) => [Decision { at, order: :pause(campaign) }]
     :resume(campaign) => [Decision { at, order: :resume(campaign) }]
   }
-}
-
-// Returns none if the save is damaged.
-pub fn from_text(text: Str) -> Saved? {
-  claim if result is some(found) { found.is_in_order() }
-
-  found = try json.try_decode<Saved>(text)
-  if found.is_in_order() { found } else { none }
-}
-
-// Whether she could have given these orders at these times.
-fn Saved.is_in_order(self) -> Bool {
-  @decisions.all(decision => clock.shift_start <= decision.at <= @now)
-    and @decisions.is_sorted_by(decision => decision.at)
-}
-
-pub fn Saved.restore(self) -> Week {
-  require @is_in_order()
-  claim identical(result, Week.replay(@seed, @decisions, @now))
-
-  // Any save that can be read opens at its own time, and no order moves to another time or lands
-  // before her shift.
-  claim result.now == @now
-  claim every decision in result.decisions {
-    @decisions.has(decision) and decision.at >= clock.shift_start
-  }
-
-  Week.replay(@seed, @decisions, @now)
 }

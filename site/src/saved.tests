@@ -8,7 +8,7 @@ test "a week that was saved earlier still plays out as it did" {
     `{"stet_version":2,"seed":7,"now":552,"decisions":[{"at":140,"order":{"move":["larkspur","receipts","elm"]}},{"at":140,"order":{"move":["larkspur","bulk","elm"]}},{"at":200,"order":{"pause":"book_club"}},{"at":400,"order":{"resume":"book_club"}}]}`
   ) else panic("the save is sound")
 
-  played = stored.restore()
+  played = stored.to_journal().replay()
   expect Saved { seed: played.seed, now: played.now, decisions: played.decisions } == stored
   expect books.total(played.entries_since(0), _ => true) == Tally {
     queued: 175_339,

@@ -1,5 +1,7 @@
+import ./rules/clock
 import ./rules/plan { Order }
 import ./rules/week { Decision }
+import ./saved { Saved }
 
 // With so few choices, orders often clash, and stamps often tie.
 type Choice = Int where 0 <= it <= 2
@@ -8,7 +10,7 @@ type Step = give(Choice, Choice) | skip | hear(Choice)
 test "tabs that have all heard from each other agree, and hearing again changes nothing" (
   steps: List<(Choice, Step)>,
 ) {
-  var tabs = List.filled(3, Journal(Saved { revision: 1 }))
+  var tabs = List.filled(3, Journal { revision: 1 })
   for (i, step) in steps {
     match step {
       :give(kind, delay) => {
@@ -21,7 +23,7 @@ test "tabs that have all heard from each other agree, and hearing again changes 
       :hear(other) => tabs[i] = join(tabs[i], tabs[other])
     }
 
-    expect saved.from_text(json.encode(tabs[i].to_saved())).map(found => Journal(found)) == tabs[i]
+    expect saved.from_text(json.encode(Saved(tabs[i]))).map(found => found.to_journal()) == tabs[i]
   }
 
   for _ in 0..3 {
@@ -32,8 +34,8 @@ test "tabs that have all heard from each other agree, and hearing again changes 
 }
 
 fn tab_that_gave(order: Order, stamp: Int) -> Journal {
-  decisions: List<Decision> = [Decision { at: clock.shift_start, order }]
-  Journal(Saved { decisions, stamps: [stamp], revision: 1 })
+  given = Given { decision: Decision { at: clock.shift_start, order }, stamp }
+  Journal { orders: [given], revision: 1 }
 }
 
 test "an order that was overruled doesn't come back once its rival is overruled too" {

@@ -1,10 +1,10 @@
 // Asks which week to start, since that ends the one in hand.
 import widgets/dialog
 import ../desk
-import ../saved { WeekNumber }
+import ../journal { WeekNumber }
 
 pub view NewWeekDialog() {
-  var number: WeekNumber? = 1 + Random.below(saved.last_week)
+  var number: WeekNumber? = 1 + Random.below(journal.last_week)
   var has_typed = false
 
   fn start(chosen: WeekNumber?) { desk.start_week(chosen else return) }
@@ -23,7 +23,7 @@ pub view NewWeekDialog() {
           on.keydown={if event.key == "Enter" and not @has_typed { event.prevent_default() }}
         />
         <small>
-          "From 1 to {saved.last_week}. A number always has the same culprits, so a friend can try yours."
+          "From 1 to {journal.last_week}. A number always has the same culprits, so a friend can try yours."
         </small>
       </label>
       <footer>
