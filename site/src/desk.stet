@@ -108,12 +108,12 @@ pub fn take_lost_orders() -> List<Order> {
 }
 
 pub fn start_week(seed: WeekNumber) {
-  began = next_stamp()
+  stamp = next_stamp()
 
-  // The leap puts this week ahead of the old one, however much she does in a tab that's behind. But
-  // she hasn't chosen to replace a week that was hidden from her by a damaged save.
-  revision = if @has_lost_week { @journal.revision } else { began }
-  (@journal, @is_running, @dialog) = (Journal { seed, began, revision }, false, none)
+  // She hasn't chosen to replace a week that was hidden from her by a damaged save.
+  revision = if @has_lost_week { journal.untouched } else { journal.ahead_of_older_weeks(stamp) }
+  (@journal, @is_running, @dialog) =
+    (Journal { seed, origin: :started(stamp), revision }, false, none)
   load()
   take_lead()
 }
@@ -129,7 +129,7 @@ fn save() {
 // Tabs share one week, so the one that was used last leads, and the others stop and follow it.
 fn take_lead() {
   (@has_lost_week, @last_used) = (false, next_stamp())
-  @journal.revision += 1
+  @journal.revision = @journal.revision.next()
   save()
   copies.leave(@journal)
 }

@@ -11,15 +11,49 @@ pub type WeekNumber = Int where 1 <= it <= last_week, "Choose a week from 1 to 9
 pub data Given { decision: Decision, stamp: Int }
 pub Given is Json
 
-// The defaults are a week that she has yet to touch.
+// How a week came to be open, which tells one playing of it from another.
+pub type Origin =
+  | first_visit
+  | started(stamp: Int)
+  // It stands in for a damaged save, as this many weeks did before it.
+  | stand_in(earlier: Int)
+
+// A week that she didn't start is older than any stamp.
+pub fn Origin.started_at(self) -> Int {
+  claim if self is :started(stamp) { result == stamp } else { result == 0 }
+
+  if self is :started(stamp) { stamp } else { 0 }
+}
+
+// This says which of two tabs is ahead. The ticks of a running clock don't change it.
+pub data Revision { number: Int }
+pub Revision is Ordered
+
+pub const untouched = Revision { number: 0 }
+
+// It goes up with each thing that she does.
+pub fn Revision.next(self) -> Revision { Revision { number: @number + 1 } }
+
+// A stamp goes up every millisecond, so this is ahead of all that she can do in an older week, in a
+// tab that has yet to hear of the new one.
+pub fn ahead_of_older_weeks(stamp: Int) -> Revision { Revision { number: stamp } }
+
+// The defaults are what a first visit shows.
 pub data Journal {
   seed: WeekNumber = 7,
-  began: Int = 0,
-  revision: Int = 0,
+  origin: Origin = :first_visit,
+  revision: Revision = untouched,
   now: Tick = clock.shift_start,
   orders: List<Given> = [],
   // Orders that gave way to another tab's. They're kept so that a third tab can't bring them back.
   overruled: List<Given> = [],
+}
+
+// The week that opens in place of a damaged save. That may have been a stand-in too, as its copies
+// would show, and this mustn't be taken for the same one.
+pub fn stand_in(copies: [Journal]) -> Journal {
+  counts = copies.map(each => if each.origin is :stand_in(earlier) { earlier + 1 } else { 0 })
+  Journal { origin: :stand_in(counts.max() else 0) }
 }
 
 pub fn Journal.decisions(self) -> List<Decision> { @orders.map(given => given.decision) }
@@ -45,16 +79,16 @@ pub fn Journal.replay(self) -> Week {
 }
 
 pub fn Journal.is_same_week(self, other: Journal) -> Bool {
-  @seed == other.seed and @began == other.began
+  @seed == other.seed and @origin == other.origin
 }
 
 // It's later than all that this tab knows of, even if the browser's clock has been put back.
 pub fn Journal.next_stamp(self, now: Moment) -> Int {
-  claim result > @began and result > @revision
+  claim result > @origin.started_at() and result > @revision.number
   claim every given in @orders + @overruled { result > given.stamp }
 
   latest = (@orders + @overruled).map(given => given.stamp).max() else 0
-  max(now.ms(), max(latest, max(@began, @revision)) + 1)
+  max(now.ms(), max(latest, max(@origin.started_at(), @revision.number)) + 1)
 }
 
 pub fn Journal.standing_of(self, confirmed: [Given]) -> List<Given> {
@@ -68,9 +102,9 @@ pub fn Journal.standing_of(self, confirmed: [Given]) -> List<Given> {
 // she started this week went with her consent.
 pub fn Journal.lost_of(self, confirmed: [Given]) -> List<Given> {
   claim every given in confirmed {
-    result.has(given) == (not @orders.has(given) and given.stamp >= @began)
+    result.has(given) == (not @orders.has(given) and given.stamp >= @origin.started_at())
   }
 
   kept = Set.of(@orders)
-  confirmed.filter(given => not kept.has(given) and given.stamp >= @began)
+  confirmed.filter(given => not kept.has(given) and given.stamp >= @origin.started_at())
 }

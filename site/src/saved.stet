@@ -1,25 +1,22 @@
 // A journal as the browser stores it, and all that's owed to earlier versions of the page.
 import json { Json }
-import ./journal { Given, Journal, WeekNumber }
+import ./journal { Given, Journal, Origin, Revision, WeekNumber }
 import ./rules/campaigns { Campaign }
 import ./rules/cast { Address, Sender }
 import ./rules/clock { Tick }
 import ./rules/week { Decision }
 import ./sharing
 
-// The defaults are what a first visit shows.
+// Browsers already hold this shape, so it can't follow changes to a Journal's.
 pub data Saved {
   seed: WeekNumber = 7,
   now: Tick = clock.shift_start,
   decisions: List<Decision> = [],
-  // This goes up with each thing that she does, and not with the ticks of a running clock.
   revision: Int = 0,
-  // This tells one playing of a week from another. It's the stamp of her starting it, or 0 for a
-  // first visit's week, or less for one that stands in for a damaged save.
+  // The origin, as `began_of` codes it.
   began: Int = 0,
-  // When she gave each of the decisions, in milliseconds by the browser's clock.
+  // There's one for each of the decisions.
   stamps: List<Int> = [],
-  // Orders that gave way to another tab's. They're kept so that a third tab can't bring them back.
   overruled: List<Given> = [],
 } where now >= clock.shift_start
 
@@ -41,8 +38,8 @@ pub fn Saved.new(from: Journal) -> Saved {
     seed: from.seed,
     now: from.now,
     decisions: from.decisions(),
-    revision: from.revision,
-    began: from.began,
+    revision: from.revision.number,
+    began: began_of(from.origin),
     stamps: from.orders.map(given => given.stamp),
     overruled: from.overruled,
   }
@@ -58,11 +55,31 @@ pub fn Saved.to_journal(self) -> Journal {
 
   Journal {
     seed: @seed,
-    began: @began,
-    revision: @revision,
+    origin: origin_of(@began),
+    revision: Revision { number: @revision },
     now: @now,
     orders,
     overruled: @overruled,
+  }
+}
+
+fn began_of(origin: Origin) -> Int {
+  match origin {
+    :first_visit => 0
+    :started(stamp) => stamp
+    :stand_in(earlier) => -1 - earlier
+  }
+}
+
+fn origin_of(began: Int) -> Origin {
+  claim began_of(result) == began
+
+  if began == 0 {
+    :first_visit
+  } else if began > 0 {
+    :started(began)
+  } else {
+    :stand_in(-1 - began)
   }
 }
 
@@ -76,12 +93,7 @@ pub fn from_text(text: Str) -> Saved? {
 
 // What the page opens on, given the save, or none if that's damaged, and the copies beside it.
 pub fn opening(stored: Saved?, copies: [Journal]) -> Journal {
-  some(sound) = stored else {
-    // The damaged week may have been a stand-in too, and this isn't the same one.
-    earliest = copies.map(each => each.began).min() else 0
-    return Journal { began: min(earliest, 0) - 1 }
-  }
-
+  sound = stored else return journal.stand_in(copies)
   var known = copies.first() else sound.to_journal()
   for theirs in copies { known = take_in(known, theirs) }
   take_in(known, sound.read_beside(known))
@@ -91,12 +103,12 @@ pub fn opening(stored: Saved?, copies: [Journal]) -> Journal {
 
 // What a tab goes on with, once it has heard from another of any version.
 pub fn take_in(ours: Journal, theirs: Journal) -> Journal {
-  claim if theirs.revision != 0 { result == sharing.join(ours, theirs) }
+  claim if theirs.revision != journal.untouched { result == sharing.join(ours, theirs) }
   claim sharing.makes_up_nothing(result, ours, theirs)
 
   // This version never saves a week that she hasn't touched. So such a save is from before there
   // were revisions, and may be the newer one.
-  is_from_before_revisions = theirs.revision == 0
+  is_from_before_revisions = theirs.revision == journal.untouched
   if is_from_before_revisions { theirs } else { sharing.join(ours, theirs) }
 }
 

@@ -54,3 +54,27 @@ test "a save reads back with each order as it was given" (given: List<Order>) {
   stored = Saved { decisions: given.map(order => Decision { at: clock.shift_start, order }) }
   expect from_text(json.encode(stored)) == stored
 }
+
+test "each kind of week is stored as it always has been" {
+  (began, origin) = each(
+    (0, Origin.first_visit),
+    (900, Origin.started(900)),
+    (-1, Origin.stand_in(0)),
+    (-3, Origin.stand_in(2)),
+  )
+  text = `{"stet_version":2,"seed":4,"now":140,"decisions":[{"at":136,"order":{"pause":"tickets"}}],"revision":5,"began":BEGAN,"stamps":[902],"overruled":[{"decision":{"at":136,"order":{"resume":"tickets"}},"stamp":901}]}`.replace(
+    "BEGAN",
+    "{began}",
+  )
+  known = Journal {
+    seed: 4,
+    origin,
+    revision: Revision { number: 5 },
+    now: 140,
+    orders: [Given { decision: Decision { at: 136, order: :pause(:tickets) }, stamp: 902 }],
+    overruled: [Given { decision: Decision { at: 136, order: :resume(:tickets) }, stamp: 901 }],
+  }
+
+  expect from_text(text).map(found => found.to_journal()) == known
+  expect json.encode(Saved(known)) == text
+}

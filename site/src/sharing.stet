@@ -1,16 +1,10 @@
 // How tabs that have each gone their own way come to agree on one week.
 import json
-import ./journal { Given, Journal }
-
-// A week that she has played leads one that stands in for its damaged save. Otherwise, the tab that
-// she has done more in leads.
-fn rank(tab: Journal) -> (Bool, Int, Int, Int, Int, Int) {
-  (tab.revision > 0, min(tab.began, 0), tab.revision, tab.began, Int(tab.seed), Int(tab.now))
-}
+import ./journal { Given, Journal, Revision }
 
 // What a tab goes on with, once it has heard from another.
 pub fn join(ours: Journal, theirs: Journal) -> Journal {
-  spec is_joined = ours.seed == theirs.seed and ours.began == theirs.began
+  spec is_joined = ours.seed == theirs.seed and ours.origin == theirs.origin
 
   // In one week, each tab's orders all stand, but for those that a rival order has overruled.
   claim if is_joined { keeps(result, ours, theirs) and keeps(result, theirs, ours) }
@@ -25,7 +19,7 @@ pub fn join(ours: Journal, theirs: Journal) -> Journal {
   // No order is made up, and none strays into another week.
   claim makes_up_nothing(result, ours, theirs)
 
-  leader = if rank(ours) > rank(theirs) { ours } else { theirs }
+  leader = if precedence_of(ours) > precedence_of(theirs) { ours } else { theirs }
   if not ours.is_same_week(theirs) { return leader }
 
   overruled = in_order(
@@ -39,19 +33,30 @@ pub fn join(ours: Journal, theirs: Journal) -> Journal {
   Journal { ..leader, now, orders, overruled }
 }
 
-spec fn keeps(joined: Journal, own: Journal, other: Journal) -> Bool {
-  every given in own.orders {
-    joined.orders.has(given)
-      or own.overruled.has(given)
-      or other.overruled.has(given)
-      or (not other.orders.has(given) and any rival in other.orders { overrules(rival, given) })
-  }
+// Which of two tabs leads goes by the first of these in which they differ.
+type Precedence {
+  is_touched: Bool,
+  // A real week leads the stand-ins for its damaged save, and each of those leads the later ones.
+  is_real: Bool,
+  seniority: Int,
+  revision: Revision,
+  // The rest break a tie in the same way in every tab.
+  started_at: Int,
+  seed: Int,
+  now: Int,
 }
 
-pub spec fn makes_up_nothing(joined: Journal, ours: Journal, theirs: Journal) -> Bool {
-  every given in joined.orders {
-    (ours.orders.has(given) and joined.is_same_week(ours))
-      or (theirs.orders.has(given) and joined.is_same_week(theirs))
+Precedence is Ordered
+
+fn precedence_of(tab: Journal) -> Precedence {
+  Precedence {
+    is_touched: tab.revision > journal.untouched,
+    is_real: tab.origin is not :stand_in(_),
+    seniority: if tab.origin is :stand_in(earlier) { -earlier } else { 0 },
+    revision: tab.revision,
+    started_at: tab.origin.started_at(),
+    seed: tab.seed,
+    now: tab.now,
   }
 }
 
@@ -89,4 +94,20 @@ fn overrules(rival: Given, given: Given) -> Bool {
   are_opposed
     and place(rival) > place(given)
     and (rival.decision.at == given.decision.at or rival.stamp < given.stamp)
+}
+
+spec fn keeps(joined: Journal, own: Journal, other: Journal) -> Bool {
+  every given in own.orders {
+    joined.orders.has(given)
+      or own.overruled.has(given)
+      or other.overruled.has(given)
+      or (not other.orders.has(given) and any rival in other.orders { overrules(rival, given) })
+  }
+}
+
+pub spec fn makes_up_nothing(joined: Journal, ours: Journal, theirs: Journal) -> Bool {
+  every given in joined.orders {
+    (ours.orders.has(given) and joined.is_same_week(ours))
+      or (theirs.orders.has(given) and joined.is_same_week(theirs))
+  }
 }

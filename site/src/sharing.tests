@@ -10,14 +10,14 @@ type Step = give(Choice, Choice) | skip | hear(Choice)
 test "tabs that have all heard from each other agree, and hearing again changes nothing" (
   steps: List<(Choice, Step)>,
 ) {
-  var tabs = List.filled(3, Journal { revision: 1 })
+  var tabs = List.filled(3, Journal { revision: journal.untouched.next() })
   for (i, step) in steps {
     match step {
       :give(kind, delay) => {
         order = [Order.pause(:tickets), :resume(:tickets), :resend(:tickets)][kind]
         stamp = tabs[i].next_stamp(Moment.from_ms(0)) + delay
         tabs[i].orders.push(Given { decision: Decision { at: tabs[i].now, order }, stamp })
-        tabs[i].revision += 1
+        tabs[i].revision = tabs[i].revision.next()
       }
       :skip => tabs[i].now = min(tabs[i].now + 1, clock.shift_end)
       :hear(other) => tabs[i] = join(tabs[i], tabs[other])
@@ -35,7 +35,7 @@ test "tabs that have all heard from each other agree, and hearing again changes 
 
 fn tab_that_gave(order: Order, stamp: Int) -> Journal {
   given = Given { decision: Decision { at: clock.shift_start, order }, stamp }
-  Journal { orders: [given], revision: 1 }
+  Journal { orders: [given], revision: journal.untouched.next() }
 }
 
 test "an order that was overruled doesn't come back once its rival is overruled too" {
