@@ -8,9 +8,10 @@ limits site
   only site/src/rules/week, site/src/rules/solo may use site/src/rules/schedule.Schedule.new_mail
   only site/src/rules/lane may use site/src/rules/receiver.stet
   only site/src/rules/week, site/src/rules/solo may use site/src/rules/lane.Lane.advance
-  only site/src/desk, site/src/rules/outcome may use site/src/rules/week.Week.advance_to
+  only site/src/playing, site/src/rules/outcome may use site/src/rules/week.Week.advance_to
   only site/src/journal, site/src/rules/outcome may use site/src/rules/week.Week.replay
-  only site/src/desk may use site/src/journal.Journal.replay
+  only site/src/playing may use site/src/journal.Journal.replay
+  only site/src/desk may use site/src/playing.stet
   only site/src/rules/week may use site/src/rules/solo.stet
 
   // A message's hidden mailbox could be found by comparing it with one that's made up.

@@ -3,6 +3,7 @@ import widgets/shortcuts
 import widgets/toasts
 import ./commands
 import ./desk
+import ./journal { Journal }
 import ./rules/mail { Message }
 import ./rules/outcome
 import ./rules/receiver { Receiver }
@@ -33,7 +34,7 @@ claim never uses desk.decide except [
 ]
 
 // Nor can the running clock slip an order into a save, and load that.
-claim never uses desk.load except [desk.start_week, desk.follow_other_tab]
+claim never uses Journal.replay except [desk.opening_week, desk.start_week, desk.follow_other_tab]
 
 // Only the dialog that asks her can replace her week.
 claim never uses desk.start_week except [NewWeekDialog]

@@ -2,6 +2,7 @@
 import storage
 import ./copies
 import ./journal { Given, Journal, WeekNumber }
+import ./playing { Playing }
 import ./rules/advice
 import ./rules/cast { Address, Sender }
 import ./rules/clock
@@ -9,7 +10,6 @@ import ./rules/outcome
 import ./rules/plan { Order }
 import ./rules/ranking
 import ./rules/routes
-import ./rules/week { Decision }
 import ./saved { Saved }
 
 pub table Speed | label: Str | tick: Duration {
@@ -28,16 +28,15 @@ live other_tabs = storage.watch(
   on.outside_change: for theirs in copies.read_new() { follow_other_tab(theirs) },
 )
 
-var journal = saved.opening(if @store.is_unreadable { none } else { @store.value }, copies.all())
-
-pub var week = @journal.replay()
+var played = opening_week()
+pub live week = @played.week
 
 // The stamp of the last thing that she did in this tab.
 var last_used = 0
 
 // The orders that this tab has confirmed, which it remembers through a reload.
 live confirmed = storage.slot("confirmed", List<Given>(), area: :session, shows_notice: false)
-live still_standing = @journal.standing_of(@confirmed.value)
+live still_standing = @played.journal.standing_of(@confirmed.value)
 pub live is_missing_orders = @still_standing != @confirmed.value
 
 // Whether this week stands in for a damaged save, and she has yet to do anything in it.
@@ -54,6 +53,10 @@ pub live all_routes =
   Address.all.flat_map(address => @week.lanes.map(lane => routes.survey(lane, @week.plan, address)))
 
 pub live report = outcome.report(@week)
+
+fn opening_week() -> Playing {
+  Playing(saved.opening(if @store.is_unreadable { none } else { @store.value }, copies.all()))
+}
 
 task run_clock {
   run while @is_running and @dialog is none
@@ -80,8 +83,7 @@ pub fn skip_hour() {
 
 fn advance(ticks: Int) {
   before = @week.now
-  @week.advance_to(min(@week.now + ticks, clock.shift_end))
-  @journal.now = @week.now
+  @played.advance_to(min(before + ticks, clock.shift_end))
   if @week.is_over() or advice.has_new_offender(@week.catches, @week.plan, before) {
     @is_running = false
   }
@@ -89,20 +91,15 @@ fn advance(ticks: Int) {
 
 // Returns false if the order changes nothing.
 pub fn decide(order: Order) -> Bool {
-  has_changed = @week.decide(order)
-  if has_changed {
-    given = Given { decision: Decision { at: @week.now, order }, stamp: next_stamp() }
-    @journal.orders.push(given)
-    @confirmed.set(@confirmed.value + [given])
-  }
-
+  outcome = @played.decide(order, Clock.now())
+  if outcome is some(given) { @confirmed.set(@confirmed.value + [given]) }
   take_lead()
-  has_changed
+  outcome is not none
 }
 
 // The orders that she has yet to be told were lost. A damaged save has a notice of its own.
 pub fn take_lost_orders() -> List<Order> {
-  lost = if @has_lost_week { [] } else { @journal.lost_of(@confirmed.value) }
+  lost = if @has_lost_week { [] } else { @played.journal.lost_of(@confirmed.value) }
   @confirmed.set(@still_standing)
   lost.map(given => given.decision.order)
 }
@@ -112,55 +109,48 @@ pub fn start_week(seed: WeekNumber) {
 
   // She hasn't chosen to replace a week that was hidden from her by a damaged save.
   revision = if @has_lost_week { journal.untouched } else { journal.ahead_of_older_weeks(stamp) }
-  (@journal, @is_running, @dialog) =
-    (Journal { seed, origin: :started(stamp), revision }, false, none)
-  load()
+  @played = Playing(Journal { seed, origin: :started(stamp), revision })
+  (@is_running, @dialog) = (false, none)
   take_lead()
 }
 
-fn next_stamp() -> Int { @journal.next_stamp(Clock.now()) }
+fn next_stamp() -> Int { @played.journal.next_stamp(Clock.now()) }
 
 fn save() {
   // What another tab has saved may be here already, though word of it is still on its way.
   @store.read_again()
-  @store.set(Saved(@journal))
+  @store.set(Saved(@played.journal))
 }
 
 // Tabs share one week, so the one that was used last leads, and the others stop and follow it.
 fn take_lead() {
   (@has_lost_week, @last_used) = (false, next_stamp())
-  @journal.revision = @journal.revision.next()
+  @played.count_revision()
   save()
-  copies.leave(@journal)
+  copies.leave(@played.journal)
 }
 
 fn follow_save() {
-  theirs = @store.value.read_beside(@journal)
+  theirs = @store.value.read_beside(@played.journal)
   follow_other_tab(theirs)
 
   // A tab that hadn't yet heard what she did here has saved on top of it.
-  if @journal != theirs { save() }
+  if @played.journal != theirs { save() }
 }
 
 fn follow_other_tab(theirs: Journal) {
-  ours = replace(edit @journal, saved.take_in(@journal, theirs))
-  if theirs.revision >= ours.revision or @journal != ours {
+  ours = @played.journal
+  joined = saved.take_in(ours, theirs)
+  if theirs.revision >= ours.revision or joined != ours {
     (@is_running, @has_lost_week) = (false, false)
-  }
-
-  if @journal.seed == ours.seed and @journal.orders == ours.orders and @journal.now >= ours.now {
-    @week.advance_to(@journal.now)
-    return
   }
 
   // A dialog stays open for orders that she gave before she opened it.
   is_catching_up =
-    @journal.is_same_week(ours) and @journal.orders.all(given => given.stamp <= @last_used)
-  if not is_catching_up { @dialog = none }
-  load()
+    joined.is_same_week(ours) and joined.orders.all(given => given.stamp <= @last_used)
+  if not joined.only_runs_on_from(ours) and not is_catching_up { @dialog = none }
+  @played.follow(joined)
 }
-
-fn load() { @week = @journal.replay() }
 
 pub fn open(chosen: Dialog) {
   @dialog = chosen

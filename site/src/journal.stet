@@ -82,6 +82,11 @@ pub fn Journal.is_same_week(self, other: Journal) -> Bool {
   @seed == other.seed and @origin == other.origin
 }
 
+// Whether running the clock is all that it takes to get here from `before`.
+pub fn Journal.only_runs_on_from(self, before: Journal) -> Bool {
+  @seed == before.seed and @orders == before.orders and @now >= before.now
+}
+
 // It's later than all that this tab knows of, even if the browser's clock has been put back.
 pub fn Journal.next_stamp(self, now: Moment) -> Int {
   claim result > @origin.started_at() and result > @revision.number

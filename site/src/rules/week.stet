@@ -189,6 +189,8 @@ fn Week.resend(edit self, campaign: Campaign) -> Bool {
 
 // A week depends only on its seed and its decisions, so those are all that it takes to rebuild one.
 pub fn Week.replay(seed: Int, decisions: [Decision], until: Tick) -> Week {
+  claim result.seed == seed
+
   // Each provider's mail goes just as it would in a week that had no other provider.
   claim every provider: Provider {
     identical(result.solo(provider), solo.run_to(solo.replayed(provider, seed, decisions), until))
