@@ -4,6 +4,7 @@ import widgets/toasts
 import ./commands
 import ./desk
 import ./journal { Journal }
+import ./keeper
 import ./rules/mail { Message }
 import ./rules/outcome
 import ./rules/receiver { Receiver }
@@ -34,7 +35,11 @@ claim never uses desk.decide except [
 ]
 
 // Nor can the running clock slip an order into a save, and load that.
-claim never uses Journal.replay except [desk.opening_week, desk.start_week, desk.follow_other_tab]
+claim never uses Journal.replay except [
+  keeper.opening_week,
+  desk.start_week,
+  keeper.follow_other_tab,
+]
 
 // Only the dialog that asks her can replace her week.
 claim never uses desk.start_week except [NewWeekDialog]
@@ -49,7 +54,7 @@ claim never uses Message.recipient except [Receiver.answer]
 // Only the clock, a replay and the report move a week on, so nothing else can run a copy to Friday.
 claim never uses Week.advance_to except [
   desk.advance,
-  desk.follow_other_tab,
+  keeper.follow_other_tab,
   Week.replay,
   outcome.report,
 ]

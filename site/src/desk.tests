@@ -41,7 +41,7 @@ test "a damaged save gives a fresh week 7, and says so until she goes on" {
   expect tab.texts(css("#clock")) == ["Mon 10:00"] and not tab.is_visible(damaged_notice)
 }
 
-test "neither a first visit nor a sound save says that anything was lost" {
+test "neither a first visit nor a sound save is said to be damaged" {
   expect not open_tab("/", browser: "another").is_visible(damaged_notice)
   tab = open_stored(
     `{"seed":4,"now":140,"decisions":[{"at":140,"order":{"pause":"daily_deals"}},{"at":140,"order":{"pause":"tickets"}}]}`

@@ -105,7 +105,7 @@ pub fn Journal.standing_of(self, confirmed: [Given]) -> List<Given> {
 
 // Those of a tab's confirmed orders that it has to say were lost. An order that she gave before
 // she started this week went with her consent.
-pub fn Journal.lost_of(self, confirmed: [Given]) -> List<Given> {
+pub fn Journal.lost_without_consent(self, confirmed: [Given]) -> List<Given> {
   claim every given in confirmed {
     result.has(given) == (not @orders.has(given) and given.stamp >= @origin.started_at())
   }

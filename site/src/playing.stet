@@ -20,7 +20,11 @@ pub fn Playing.advance_to(edit self, until: Tick) {
 // Returns none if the order changes nothing.
 pub fn Playing.decide(edit self, order: Order, given_at: Moment) -> Given? {
   if not @week.decide(order) { return none }
-  given = Given { decision: Decision { at: @week.now, order }, stamp: @journal.next_stamp(given_at) }
+  given = Given {
+    decision: Decision { at: @week.now, order },
+    stamp: @journal.next_stamp(given_at),
+  }
+
   @journal.orders.push(given)
   given
 }
@@ -31,6 +35,11 @@ pub fn Playing.count_revision(edit self) { @journal.revision = @journal.revision
 pub fn Playing.follow(edit self, take joined: Journal) {
   claim @journal == old joined
 
-  if joined.only_runs_on_from(@journal) { @week.advance_to(joined.now) } else { @week = joined.replay() }
+  if joined.only_runs_on_from(@journal) {
+    @week.advance_to(joined.now)
+  } else {
+    @week = joined.replay()
+  }
+
   @journal = joined
 }

@@ -33,6 +33,17 @@ pub fn join(ours: Journal, theirs: Journal) -> Journal {
   Journal { ..leader, now, orders, overruled }
 }
 
+// Whether the other tab was behind, and had nothing new to tell.
+pub fn keeps_lead(ours: Journal, theirs: Journal, joined: Journal) -> Bool {
+  ours.revision > theirs.revision and joined == ours
+}
+
+// Whether she has gone on to another week, or given an order since she last used this tab.
+pub fn has_moved_on(ours: Journal, joined: Journal, last_used: Int) -> Bool {
+  if joined.only_runs_on_from(ours) { return false }
+  not joined.is_same_week(ours) or joined.orders.any(given => given.stamp > last_used)
+}
+
 // Which of two tabs leads goes by the first of these in which they differ.
 type Precedence {
   is_touched: Bool,

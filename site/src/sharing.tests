@@ -43,6 +43,6 @@ test "an order that was overruled doesn't come back once its rival is overruled 
   second = tab_that_gave(:move(:okapi, :bulk, :fir), 2)
   third = tab_that_gave(:move(:okapi, :bulk, :elm), 3)
   told = join(first, second)
-  expect told.lost_of(first.orders) == first.orders
+  expect told.lost_without_consent(first.orders) == first.orders
   expect join(join(told, third), first).orders == third.orders
 }

@@ -13,4 +13,4 @@
 .urgent { background: var(--destructive-soft) }
 .urgent strong { color: var(--destructive) }
 p { flex: 1 1 16rem; max-width: none; margin: 0 }
-.lost { flex: 0 1 auto; padding-block: 0.4rem; font-weight: 600 }
+.damaged { flex: 0 1 auto; padding-block: 0.4rem; font-weight: 600 }

@@ -16,8 +16,10 @@ pub view Banner() {
         <strong>"Good morning. "</strong>
         "Eight customers share your addresses, and someone is mailing people who never asked. Press Run, find out who, and keep everyone else's mail on time until Friday evening."
       </p>
-      if desk.has_lost_week {
-        <p class="alert warning lost">"Your saved week couldn't be read, so this is a new one."</p>
+      if desk.has_damaged_save {
+        <p class="alert warning damaged">
+          "Your saved week couldn't be read, so this is a new one."
+        </p>
       }
     } else {
       match @now {

@@ -21,7 +21,7 @@ fn give(order: Order) {
 
 // The notice stays until it's dismissed, since she may be looking at another tab.
 task tell_of_lost_orders {
-  run while desk.is_missing_orders
+  run while desk.has_lost_orders
 
   for order in desk.take_lost_orders() {
     words = describe(order)
