@@ -12,7 +12,7 @@ limits site
   only site/src/journal, site/src/rules/outcome may use site/src/rules/week.Week.replay
   only site/src/playing may use site/src/journal.Journal.replay
   only site/src/keeper may use site/src/playing.stet
-  only site/src/desk may use site/src/keeper.stet
+  only site/src/desk may use site/src/keeper.save, site/src/keeper.take_lead
   only site/src/rules/week may use site/src/rules/solo.stet
 
   // A message's hidden mailbox could be found by comparing it with one that's made up.

@@ -1,8 +1,36 @@
 import test_tabs { css, open_tab, role, wait }
-import ./helpers { saved_by }
+import ./helpers { campaign_cell, placement_of, saved_by }
 import ./saved { Saved }
 
 with test_tabs
+
+test "the README's example runs as shown" {
+  set_time_limit(120s)
+  tab = open_tab("/")
+  tab.click("Run")
+  wait(10s)
+  expect tab.texts(css("#clock, .banner strong"))
+    == ["Mon 10:00", "Larkspur Books is spoiling Alder."]
+  expect tab.texts(css(".suspects li"))[0]
+    == "1 Larkspur Books Bouncing 0.44% Shares Alder · 7 complaints · 110 bounced Isolate"
+
+  tab.click("Open their file")
+  expect ["Complaints", "Rate", "Verdict"].map(
+    heading => campaign_cell(tab, "Join the book club", heading)
+  ) == ["6", "2.31%", "Spoiling Caught"]
+  tab.click("Pause Join the book club")
+  tab.click(css("dialog button", text: "Isolate"))
+  tab.click("Close")
+  expect tab.texts(css(".banner strong")) == ["Mail is flowing."]
+  expect placement_of(tab, :larkspur) == "Alone on Elm, receipts from Alder"
+
+  tab.click("8×")
+  tab.click("Run")
+  wait(1m)
+  expect tab.texts(css("#clock, .banner strong"))
+    == ["Tue 19:15", "Larkspur Books is spoiling Elm."]
+  expect tab.has_text(css(".banner"), "“Signed editions”")
+}
 
 test "each shortcut does what the help says" {
   tab = open_tab("/")

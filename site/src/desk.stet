@@ -1,4 +1,4 @@
-// What the views show and work: the week, its clock, her orders and the dialogs.
+// What she does at the desk: the clock, her orders and the dialogs. keeper.stet has the week.
 import ./journal { WeekNumber }
 import ./keeper
 import ./rules/advice
@@ -21,18 +21,17 @@ pub var is_running = false
 pub var speed = Speed.normal
 pub var dialog: Dialog? = none
 
-pub live week = keeper.week
-pub live has_damaged_save = keeper.has_damaged_save
-pub live has_lost_orders = keeper.has_lost_orders
+pub live recent = keeper.played.week.entries_since(keeper.played.week.first_recent_hour())
+pub live complaints = keeper.played.week.complaints_since(keeper.played.week.first_recent_hour())
+pub live standings = ranking.rank(@recent, keeper.played.week.now)
 
-pub live recent = @week.entries_since(@week.first_recent_hour())
-pub live complaints = @week.complaints_since(@week.first_recent_hour())
-pub live standings = ranking.rank(@recent, @week.now)
+pub live all_routes = Address.all.flat_map(
+  address => keeper.played.week.lanes.map(
+    lane => routes.survey(lane, keeper.played.week.plan, address)
+  )
+)
 
-pub live all_routes =
-  Address.all.flat_map(address => @week.lanes.map(lane => routes.survey(lane, @week.plan, address)))
-
-pub live report = outcome.report(@week)
+pub live report = outcome.report(keeper.played.week)
 
 task run_clock {
   run while @is_running and @dialog is none
@@ -46,7 +45,7 @@ task run_clock {
 }
 
 pub fn toggle_clock() {
-  @is_running = not @is_running and not @week.is_over()
+  @is_running = not @is_running and not keeper.played.week.is_over()
   keeper.take_lead()
 }
 
@@ -60,9 +59,10 @@ pub fn skip_hour() {
 }
 
 fn advance(ticks: Int) {
-  before = @week.now
+  before = keeper.played.week.now
   keeper.advance_to(min(before + ticks, clock.shift_end))
-  if @week.is_over() or advice.has_new_offender(@week.catches, @week.plan, before) { stop_clock() }
+  week = keeper.played.week
+  if week.is_over() or advice.has_new_offender(week.catches, week.plan, before) { stop_clock() }
 }
 
 // Returns false if the order changes nothing.
@@ -71,8 +71,6 @@ pub fn decide(order: Order) -> Bool {
   keeper.take_lead()
   has_changed
 }
-
-pub fn take_lost_orders() -> List<Order> { keeper.take_lost_orders() }
 
 pub fn start_week(seed: WeekNumber) {
   (@is_running, @dialog) = (false, none)
@@ -85,7 +83,7 @@ pub fn open(chosen: Dialog) {
 
   // The damaged save is left in place, so that a reload still tells her of it. No other tab can be
   // running the clock, or it would have saved over it.
-  if not @has_damaged_save { keeper.take_lead() }
+  if not keeper.has_damaged_save { keeper.take_lead() }
 }
 
 pub fn close_dialog() { @dialog = none }

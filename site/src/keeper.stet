@@ -18,8 +18,8 @@ live other_tabs = storage.watch(
   on.outside_change: for theirs in copies.read_new() { follow_other_tab(theirs) },
 )
 
-var played = opening_week()
-pub live week = @played.week
+// Views read the week straight from here. A live value of it would slow the page noticeably.
+pub var played = opening_week()
 
 // Whether this week stands in for a damaged save, and she has yet to do anything in it.
 pub var has_damaged_save = @store.is_unreadable

@@ -1,13 +1,14 @@
 // One line that says what needs doing now.
 import icons { Icon }
 import ../desk
+import ../keeper
 import ../rules/advice { Warning }
 import ../rules/cast { Address }
 import ../rules/clock
 
 pub view Banner() {
-  live now = advice.advise(desk.week, desk.all_routes)
-  live is_opening = desk.week.now == clock.shift_start
+  live now = advice.advise(keeper.played.week, desk.all_routes)
+  live is_opening = keeper.played.week.now == clock.shift_start
 
   <div class="banner" class.urgent={@now is :spoiling(_) and not @is_opening} role="status">
     if @is_opening {
@@ -16,7 +17,7 @@ pub view Banner() {
         <strong>"Good morning. "</strong>
         "Eight customers share your addresses, and someone is mailing people who never asked. Press Run, find out who, and keep everyone else's mail on time until Friday evening."
       </p>
-      if desk.has_damaged_save {
+      if keeper.has_damaged_save {
         <p class="alert warning damaged">
           "Your saved week couldn't be read, so this is a new one."
         </p>
@@ -40,14 +41,14 @@ pub view Banner() {
 view Spoiling(warning: Warning) {
   (campaign, blamed) = (warning.campaign, warning.blamed)
   sender = campaign.sender
-  present = desk.week.plan.address_for(campaign)
+  present = keeper.played.week.plan.address_for(campaign)
 
   <Icon name={icons.siren}/>
   <p>
     if blamed == present and warning.is_recent {
       <strong>"{sender.label} is spoiling {blamed.label}. "</strong>
       "The complaints lead back to “{campaign.title}”, and "
-      if desk.week.plan.is_alone(sender, campaign.stream()) {
+      if keeper.played.week.plan.is_alone(sender, campaign.stream()) {
         "their own wanted mail queues with it."
       } else {
         "everyone on that address pays for it."

@@ -3,6 +3,7 @@
 import fields
 import extra/data_table
 import ../desk
+import ../keeper
 import ../rules/campaigns { Campaign }
 import ../rules/evidence { Evidence }
 import ./badges { VerdictBadge }
@@ -57,13 +58,13 @@ pub view CampaignTable(listed: List<Campaign>, is_in_file: Bool) {
           }
         </span>
         "customer" => <span class="dotted sender-{row.campaign.sender.name}">{row.customer}</span>
-        "since" => "{clock.label(desk.week.schedule.start_of(row.campaign))}"
+        "since" => "{clock.label(keeper.played.week.schedule.start_of(row.campaign))}"
         "accepted" => "{row.accepted.with_commas()}"
         "queued" => "{row.queued.with_commas()}"
         "rate" => "{wording.rate(row.rate)}"
         "verdict" => <span class="marked">
           <VerdictBadge found={evidence_on(row.campaign)}/>
-          if desk.week.catches.since(row.campaign) is not none {
+          if keeper.played.week.catches.since(row.campaign) is not none {
             " " <span class="badge danger">"Caught"</span>
           }
         </span>
@@ -81,7 +82,7 @@ pub view CampaignTable(listed: List<Campaign>, is_in_file: Bool) {
 }
 
 fn evidence_on(campaign: Campaign) -> Evidence {
-  evidence.on_campaign(campaign, desk.recent, desk.week.now)
+  evidence.on_campaign(campaign, desk.recent, keeper.played.week.now)
 }
 
 fn row_for(campaign: Campaign) -> Row {
@@ -91,7 +92,7 @@ fn row_for(campaign: Campaign) -> Row {
     title: campaign.title,
     customer: campaign.sender.label,
     accepted: found.tally.accepted,
-    queued: desk.week.count_queued(each => each == campaign),
+    queued: keeper.played.week.count_queued(each => each == campaign),
     bounced: found.tally.bounced,
     complaints: found.tally.complaints,
     rate: found.rate(),

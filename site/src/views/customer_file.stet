@@ -2,13 +2,14 @@
 import icons { Icon }
 import widgets/dialog
 import ../desk
+import ../keeper
 import ../rules/cast { Sender }
 import ./campaign_table { CampaignTable }
 import ./orders { AddressPicker, IsolateButton }
 import ./trail { Trail }
 
 pub view CustomerFile(sender: Sender) {
-  live launched = desk.week.schedule.launched_by(desk.week.now)
+  live launched = keeper.played.week.schedule.launched_by(keeper.played.week.now)
 
   <dialog.Dialog class="file" aria-label={sender.label} on.close={desk.close_dialog()}>
     <div class="stack">

@@ -2,6 +2,7 @@
 import fields
 import extra/data_table
 import ../desk
+import ../keeper
 import ../rules/campaigns { Campaign, Stream }
 import ../rules/cast { Sender }
 import ../rules/clock { Tick }
@@ -124,7 +125,7 @@ view Diary(bought: List<Campaign>) {
   <div>
     <h3>"What really happened"</h3>
     <ol class="diary">
-      for i, line in diary(desk.week, bought) key i {
+      for i, line in diary(keeper.played.week, bought) key i {
         <li class.launch={line.is_launch}><time>{clock.label(line.at)}</time> " {line.words}"</li>
       }
     </ol>

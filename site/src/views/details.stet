@@ -1,6 +1,6 @@
 // The tabs below the board.
 import widgets/tabs
-import ../desk
+import ../keeper
 import ./campaign_table { CampaignTable }
 import ./route_table { RouteTable }
 import ./suppression_table { SuppressionTable }
@@ -40,7 +40,7 @@ pub view Details() {
         :warmups => <WarmupTable/>
         :suppressions => <SuppressionTable/>
         :campaigns => <CampaignTable
-          listed={desk.week.schedule.launched_by(desk.week.now)}
+          listed={keeper.played.week.schedule.launched_by(keeper.played.week.now)}
           is_in_file={false}
         />
       }

@@ -1,14 +1,16 @@
 // The totals for all the mail of the last 24 hours.
 import ../desk
+import ../keeper
 import ../rules/books
 import ../rules/late
 import ./wording { percent }
 
 pub view Figures() {
   live all = books.total(desk.recent, _ => true)
-  live queued = desk.week.count_queued(_ => true)
-  live paused = desk.week.count_queued(campaign => desk.week.plan.is_paused(campaign))
-  live overdue = late.receipts(desk.week)
+  live queued = keeper.played.week.count_queued(_ => true)
+  live paused =
+    keeper.played.week.count_queued(campaign => keeper.played.week.plan.is_paused(campaign))
+  live overdue = late.receipts(keeper.played.week)
 
   <dl class="figures" aria-label="The last 24 hours">
     <Figure

@@ -1,5 +1,6 @@
 // The mail on its way from the customers, through the addresses, to the providers.
 import ../desk
+import ../keeper
 import ../rules/cast { Address, Provider, Sender }
 import ../rules/routes { Route }
 import ./pictures
@@ -108,7 +109,7 @@ view RouteLine(route: Route) {
 }
 
 view SenderLine(sender: Sender, address: Address) {
-  neighbors = desk.week.plan.senders_on(address)
+  neighbors = keeper.played.week.plan.senders_on(address)
   above = neighbors.count(other => Int(other) < Int(sender))
 
   <Line
@@ -121,8 +122,8 @@ view SenderLine(sender: Sender, address: Address) {
 }
 
 view SenderBox(sender: Sender) {
-  live bulk = desk.week.plan.address_of(sender, :bulk)
-  live receipts = desk.week.plan.address_of(sender, :receipts)
+  live bulk = keeper.played.week.plan.address_of(sender, :bulk)
+  live receipts = keeper.played.week.plan.address_of(sender, :receipts)
 
   y = sender_y(sender)
 
@@ -159,7 +160,7 @@ view AddressBox(address: Address) {
 
   waiting = "{@count.with_commas()} waiting"
   usage = if address.is_new {
-    "New: {desk.week.allowance_used(address).with_commas()}/{desk.week.allowance(address).with_commas()}"
+    "New: {keeper.played.week.allowance_used(address).with_commas()}/{keeper.played.week.allowance(address).with_commas()}"
   } else {
     "Established"
   }
@@ -167,7 +168,7 @@ view AddressBox(address: Address) {
   <g
     id="address-{address.name}"
     class="address"
-    class.unused={desk.week.plan.senders_on(address).is_empty()}
+    class.unused={keeper.played.week.plan.senders_on(address).is_empty()}
     transform="translate({@layout.address_left} {address_y(address)})"
   >
     if pictures.is_narrow {

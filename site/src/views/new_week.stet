@@ -2,6 +2,7 @@
 import widgets/dialog
 import ../desk
 import ../journal { WeekNumber }
+import ../keeper
 
 pub view NewWeekDialog() {
   var number: WeekNumber? = 1 + Random.below(journal.last_week)
@@ -12,7 +13,7 @@ pub view NewWeekDialog() {
   <dialog.Dialog aria-label="Start a week" on.close={desk.close_dialog()}>
     <form on.submit={start(@number)}>
       <h2>"Start a week"</h2>
-      <p>"This replaces week {desk.week.seed} and all that you've done in it."</p>
+      <p>"This replaces week {keeper.played.week.seed} and all that you've done in it."</p>
       <label>
         "Week number"
         // The focus starts here, so a second press of the Enter that opened this mustn't send it.
@@ -28,8 +29,8 @@ pub view NewWeekDialog() {
       </label>
       <footer>
         <button type="button" on.click={desk.close_dialog()}>"Cancel"</button>
-        <button type="button" on.click={start(desk.week.seed)}>
-          "Replay week {desk.week.seed}"
+        <button type="button" on.click={start(keeper.played.week.seed)}>
+          "Replay week {keeper.played.week.seed}"
         </button>
         <button class="primary" disabled={@number is none}>"Start"</button>
       </footer>

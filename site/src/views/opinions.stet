@@ -1,11 +1,11 @@
 // The opinions that the providers kept to themselves, with a chart for each address that was used.
-import ../desk
+import ../keeper
 import ../rules/cast { Address, Provider }
 import ../rules/clock
 import ../rules/outcome { OpinionLine }
 
 pub view Opinions(lines: List<OpinionLine>) {
-  live entries = desk.week.entries_since(0)
+  live entries = keeper.played.week.entries_since(0)
 
   <div class="opinions">
     <div class="row">

@@ -1,6 +1,7 @@
 // The controls that give the specialist's orders, wherever on the page they appear.
 import widgets/toasts
 import ../desk
+import ../keeper
 import ../rules/campaigns { Campaign, Stream }
 import ../rules/cast { Address, Sender }
 import ../rules/plan { Order }
@@ -21,9 +22,9 @@ fn give(order: Order) {
 
 // The notice stays until it's dismissed, since she may be looking at another tab.
 task tell_of_lost_orders {
-  run while desk.has_lost_orders
+  run while keeper.has_lost_orders
 
-  for order in desk.take_lost_orders() {
+  for order in keeper.take_lost_orders() {
     words = describe(order)
     toasts.show(
       "Another tab changed the week, so this order was lost: {words}",
@@ -35,12 +36,12 @@ task tell_of_lost_orders {
 
 // Bulk mail that's alone keeps a disabled button, so that a double click doesn't move it twice.
 pub view IsolateButton(sender: Sender) {
-  live is_alone = desk.week.plan.is_alone(sender, :bulk)
+  live is_alone = keeper.played.week.plan.is_alone(sender, :bulk)
 
   <button
     class="small"
     aria-label="Isolate {sender.label}"
-    disabled={@is_alone or desk.week.is_over()}
+    disabled={@is_alone or keeper.played.week.is_over()}
     on.click={isolate(sender)}
   >
     "Isolate"
@@ -51,20 +52,22 @@ pub view IsolateButton(sender: Sender) {
 action isolate(sender: Sender) {
   overlap if running
 
-  some(spare) = desk.week.plan.spare_address() else {
+  some(spare) = keeper.played.week.plan.spare_address() else {
     toasts.show("No new address is free. Move a customer off one first.", kind: :warning)
     return
   }
 
-  before = desk.week.plan.address_of(sender, :bulk)
+  before = keeper.played.week.plan.address_of(sender, :bulk)
   order: Order = :move(sender, :bulk, spare)
   if not desk.decide(order) { return }
-  (seed, moves) = (desk.week.seed, moves_of(sender))
+  (seed, moves) = (keeper.played.week.seed, moves_of(sender))
   wants_undo = await toasts.show_with_button(describe(order), "Undo", duration: 6s)
   if not wants_undo { return }
 
   // The toast outlasts later moves, and even its week.
-  if desk.week.seed == seed and moves_of(sender) == moves and not desk.week.is_over() {
+  if keeper.played.week.seed == seed
+      and moves_of(sender) == moves
+      and not keeper.played.week.is_over() {
     give(:move(sender, :bulk, before))
   } else {
     toasts.show("It's too late to undo that move.", kind: :warning)
@@ -73,18 +76,20 @@ action isolate(sender: Sender) {
 
 // The moves of either of the customer's streams.
 fn moves_of(sender: Sender) -> List<Decision> {
-  desk.week.decisions.filter(decision => decision.order is :move(moved, _, _) and moved == sender)
+  keeper.played.week.decisions.filter(
+    decision => decision.order is :move(moved, _, _) and moved == sender
+  )
 }
 
 pub view PauseButton(campaign: Campaign) {
-  live is_paused = desk.week.plan.is_paused(campaign)
+  live is_paused = keeper.played.week.plan.is_paused(campaign)
   live verb = if @is_paused { "Resume" } else { "Pause" }
 
   <button
     class="small"
     class.primary={@is_paused}
     aria-label="{@verb} {campaign.title}"
-    disabled={desk.week.is_over()}
+    disabled={keeper.played.week.is_over()}
     on.click={give(if @is_paused { :resume(campaign) } else { :pause(campaign) })}
   >
     {@verb}
@@ -93,13 +98,13 @@ pub view PauseButton(campaign: Campaign) {
 
 // There's no button unless some expired mail is yet to be resent.
 pub view ResendButton(campaign: Campaign) {
-  live count = desk.week.count_expired(campaign)
+  live count = keeper.played.week.count_expired(campaign)
 
   if @count > 0 {
     <button
       class="small"
       aria-label="Resend {@count.with_commas()} of {campaign.title}"
-      disabled={desk.week.is_over()}
+      disabled={keeper.played.week.is_over()}
       on.click={give(:resend(campaign))}
     >
       "Resend {@count.with_commas()}"
@@ -114,8 +119,8 @@ pub view AddressPicker(sender: Sender, stream: Stream) {
       :receipts => "Receipts from"
     }
     <select
-      disabled={desk.week.is_over()}
-      value={desk.week.plan.address_of(sender, stream)}
+      disabled={keeper.played.week.is_over()}
+      value={keeper.played.week.plan.address_of(sender, stream)}
       on.change={give(:move(sender, stream, value))}
     >
       for address in Address.all {
@@ -127,8 +132,13 @@ pub view AddressPicker(sender: Sender, stream: Stream) {
 
 // What a move to this address would mean for the sender.
 fn offer(address: Address, sender: Sender) -> Text {
-  others = desk.week.plan.senders_on(address).count(other => other != sender)
+  others = keeper.played.week.plan.senders_on(address).count(other => other != sender)
   company = if others == 0 { "alone" } else { "with {others.with_noun("other", "others")}" }
-  limit = if address.is_new { ", {desk.week.allowance(address).with_commas()} a day" } else { "" }
+  limit = if address.is_new {
+    ", {keeper.played.week.allowance(address).with_commas()} a day"
+  } else {
+    ""
+  }
+
   "{address.label} ({company}{limit})"
 }

@@ -2,6 +2,7 @@
 import fields
 import extra/data_table
 import ../desk
+import ../keeper
 import ../rules/cast { Address, Provider }
 import ../rules/clock
 import ../rules/lane { Reading }
@@ -34,7 +35,8 @@ fn route_of(address: Address, provider: Provider) -> Route {
 }
 
 view RouteCell(route: Route) {
-  live day = routes.latest(desk.week.lane(route.provider), route.address, clock.ticks_per_day)
+  live day =
+    routes.latest(keeper.played.week.lane(route.provider), route.address, clock.ticks_per_day)
 
   <div class="cell route-{route.state.name}" id="pace-{route.address.name}-{route.provider.name}">
     <PaceChart readings={@day}/>

@@ -1,7 +1,7 @@
 // The recipients who get no more mail from a sender, and the mail that each objected to.
 import fields
 import extra/data_table { DataTable }
-import ../desk
+import ../keeper
 import ../rules/cast { Provider }
 import ../rules/clock
 import ../rules/gate { Suppression }
@@ -32,7 +32,7 @@ pub view SuppressionTable() {
     data_table.column("sent_at", "Mail sent", searchable: false),
     data_table.column("since", "Suppressed", searchable: false),
   ]
-  live rows = desk.week.lanes.flat_map(
+  live rows = keeper.played.week.lanes.flat_map(
     lane => lane.gate.suppressed.values().map(each => row_for(lane.provider, each))
   )
   live table = data_table.table(

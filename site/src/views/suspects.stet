@@ -1,5 +1,6 @@
 // The ranking of customers, with the likeliest to be spoiling an address at the top.
 import ../desk
+import ../keeper
 import ../rules/campaigns
 import ../rules/cast { Sender }
 import ../rules/evidence
@@ -27,7 +28,8 @@ pub view Suspects() {
 
 view Suspect(place: Int, standing: Standing) {
   (sender, found) = (standing.sender, standing.evidence)
-  paused = campaigns.of_sender(sender).count(campaign => desk.week.plan.is_paused(campaign))
+  paused =
+    campaigns.of_sender(sender).count(campaign => keeper.played.week.plan.is_paused(campaign))
 
   <li class="sender-{sender.name}" class.spoiling={found.verdict() == :spoiling}>
     <span class="place">"{place}"</span>
@@ -51,7 +53,7 @@ view Suspect(place: Int, standing: Standing) {
 }
 
 fn placement(sender: Sender) -> Text {
-  plan = desk.week.plan
+  plan = keeper.played.week.plan
   (bulk, receipts) = (plan.address_of(sender, :bulk), plan.address_of(sender, :receipts))
   company = if plan.is_alone(sender, :bulk) { "Alone on" } else { "Shares" }
   elsewhere = if receipts == bulk { "" } else { ", receipts from {receipts.label}" }

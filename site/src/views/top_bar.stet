@@ -1,19 +1,20 @@
 // The page's name, and the clock with its controls.
 import icons { Icon }
 import ../desk { Speed }
+import ../keeper
 import ../rules/clock
 
 pub view TopBar() {
   <header class="top-bar">
     <h1><Icon name={icons.send}/>"Sender Reputation Desk"</h1>
     <div class="time">
-      <strong id="clock">{clock.label(desk.week.now)}</strong>
+      <strong id="clock">{clock.label(keeper.played.week.now)}</strong>
       <progress
         aria-label="The week so far"
         max={clock.shift_end - clock.shift_start}
-        value={desk.week.now - clock.shift_start}
+        value={keeper.played.week.now - clock.shift_start}
       ></progress>
-      <small>"Week {desk.week.seed} ends {clock.label(clock.shift_end)}"</small>
+      <small>"Week {keeper.played.week.seed} ends {clock.label(clock.shift_end)}"</small>
     </div>
     <ClockControls/>
     <div class="extras">
@@ -27,14 +28,18 @@ pub view TopBar() {
 
 view ClockControls() {
   <div class="controls">
-    <button class="primary run" disabled={desk.week.is_over()} on.click={desk.toggle_clock()}>
+    <button
+      class="primary run"
+      disabled={keeper.played.week.is_over()}
+      on.click={desk.toggle_clock()}
+    >
       if desk.is_running {
         <Icon name={icons.pause}/>"Stop"
       } else {
         <Icon name={icons.play}/>"Run"
       }
     </button>
-    <button disabled={desk.week.is_over()} on.click={desk.skip_hour()}>"+1 hour"</button>
+    <button disabled={keeper.played.week.is_over()} on.click={desk.skip_hour()}>"+1 hour"</button>
     <div class="segmented" role="group" aria-label="Speed">
       for speed in Speed.all {
         <button aria-pressed={desk.speed == speed} on.click={desk.set_speed(speed)}>

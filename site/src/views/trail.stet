@@ -1,5 +1,6 @@
 // A timeline that joins each complaint to the mail that earned it, hours before.
 import ../desk
+import ../keeper
 import ../rules/books { Entry }
 import ../rules/cast { Address, Sender }
 import ../rules/clock
@@ -92,13 +93,13 @@ fn stack(counts: [(Int, Sender, Int)]) -> List<Block> {
 fn tallest(blocks: [Block]) -> Int { blocks.map(block => block.below + block.count).max() else 0 }
 
 fn x_of(tick: Int) -> Int {
-  left + tick * @tick_width - desk.week.first_recent_hour() * @hour_width
+  left + tick * @tick_width - keeper.played.week.first_recent_hour() * @hour_width
 }
 
 view HourMarks() {
   hours_apart = if 3 * @hour_width < 2 * half_label { 6 } else { 3 }
 
-  for hour in desk.week.first_recent_hour()..=clock.hour_of(desk.week.now) {
+  for hour in keeper.played.week.first_recent_hour()..=clock.hour_of(keeper.played.week.now) {
     if hour % hours_apart != 0 { continue }
     tick = hour * clock.ticks_per_hour
     <line x1={x_of(tick)} x2={x_of(tick)} y1="18" y2="216"/>

@@ -1,7 +1,7 @@
 // Each new address's allowance for today, and each provider's share of it.
 import fields
 import extra/data_table
-import ../desk
+import ../keeper
 import ../rules/cast { Address, Provider }
 import ../rules/warmup { Warmup }
 
@@ -21,11 +21,11 @@ pub view WarmupTable() {
   <data_table.Table table={@table} label="New addresses">
     view cell(row, field) {
       if Provider.from_name(field) is some(provider) {
-        <Share warmup={desk.week.lane(provider).gate.warmup(row.address)}/>
+        <Share warmup={keeper.played.week.lane(provider).gate.warmup(row.address)}/>
       } else if field == "total" {
         <Usage
-          used={desk.week.allowance_used(row.address)}
-          limit={desk.week.allowance(row.address)}
+          used={keeper.played.week.allowance_used(row.address)}
+          limit={keeper.played.week.allowance(row.address)}
           note={users_of(row.address)}
         />
       } else {
@@ -36,7 +36,7 @@ pub view WarmupTable() {
 }
 
 fn users_of(address: Address) -> Text {
-  match desk.week.plan.senders_on(address) {
+  match keeper.played.week.plan.senders_on(address) {
     [] => "Spare"
     [only] => only.label
     several => "{several.size} customers"
