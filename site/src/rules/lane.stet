@@ -191,7 +191,6 @@ fn Lane.send_stream(edit self, plan: Plan, stream: Stream, edit replies: List<Ta
   claim @has_only_sent(stream, plan, replies, old self, old replies)
 
   for done, message in replace(edit @queue, []) {
-    invariant every each in @queue { (old @queue).has(each) }
     invariant @has_waiting_reasons(stream, plan, replies)
     invariant @has_only_sent(stream, plan, replies, old self, old replies)
     invariant @has_kept_or_settled((old @queue)[..done], old self)
@@ -340,8 +339,7 @@ pub fn Lane.resend(edit self, plan: Plan, campaign: Campaign) {
 
   claim identical(self, Lane { ..old self, queue: @queue, expired: @expired, books: @books })
 
-  for done, expiry in replace(edit @expired, []) {
-    invariant @queue == old @queue + put_back((old @expired)[..done], campaign, @gate.now)
+  for expiry in replace(edit @expired, []) {
     invariant every each: Campaign { @unexplained(each) == old @unexplained(each) }
 
     if expiry.message.campaign == campaign {
